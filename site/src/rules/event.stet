@@ -1,0 +1,92 @@
+// Everything that the kitchen check depends on: the guests, the menu, the times and the equipment.
+import json { Json }
+import ./recipe { Degrees, Name, Recipe }
+
+pub const max_guests = 2000
+pub const minutes_per_day = 24 * 60
+
+const noon = 12 * 60
+const dawn = 5 * 60
+
+pub type Guests = Int where 1 <= it <= max_guests, "Enter 1 to 2,000 guests."
+pub type Quantity = Int where 1 <= it <= 5000, "Enter a whole number from 1 to 5,000."
+pub type Shelves = Int where 1 <= it <= 40, "Enter 1 to 40 shelves."
+pub type Price = Int where 0 <= it <= 100_000, "Enter a whole price from 0 to 100,000."
+pub type Allowance = Int where 0 <= it <= 180, "Enter 0 to 180 minutes."
+
+// A time as a clock shows it, in minutes after midnight.
+pub type ClockTime = Int where 0 <= it < minutes_per_day
+
+// Minutes after the midnight that begins the event's day, so 00:30 that night is 1470.
+pub type Minute = Int where 0 <= it < 2 * minutes_per_day
+
+pub data Course { name: Text, time: ClockTime }
+
+// A dish is ordered for a share of the guests, or as a fixed number such as 12 vegan meals.
+pub type Unit = percent | portions
+
+// `course` is a position in the event's courses. The recipe is the order's own copy, so a later
+// change to the recipe book can't spoil a timetable.
+pub data Dish { recipe: Recipe, course: Size, quantity: Quantity = 100, unit: Unit = :percent }
+
+pub type Kind = oven(hottest: Degrees) | cabinet
+
+// A shelf takes one tray. The venue's own equipment has no `rent`.
+pub data Appliance { name: Name, kind: Kind, shelves: Shelves, rent: Price? = none }
+
+// `setup` is for unloading and preheating, `changeover` is for an oven to reach another
+// temperature, and `counter` is how long a tray may wait without a warming cabinet.
+pub data Allowances { setup: Allowance = 30, changeover: Allowance = 10, counter: Allowance = 10 }
+
+pub data Event {
+  guests: Guests,
+  arrival: ClockTime,
+  courses: List<Course> = [],
+  dishes: List<Dish> = [],
+  appliances: List<Appliance> = [],
+  allowances: Allowances = Allowances {},
+} where every dish in dishes { dish.course < courses.size }
+
+pub Appliance is Json
+pub Event is Json
+
+pub fn Dish.portions(self, guests: Guests) -> Size {
+  claim if @unit is :portions { result == @quantity }
+
+  // A share that isn't a whole number of portions is rounded up.
+  claim if @unit is :percent { (result - 1) * 100 < guests * @quantity <= result * 100 }
+
+  match @unit {
+    :percent => (guests * @quantity).ceil_div(100)
+    :portions => @quantity
+  }
+}
+
+pub fn Dish.trays(self, guests: Guests) -> Size {
+  claim result * @recipe.portions_per_tray >= @portions(guests)
+  claim (result - 1) * @recipe.portions_per_tray < @portions(guests)
+
+  @recipe.trays_for(@portions(guests))
+}
+
+pub fn Appliance.is_oven(self) -> Bool { @kind is :oven(_) }
+
+pub fn Appliance.reaches(self, degrees: Int) -> Bool {
+  @kind is :oven(hottest) and degrees <= hottest
+}
+
+pub fn Event.total_trays(self) -> Int { @dishes.sum(dish => dish.trays(@guests)) }
+
+// The first minute at which a tray can go in.
+pub fn Event.ovens_ready(self) -> Minute { @arrival + @allowances.setup }
+
+// When the crew arrives after noon, a time in the small hours means later that night.
+pub fn Event.minute_of(self, time: ClockTime) -> Minute {
+  if @arrival >= noon and time < dawn { time + minutes_per_day } else { time }
+}
+
+pub fn Event.serving_time(self, dish: Dish) -> Minute {
+  require dish.course < @courses.size
+
+  @minute_of(@courses[dish.course].time)
+}

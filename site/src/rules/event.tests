@@ -1,0 +1,27 @@
+import ./fixtures { at, dinner, dish }
+
+fn lasagne(quantity: Quantity, unit: Unit) -> Dish {
+  recipe = Recipe { ..dish("Lasagne", 1).recipe, portions_per_tray: 12 }
+  Dish { recipe, course: 0, quantity, unit }
+}
+
+test "one portion past a full tray takes another tray" {
+  expect lasagne(100, :percent).trays(24) == 2
+  expect lasagne(100, :percent).trays(25) == 3
+  expect lasagne(100, :percent).trays(1) == 1
+}
+
+test "a share of the guests is rounded up, and a fixed number ignores them" {
+  expect lasagne(30, :percent).portions(41) == 13
+  expect lasagne(30, :percent).trays(41) == 2
+  expect lasagne(250, :percent).portions(10) == 25
+  expect lasagne(30, :portions).portions(41) == 30
+}
+
+test "the small hours belong to the night after an afternoon arrival" {
+  evening = dinner([], [])
+  expect evening.minute_of(at(0, 30)) == at(24, 30)
+  expect evening.minute_of(at(4, 59)) == at(28, 59)
+  expect evening.minute_of(at(5)) == at(5)
+  expect Event { ..evening, arrival: at(3) }.minute_of(at(4, 30)) == at(4, 30)
+}

@@ -1,0 +1,47 @@
+// Small menus and kitchens for the tests of the rules.
+import ./event { Allowances, Appliance, Course, Dish, Event, Quantity, Shelves }
+import ./recipe { Degrees, HeatingMinutes, HoldMinutes, Recipe }
+
+pub fn at(hour: Int, minute: Int = 0) -> Int { hour * 60 + minute }
+
+// Each tray holds one portion, so that a test can ask for trays directly.
+pub fn dish(
+  name: Str,
+  trays: Quantity,
+  coolest: Degrees = 180,
+  hottest: Degrees = 180,
+  minutes: HeatingMinutes = 30,
+  hold: HoldMinutes = 60,
+  course: Size = 0,
+) -> Dish {
+  recipe = Recipe {
+    name,
+    portions_per_tray: 1,
+    coolest,
+    hottest,
+    heating_minutes: minutes,
+    hold_limit: hold,
+  }
+
+  Dish { recipe, course, quantity: trays, unit: :portions }
+}
+
+pub fn oven(shelves: Shelves, hottest: Degrees = 250) -> Appliance {
+  Appliance { name: "Oven", kind: :oven(hottest), shelves }
+}
+
+pub fn cabinet(shelves: Shelves) -> Appliance {
+  Appliance { name: "Cabinet", kind: :cabinet, shelves }
+}
+
+// The ovens are ready at 16:30, the first course is at 19:00 and the second is at 19:30.
+pub fn dinner(take dishes: List<Dish>, take appliances: List<Appliance>) -> Event {
+  Event {
+    guests: 100,
+    arrival: at(16),
+    courses: [Course { name: "Mains", time: at(19) }, Course { name: "Dessert", time: at(19, 30) }],
+    dishes,
+    appliances,
+    allowances: Allowances { setup: 30, changeover: 10, counter: 10 },
+  }
+}
