@@ -1,0 +1,119 @@
+// What a cook can rely on in any sound timetable. These are worded from the brief, minute by
+// minute, and use none of the helpers that `is_sound` is built from.
+import ./event { Event }
+import ./timetable { Tray, is_sound }
+
+spec fn is_in_oven(tray: Tray, oven: Int, minute: Int) -> Bool {
+  tray.oven.appliance == oven and tray.in_at <= minute < tray.out_at
+}
+
+spec fn is_in_cabinet(event: Event, tray: Tray, cabinet: Int, minute: Int) -> Bool {
+  tray.cabinet is some(spot)
+    and spot.appliance == cabinet
+    and tray.dish < event.dishes.size
+    and tray.out_at <= minute < event.serving_time(event.dishes[tray.dish])
+}
+
+pub proof fn every_portion_is_covered(event: Event, trays: [Tray], position: Size) {
+  require is_sound(event, trays), position < event.dishes.size
+
+  spec dish = event.dishes[position]
+  spec heated = trays.count(tray => tray.dish == position) * dish.recipe.portions_per_tray
+  claim match dish.unit {
+    :percent => heated * 100 >= event.guests * dish.quantity
+    :portions => heated >= dish.quantity
+  }
+}
+
+pub proof fn no_oven_is_overfilled(event: Event, trays: [Tray], oven: Size, minute: Int) {
+  require is_sound(event, trays), oven < event.appliances.size
+  claim trays.count(tray => is_in_oven(tray, oven, minute)) <= event.appliances[oven].shelves
+
+  spec shelves = event.appliances[oven].shelves
+  one_to_a_shelf(trays, tray => is_in_oven(tray, oven, minute), tray => tray.oven.shelf, shelves)
+}
+
+pub proof fn no_cabinet_is_overfilled(event: Event, trays: [Tray], cabinet: Size, minute: Int) {
+  require is_sound(event, trays), cabinet < event.appliances.size
+  claim trays.count(tray => is_in_cabinet(event, tray, cabinet, minute))
+    <= event.appliances[cabinet].shelves
+
+  one_to_a_shelf(
+    trays,
+    tray => is_in_cabinet(event, tray, cabinet, minute),
+    tray => tray.cabinet?.shelf else 0,
+    event.appliances[cabinet].shelves,
+  )
+}
+
+pub proof fn temperatures_never_mix(event: Event, trays: [Tray], a: Size, b: Size, minute: Int) {
+  require is_sound(event, trays), a < trays.size, b < trays.size
+
+  spec oven = trays[a].oven.appliance
+  spec recipe = event.dishes[trays[b].dish].recipe
+
+  // Whatever setting one tray asks for suits every tray that's in with it.
+  claim if is_in_oven(trays[a], oven, minute) and is_in_oven(trays[b], oven, minute) {
+    trays[a].degrees == trays[b].degrees and recipe.coolest <= trays[a].degrees <= recipe.hottest
+  }
+
+  // An oven is left empty for long enough to reach another setting.
+  claim if trays[b].oven.appliance == oven
+      and trays[a].degrees != trays[b].degrees
+      and trays[a].in_at <= trays[b].in_at {
+    trays[a].out_at + event.allowances.changeover <= trays[b].in_at
+  }
+}
+
+pub proof fn every_tray_is_hot_and_on_time(event: Event, trays: [Tray], position: Size) {
+  require is_sound(event, trays), position < trays.size
+
+  spec tray = trays[position]
+  spec recipe = event.dishes[tray.dish].recipe
+  spec served_at = event.serving_time(event.dishes[tray.dish])
+  claim event.appliances[tray.oven.appliance].kind is :oven(hottest) and tray.degrees <= hottest
+  claim tray.in_at >= event.arrival + event.allowances.setup
+  claim tray.out_at == tray.in_at + recipe.heating_minutes
+  claim tray.out_at <= served_at <= tray.out_at + recipe.hold_limit
+  claim match tray.cabinet {
+    some(spot) => event.appliances[spot.appliance].kind is :cabinet
+    none => served_at <= tray.out_at + event.allowances.counter
+  }
+}
+
+// The pigeonhole principle: the lowest `shelves` shelves hold at most that many trays, if no two
+// trays share one.
+proof fn one_to_a_shelf(
+  trays: [Tray],
+  is_in: fn(Tray) -> Bool,
+  shelf: fn(Tray) -> Int,
+  shelves: Size,
+) {
+  require every later in 0..trays.size {
+    every earlier in 0..later {
+      if is_in(trays[earlier]) and is_in(trays[later]) {
+        shelf(trays[earlier]) != shelf(trays[later])
+      }
+    }
+  }
+
+  claim trays.count(tray => is_in(tray) and 0 <= shelf(tray) < shelves) <= shelves
+
+  if shelves > 0 {
+    one_to_a_shelf(trays, is_in, shelf, shelves - 1)
+    if trays.find_where(tray => is_in(tray) and shelf(tray) == shelves - 1) is some(top) {
+      count_differs_at(
+        trays,
+        top,
+        tray => is_in(tray) and 0 <= shelf(tray) < shelves,
+        tray => is_in(tray) and 0 <= shelf(tray) < shelves - 1,
+      )
+    } else {
+      count_same(
+        trays,
+        tray => is_in(tray) and 0 <= shelf(tray) < shelves,
+        tray => is_in(tray) and 0 <= shelf(tray) < shelves - 1,
+      )
+    }
+  }
+}

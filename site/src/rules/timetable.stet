@@ -1,0 +1,92 @@
+// What makes a heating timetable acceptable. The scheduler only proposes trays, and `is_sound`
+// decides. promises.stet proves what follows from its answer.
+import json { Json }
+import ./event { Event, Minute }
+import ./recipe { Degrees }
+
+// `appliance` is a position in the event's appliances, and shelves count from 0.
+pub data Spot { appliance: Size, shelf: Size }
+
+// One tray of the event's dish at position `dish`. It heats from `in_at` up to `out_at`, and then
+// waits to be served, in a cabinet or else on the counter.
+pub data Tray {
+  dish: Size,
+  oven: Spot,
+  degrees: Degrees,
+  in_at: Minute,
+  out_at: Minute,
+  cabinet: Spot? = none,
+}
+
+pub Tray is Json
+
+pub fn is_sound(event: Event, trays: [Tray]) -> Bool {
+  has_every_tray(event, trays)
+    and trays.all(tray => is_workable(event, tray))
+    and are_all_apart(event, trays)
+}
+
+pub fn Tray.serving_time(self, event: Event) -> Minute {
+  require @dish < event.dishes.size
+
+  event.serving_time(event.dishes[@dish])
+}
+
+fn has_every_tray(event: Event, trays: [Tray]) -> Bool {
+  for position, dish in event.dishes {
+    if trays.count(tray => tray.dish == position) != dish.trays(event.guests) { return false }
+  }
+
+  true
+}
+
+// Whether this tray could be heated and served as written, if it had the kitchen to itself.
+fn is_workable(event: Event, tray: Tray) -> Bool {
+  tray.dish < event.dishes.size and is_heated(event, tray) and is_held(event, tray)
+}
+
+fn is_heated(event: Event, tray: Tray) -> Bool {
+  recipe = event.dishes[tray.dish].recipe
+  oven = event.appliances.get(tray.oven.appliance) else return false
+
+  tray.oven.shelf < oven.shelves
+    and oven.reaches(tray.degrees)
+    and recipe.heats_at(tray.degrees)
+    and tray.in_at >= event.ovens_ready()
+    and tray.out_at - tray.in_at == recipe.heating_minutes
+}
+
+fn is_held(event: Event, tray: Tray) -> Bool {
+  wait = tray.serving_time(event) - tray.out_at
+  if wait < 0 or wait > event.dishes[tray.dish].recipe.hold_limit { return false }
+
+  spot = tray.cabinet else return wait <= event.allowances.counter
+  cabinet = event.appliances.get(spot.appliance) else return false
+  cabinet.kind is :cabinet and spot.shelf < cabinet.shelves
+}
+
+fn are_all_apart(event: Event, trays: [Tray]) -> Bool {
+  for later, tray in trays {
+    for earlier in 0..later {
+      if clash_in_oven(event, trays[earlier], tray) { return false }
+      if clash_in_cabinet(event, trays[earlier], tray) { return false }
+    }
+  }
+
+  true
+}
+
+fn clash_in_oven(event: Event, a: Tray, b: Tray) -> Bool {
+  if a.oven.appliance != b.oven.appliance { return false }
+
+  // The gap is negative while both are in the oven.
+  gap = max(a.in_at, b.in_at) - min(a.out_at, b.out_at)
+  if a.degrees != b.degrees { return gap < event.allowances.changeover }
+  a.oven.shelf == b.oven.shelf and gap < 0
+}
+
+fn clash_in_cabinet(event: Event, a: Tray, b: Tray) -> Bool {
+  a.cabinet is not none
+    and a.cabinet == b.cabinet
+    and max(a.out_at, b.out_at) < min(a.serving_time(event), b.serving_time(event))
+}
