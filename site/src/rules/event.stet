@@ -90,3 +90,17 @@ pub fn Event.serving_time(self, dish: Dish) -> Minute {
 
   @minute_of(@courses[dish.course].time)
 }
+
+// The positions of the warming cabinets among the appliances.
+pub fn Event.cabinets(self) -> List<Size> {
+  var positions = List<Size>()
+  for position, appliance in @appliances {
+    if not appliance.is_oven() { positions.push(position) }
+  }
+
+  positions
+}
+
+pub fn Event.cabinet_shelves(self) -> Int {
+  @appliances.sum(appliance => if appliance.is_oven() { 0 } else { appliance.shelves })
+}

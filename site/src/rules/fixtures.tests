@@ -1,4 +1,5 @@
 // Small menus and kitchens for the tests of the rules.
+import random
 import ./event { Allowances, Appliance, Course, Dish, Event, Quantity, Shelves }
 import ./recipe { Degrees, HeatingMinutes, HoldMinutes, Recipe }
 
@@ -44,4 +45,31 @@ pub fn dinner(take dishes: List<Dish>, take appliances: List<Appliance>) -> Even
     appliances,
     allowances: Allowances { setup: 30, changeover: 10, counter: 10 },
   }
+}
+
+// A busy evening that a seed repeats. About half of them fit.
+pub fn random_dinner(seed: Int) -> Event {
+  var rng = random.new(seed)
+  dishes = List.filled_by(rng.between(1, 6), position => {
+    coolest = 150 + 10 * rng.below(6)
+    dish(
+      "Dish {position}",
+      rng.between(1, 5),
+      coolest: coolest,
+      hottest: coolest + 10 * rng.below(4),
+      minutes: rng.between(8, 50),
+      hold: rng.below(120),
+      course: rng.below(2),
+    )
+  })
+
+  ovens = List.filled_by(rng.between(1, 3), _ => oven(rng.between(2, 6), 190 + 20 * rng.below(4)))
+  cabinets = List.filled_by(rng.below(3), _ => cabinet(rng.between(1, 6)))
+  allowances = Allowances {
+    setup: rng.below(90),
+    changeover: 5 * rng.below(4),
+    counter: rng.below(20),
+  }
+
+  Event { ..dinner(dishes, cabinets + ovens), allowances }
 }

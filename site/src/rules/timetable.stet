@@ -21,9 +21,12 @@ pub data Tray {
 pub Tray is Json
 
 pub fn is_sound(event: Event, trays: [Tray]) -> Bool {
-  has_every_tray(event, trays)
-    and trays.all(tray => is_workable(event, tray))
-    and are_all_apart(event, trays)
+  has_every_tray(event, trays) and is_safe(event, trays)
+}
+
+// Whether these trays keep every rule, though they may not be the whole order.
+pub fn is_safe(event: Event, trays: [Tray]) -> Bool {
+  trays.all(tray => is_workable(event, tray)) and are_all_apart(event, trays)
 }
 
 pub fn Tray.serving_time(self, event: Event) -> Minute {

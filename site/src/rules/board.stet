@@ -1,0 +1,170 @@
+// A timetable while it's being built. It only counts trays and narrows ranges of temperature, and
+// leaves the choice of shelves and settings to the end, when neither can fail.
+import ./event { Dish, Event, Minute }
+import ./recipe { Degrees }
+import ./timetable { Spot, Tray }
+
+// Some trays of one dish that go into one oven together.
+pub data Load { dish: Size, oven: Size, trays: Size, in_at: Minute, out_at: Minute }
+
+// Trays that take up shelves from one minute up to another.
+data Stay { from: Int, to: Int, trays: Int }
+
+// Loads that come too close together for the oven to change, and the settings that suit them all.
+data Run { from: Int, to: Int, coolest: Degrees, hottest: Degrees }
+
+type OvenPlan { stays: List<Stay> = [], runs: List<Run> = [] }
+
+// `ovens` has an entry for every appliance, so that positions match the event's.
+pub type Board { loads: List<Load> = [], ovens: List<OvenPlan>, in_cabinets: List<Stay> = [] }
+
+pub fn Board.new(event: Event) -> Board {
+  Board { ovens: List.filled(event.appliances.size, OvenPlan {}) }
+}
+
+// Finds the latest time at which this oven has room for the dish, and fills that room with up to
+// `wanted` trays.
+pub fn Board.latest_load(self, event: Event, position: Size, oven: Size, wanted: Size) -> Load? {
+  dish = event.dishes[position]
+  if not event.appliances[oven].reaches(dish.recipe.coolest) { return none }
+
+  for out_at in @ovens[oven].finishing_times(event, dish) {
+    in_at = out_at - dish.recipe.heating_minutes
+    load = Load { dish: position, oven, trays: wanted, in_at, out_at }
+    room = @room_for(event, load)
+    if room > 0 { return Load { ..load, trays: min(room, wanted) } }
+  }
+
+  none
+}
+
+// Going back from the serving time, room only opens up where a load or a changeover begins, so
+// those are the only other times worth trying. The latest comes first.
+fn OvenPlan.finishing_times(self, event: Event, dish: Dish) -> List<Int> {
+  served_at = event.serving_time(dish)
+  first_out = event.ovens_ready() + dish.recipe.heating_minutes
+  earliest = max(first_out, served_at - dish.recipe.hold_limit)
+
+  var times: List<Int> = [served_at]
+  for stay in @stays { times.push(stay.from) }
+  for run in @runs { times.push(run.from - event.allowances.changeover) }
+  times.retain(time => earliest <= time <= served_at)
+  times.sort_by(time => -time)
+  times
+}
+
+fn Board.room_for(self, event: Event, load: Load) -> Int {
+  plan = @ovens[load.oven]
+  run = plan.run_with(event, load)
+  if run.coolest > run.hottest { return 0 }
+
+  in_oven = event.appliances[load.oven].shelves - peak(plan.stays, load.in_at, load.out_at)
+  if in_oven <= 0 { return 0 }
+
+  wait = cabinet_stay(event, load) else return in_oven
+  min(in_oven, event.cabinet_shelves() - peak(@in_cabinets, wait.from, wait.to))
+}
+
+// The most trays that are there at once, at any minute from `from` up to `to`.
+fn peak(stays: [Stay], from: Int, to: Int) -> Int {
+  var most = 0
+  for stay in stays {
+    if stay.from >= to or stay.to <= from { continue }
+    minute = max(stay.from, from)
+    most = max(most, stays.sum(it => if it.from <= minute < it.to { it.trays } else { 0 }))
+  }
+
+  most
+}
+
+// This is none for a load whose wait is short enough to spend on the counter.
+fn cabinet_stay(event: Event, load: Load) -> Stay? {
+  served_at = event.serving_time(event.dishes[load.dish])
+  if served_at - load.out_at <= event.allowances.counter { return none }
+
+  Stay { from: load.out_at, to: served_at, trays: load.trays }
+}
+
+fn Run.is_near(self, load: Load, changeover: Int) -> Bool {
+  max(@from, load.in_at) - min(@to, load.out_at) < changeover
+}
+
+// The run that this load would be part of. Its range is empty if no setting suits every load.
+fn OvenPlan.run_with(self, event: Event, load: Load) -> Run {
+  recipe = event.dishes[load.dish].recipe
+  :oven(limit) = event.appliances[load.oven].kind else panic("a load is only offered an oven")
+  hottest = min(recipe.hottest, limit)
+
+  var joined = Run { from: load.in_at, to: load.out_at, coolest: recipe.coolest, hottest }
+  for run in @runs {
+    if not run.is_near(load, event.allowances.changeover) { continue }
+    joined.from = min(joined.from, run.from)
+    joined.to = max(joined.to, run.to)
+    joined.coolest = max(joined.coolest, run.coolest)
+    joined.hottest = min(joined.hottest, run.hottest)
+  }
+
+  joined
+}
+
+pub fn Board.add(edit self, event: Event, load: Load) {
+  edit plan = @ovens[load.oven]
+  joined = plan.run_with(event, load)
+  plan.runs.retain(run => not run.is_near(load, event.allowances.changeover))
+  plan.runs.push(joined)
+  plan.stays.push(Stay { from: load.in_at, to: load.out_at, trays: load.trays })
+
+  if cabinet_stay(event, load) is some(wait) { @in_cabinets.push(wait) }
+  @loads.push(load)
+}
+
+// The middle of the run's range, rounded down to a mark on the dial if that's still in range.
+fn Board.setting_for(self, load: Load) -> Degrees {
+  run = @ovens[load.oven].runs.first_where(run => run.from <= load.in_at < run.to)
+    else panic("every load is in a run")
+
+  max(run.coolest, (run.coolest + run.hottest) / 2 / 10 * 10)
+}
+
+// Gives each tray its shelves. Taking trays in the order that they arrive, the first free shelf
+// always does, since the board never holds more at once than there are shelves.
+pub fn Board.trays(self, event: Event) -> List<Tray> {
+  var free_at = Map<Spot, Int>(), trays = List<Tray>()
+  for load in @loads.sorted_by(load => (load.in_at, load.dish)) {
+    (dish, in_at, out_at) = (load.dish, load.in_at, load.out_at)
+    for _ in 0..load.trays {
+      oven = take_shelf(edit free_at, event, [load.oven], in_at, out_at)
+      trays.push(Tray { dish, oven, degrees: @setting_for(load), in_at, out_at })
+    }
+  }
+
+  trays.sort_by(tray => tray.out_at)
+  cabinets = event.cabinets()
+  for edit tray in trays {
+    served_at = tray.serving_time(event)
+    if served_at - tray.out_at > event.allowances.counter {
+      tray.cabinet = take_shelf(edit free_at, event, cabinets, tray.out_at, served_at)
+    }
+  }
+
+  trays
+}
+
+fn take_shelf(
+  edit free_at: Map<Spot, Int>,
+  event: Event,
+  among: [Size],
+  from: Int,
+  to: Int,
+) -> Spot {
+  for appliance in among {
+    for shelf in 0..event.appliances[appliance].shelves {
+      spot = Spot { appliance, shelf }
+      if free_at.get(spot) is some(minute) and minute > from { continue }
+      free_at[spot] = to
+      return spot
+    }
+  }
+
+  panic("the board counted a free shelf")
+}

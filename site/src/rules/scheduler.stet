@@ -1,0 +1,78 @@
+// Searches for a timetable. Each attempt takes the dishes in some order, and heats each as late as
+// it can, which keeps food fresh and cabinets free. The search isn't exhaustive, but it gives the
+// same answer each time that it's asked.
+import random
+import ./board { Board, Load }
+import ./event { Event }
+
+const max_attempts = 100
+
+// The first few attempts leave nothing to chance, since they give the tidiest timetables.
+const plain_attempts = 4
+
+// `reluctance[dish][oven]` is how many minutes earlier the dish would go into another oven, sooner
+// than use this one. It lets a dish keep to one oven, where the latest slots alone would have it
+// tie up them all.
+type Strategy { order: List<Size>, reluctance: List<List<Int>> }
+
+// `left_out` has, for each dish, how many of its trays found no place.
+pub data Attempt { board: Board, left_out: List<Size> }
+
+pub fn Attempt.trays_left_out(self) -> Int { @left_out.sum() }
+
+// Returns the first attempt that places every tray, or else the one that came closest.
+pub fn search(event: Event) -> Attempt {
+  var rng = random.new(1), strategy = fussiest_first(event)
+  var latest = attempt(event, strategy)
+  var best = copy latest
+
+  for round in 1..max_attempts {
+    if best.trays_left_out() == 0 { break }
+    if round >= plain_attempts { strategy.shake(round, edit rng) }
+
+    // Whatever was left out gets the first pick next time.
+    strategy.order.sort_by(position => latest.left_out[position] == 0)
+    latest = attempt(event, strategy)
+    if latest.trays_left_out() < best.trays_left_out() { best = latest }
+  }
+
+  best
+}
+
+fn fussiest_first(event: Event) -> Strategy {
+  var order = List.filled_by(event.dishes.size, position => Size(position))
+  order.sort_by(position => event.dishes[position].recipe.hold_limit)
+  Strategy { order, reluctance: List.filled(order.size, List.filled(event.appliances.size, 0)) }
+}
+
+fn Strategy.shake(edit self, round: Int, edit rng: random.Rng) {
+  if round % 10 == 0 { rng.shuffle(edit @order) }
+  for edit row in @reluctance {
+    for edit minutes in row { minutes = rng.below(round % 3 * 40 + 1) }
+  }
+}
+
+fn attempt(event: Event, strategy: Strategy) -> Attempt {
+  var board = Board(event)
+  var left_out = event.dishes.map(dish => dish.trays(event.guests))
+
+  for position in strategy.order {
+    reluctance = strategy.reluctance[position]
+    while left_out[position] > 0 {
+      load = best_load(board, event, position, left_out[position], reluctance) else break
+      board.add(event, load)
+      left_out[position] -= load.trays
+    }
+  }
+
+  Attempt { board, left_out }
+}
+
+fn best_load(board: Board, event: Event, position: Size, wanted: Size, reluctance: [Int]) -> Load? {
+  var loads = List<Load>()
+  for oven in 0..event.appliances.size {
+    if board.latest_load(event, position, oven, wanted) is some(load) { loads.push(load) }
+  }
+
+  loads.min_by(load => (reluctance[load.oven] - load.out_at, -load.trays))
+}

@@ -1,0 +1,91 @@
+import ./fixtures { at, cabinet, dinner, dish, oven, random_dinner }
+import ./timetable { Tray, is_safe, is_sound }
+
+fn trays_of(event: Event) -> List<Tray> { search(event).board.trays(event) }
+
+test "a dish that has the kitchen to itself comes out as it's served" {
+  trays = trays_of(dinner([dish("Pie", 2, coolest: 170, hottest: 200)], [oven(4)]))
+  expect trays.map(tray => (tray.in_at, tray.out_at))
+    == [(at(18, 30), at(19)), (at(18, 30), at(19))]
+  expect trays.all(tray => tray.degrees == 180 and tray.cabinet is none)
+}
+
+test "an earlier round waits in the cabinet" {
+  trays = trays_of(dinner([dish("Pie", 3)], [oven(2), cabinet(1)]))
+  expect trays.map(tray => tray.in_at) == [at(18), at(18, 30), at(18, 30)]
+  expect trays.map(tray => tray.cabinet is not none) == [true, false, false]
+}
+
+test "dishes share an oven at a setting that suits both" {
+  pie = dish("Pie", 1, coolest: 160, hottest: 185)
+  bake = dish("Bake", 1, coolest: 185, hottest: 220)
+  expect trays_of(dinner([pie, bake], [oven(2)])).map(tray => tray.degrees) == [185, 185]
+}
+
+test "dishes that can't share go in turn, with time to change the setting" {
+  fish = dish("Fish", 1, coolest: 160, hottest: 160, hold: 0)
+  roast = dish("Roast", 1, coolest: 220, hottest: 220)
+  trays = trays_of(dinner([roast, fish], [oven(4), cabinet(1)]))
+  expect trays.map(tray => (tray.dish, tray.out_at)) == [(0, at(18, 20)), (1, at(19))]
+}
+
+test "the only hot oven is kept for the dish that needs it" {
+  fish = dish("Fish", 2, coolest: 160, hottest: 160, hold: 0)
+  roast = dish("Roast", 2, coolest: 240, hottest: 240, hold: 5)
+  expect search(dinner([fish, roast], [oven(2), oven(2, hottest: 200)])).trays_left_out() == 0
+}
+
+test "what doesn't fit is counted" {
+  expect search(dinner([dish("Pie", 5, hold: 30)], [oven(2), cabinet(9)])).left_out == [1]
+  expect search(dinner([dish("Pie", 5)], [])).left_out == [5]
+}
+
+test "whatever is placed keeps the rules, even when some trays are left out" (seed: u32) {
+  event = random_dinner(seed)
+  found = search(event)
+  trays = found.board.trays(event)
+
+  expect is_safe(event, trays)
+  expect trays.size + found.trays_left_out() == event.total_trays()
+  expect is_sound(event, trays) == (found.trays_left_out() == 0)
+}
+
+// Builds a kitchen around a timetable that's known to work, with no cabinet shelf to spare.
+fn planted_dinner(seed: Int) -> Event {
+  var rng = random.new(seed), event = dinner([], [])
+  var held = 0
+  for _ in 0..rng.between(1, 3) {
+    shelves = rng.between(2, 6)
+    event.appliances.push(oven(shelves))
+    var out_at = at(19)
+    for _ in 0..rng.between(1, 3) {
+      (minutes, degrees) = (5 * rng.between(3, 8), 160 + 10 * rng.below(6))
+      var room = shelves
+      while room > 0 {
+        trays = rng.between(1, room)
+        (coolest, hottest) = (degrees - 10 * rng.below(3), degrees + 10 * rng.below(3))
+        hold = at(19) - out_at + 5 * rng.below(8)
+        event.dishes.push(
+          dish("Dish", trays, coolest: coolest, hottest: hottest, minutes: minutes, hold: hold)
+        )
+        if out_at < at(19) { held += trays }
+        room -= trays + rng.below(2)
+      }
+
+      out_at -= minutes + 10
+    }
+  }
+
+  if held > 0 { event.appliances.push(cabinet(held)) }
+  rng.shuffle(edit event.dishes)
+  event
+}
+
+test "the search finds a timetable in tight kitchens that are known to have one" {
+  var missed = List<Int>()
+  for seed in 0..500 {
+    if search(planted_dinner(seed)).trays_left_out() > 0 { missed.push(seed) }
+  }
+
+  expect missed == []
+}
