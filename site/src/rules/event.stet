@@ -104,3 +104,18 @@ pub fn Event.cabinets(self) -> List<Size> {
 pub fn Event.cabinet_shelves(self) -> Int {
   @appliances.sum(appliance => if appliance.is_oven() { 0 } else { appliance.shelves })
 }
+
+// The crew can't come before noon if a course is after midnight, since that course would then be
+// read as one in the morning.
+pub fn Event.earliest_arrival(self) -> ClockTime {
+  if @courses.any(course => @minute_of(course.time) != course.time) { noon } else { 0 }
+}
+
+pub fn Event.dish_positions(self) -> List<Size> {
+  List.filled_by(@dishes.size, position => Size(position))
+}
+
+pub fn Event.without_dish(take self, position: Size) -> Event {
+  _ = @dishes.remove(position)
+  self
+}

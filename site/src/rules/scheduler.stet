@@ -39,9 +39,12 @@ pub fn search(event: Event) -> Attempt {
   best
 }
 
+pub fn shortfall(event: Event) -> Int { search(event).trays_left_out() }
+
+pub fn fits(event: Event) -> Bool { shortfall(event) == 0 }
+
 fn fussiest_first(event: Event) -> Strategy {
-  var order = List.filled_by(event.dishes.size, position => Size(position))
-  order.sort_by(position => event.dishes[position].recipe.hold_limit)
+  order = event.dish_positions().sorted_by(position => event.dishes[position].recipe.hold_limit)
   Strategy { order, reluctance: List.filled(order.size, List.filled(event.appliances.size, 0)) }
 }
 

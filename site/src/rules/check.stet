@@ -1,0 +1,20 @@
+// The kitchen check: the scheduler proposes a timetable, and it counts only if it's sound.
+import ./event { Event }
+import ./jam { Jam }
+import ./scheduler
+import ./timetable { Tray, is_sound }
+
+pub type Verdict = no_dishes | fits(List<Tray>) | jammed(Jam)
+
+pub fn check(event: Event) -> Verdict {
+  claim if result is :fits(trays) { is_sound(event, trays) }
+  claim (result is :no_dishes) == event.dishes.is_empty()
+
+  if event.dishes.is_empty() { return :no_dishes }
+  closest = scheduler.search(event)
+  if closest.trays_left_out() > 0 { return :jammed(jam.explain(event, closest)) }
+
+  trays = closest.board.trays(event)
+  if not is_sound(event, trays) { panic("the scheduler broke a rule of the timetable") }
+  :fits(trays)
+}

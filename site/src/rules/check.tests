@@ -1,0 +1,57 @@
+import ./fixtures { at, cabinet, dinner, dish, oven, random_dinner }
+import ./jam { Cause }
+
+fn blame(event: Event) -> (Text, Cause) {
+  :jammed(found) = check(event) else panic("it should jam")
+  (event.dishes[found.dish].recipe.name, found.cause)
+}
+
+test "an empty menu is neither accepted nor jammed" {
+  expect check(dinner([], [oven(2)])) == :no_dishes
+}
+
+test "a dish that can't be heated at all is blamed, however small" {
+  menu = [dish("Pie", 9), dish("Pizza", 1, coolest: 260, hottest: 280)]
+  expect blame(dinner(menu, [oven(2)])) == ("Pizza", :too_hot)
+  expect blame(dinner(menu, [cabinet(2)])) == ("Pie", :no_oven)
+  expect blame(dinner([dish("Pie", 9), dish("Ham", 1, minutes: 151)], [oven(2)]))
+    == ("Ham", :too_soon)
+  expect check(dinner([dish("Ham", 1, minutes: 150)], [oven(2)])) is :fits(_)
+}
+
+test "a course that's served before the crew arrives is too soon" {
+  expect blame(Event { ..dinner([dish("Pie", 1)], [oven(2)]), arrival: at(20) })
+    == ("Pie", :too_soon)
+}
+
+test "a dish that crowds out the others is blamed, though all of its own trays fit" {
+  roast = dish("Roast", 3, coolest: 230, hottest: 230, hold: 0)
+  menu = [dish("Pie", 1, hold: 5), roast, dish("Bake", 1, hold: 5)]
+  expect blame(dinner(menu, [oven(6)])) == ("Roast", :temperature([0, 2]))
+}
+
+test "a second round is stopped by the cabinets, the clock or the hold limit" {
+  expect blame(dinner([dish("Pie", 4)], [oven(2), cabinet(1)])) == ("Pie", :nowhere_warm)
+  late = Event { ..dinner([dish("Pie", 4)], [oven(2), cabinet(2)]), arrival: at(17, 31) }
+  expect blame(late) == ("Pie", :late_start)
+  expect blame(dinner([dish("Pie", 4, hold: 29)], [oven(2), cabinet(2)])) == ("Pie", :no_shelves)
+}
+
+test "a late snack is heated after midnight" {
+  var party = dinner([dish("Rolls", 1)], [oven(2)])
+  party.courses[0].time = at(0, 15)
+  expect check(party) is :fits([Tray { in_at: 1425, out_at: 1455, .. }])
+}
+
+test "the check accounts for every tray on a busy evening" (seed: u32) {
+  event = random_dinner(seed)
+  match check(event) {
+    :fits(trays) => expect trays.size == event.total_trays()
+    :jammed(found) => expect found.placed.size + found.left_out.sum() == event.total_trays()
+    :no_dishes => panic("there's always a dish")
+  }
+}
+
+test "the check gives a verdict for anything that the form can hold" (event: Event) {
+  expect (check(event) is :no_dishes) == event.dishes.is_empty()
+}

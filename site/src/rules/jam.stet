@@ -1,0 +1,96 @@
+// Works out which dish is causing a jam, and why, by asking what would happen without it.
+import ./event { Appliance, Event, Minute }
+import ./scheduler { Attempt, fits, shortfall }
+import ./timetable { Tray }
+
+pub type Cause =
+  | no_oven
+  | too_hot                  // No oven reaches the dish's temperature.
+  | too_soon                 // It's served before even one tray could be hot.
+  | temperature(List<Size>)  // It's hard to place at its temperature. These dishes can't join it.
+  | nowhere_warm             // Earlier rounds would fit the ovens, but not the cabinets.
+  | late_start               // There isn't time for all the rounds.
+  | no_shelves               // The ovens are full for as long as it can be held.
+
+// `placed` and `left_out` are from the attempt that came closest.
+pub data Jam { dish: Size, cause: Cause, placed: List<Tray>, left_out: List<Size> }
+
+pub fn explain(event: Event, closest: Attempt) -> Jam {
+  dish = culprit(event, closest.left_out)
+  cause = obstacle(event, dish) else bottleneck(event, dish, closest.trays_left_out())
+  Jam { dish, cause, placed: closest.board.trays(event), left_out: closest.left_out }
+}
+
+// A dish that can't be heated at all comes first. Next is one that the rest of the menu fits
+// without, even if it's others that it has crowded out. Failing that, it's the worst affected.
+fn culprit(event: Event, left_out: [Size]) -> Size {
+  suspects = event.dish_positions().sorted_by(position => -left_out[position])
+  if suspects.first_where(dish => obstacle(event, dish) is not none) is some(dish) { return dish }
+  suspects.first_where(dish => fits(event.without_dish(dish))) else suspects[0]
+}
+
+// What would stop this dish even if it were the only one.
+fn obstacle(event: Event, position: Size) -> Cause? {
+  dish = event.dishes[position]
+  if not event.appliances.any(appliance => appliance.is_oven()) { return :no_oven }
+  if not event.appliances.any(appliance => appliance.reaches(dish.recipe.coolest)) {
+    return :too_hot
+  }
+
+  if event.ovens_ready() + dish.recipe.heating_minutes > event.serving_time(dish) {
+    return :too_soon
+  }
+
+  none
+}
+
+// Lifts one limit at a time, and blames the one that lets the most trays in.
+fn bottleneck(event: Event, dish: Size, trays_left_out: Int) -> Cause {
+  trials: List<(Cause, Int)> = [
+    (:no_shelves, trays_left_out),
+    (:temperature(rivals(event, dish)), shortfall(at_any_temperature(event, dish))),
+    (:nowhere_warm, shortfall(with_ample_cabinets(event))),
+    (:late_start, shortfall(with_early_start(event))),
+  ]
+
+  best = trials.min_by(trial => trial.1) else panic("there are trials")
+  best.0
+}
+
+fn at_any_temperature(take event: Event, dish: Size) -> Event {
+  event.dishes[dish].recipe.coolest = 50
+  event.dishes[dish].recipe.hottest = 300
+  event
+}
+
+fn with_ample_cabinets(take event: Event) -> Event {
+  ample = Appliance { name: "Cabinet", kind: :cabinet, shelves: 40 }
+  event.appliances.grow_by(event.total_trays().ceil_div(ample.shelves), ample)
+  event
+}
+
+fn with_early_start(take event: Event) -> Event {
+  event.arrival = event.earliest_arrival()
+  event.allowances.setup = 0
+  event
+}
+
+// The dishes that might want an oven when this one does, and have no setting in common with it.
+fn rivals(event: Event, position: Size) -> List<Size> {
+  recipe = event.dishes[position].recipe
+  (from, to) = heating_window(event, position)
+  event.dish_positions().filter(other => {
+    theirs = event.dishes[other].recipe
+    (other_from, other_to) = heating_window(event, other)
+    are_apart = theirs.hottest < recipe.coolest or recipe.hottest < theirs.coolest
+    are_apart and other_from < to and from < other_to
+  })
+}
+
+// From the earliest that a tray of this dish could go in, to when it's served.
+pub fn heating_window(event: Event, position: Size) -> (Minute, Minute) {
+  dish = event.dishes[position]
+  served_at = event.serving_time(dish)
+  earliest = served_at - dish.recipe.hold_limit - dish.recipe.heating_minutes
+  (max(event.ovens_ready(), earliest), served_at)
+}
