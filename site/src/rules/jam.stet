@@ -26,7 +26,7 @@ pub fn explain(event: Event, closest: Attempt) -> Jam {
 fn culprit(event: Event, left_out: [Size]) -> Size {
   suspects = event.dish_positions().sorted_by(position => -left_out[position])
   if suspects.first_where(dish => obstacle(event, dish) is not none) is some(dish) { return dish }
-  suspects.first_where(dish => fits(event.without_dish(dish))) else suspects[0]
+  suspects.first_where(dish => fits((copy event).without_dish(dish))) else suspects[0]
 }
 
 // What would stop this dish even if it were the only one.

@@ -1,0 +1,51 @@
+// An order, and the only ways in which it can be confirmed or changed.
+import json { Json }
+import time
+import ./check { check }
+import ./event { Event, Guests }
+import ./timetable { Tray, is_sound }
+
+// These make no difference in the kitchen, so they can change without reopening the check.
+pub data Details { title: Text = "", venue: Text = "", date: time.Date? = none }
+
+// A reopened order remembers how many guests it was last confirmed for.
+pub type Status = draft | confirmed(trays: List<Tray>) | reopened(guests: Guests)
+
+pub type Order { pub details: Details, pub readonly event: Event, pub readonly status: Status }
+  // A confirmed order's timetable is sound for the guests, menu and kitchen that it has now.
+  claim if @status is :confirmed(trays) { is_sound(@event, trays) }
+
+pub Order is Json
+
+pub fn Order.new(take details: Details, take event: Event) -> Order {
+  claim result.status is :draft and result.event == event
+
+  Order { details, event, status: :draft }
+}
+
+pub fn Order.is_confirmed(self) -> Bool { @status is :confirmed(_) }
+
+// Returns false, and changes nothing, unless the kitchen check passes.
+pub fn Order.confirm(edit self) -> Bool {
+  claim result == (check(old @event) is :fits(_))
+  claim if result { @is_confirmed() } else { identical(self, old self) }
+  claim @event == old @event
+
+  :fits(trays) = check(@event) else return false
+  @status = :confirmed(trays)
+  true
+}
+
+pub fn Order.revise(edit self, take event: Event) {
+  claim @event == event and @details == old @details
+
+  // Changing the guest count reopens the check, even if the same trays would still do.
+  claim if event.guests != old @event.guests { not @is_confirmed() }
+
+  // So does any other change, and only a change.
+  claim @is_confirmed() == (old @is_confirmed() and event == old @event)
+
+  if event == @event { return }
+  if @is_confirmed() { @status = :reopened(@event.guests) }
+  @event = event
+}

@@ -1,0 +1,33 @@
+import ./fixtures { dinner, dish, oven }
+
+fn confirmed_order() -> Order {
+  var order = Order(Details {}, dinner([dish("Pie", 2)], [oven(2)]))
+  expect order.confirm()
+  order
+}
+
+test "a jammed order or an empty one can't be confirmed" {
+  var jammed = Order(Details {}, dinner([dish("Pie", 3)], [oven(2)]))
+  var empty = Order(Details {}, dinner([], [oven(2)]))
+  expect not jammed.confirm() and not empty.confirm()
+  expect jammed.status == :draft
+}
+
+test "one guest fewer reopens the check, and putting them back doesn't close it" {
+  var order = confirmed_order()
+  order.revise(Event { ..order.event, guests: 99 })
+  expect order.status == :reopened(100)
+  order.revise(Event { ..order.event, guests: 100 })
+  expect order.status == :reopened(100)
+  expect order.confirm()
+}
+
+test "a confirmed order is saved and read back" {
+  expect json.try_decode<Order>(json.encode(confirmed_order())) == confirmed_order()
+}
+
+test "a saved order whose timetable overfills the oven isn't read" {
+  saved = json.encode(confirmed_order())
+  expect saved.contains(`"shelves":2`)
+  expect json.try_decode<Order>(saved.replace(`"shelves":2`, `"shelves":1`)) is none
+}
