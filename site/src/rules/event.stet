@@ -91,15 +91,16 @@ pub fn Event.serving_time(self, dish: Dish) -> Minute {
   @minute_of(@courses[dish.course].time)
 }
 
-// The positions of the warming cabinets among the appliances.
-pub fn Event.cabinets(self) -> List<Size> {
-  var positions = List<Size>()
-  for position, appliance in @appliances {
-    if not appliance.is_oven() { positions.push(position) }
-  }
-
-  positions
+// These give positions among the appliances.
+pub fn Event.ovens(self) -> List<Size> {
+  positions(@appliances.size).filter(position => @appliances[position].is_oven())
 }
+
+pub fn Event.cabinets(self) -> List<Size> {
+  positions(@appliances.size).filter(position => not @appliances[position].is_oven())
+}
+
+fn positions(count: Size) -> List<Size> { List.filled_by(count, position => Size(position)) }
 
 pub fn Event.cabinet_shelves(self) -> Int {
   @appliances.sum(appliance => if appliance.is_oven() { 0 } else { appliance.shelves })
@@ -111,11 +112,14 @@ pub fn Event.earliest_arrival(self) -> ClockTime {
   if @courses.any(course => @minute_of(course.time) != course.time) { noon } else { 0 }
 }
 
-pub fn Event.dish_positions(self) -> List<Size> {
-  List.filled_by(@dishes.size, position => Size(position))
-}
+pub fn Event.dish_positions(self) -> List<Size> { positions(@dishes.size) }
 
 pub fn Event.without_dish(take self, position: Size) -> Event {
   _ = @dishes.remove(position)
   self
+}
+
+pub fn Event.course_name(self, position: Size) -> Text {
+  name = @courses[position].name
+  if name.is_blank() { "Course {position + 1}" } else { name }
 }

@@ -15,33 +15,41 @@ const plain_attempts = 4
 // tie up them all.
 type Strategy { order: List<Size>, reluctance: List<List<Int>> }
 
-// `left_out` has, for each dish, how many of its trays found no place.
-pub data Attempt { board: Board, left_out: List<Size> }
+// `left_out` has, for each dish, how many of its trays found no place. `waiting` adds up the
+// minutes for which each of the other trays is held.
+pub data Attempt { board: Board, left_out: List<Size>, waiting: Int }
 
 pub fn Attempt.trays_left_out(self) -> Int { @left_out.sum() }
 
-// Returns the first attempt that places every tray, or else the one that came closest.
-pub fn search(event: Event) -> Attempt {
+fn Attempt.rank(self) -> (Int, Int) { (@trays_left_out(), @waiting) }
+
+// Returns the attempt that leaves out the fewest trays, and of those, holds food the least.
+pub fn search(event: Event) -> Attempt { search_until(event, best => best.rank() == (0, 0)) }
+
+// This makes the same attempts as `search`, but saves time by stopping at the first that fits.
+pub fn shortfall(event: Event) -> Int {
+  search_until(event, best => best.trays_left_out() == 0).trays_left_out()
+}
+
+pub fn fits(event: Event) -> Bool { shortfall(event) == 0 }
+
+fn search_until(event: Event, is_good_enough: fn(Attempt) -> Bool) -> Attempt {
   var rng = random.new(1), strategy = fussiest_first(event)
   var latest = attempt(event, strategy)
   var best = copy latest
 
   for round in 1..max_attempts {
-    if best.trays_left_out() == 0 { break }
+    if is_good_enough(best) { break }
     if round >= plain_attempts { strategy.shake(round, edit rng) }
 
     // Whatever was left out gets the first pick next time.
     strategy.order.sort_by(position => latest.left_out[position] == 0)
     latest = attempt(event, strategy)
-    if latest.trays_left_out() < best.trays_left_out() { best = latest }
+    if latest.rank() < best.rank() { best = latest }
   }
 
   best
 }
-
-pub fn shortfall(event: Event) -> Int { search(event).trays_left_out() }
-
-pub fn fits(event: Event) -> Bool { shortfall(event) == 0 }
 
 fn fussiest_first(event: Event) -> Strategy {
   order = event.dish_positions().sorted_by(position => event.dishes[position].recipe.hold_limit)
@@ -56,7 +64,7 @@ fn Strategy.shake(edit self, round: Int, edit rng: random.Rng) {
 }
 
 fn attempt(event: Event, strategy: Strategy) -> Attempt {
-  var board = Board(event)
+  var board = Board(event), waiting = 0
   var left_out = event.dishes.map(dish => dish.trays(event.guests))
 
   for position in strategy.order {
@@ -65,10 +73,11 @@ fn attempt(event: Event, strategy: Strategy) -> Attempt {
       load = best_load(board, event, position, left_out[position], reluctance) else break
       board.add(event, load)
       left_out[position] -= load.trays
+      waiting += load.trays * (event.serving_time(event.dishes[position]) - load.out_at)
     }
   }
 
-  Attempt { board, left_out }
+  Attempt { board, left_out, waiting }
 }
 
 fn best_load(board: Board, event: Event, position: Size, wanted: Size, reluctance: [Int]) -> Load? {

@@ -46,6 +46,7 @@ test "whatever is placed keeps the rules, even when some trays are left out" (se
   trays = found.board.trays(event)
 
   expect is_safe(event, trays)
+  expect shortfall(event) == found.trays_left_out()
   expect trays.size + found.trays_left_out() == event.total_trays()
   expect is_sound(event, trays) == (found.trays_left_out() == 0)
 }
@@ -84,7 +85,7 @@ fn planted_dinner(seed: Int) -> Event {
 test "the search finds a timetable in tight kitchens that are known to have one" {
   var missed = List<Int>()
   for seed in 0..500 {
-    if search(planted_dinner(seed)).trays_left_out() > 0 { missed.push(seed) }
+    if not fits(planted_dinner(seed)) { missed.push(seed) }
   }
 
   expect missed == []

@@ -1,0 +1,92 @@
+// Turns a timetable into the rows and blocks of the timeline.
+import ../rules/event { Event }
+import ../rules/timetable { Tray }
+
+// The stretch of the day that's drawn.
+pub data Span { from: Int, to: Int } where from < to
+
+// Trays of one dish that spend the same time on neighboring shelves, from `shelf` down. `degrees`
+// is none in a cabinet.
+pub data Block {
+  dish: Size,
+  from: Int,
+  to: Int,
+  shelf: Size,
+  trays: Size = 1,
+  degrees: Int? = none,
+}
+
+pub data Serving { minute: Int, names: List<Text> }
+
+const margin_minutes = 10
+
+// It starts a little before the first tray or course, since an early crew would otherwise squeeze
+// the part that matters into a corner.
+pub fn span(event: Event, trays: [Tray]) -> Span {
+  served = event.dishes.map(dish => Int(event.serving_time(dish)))
+  first = (served + trays.map(tray => Int(tray.in_at))).min() else event.ovens_ready()
+  last = served.max() else first
+  Span { from: first - 2 * margin_minutes, to: last + margin_minutes }
+}
+
+// How far across the chart a minute is, from 0 to 100.
+pub fn Span.percent(self, minute: Int) -> F64 {
+  F64(minute.clamp(@from, @to) - @from) * 100.0 / F64(@to - @from)
+}
+
+pub fn Span.ticks(self) -> List<Int> {
+  step = [15, 30, 60, 120].first_where(minutes => (@to - @from) / minutes <= 8) else 240
+
+  var ticks = List<Int>()
+  for tick in @from.ceil_div(step)..@to.ceil_div(step) { ticks.push(tick * step) }
+  ticks
+}
+
+pub fn blocks_in(event: Event, trays: [Tray], appliance: Size) -> List<Block> {
+  var singles = trays.filter_map(tray => stay_in(event, tray, appliance))
+  singles.sort_by(single => (single.from, single.dish, single.shelf))
+
+  var blocks = List<Block>()
+  for single in singles {
+    if blocks.last() is some(above) and above.is_continued_by(single) {
+      blocks[blocks.size - 1].trays += 1
+    } else {
+      blocks.push(single)
+    }
+  }
+
+  blocks
+}
+
+fn stay_in(event: Event, tray: Tray, appliance: Size) -> Block? {
+  dish = tray.dish
+  if tray.oven.appliance == appliance {
+    return Block {
+      dish,
+      from: tray.in_at,
+      to: tray.out_at,
+      shelf: tray.oven.shelf,
+      degrees: tray.degrees,
+    }
+  }
+
+  spot = try tray.cabinet
+  if spot.appliance != appliance { return none }
+  Block { dish, from: tray.out_at, to: tray.serving_time(event), shelf: spot.shelf }
+}
+
+fn Block.is_continued_by(self, next: Block) -> Bool {
+  next.dish == @dish and next.from == @from and next.shelf == @shelf + @trays
+}
+
+// The times at which hot food is served, in order, with the courses that are served then.
+pub fn servings(event: Event) -> List<Serving> {
+  var names = Map<Int, List<Text>>()
+  for position, course in event.courses {
+    if event.dishes.any(dish => dish.course == position) {
+      names.get_or_insert(event.minute_of(course.time), []).push(event.course_name(position))
+    }
+  }
+
+  names.map((minute, together) => Serving { minute, names: together }).sorted_by(it => it.minute)
+}

@@ -1,0 +1,39 @@
+// Explains a jam in a cook's words.
+import locale
+import ../rules/event { Event }
+import ../rules/jam { Jam }
+import ./words
+
+pub fn cause(event: Event, jam: Jam) -> Text {
+  dish = event.dishes[jam.dish]
+  recipe = dish.recipe
+  served = words.clock(event.serving_time(dish))
+  ready = words.clock(event.ovens_ready())
+
+  match jam.cause {
+    :no_oven => "This kitchen has no oven to heat it in."
+    :too_hot => "It needs at least {recipe.coolest} °C, and no oven here gets that hot."
+    :too_soon => {
+      heating = words.minutes(recipe.heating_minutes)
+      "It takes {heating} and is served at {served}, but the ovens aren’t ready until {ready}."
+    }
+    :temperature([]) =>
+      "It needs {words.temperatures(recipe)}, and too few shelves are free at that heat."
+    :temperature(rivals) => {
+      names =
+        locale.list(rivals.map(rival => event.dishes[rival].recipe.name), list_type: :disjunction)
+      "It needs {words.temperatures(recipe)}, so it can’t share an oven with {names}."
+    }
+    :nowhere_warm => "Some trays would have to be heated early, and there’s no cabinet shelf left to keep them warm."
+    :late_start => "There isn’t time for every round of trays between {ready}, when the ovens are ready, and {served}."
+    :no_shelves => "It can be held for only {words.minutes(recipe.hold_limit)}, and there aren’t enough oven shelves that close to {served}."
+  }
+}
+
+pub fn left_out(event: Event, jam: Jam) -> Text {
+  parts = event.dish_positions()
+    .filter(dish => jam.left_out[dish] > 0)
+    .map(dish => "{words.trays(jam.left_out[dish])} of {event.dishes[dish].recipe.name}")
+
+  "The closest timetable leaves out {locale.list(parts)}."
+}

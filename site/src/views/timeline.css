@@ -1,0 +1,81 @@
+.scroller { overflow-x: auto }
+
+.timeline {
+  --names: 6.5rem;
+  --row: 1.25rem;
+  position: relative;
+  display: grid;
+  gap: 0.6rem;
+  min-width: 38rem;
+  padding: 2rem 0 1.6rem;
+  print-color-adjust: exact;
+}
+
+.backdrop { position: absolute; inset: 1.5rem 0 1.3rem var(--names) }
+.backdrop > div { position: absolute; top: 0; bottom: 0 }
+.backdrop span { position: absolute; font-size: 0.72rem; white-space: nowrap }
+
+.setup { background: repeating-linear-gradient(135deg, var(--border) 0 1px, transparent 1px 7px) }
+.tick { border-left: 1px solid var(--border) }
+.tick span { top: calc(100% + 0.2rem); translate: -50%; color: var(--muted-foreground) }
+.serving { z-index: 1; border-left: 2px solid var(--foreground); pointer-events: none }
+
+.serving span {
+  right: 0;
+  bottom: 100%;
+  padding: 0.1rem 0.5rem;
+  border-radius: 6px 6px 0 6px;
+  background: var(--foreground);
+  color: var(--sheet);
+  font-weight: 600;
+}
+
+.lane { display: grid; grid-template-columns: var(--names) minmax(0, 1fr); break-inside: avoid }
+.name { padding-right: 0.5rem; font-size: 0.82rem; line-height: 1.25; overflow-wrap: anywhere }
+.name strong { display: block }
+
+.shelves {
+  --shelves: 1;
+  --shelf: 0;
+  --wash: color-mix(in srgb, var(--foreground) 5%, transparent);
+  position: relative;
+  height: calc(var(--shelves) * var(--row));
+  background: linear-gradient(var(--wash) calc(100% - 2px), transparent 0) 0 0 / 100% var(--row);
+}
+
+.block {
+  position: absolute;
+  top: calc(var(--shelf) * var(--row));
+  height: calc(var(--shelves) * var(--row) - 2px);
+  overflow: hidden;
+  padding: 0.15rem 0.25rem;
+  border-radius: 5px;
+  background: oklch(var(--dish-fill) var(--hue));
+  box-shadow: inset 0 0 0 1px oklch(0.64 0.12 var(--hue));
+  color: oklch(var(--dish-ink) var(--hue));
+  font-size: 0.7rem;
+  line-height: 1.15;
+}
+
+.block > * { display: block; overflow: hidden; text-overflow: ellipsis }
+.block.single { text-overflow: ellipsis; white-space: nowrap }
+.block.single > * { display: inline }
+.block.single span { margin-left: 0.25rem }
+.block.holding { background: oklch(var(--dish-wash) var(--hue)) }
+
+.left-out { color: var(--bad) }
+.left-out .shelves { background: none }
+
+.left-out .block {
+  outline: 1.5px dashed var(--bad);
+  outline-offset: -1px;
+  background: var(--bad-wash);
+  box-shadow: none;
+  color: var(--bad);
+}
+
+.legend { display: flex; flex-wrap: wrap; gap: 0.25rem 1rem; margin: 0; padding: 0; font-size: 0.8rem; list-style: none }
+.legend li { display: flex; align-items: center; gap: 0.4rem; margin: 0 }
+
+/* Paper can't scroll. */
+@media print { .timeline { min-width: 0 } }

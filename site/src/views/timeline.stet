@@ -1,0 +1,108 @@
+// The timetable as a chart, with a row for each shelf and a block for each load of trays.
+import ../rules/event { Event }
+import ../rules/jam { heating_window }
+import ../rules/timetable { Tray }
+import ./chart { Block, Span }
+import ./colors
+import ./words
+
+// `left_out` has a count for each dish, or is empty if everything fits.
+pub view Timeline(event: Event, trays: [Tray], left_out: [Size] = []) {
+  live span = chart.span(event, trays)
+
+  <div class="scroller" tabindex="0" role="group" aria-label="Timeline of the shelves">
+    <div class="timeline">
+      <Backdrop event={event} span={@span}/>
+      for dish, count in left_out if count > 0 key dish {
+        <LeftOut event={event} dish={dish} count={count} span={@span}/>
+      }
+      for position in event.ovens() + event.cabinets() {
+        <Lane event={event} trays={trays} position={position} span={@span}/>
+      }
+    </div>
+  </div>
+  <ul class="legend" aria-label="Colors of the dishes">
+    for position, dish in event.dishes key position {
+      <li><span class="swatch" style.--hue={colors.hue(position)}></span>{dish.recipe.name}</li>
+    }
+  </ul>
+}
+
+// The clock, the time before the ovens are ready, and a line for each serving.
+view Backdrop(event: Event, span: Span) {
+  <div class="backdrop">
+    <div
+      class="setup"
+      style.width="{span.percent(event.ovens_ready())}%"
+      title="Before the ovens are ready"
+    ></div>
+    for tick in span.ticks() {
+      <div class="tick" style.left="{span.percent(tick)}%"><span>{words.clock(tick)}</span></div>
+    }
+    for serving in chart.servings(event) key serving.minute {
+      <div class="serving" style.left="{span.percent(serving.minute)}%">
+        <span title={words.clock(serving.minute)}>{serving.names.join(" & ")}</span>
+      </div>
+    }
+  </div>
+}
+
+view Lane(event: Event, trays: [Tray], position: Size, span: Span) {
+  appliance = event.appliances.get(position) else return
+
+  <div class="lane" role="group" aria-label={appliance.name}>
+    <div class="name">
+      <strong>{appliance.name}</strong>
+      if appliance.rent is not none { <span class="badge primary">"Rented"</span> }
+    </div>
+    <div class="shelves" style.--shelves={appliance.shelves}>
+      for block in chart.blocks_in(event, trays, position) key (block.from, block.shelf) {
+        <TrayBlock name={event.dishes[block.dish].recipe.name} block={block} span={span}/>
+      }
+    </div>
+  </div>
+}
+
+view TrayBlock(name: Str, block: Block, span: Span) {
+  state = if block.degrees is some(degrees) { "at {degrees} °C" } else { "kept warm" }
+  times = "{words.clock(block.from)} to {words.clock(block.to)}"
+  description = "{words.trays(block.trays)} of {name} {state}, {times}"
+
+  <div
+    class="block"
+    class.holding={block.degrees is none}
+    class.single={block.trays == 1}
+    role="img"
+    aria-label={description}
+    data-tip={description}
+    style.--hue={colors.hue(block.dish)}
+    style.--shelf={block.shelf}
+    style.--shelves={block.trays}
+    style.left="{span.percent(block.from)}%"
+    style.width="{span.percent(block.to) - span.percent(block.from)}%"
+  >
+    <b>
+      if block.degrees is some(degrees) { "{degrees}°" } else { "Warm" }
+    </b>
+    <span>{name}</span>
+  </div>
+}
+
+// The block covers all the time in which these trays could have been heated.
+view LeftOut(event: Event, dish: Size, count: Size, span: Span) {
+  name = (event.dishes.get(dish) else return).recipe.name
+  (from, to) = heating_window(event, dish)
+
+  <div class="lane left-out">
+    <div class="name"><strong>"No room"</strong></div>
+    <div class="shelves">
+      <div
+        class="block single"
+        style.right="{100.0 - span.percent(to)}%"
+        style.min-width="{span.percent(to) - span.percent(min(from, to))}%"
+      >
+        <b>"{words.trays(count)} of {name}"</b>
+      </div>
+    </div>
+  </div>
+}

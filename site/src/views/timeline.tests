@@ -1,0 +1,39 @@
+import test_tabs { css, open_tab }
+import ../steps { fill, labels, read }
+
+with test_tabs
+
+test "the timeline has each load in its oven, and the trays that found no room" {
+  tab = open_tab("/")
+  expect read(tab, ".left-out .block") == ["2 trays of Roast potatoes"]
+  expect labels(tab, `[aria-label="Wall oven"] .block`) == [
+    "4 trays of Arancini at 190 °C, 4:45 PM to 5:00 PM",
+    "4 trays of Lemon chicken at 180 °C, 5:40 PM to 6:15 PM",
+    "4 trays of Roast salmon at 180 °C, 6:15 PM to 6:30 PM",
+    "1 tray of Sticky toffee pudding at 170 °C, 7:05 PM to 7:30 PM",
+  ]
+  expect labels(tab, `[aria-label="Warming cabinet"] .block`) == [
+    "2 trays of Roast potatoes kept warm, 6:10 PM to 6:30 PM",
+    "4 trays of Lemon chicken kept warm, 6:15 PM to 6:30 PM",
+  ]
+  expect read(tab, ".serving") == ["Canapés", "Mains", "Dessert"]
+
+  fill(tab, "Guests", "20")
+  expect read(tab, ".left-out .block") == []
+}
+
+test "a block is drawn over its own minutes and shelves" {
+  tab = open_tab("/")
+  tab.resize(1360, 860)
+  cabinet = tab.bounding_box(css(`[aria-label="Warming cabinet"] .shelves`))
+  chicken = tab.bounding_box(css(".holding", showing: "Lemon chicken"))
+  mains = tab.bounding_box(css(".serving", text: "Mains"))
+  dessert = tab.bounding_box(css(".serving", text: "Dessert"))
+
+  // It ends at the mains, lasts a quarter of the hour to dessert, and has shelves 3 to 6 of 6.
+  expect (chicken.x + chicken.width - mains.x).abs() < 2.0
+  expect (chicken.width * 4.0 - (dessert.x - mains.x)).abs() < 4.0
+  expect (chicken.y - cabinet.y - cabinet.height / 3.0).abs() < 2.0
+  expect (chicken.height - cabinet.height * 2.0 / 3.0).abs() < 3.0
+  expect (tab.bounding_box(css(".tick", showing: "6:30")).x - mains.x).abs() < 2.0
+}

@@ -1,0 +1,46 @@
+// One order: its form on one side, and the kitchen check on the other.
+import locale
+import ../rules/check { check }
+import ../rules/order { Order }
+import ./event_form { EventForm }
+import ./timeline { Timeline }
+import ./verdict { VerdictCard }
+import ./words
+
+pub view Workspace(order: Order) {
+  live event = order.event
+  live verdict = check(@event)
+
+  <title>"{words.title(order.details)} · Kitchen Check"</title>
+  <main class="workspace">
+    <div class="result">
+      <header>
+        <hgroup>
+          <h1>{words.title(order.details)}</h1>
+          <p>{subtitle(order)}</p>
+        </hgroup>
+      </header>
+      <VerdictCard event={@event} verdict={@verdict}/>
+      match @verdict {
+        :no_dishes => {}
+        :fits(trays) => <section class="panel"><Timeline event={@event} trays={trays}/></section>
+        :jammed(jam) => {
+          <section class="panel">
+            <Timeline event={@event} trays={jam.placed} left_out={jam.left_out}/>
+          </section>
+        }
+      }
+    </div>
+    <div class="form screen-only">
+      <EventForm order={order}/>
+    </div>
+  </main>
+}
+
+fn subtitle(order: Order) -> Text {
+  var parts = List<Text>()
+  if not order.details.venue.is_blank() { parts.push(order.details.venue) }
+  if order.details.date is some(day) { parts.push(locale.date(day, :full)) }
+  parts.push(words.guests(order.event.guests))
+  parts.join(" · ")
+}
