@@ -123,3 +123,22 @@ pub fn Event.course_name(self, position: Size) -> Text {
   name = @courses[position].name
   if name.is_blank() { "Course {position + 1}" } else { name }
 }
+
+// A new course is an hour after the last one, or two hours after the crew arrives.
+pub fn Event.add_course(edit self) {
+  previous = @courses.last()?.time else @arrival + 60
+  @courses.push(Course {
+    name: "Course {@courses.size + 1}",
+    time: (previous + 60) % minutes_per_day,
+  })
+}
+
+// The course's dishes go with it, and the others stay with their own courses.
+pub fn Event.remove_course(edit self, position: Size) {
+  @dishes.retain(dish => dish.course != position)
+  for edit dish in @dishes {
+    if dish.course > position { dish.course -= 1 }
+  }
+
+  _ = @courses.remove(position)
+}

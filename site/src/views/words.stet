@@ -35,3 +35,7 @@ pub fn capacity(appliance: Appliance) -> Text {
     :cabinet => "{shelves} · keeps warm"
   }
 }
+
+pub fn heating(recipe: Recipe) -> Text {
+  "{temperatures(recipe)} · {recipe.heating_minutes} min · holds {recipe.hold_limit} min"
+}

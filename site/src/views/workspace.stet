@@ -3,6 +3,7 @@ import locale
 import ../rules/check { check }
 import ../rules/order { Order }
 import ./event_form { EventForm }
+import ./menu_form { MenuForm }
 import ./timeline { Timeline }
 import ./verdict { VerdictCard }
 import ./words
@@ -33,6 +34,7 @@ pub view Workspace(order: Order) {
     </div>
     <div class="form screen-only">
       <EventForm order={order}/>
+      <MenuForm event={@event} blamed={if @verdict is :jammed(jam) { jam.dish } else { none }}/>
     </div>
   </main>
 }

@@ -1,0 +1,67 @@
+// One dish on the menu, and how its portions come out in trays.
+import icons { Icon }
+import ../rules/event { Dish, Guests }
+import ../state/desk
+import ./colors
+import ./words
+
+// Past this many, the little trays are too small to count.
+const max_trays_drawn = 40
+
+pub view DishRow(dish: Dish, position: Size, guests: Guests, is_blamed: Bool) {
+  name = dish.recipe.name
+
+  <div class="dish" class.blamed={is_blamed} style.--hue={colors.hue(position)}>
+    <div class="top">
+      <div class="what">
+        <strong>{name}</strong>
+        if is_blamed { <span class="badge danger">"Jam"</span> }
+        <small class="muted">{words.heating(dish.recipe)}</small>
+      </div>
+      <button
+        class="ghost icon small"
+        aria-label="Remove {name}"
+        data-tip="Take off the menu"
+        on.click={desk.revise(it => _ = it.dishes.remove(position))}
+      >
+        <Icon name={icons.x}/>
+      </button>
+    </div>
+    <div class="amount">
+      <input
+        inputmode="numeric"
+        aria-label="Amount of {name}"
+        value={dish.quantity}
+        on.change={desk.revise(it => it.dishes[position].quantity = value)}
+      />
+      <select
+        aria-label="Unit of {name}"
+        value={dish.unit}
+        on.change={desk.revise(it => it.dishes[position].unit = value)}
+      >
+        <option value="percent">"% of guests"</option>
+        <option value="portions">"portions"</option>
+      </select>
+      <TrayCount dish={dish} guests={guests}/>
+    </div>
+  </div>
+}
+
+view TrayCount(dish: Dish, guests: Guests) {
+  (portions, trays) = (dish.portions(guests), dish.trays(guests))
+  per_tray = dish.recipe.portions_per_tray
+
+  <div class="count">
+    <span class="sum">
+      <strong>"{words.trays(trays)} of {per_tray}"</strong>
+      " for {portions.with_noun("portion", "portions")}"
+    </span>
+    if trays <= max_trays_drawn {
+      <span class="trays" aria-hidden="true">
+        for tray in 0..trays {
+          <i style.--full="{min(per_tray, portions - tray * per_tray) * 100 / per_tray}%"></i>
+        }
+      </span>
+    }
+  </div>
+}
