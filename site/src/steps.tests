@@ -21,3 +21,9 @@ pub fn labels(tab: BrowserTab, selector: Str) -> List<Text> {
     label.replace("\u{202f}", " ")
   })
 }
+
+// Fills in an open dialog's fields, by their labels, and presses Save.
+pub fn save(tab: BrowserTab, entries: [(Str, Str)]) {
+  for (label, text) in entries { tab.type(label, text) }
+  tab.click("Save")
+}

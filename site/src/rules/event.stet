@@ -142,3 +142,19 @@ pub fn Event.remove_course(edit self, position: Size) {
 
   _ = @courses.remove(position)
 }
+
+// Gives an appliance a name that no other has, as in "Hot box 2", so the crew can tell them apart.
+pub fn distinctly_named(take appliance: Appliance, others: [Appliance]) -> Appliance {
+  stem = copy appliance.name
+  var number = 1
+  while others.any(other => other.name == appliance.name) {
+    number += 1
+    appliance.name = "{stem} {number}"
+  }
+
+  appliance
+}
+
+pub fn Event.add_appliance(edit self, appliance: Appliance) {
+  @appliances.push(distinctly_named(appliance, @appliances))
+}

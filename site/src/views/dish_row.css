@@ -10,7 +10,6 @@
 .blamed { background: var(--bad-wash) }
 .top { display: flex; align-items: start }
 .what { flex: 1; min-width: 0; overflow-wrap: anywhere }
-.what .badge { margin-left: 0.5rem }
 .what small { display: block }
 
 .amount { display: flex; flex-wrap: wrap; align-items: center; gap: 0.35rem }

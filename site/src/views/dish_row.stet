@@ -3,21 +3,32 @@ import icons { Icon }
 import ../rules/event { Dish, Guests }
 import ../state/desk
 import ./colors
+import ./recipe_dialog { RecipeDialog }
 import ./words
 
 // Past this many, the little trays are too small to count.
 const max_trays_drawn = 40
 
 pub view DishRow(dish: Dish, position: Size, guests: Guests, is_blamed: Bool) {
+  var is_editing = false
+
   name = dish.recipe.name
 
   <div class="dish" class.blamed={is_blamed} style.--hue={colors.hue(position)}>
     <div class="top">
       <div class="what">
-        <strong>{name}</strong>
+        <strong>"{name} "</strong>
         if is_blamed { <span class="badge danger">"Jam"</span> }
         <small class="muted">{words.heating(dish.recipe)}</small>
       </div>
+      <button
+        class="ghost icon small"
+        aria-label="Edit {name}"
+        data-tip="Edit"
+        on.click={@is_editing = true}
+      >
+        <Icon name={icons.pencil}/>
+      </button>
       <button
         class="ghost icon small"
         aria-label="Remove {name}"
@@ -45,6 +56,14 @@ pub view DishRow(dish: Dish, position: Size, guests: Guests, is_blamed: Bool) {
       <TrayCount dish={dish} guests={guests}/>
     </div>
   </div>
+  if @is_editing {
+    <RecipeDialog
+      recipe={dish.recipe}
+      note="This changes it on this order only."
+      on.save={desk.revise(it => it.dishes[position].recipe = copy value)}
+      on.close={@is_editing = false}
+    />
+  }
 }
 
 view TrayCount(dish: Dish, guests: Guests) {

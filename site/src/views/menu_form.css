@@ -3,6 +3,6 @@
 .heading input:first-child { width: 100%; border-color: transparent; background: none; box-shadow: none; padding-left: 0.3rem; font-size: 1.05rem; font-weight: 650 }
 .heading input:first-child:hover { border-color: var(--border) }
 
-.picker { display: grid; grid-template-columns: minmax(0, 1fr) auto; gap: 0.4rem }
-.picker :global(input) { width: 100%; border-style: dashed }
+.picker { display: flex; gap: 0.4rem }
+.picker :global(input) { flex: 1; min-width: 0; border-style: dashed }
 .choice { display: grid }

@@ -7,6 +7,7 @@ import ../rules/recipe { Recipe }
 import ../state/desk
 import ../state/pantry
 import ./dish_row { DishRow }
+import ./recipe_dialog { RecipeDialog }
 import ./words
 
 // `blamed` is the dish that's causing a jam.
@@ -63,6 +64,7 @@ view CourseForm(event: Event, position: Size, blamed: Size?) {
 
 view DishPicker(course: Size, course_name: Str) {
   var typed = ""
+  var is_creating = false
   live matches = pantry.recipes.filter(recipe => text_search.contains(recipe.name, @typed))
 
   fn add(recipe: Recipe) {
@@ -86,5 +88,18 @@ view DishPicker(course: Size, course_name: Str) {
         </span>
       }
     </combobox.Combobox>
+    <button aria-label="New dish for {course_name}" on.click={@is_creating = true}>"New"</button>
   </div>
+  if @is_creating {
+    <RecipeDialog
+      recipe={none}
+      note="It goes on this order, and into the recipe book."
+      taken={pantry.recipes.map(recipe => recipe.name)}
+      on.save={
+        pantry.add_recipe(value)
+        add(value)
+      }
+      on.close={@is_creating = false}
+    />
+  }
 }

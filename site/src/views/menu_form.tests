@@ -1,5 +1,5 @@
 import test_tabs { css, open_tab }
-import ../steps { fill, finding, read }
+import ../steps { fill, finding, read, save }
 
 with test_tabs
 
@@ -42,7 +42,7 @@ test "a dish is added to its course from the recipe book, and taken off again" {
 test "removing a course leaves the other dishes at their own times" {
   tab = open_tab("/")
   tab.click("Remove Mains")
-  expect read(tab, ".what strong") == ["Arancini", "Sticky toffee pudding"]
+  expect read(tab, ".dish .what strong") == ["Arancini", "Sticky toffee pudding"]
   expect tab.value("Serve Dessert at") == "19:30"
   expect read(tab, ".serving") == ["Canapés", "Dessert"]
   tab.click("Remove Canapés")
@@ -59,4 +59,37 @@ test "a late snack can be served after midnight" {
   fill(tab, "Add a dish to Supper", "rolls")
   expect tab.is_visible("That’s after midnight.")
   expect tab.count(css(`.block[aria-label^="3 trays of Dinner rolls at 180 °C, 11:55"]`)) == 1
+}
+
+test "a new dish can't be saved half filled, back to front, or under a name that's taken" {
+  tab = open_tab("/")
+  tab.click("New dish for Dessert")
+  save(tab, [("Dish", "roast SALMON"), ("Portions in a tray", "50"), ("Minutes to heat", "12")])
+  expect tab.count(css("dialog")) == 1
+  save(tab, [
+    ("Coolest setting, °C", "180"),
+    ("Hottest setting, °C", "170"),
+    ("Hold limit, in minutes", "0"),
+  ])
+  expect read(tab, "dialog [role=alert]") == ["There’s already one with that name."]
+  save(tab, [("Dish", " Churros ")])
+  expect read(tab, "dialog [role=alert]") == ["The coolest setting can’t be above the hottest."]
+  save(tab, [("Hottest setting, °C", "195")])
+  expect read(tab, `[aria-label="Dessert"] .what`)[1] == "Churros 180–195 °C · 12 min · holds 0 min"
+  expect read(tab, `[aria-label="Dessert"] .sum`)[1] == "3 trays of 50 for 120 portions"
+
+  fill(tab, "Add a dish to Canapés", "churros")
+  expect read(tab, `[aria-label="Canapés"] .what strong`) == ["Arancini", "Churros"]
+}
+
+test "a dish that's edited on an order is checked again, and Cancel changes nothing" {
+  tab = open_tab("/")
+  tab.click("Edit Roast potatoes")
+  tab.type("Portions in a tray", "60")
+  tab.click("Cancel")
+  expect finding(tab)[0] == "The jam: Roast potatoes"
+  tab.click("Edit Roast potatoes")
+  expect tab.value("Portions in a tray") == "30"
+  save(tab, [("Portions in a tray", "60")])
+  expect finding(tab)[0] == "It all fits"
 }

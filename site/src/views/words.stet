@@ -39,3 +39,9 @@ pub fn capacity(appliance: Appliance) -> Text {
 pub fn heating(recipe: Recipe) -> Text {
   "{temperatures(recipe)} · {recipe.heating_minutes} min · holds {recipe.hold_limit} min"
 }
+
+pub fn kind(appliance: Appliance) -> Str {
+  if appliance.is_oven() { "oven" } else { "cabinet" }
+}
+
+pub fn money(price: Int) -> Text { "${price.with_commas()}" }

@@ -3,6 +3,7 @@ import locale
 import ../rules/check { check }
 import ../rules/order { Order }
 import ./event_form { EventForm }
+import ./kitchen_form { KitchenForm }
 import ./menu_form { MenuForm }
 import ./timeline { Timeline }
 import ./verdict { VerdictCard }
@@ -35,6 +36,7 @@ pub view Workspace(order: Order) {
     <div class="form screen-only">
       <EventForm order={order}/>
       <MenuForm event={@event} blamed={if @verdict is :jammed(jam) { jam.dish } else { none }}/>
+      <KitchenForm event={@event}/>
     </div>
   </main>
 }

@@ -1,0 +1,54 @@
+import test_tabs { open_tab }
+import ../steps { fill, finding, read, save }
+
+with test_tabs
+
+test "two more cabinet shelves clear the jam, and one doesn't" {
+  tab = open_tab("/")
+  tab.click("Edit Warming cabinet")
+  save(tab, [("Shelves", "7")])
+  expect finding(tab)[2].starts_with("The closest timetable leaves out 1 tray of")
+  tab.click("Add a cabinet")
+  expect tab.value("Called") == "Warming cabinet 2"
+  save(tab, [("Called", "wall oven"), ("Shelves", "1")])
+  expect read(tab, "dialog [role=alert]") == ["There’s already one with that name."]
+  save(tab, [("Called", "Plate warmer")])
+  expect finding(tab)[0] == "It all fits"
+}
+
+test "an oven that's cooler than it claims is found out" {
+  tab = open_tab("/")
+  tab.click("Edit Range oven")
+  save(tab, [("Hottest, °C", "205")])
+  expect finding(tab)[..2]
+    == ["The jam: Roast potatoes", "It needs at least 210 °C, and no oven here gets that hot."]
+  tab.click("Remove Range oven")
+  tab.click("Remove Wall oven")
+  expect finding(tab)[1] == "This kitchen has no oven to heat it in."
+}
+
+test "the same thing rented twice gets two names" {
+  tab = open_tab("/")
+  for _ in 0..2 {
+    tab.click("Rent")
+    tab.click("Rent Hot box")
+  }
+
+  expect read(tab, ".appliance .what")[3..] == [
+    "Hot box Rented, $35 4 shelves · keeps warm",
+    "Hot box 2 Rented, $35 4 shelves · keeps warm",
+  ]
+}
+
+test "each allowance changes the check" {
+  tab = open_tab("/")
+  fill(tab, "On the counter, without a cabinet", "20")
+  expect finding(tab)[0] == "It all fits"
+  expect finding(tab)[1].contains("Heating starts at 4:45 PM")
+
+  // The wall oven now stays at 180 °C all evening, so the arancini take two rounds in the range.
+  fill(tab, "For an oven to change temperature", "180")
+  expect finding(tab)[1].contains("Heating starts at 4:30 PM")
+  fill(tab, "To unload and preheat", "80")
+  expect finding(tab)[1].ends_with("the ovens aren’t ready until 4:50 PM.")
+}
