@@ -158,3 +158,8 @@ pub fn distinctly_named(take appliance: Appliance, others: [Appliance]) -> Appli
 pub fn Event.add_appliance(edit self, appliance: Appliance) {
   @appliances.push(distinctly_named(appliance, @appliances))
 }
+
+pub fn Event.without_appliance(take self, position: Size) -> Event {
+  _ = @appliances.remove(position)
+  self
+}

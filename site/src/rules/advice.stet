@@ -1,0 +1,106 @@
+// Ways out of a jam, and how much room there is when there's no jam.
+import ./event { Appliance, ClockTime, Event, Guests, max_guests, minutes_per_day }
+import ./renting
+import ./scheduler { fits }
+
+const earlier_steps = [5, 10, 15, 30, 45, 60, 90, 120, 180]
+const later_steps = [5, 10, 15, 20, 30, 45, 60]
+
+pub type Fix =
+  | rent(List<Appliance>)
+  | arrive(ClockTime)
+  | delay(course: Size, minutes: Int)  // The courses that follow move with it.
+  | drop(dish: Size)
+  | seat(Guests)
+
+pub fn Fix.applied_to(self, take event: Event) -> Event {
+  match self {
+    :rent(items) => renting.with_rented(event, items)
+    :arrive(arrival) => Event { ..event, arrival }
+    :delay(course, minutes) => delayed(event, course, minutes)
+    :drop(dish) => event.without_dish(dish)
+    :seat(guests) => Event { ..event, guests }
+  }
+}
+
+fn Fix.clears(self, event: Event) -> Bool { fits(@applied_to(copy event)) }
+
+fn delayed(take event: Event, course: Size, minutes: Int) -> Event {
+  from = event.minute_of(event.courses[course].time)
+  for position in 0..event.courses.size {
+    time = event.courses[position].time
+    if event.minute_of(time) >= from {
+      event.courses[position].time = (time + minutes) % minutes_per_day
+    }
+  }
+
+  event
+}
+
+// Every fix has been tried, and is enough by itself. Those that spare the client come first.
+pub fn fixes(event: Event, blamed: Size, catalog: [Appliance]) -> List<Fix> {
+  ideas: List<Fix?> = [
+    earlier_arrival(event),
+    renting.choose(event, catalog).map(items => Fix.rent(copy items)),
+    later_course(event, event.dishes[blamed].course),
+    fewer_guests(event),
+    if event.dishes.size > 1 { Fix.drop(blamed) } else { none },
+  ]
+
+  ideas.filter_map(idea => idea).filter(fix => fix.clears(event))
+}
+
+// `ladder` goes from the mildest fix to the strongest. If the strongest fails, the rest aren't
+// tried.
+fn mildest(event: Event, ladder: [Fix]) -> Fix? {
+  if not (try ladder.last()).clears(event) { return none }
+  ladder.first_where(fix => fix.clears(event))
+}
+
+fn earlier_arrival(event: Event) -> Fix? {
+  steps = earlier_steps.filter(minutes => event.arrival - minutes >= event.earliest_arrival())
+  mildest(event, steps.map(minutes => Fix.arrive(event.arrival - minutes)))
+}
+
+// It may be the next course that's in the blamed dish's way, so that's tried too.
+fn later_course(event: Event, course: Size) -> Fix? {
+  served_at = event.minute_of(event.courses[course].time)
+  next = event.dishes
+    .filter(dish => event.serving_time(dish) > served_at)
+    .min_by(dish => event.serving_time(dish))
+
+  if next is some(dish) and shortest_delay(event, dish.course) is some(fix) { return fix }
+  shortest_delay(event, course)
+}
+
+fn shortest_delay(event: Event, course: Size) -> Fix? {
+  mildest(event, later_steps.map(minutes => Fix.delay(course, minutes)))
+}
+
+fn fewer_guests(event: Event) -> Fix? {
+  if not Fix.seat(1).clears(event) { return none }
+  :seat(most_guests_between(event, 1, event.guests))
+}
+
+// For an event that fits, this is a guest count that also fits, where one more doesn't.
+pub fn most_guests(event: Event) -> Guests {
+  most_guests_between(event, event.guests, max_guests + 1)
+}
+
+fn most_guests_between(event: Event, fitting: Guests, too_many: Int) -> Guests {
+  var low: Guests = fitting, high = too_many
+  while high - low > 1 {
+    middle = (low + high) / 2
+    if Fix.seat(middle).clears(event) { low = middle } else { high = middle }
+  }
+
+  low
+}
+
+// The dearest rented appliance that the event fits without.
+pub fn needless_rental(event: Event) -> Size? {
+  rented = (event.ovens() + event.cabinets()).filter(it => event.appliances[it].rent is not none)
+  rented
+    .sorted_by(position => -(event.appliances[position].rent else 0))
+    .first_where(position => fits((copy event).without_appliance(position)))
+}

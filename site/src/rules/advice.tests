@@ -1,0 +1,60 @@
+import ./check { check }
+import ./fixtures { at, cabinet, dinner, dish, oven, random_dinner }
+
+const hot_box = Appliance { name: "Hot box", kind: :cabinet, shelves: 2, rent: 30 }
+const small_oven = Appliance { name: "Small oven", kind: :oven(200), shelves: 2, rent: 50 }
+const big_oven = Appliance { name: "Big oven", kind: :oven(260), shelves: 6, rent: 120 }
+const catalog = [big_oven, hot_box, small_oven]
+
+fn rental_for(event: Event) -> List<Text>? {
+  (try renting.choose(event, catalog)).map(item => item.name)
+}
+
+test "the cheapest thing that clears the jam is rented" {
+  expect rental_for(dinner([dish("Pie", 4)], [oven(2)])) == ["Hot box"]
+  expect rental_for(dinner([dish("Pie", 4, hold: 0)], [oven(2)])) == ["Small oven"]
+  expect rental_for(dinner([dish("Pie", 4)], [])) == ["Hot box", "Small oven"]
+  expect rental_for(dinner([dish("Pizza", 1, coolest: 260, hottest: 280)], [oven(2)]))
+    == ["Big oven"]
+  expect rental_for(dinner([dish("Pizza", 1, coolest: 270, hottest: 280)], [oven(2)])) is none
+}
+
+test "a field with no kitchen gets as many ovens as it takes" {
+  expect rental_for(dinner([dish("Pie", 30, hold: 0)], [])) == List.filled(5, "Big oven")
+}
+
+test "a late start is mended by the least change of either time" {
+  late = Event { ..dinner([dish("Pie", 4)], [oven(2), cabinet(2)]), arrival: at(17, 45) }
+  expect fixes(late, 0, []) == [:arrive(at(17, 30)), :delay(0, 15)]
+  expect Fix.delay(0, 15).applied_to(late).courses.map(it => it.time) == [at(19, 15), at(19, 45)]
+}
+
+test "dessert is put back when it needs the oven that the mains are in" {
+  menu = [dish("Pie", 2, hold: 0), dish("Tart", 2, minutes: 40, hold: 0, course: 1)]
+  expect fixes(dinner(menu, [oven(2)]), 0, []) == [:delay(1, 10), :drop(0)]
+}
+
+test "the most guests is the last count before another tray" {
+  var event = dinner([dish("Pie", 100, hold: 0)], [oven(3)])
+  event.dishes[0].unit = :percent
+  event.dishes[0].recipe.portions_per_tray = 12
+  expect fixes(event, 0, []) == [:seat(36)]
+  expect most_guests(Event { ..event, guests: 5 }) == 36
+  expect most_guests(dinner([dish("Pie", 1)], [oven(1)])) == max_guests
+}
+
+test "a rental is needless only if the menu fits without it" {
+  expect needless_rental(dinner([dish("Pie", 4)], [oven(2), hot_box])) is none
+  expect needless_rental(dinner([dish("Pie", 4)], [oven(2), hot_box, big_oven])) == 2
+  expect needless_rental(dinner([dish("Pie", 1)], [oven(2), oven(2)])) is none
+}
+
+test "every fix that's offered passes the kitchen check" {
+  for seed in 0..60 {
+    event = random_dinner(seed)
+    :jammed(jam) = check(event) else continue
+    for fix in fixes(event, jam.dish, catalog) {
+      expect check(fix.applied_to(copy event)) is :fits(_)
+    }
+  }
+}
