@@ -48,7 +48,9 @@ fn best_offer(event: Event, left_out: Int, offers: [List<Appliance>]) -> (List<A
     if still_left < left_out { helpful.push((offer, still_left)) }
   }
 
-  helpful.min_by(((offer, still_left)) => (price(offer) * 100 / (left_out - still_left), still_left))
+  helpful.min_by(
+    ((offer, still_left)) => (price(offer) * 100 / (left_out - still_left), still_left)
+  )
 }
 
 // A later round can make an earlier one's choice needless.

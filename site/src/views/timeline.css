@@ -60,7 +60,6 @@
 .block > * { display: block; overflow: hidden; text-overflow: ellipsis }
 .block.single { text-overflow: ellipsis; white-space: nowrap }
 .block.single > * { display: inline }
-.block.single span { margin-left: 0.25rem }
 .block.holding { background: oklch(var(--dish-wash) var(--hue)) }
 
 .left-out { color: var(--bad) }

@@ -81,9 +81,7 @@ view TrayBlock(name: Str, block: Block, span: Span) {
     style.left="{span.percent(block.from)}%"
     style.width="{span.percent(block.to) - span.percent(block.from)}%"
   >
-    <b>
-      if block.degrees is some(degrees) { "{degrees}°" } else { "Warm" }
-    </b>
+    if block.degrees is some(degrees) { <b>"{degrees}° "</b> }
     <span>{name}</span>
   </div>
 }

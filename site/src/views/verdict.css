@@ -26,3 +26,6 @@
 .finding { display: grid; gap: 0.2rem }
 h2 { font-size: 1.5rem; color: var(--tone); overflow-wrap: anywhere }
 .finding > * { margin: 0 }
+.advice { grid-column: 2 / -1 }
+
+@media (max-width: 600px) { .advice { grid-column: 1 / -1 } }

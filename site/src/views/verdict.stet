@@ -4,6 +4,7 @@ import ../rules/check { Verdict }
 import ../rules/event { Event }
 import ../rules/timetable { Tray }
 import ./jam_words
+import ./ways_out { RoomToSpare, WaysOut }
 import ./words
 
 pub view VerdictCard(event: Event, verdict: Verdict) {
@@ -30,6 +31,13 @@ pub view VerdictCard(event: Event, verdict: Verdict) {
           <p>{jam_words.cause(event, jam)}</p>
           <p>{jam_words.left_out(event, jam)}</p>
         }
+      }
+    </div>
+    <div class="advice">
+      match verdict {
+        :no_dishes => {}
+        :fits(_) => <RoomToSpare event={event}/>
+        :jammed(jam) => <WaysOut event={event} blamed={jam.dish}/>
       }
     </div>
   </section>

@@ -1,0 +1,55 @@
+import test_tabs { open_tab, wait }
+import ../steps { fill, finding, read }
+
+with test_tabs
+
+// At 105 guests the mains are 4, 3, 4 and 3 trays, which is the 14 shelves that the hall has.
+test "each way out of the wedding's jam clears it" {
+  choice = each("Rent 1 × Hot box", "Cater for 105 guests", "Drop Roast potatoes")
+  tab = open_tab("/")
+  wait(1s)
+  expect read(tab, ".fix small")
+    == ["$35, and the menu stays as it is", "15 fewer", "Everything else fits without it"]
+  tab.click(choice)
+  expect finding(tab)[0] == "It all fits"
+}
+
+test "a late crew can come sooner, or serve later" {
+  choice = each("Arrive at 4:15 PM", "Serve Canapés at 5:05 PM")
+  tab = open_tab("/")
+  fill(tab, "Guests", "50")
+  fill(tab, "Crew arrives", "16:20")
+  wait(1s)
+  tab.click(choice)
+  expect finding(tab)[0] == "It all fits"
+}
+
+test "advice for an earlier guest count is never offered" {
+  tab = open_tab("/")
+  wait(1s)
+  expect read(tab, ".fix").size == 3
+  tab.type("Slide the guest count", "280")
+  expect read(tab, ".fix") == []
+}
+
+test "a menu that fits says how much room is left, and what needn't be rented" {
+  tab = open_tab("/")
+  wait(1s)
+  tab.click("Rent 1 × Hot box")
+  fill(tab, "Guests", "100")
+  wait(1s)
+  tab.click("It also fits without renting Hot box. Take it off.")
+  wait(1s)
+  expect read(tab, ".spare") == ["This kitchen would cope with 105 guests, but not 106."]
+  fill(tab, "Guests", "105")
+  wait(1s)
+  expect read(tab, ".spare") == ["It’s tight: one more guest would jam it."]
+}
+
+test "a jam with two separate causes has no one-step fix" {
+  tab = open_tab("/")
+  fill(tab, "Serve Canapés at", "13:00")
+  fill(tab, "Serve Dessert at", "11:00")
+  wait(1s)
+  expect read(tab, ".ways-out")[0].starts_with("No single change")
+}
