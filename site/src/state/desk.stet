@@ -17,3 +17,6 @@ pub fn revise(make_change: fn(edit Event)) {
   make_change(edit event)
   orders.change(@id, it => it.revise(copy event))
 }
+
+// The check is run again here, so nothing is confirmed on the strength of what was last drawn.
+pub fn confirm() { orders.change(@id, it => _ = it.confirm()) }

@@ -3,6 +3,7 @@
   display: grid;
   grid-template-columns: auto minmax(0, 1fr) auto;
   gap: 0 1rem;
+  print-color-adjust: exact;
   padding: 1.1rem 1.2rem;
   border: 1px solid color-mix(in srgb, var(--tone) 35%, transparent);
   border-radius: 14px;
@@ -28,4 +29,11 @@ h2 { font-size: 1.5rem; color: var(--tone); overflow-wrap: anywhere }
 .finding > * { margin: 0 }
 .advice { grid-column: 2 / -1 }
 
-@media (max-width: 600px) { .advice { grid-column: 1 / -1 } }
+.next { align-self: start }
+.reopened { margin: 0 }
+
+@media screen and (max-width: 600px) {
+  .verdict { grid-template-columns: auto minmax(0, 1fr) }
+  .advice, .next { grid-column: 1 / -1 }
+  .next { margin-block: 0.6rem }
+}

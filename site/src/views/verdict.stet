@@ -3,16 +3,17 @@ import icons { Icon }
 import ../rules/check { Verdict }
 import ../rules/event { Event }
 import ../rules/timetable { Tray }
+import ../state/desk
 import ./jam_words
 import ./ways_out { RoomToSpare, WaysOut }
 import ./words
 
-pub view VerdictCard(event: Event, verdict: Verdict) {
+pub view VerdictCard(event: Event, verdict: Verdict, is_confirmed: Bool) {
   <section class="verdict" class.good={verdict is :fits(_)} class.bad={verdict is :jammed(_)}>
     <span class="mark">
       match verdict {
         :no_dishes => <Icon name={icons.utensils}/>
-        :fits(_) => <Icon name={icons.check}/>
+        :fits(_) => <Icon name={if is_confirmed { icons.clipboard_check } else { icons.check }}/>
         :jammed(_) => <Icon name={icons.flame}/>
       }
     </span>
@@ -23,7 +24,9 @@ pub view VerdictCard(event: Event, verdict: Verdict) {
           <p>"Each dish is turned into trays, and fitted onto the venue’s shelves."</p>
         }
         :fits(trays) => {
-          <h2>"It all fits"</h2>
+          <h2>
+            if is_confirmed { "Confirmed" } else { "It all fits" }
+          </h2>
           <p>{summary(event, trays)}</p>
         }
         :jammed(jam) => {
@@ -33,14 +36,35 @@ pub view VerdictCard(event: Event, verdict: Verdict) {
         }
       }
     </div>
+    if is_confirmed {
+      <button class="next screen-only" on.click={Window.print()}>
+        <Icon name={icons.printer}/>"Print"
+      </button>
+    } else if verdict is :fits(_) {
+      <button class="next primary screen-only" on.click={desk.confirm()}>"Confirm order"</button>
+    }
     <div class="advice">
       match verdict {
         :no_dishes => {}
-        :fits(_) => <RoomToSpare event={event}/>
+        :fits(_) => if not is_confirmed { <RoomToSpare event={event}/> }
         :jammed(jam) => <WaysOut event={event} blamed={jam.dish}/>
       }
     </div>
   </section>
+}
+
+pub view Reopened(guests_then: Int, guests_now: Int) {
+  change = if guests_then == guests_now {
+    "The order has been changed since it was confirmed."
+  } else {
+    "It was confirmed for {words.guests(guests_then)}, and is now for {guests_now}."
+  }
+
+  <p class="alert warning reopened" role="status">
+    <span>
+      <strong>"The kitchen check is open again. "</strong>"{change} Don’t use the old timetable."
+    </span>
+  </p>
 }
 
 fn summary(event: Event, trays: [Tray]) -> Text {

@@ -1,17 +1,22 @@
 // One order: its form on one side, and the kitchen check on the other.
 import locale
-import ../rules/check { check }
+import ../rules/check { Verdict, check }
 import ../rules/order { Order }
+import ./confirmation { Confirmation }
 import ./event_form { EventForm }
 import ./kitchen_form { KitchenForm }
 import ./menu_form { MenuForm }
 import ./timeline { Timeline }
-import ./verdict { VerdictCard }
+import ./verdict { Reopened, VerdictCard }
 import ./words
 
 pub view Workspace(order: Order) {
+  // These keep a change to the order's name from running the check again.
   live event = order.event
-  live verdict = check(@event)
+  live status = order.status
+
+  // A confirmed order shows the timetable that was accepted.
+  live verdict: Verdict = if @status is :confirmed(trays) { :fits(trays) } else { check(@event) }
 
   <title>"{words.title(order.details)} · Kitchen Check"</title>
   <main class="workspace">
@@ -22,7 +27,11 @@ pub view Workspace(order: Order) {
           <p>{subtitle(order)}</p>
         </hgroup>
       </header>
-      <VerdictCard event={@event} verdict={@verdict}/>
+      if @status is :reopened(guests) {
+        <Reopened guests_then={guests} guests_now={@event.guests}/>
+      }
+      <VerdictCard event={@event} verdict={@verdict} is_confirmed={order.is_confirmed()}/>
+      if @status is :confirmed(trays) { <Confirmation event={@event} trays={trays}/> }
       match @verdict {
         :no_dishes => {}
         :fits(trays) => <section class="panel"><Timeline event={@event} trays={trays}/></section>

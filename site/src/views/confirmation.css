@@ -1,0 +1,11 @@
+.lists { display: grid; grid-template-columns: repeat(auto-fit, minmax(16rem, 1fr)); gap: 1rem }
+.lists .panel { align-content: start }
+ul { display: grid; gap: 0.35rem; margin: 0; padding: 0; list-style: none }
+li { display: flex; align-items: baseline; gap: 0.5rem; margin: 0 }
+.item { flex: 1; min-width: 0; overflow-wrap: anywhere }
+
+.time { font-variant-numeric: tabular-nums; white-space: nowrap }
+.task { display: flex; align-items: baseline; gap: 0.5rem }
+.serving-step { font-weight: 700 }
+.steps :global(td) { height: auto; padding-block: 0.35rem }
+.steps :global(tr:has(.serving-step)) { --row-background: var(--good-wash) }

@@ -1,0 +1,115 @@
+// Turns a timetable into what the crew has to do, in order.
+import fields
+import ../rules/event { Event }
+import ../rules/timetable { Spot, Tray }
+import ./chart
+import ./words
+
+// Steps at the same minute come in this order, so that a shelf is emptied before it's filled.
+pub type Act = arrive | take_out | serve | keep_warm | set | put_in
+
+pub data Step { minute: Int, act: Act, task: Text, place: Text = "", dish: Size? = none }
+pub Step is fields.Fields
+
+pub fn steps(event: Event, trays: [Tray]) -> List<Step> {
+  var all: List<Step> = [Step { minute: event.arrival, act: :arrive, task: "Arrive and unload" }]
+  for oven in event.ovens() { all += settings(event, trays, oven) }
+  for cabinet in event.cabinets() {
+    if switching_on(event, trays, cabinet) is some(step) { all.push(step) }
+  }
+
+  for load in grouped(trays, tray => none) { all.push(putting_in(event, load)) }
+  for load in grouped(trays, tray => tray.cabinet?.appliance) { all.push(taking_out(event, load)) }
+  for serving in chart.servings(event) {
+    all.push(Step {
+      minute: serving.minute,
+      act: :serve,
+      task: "Serve {serving.names.join(" & ")}",
+    })
+  }
+
+  all.sorted_by(step => (step.minute, Int(step.act)))
+}
+
+// Gathers the trays of a dish that share an oven and a time, and are alike in `destination`.
+fn grouped(trays: [Tray], destination: fn(Tray) -> Size?) -> List<List<Tray>> {
+  var groups = Map<(Size, Size, Int, Size?), List<Tray>>()
+  for tray in trays {
+    groups.get_or_insert((tray.dish, tray.oven.appliance, tray.in_at, destination(tray)), [])
+      .push(tray)
+  }
+
+  groups.values()
+}
+
+// An oven is preheated before its first load, and its dial is turned as soon as it's empty.
+fn settings(event: Event, trays: [Tray], oven: Size) -> List<Step> {
+  in_turn = trays.filter(tray => tray.oven.appliance == oven).sorted_by(tray => tray.in_at)
+  first = in_turn.first() else return []
+  place = event.appliances[oven].name
+  minute = first.in_at - event.allowances.setup
+
+  var found: List<Step> = [Step { minute, act: :set, task: "Preheat to {first.degrees} °C", place }]
+  var degrees = first.degrees, empty_at = first.out_at
+  for tray in in_turn {
+    if tray.degrees != degrees {
+      found.push(Step { minute: empty_at, act: :set, task: "Turn to {tray.degrees} °C", place })
+    }
+
+    (degrees, empty_at) = (tray.degrees, max(empty_at, tray.out_at))
+  }
+
+  found
+}
+
+fn switching_on(event: Event, trays: [Tray], cabinet: Size) -> Step? {
+  first = try chart.blocks_in(event, trays, cabinet).first()
+  place = event.appliances[cabinet].name
+  Step { minute: first.from - event.allowances.setup, act: :set, task: "Switch on", place }
+}
+
+fn putting_in(event: Event, load: [Tray]) -> Step {
+  tray = load[0]
+  Step {
+    minute: tray.in_at,
+    act: :put_in,
+    task: "Heat {contents(event, load)} at {tray.degrees} °C",
+    place: shelves(event, load.map(it => it.oven)),
+    dish: tray.dish,
+  }
+}
+
+fn taking_out(event: Event, load: [Tray]) -> Step {
+  tray = load[0]
+  in_cabinet = load.filter_map(it => it.cabinet)
+  destination = if not in_cabinet.is_empty() {
+    shelves(event, in_cabinet)
+  } else if tray.out_at < tray.serving_time(event) {
+    "the counter, covered"
+  } else {
+    "the table"
+  }
+
+  Step {
+    minute: tray.out_at,
+    act: if in_cabinet.is_empty() { :take_out } else { :keep_warm },
+    task: "Take out {contents(event, load)}",
+    place: "{shelves(event, load.map(it => it.oven))} → {destination}",
+    dish: tray.dish,
+  }
+}
+
+fn contents(event: Event, load: [Tray]) -> Text {
+  "{words.trays(load.size)} of {event.dishes[load[0].dish].recipe.name}"
+}
+
+// Names some shelves of one appliance, as in "Range oven, shelves 1–3".
+fn shelves(event: Event, spots: [Spot]) -> Text {
+  name = event.appliances[spots[0].appliance].name
+  numbers = spots.map(spot => Int(spot.shelf) + 1).sorted()
+  (first, last) = (numbers[0], numbers[numbers.size - 1])
+
+  if numbers.size == 1 { return "{name}, shelf {first}" }
+  if last - first + 1 == numbers.size { return "{name}, shelves {first}–{last}" }
+  "{name}, shelves {numbers.map(number => "{number}").join(", ")}"
+}
