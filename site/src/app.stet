@@ -2,30 +2,61 @@
 import icons { Icon }
 import router
 import site
+import widgets/toasts
 import widgets/tooltips
 import ./state/desk
 import ./state/orders
+import ./views/order_list { OrderList, start_order }
 import ./views/workspace { Workspace }
 
 const config = site.Config { base: "./" }
 
+type Screen = orders
+
+live screen: Screen? = Screen.from_name(router.query("show") else "")
+
 view Page() at "/" {
   <div class="shell">
-    <header>
+    <header class="screen-only">
       <a class="brand" href="./"><Icon name={icons.chef_hat}/>"Kitchen Check"</a>
+      <nav>
+        <a href="?show=orders" aria-current={if @screen == :orders { "page" }}>
+          <Icon name={icons.clipboard_list}/>"Orders"
+        </a>
+      </nav>
+      <button disabled={not orders.is_ready} on.click={start_order()}>
+        <Icon name={icons.plus}/>"New order"
+      </button>
     </header>
     if not orders.is_ready {
       <main class="flow" aria-busy="true"></main>
+    } else if @screen == :orders {
+      <OrderList/>
     } else if desk.order is some(order) {
       <Workspace key={desk.id} order={order}/>
+    } else if not desk.id.is_empty() {
+      <MissingOrder/>
     }
+    <toasts.ToastList/>
     <tooltips.Tooltips/>
   </div>
 }
 
+view MissingOrder() {
+  <main class="flow narrow">
+    <h1>"That order isn’t here"</h1>
+    <p>"It may have been deleted, or saved in another browser."</p>
+    <p><a href="?show=orders">"See all orders"</a></p>
+  </main>
+}
+
 // The bare address leads to the newest order.
 task go_home {
-  run while orders.is_ready and desk.id.is_empty()
+  run while orders.is_ready and desk.id.is_empty() and @screen is none
 
-  if orders.newest is some(id) { router.replace("?order={id}") }
+  if orders.newest is some(id) {
+    router.replace("?order={id}")
+  } else {
+    router.replace("?show=orders")
+  }
 }

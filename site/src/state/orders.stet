@@ -1,8 +1,10 @@
 // Every order, saved in the browser.
 import json { Json }
 import locale
+import page
 import storage
 import time
+import widgets/toasts
 import ../rules/order { Order }
 import ./samples
 
@@ -36,4 +38,19 @@ task add_sample {
 
 pub fn change(id: Str, make_change: fn(edit Order)) {
   @store.change(id, entry => make_change(edit entry.order))
+}
+
+// Returns the new order's id.
+pub fn add(take order: Order) -> Text {
+  id = page.uuid()
+  @store.set(id, Entry { order, created: Clock.now() })
+  id
+}
+
+pub action remove(id: Text, title: Text) {
+  overlap if running
+
+  entry = copy (@all.get(id) else return)
+  @store.remove(id)
+  if await toasts.show_with_button("Deleted “{title}”.", "Undo") { @store.set(id, entry) }
 }

@@ -72,3 +72,9 @@ pub fn wedding(today: time.Date) -> Order {
     event,
   )
 }
+
+// A new order has no equipment, so that nobody confirms it against an oven that isn't there.
+pub fn blank_order() -> Order {
+  courses: List<Course> = [Course { name: "Mains", time: 18 * 60 + 30 }]
+  Order(Details {}, Event { guests: 60, arrival: 16 * 60, courses })
+}

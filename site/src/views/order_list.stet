@@ -1,0 +1,119 @@
+// Every order, and where each one stands.
+import fields
+import icons { Icon }
+import router
+import time
+import extra/data_table
+import ../rules/order { Details, Order, Status }
+import ../state/orders
+import ../state/samples
+import ./words
+
+data OrderRow {
+  id: Text,
+  title: Text,
+  venue: Text,
+  date: time.Date?,
+  guests: Int,
+  trays: Int,
+  standing: Standing,
+}
+
+pub OrderRow is fields.Fields
+
+type Standing = draft | reopened | confirmed
+
+fn standing(status: Status) -> Standing {
+  match status {
+    :draft => :draft
+    :reopened(_) => :reopened
+    :confirmed(_) => :confirmed
+  }
+}
+
+fn row_for(id: Str, order: Order) -> OrderRow {
+  OrderRow {
+    id,
+    title: words.title(order.details),
+    venue: order.details.venue,
+    date: order.details.date,
+    guests: order.event.guests,
+    trays: order.event.total_trays(),
+    standing: standing(order.status),
+  }
+}
+
+const columns = [
+  data_table.column("title", "Order"),
+  data_table.column("venue", "Venue"),
+  data_table.column("date", "Date"),
+  data_table.column("guests", "Guests"),
+  data_table.column("trays", "Trays"),
+  data_table.column("standing", "Status", cell_class: "card-top"),
+  data_table.actions_column("Actions", width: 96),
+]
+
+pub fn start_order() { router.push("?order={orders.add(samples.blank_order())}") }
+
+// A copy keeps the menu and the kitchen, and has to be confirmed by itself.
+fn duplicate(id: Str) {
+  order = (orders.all.get(id) else return).order
+  details = Details { title: "Copy of {words.title(order.details)}", venue: order.details.venue }
+  router.push("?order={orders.add(Order(details, order.event))}")
+}
+
+pub view OrderList() {
+  live rows = orders.all.map((id, entry) => row_for(id, entry.order))
+  live table = data_table.table(@rows, row => row.id, columns, default_sort: "date")
+
+  <title>"Orders · Kitchen Check"</title>
+  <main class="flow">
+    <header>
+      <hgroup><h1>"Orders"</h1><p>"They’re saved in this browser only."</p></hgroup>
+      <data_table.Search table={@table}/>
+    </header>
+    if orders.unreadable_count > 0 {
+      <p class="alert warning">
+        "{orders.unreadable_count.with_noun("saved order", "saved orders")} couldn’t be read, and won’t be shown."
+      </p>
+    }
+    <data_table.Table
+      table={@table}
+      label="Orders"
+      empty="No orders yet. Press New order to start one."
+    >
+      view cell(row, field) {
+        match field {
+          "title" => <a class="row-link" href="?order={row.id}">{row.title}</a>
+          "standing" => match row.standing {
+            :draft => <span class="badge">"Not confirmed"</span>
+            :reopened => <span class="badge warning">"Reopened"</span>
+            :confirmed => <span class="badge success">"Confirmed"</span>
+          }
+          "actions" => <RowButtons id={row.id} title={row.title}/>
+          else => "{@table.cell_text(row, field)}"
+        }
+      }
+    </data_table.Table>
+    <data_table.Footer table={@table}/>
+  </main>
+}
+
+view RowButtons(id: Str, title: Str) {
+  <button
+    class="ghost icon small"
+    aria-label="Copy {title}"
+    data-tip="Start a new order from this one"
+    on.click={duplicate(id)}
+  >
+    <Icon name={icons.copy_plus}/>
+  </button>
+  <button
+    class="ghost icon small"
+    aria-label="Delete {title}"
+    data-tip="Delete"
+    on.click={orders.remove(id, title)}
+  >
+    <Icon name={icons.trash_2}/>
+  </button>
+}
