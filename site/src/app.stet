@@ -7,11 +7,17 @@ import widgets/tooltips
 import ./state/desk
 import ./state/orders
 import ./views/order_list { OrderList, start_order }
+import ./views/recipe_book { RecipeBook }
+import ./views/rental_catalog { RentalCatalog }
 import ./views/workspace { Workspace }
 
 const config = site.Config { base: "./" }
 
-type Screen = orders
+table Screen | label: Str {
+  orders     | "Orders"
+  recipes    | "Recipe book"
+  rentals    | "Rentals"
+}
 
 live screen: Screen? = Screen.from_name(router.query("show") else "")
 
@@ -20,9 +26,7 @@ view Page() at "/" {
     <header class="screen-only">
       <a class="brand" href="./"><Icon name={icons.chef_hat}/>"Kitchen Check"</a>
       <nav>
-        <a href="?show=orders" aria-current={if @screen == :orders { "page" }}>
-          <Icon name={icons.clipboard_list}/>"Orders"
-        </a>
+        for place in Screen.all { <ScreenLink place={place}/> }
       </nav>
       <button disabled={not orders.is_ready} on.click={start_order()}>
         <Icon name={icons.plus}/>"New order"
@@ -30,8 +34,12 @@ view Page() at "/" {
     </header>
     if not orders.is_ready {
       <main class="flow" aria-busy="true"></main>
-    } else if @screen == :orders {
-      <OrderList/>
+    } else if @screen is some(shown) {
+      match shown {
+        :orders => <OrderList/>
+        :recipes => <RecipeBook/>
+        :rentals => <RentalCatalog/>
+      }
     } else if desk.order is some(order) {
       <Workspace key={desk.id} order={order}/>
     } else if not desk.id.is_empty() {
@@ -40,6 +48,17 @@ view Page() at "/" {
     <toasts.ToastList/>
     <tooltips.Tooltips/>
   </div>
+}
+
+view ScreenLink(place: Screen) {
+  <a href="?show={place.name}" aria-current={if @screen == place { "page" }}>
+    match place {
+      :orders => <Icon name={icons.clipboard_list}/>
+      :recipes => <Icon name={icons.book_open}/>
+      :rentals => <Icon name={icons.truck}/>
+    }
+    {place.label}
+  </a>
 }
 
 view MissingOrder() {

@@ -1,4 +1,5 @@
 // What the caterer knows about a dish, and how its portions become whole trays.
+import fields
 import json { Json }
 
 pub type Name = Text where not it.is_blank(), "Give it a name."
@@ -18,7 +19,7 @@ pub data Recipe {
   hold_limit: HoldMinutes,
 } where coolest <= hottest
 
-pub Recipe is Json
+pub Recipe is Json, fields.Fields
 
 pub fn Recipe.trays_for(self, portions: Size) -> Size {
   // Whole trays cover every portion, and one tray fewer wouldn't.

@@ -2,6 +2,7 @@
 import json { Json }
 import locale
 import storage
+import widgets/toasts
 import ../rules/event { Appliance }
 import ../rules/recipe { Recipe }
 import ./samples
@@ -17,9 +18,36 @@ live store =
   storage.slot("pantry", Pantry { recipes: samples.recipes(), rentals: samples.rentals() })
 
 pub live recipes = by_name(@store.value.recipes)
-pub live rentals = @store.value.rentals
+pub live rentals = @store.value.rentals.sorted_by(rental => rental.rent else 0)
 
-pub fn add_recipe(recipe: Recipe) { @store.change(it => it.recipes.push(recipe)) }
+// Things are known by name. What's saved replaces the one that was called `former`, if any.
+pub fn save_recipe(recipe: Recipe, former: Str = "") {
+  @store.change(it => {
+    it.recipes.retain(other => other.name != former and other.name != recipe.name)
+    it.recipes.push(recipe)
+  })
+}
+
+pub fn save_rental(rental: Appliance, former: Str = "") {
+  @store.change(it => {
+    it.rentals.retain(other => other.name != former and other.name != rental.name)
+    it.rentals.push(rental)
+  })
+}
+
+pub action remove_recipe(recipe: Recipe) {
+  overlap if running
+
+  @store.change(it => it.recipes.retain(other => other.name != recipe.name))
+  if await toasts.show_with_button("Deleted “{recipe.name}”.", "Undo") { save_recipe(recipe) }
+}
+
+pub action remove_rental(rental: Appliance) {
+  overlap if running
+
+  @store.change(it => it.rentals.retain(other => other.name != rental.name))
+  if await toasts.show_with_button("Deleted “{rental.name}”.", "Undo") { save_rental(rental) }
+}
 
 fn by_name(take list: List<Recipe>) -> List<Recipe> {
   locale.sort_by(edit list, recipe => recipe.name)

@@ -1,8 +1,8 @@
 // One dish on the menu, and how its portions come out in trays.
-import icons { Icon }
 import ../rules/event { Dish, Guests }
 import ../state/desk
 import ./colors
+import ./icon_buttons { EditButton, RemoveButton }
 import ./recipe_dialog { RecipeDialog }
 import ./words
 
@@ -21,22 +21,8 @@ pub view DishRow(dish: Dish, position: Size, guests: Guests, is_blamed: Bool) {
         if is_blamed { <span class="badge danger">"Jam"</span> }
         <small class="muted">{words.heating(dish.recipe)}</small>
       </div>
-      <button
-        class="ghost icon small"
-        aria-label="Edit {name}"
-        data-tip="Edit"
-        on.click={@is_editing = true}
-      >
-        <Icon name={icons.pencil}/>
-      </button>
-      <button
-        class="ghost icon small"
-        aria-label="Remove {name}"
-        data-tip="Take off the menu"
-        on.click={desk.revise(it => _ = it.dishes.remove(position))}
-      >
-        <Icon name={icons.x}/>
-      </button>
+      <EditButton name={name} on.click={@is_editing = true}/>
+      <RemoveButton name={name} on.click={desk.revise(it => _ = it.dishes.remove(position))}/>
     </div>
     <div class="amount">
       <input

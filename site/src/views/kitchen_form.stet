@@ -5,6 +5,7 @@ import ../rules/event { Allowance, Allowances, Appliance, Event, distinctly_name
 import ../state/desk
 import ../state/pantry
 import ./appliance_dialog { ApplianceDialog }
+import ./icon_buttons { EditButton, RemoveButton }
 import ./words
 
 pub view KitchenForm(event: Event) {
@@ -66,22 +67,11 @@ view ApplianceRow(event: Event, appliance: Appliance, position: Size) {
       }
       <small class="muted">{words.capacity(appliance)}</small>
     </div>
-    <button
-      class="ghost icon small"
-      aria-label="Edit {appliance.name}"
-      data-tip="Edit"
-      on.click={@is_editing = true}
-    >
-      <Icon name={icons.pencil}/>
-    </button>
-    <button
-      class="ghost icon small"
-      aria-label="Remove {appliance.name}"
-      data-tip="Remove"
+    <EditButton name={appliance.name} on.click={@is_editing = true}/>
+    <RemoveButton
+      name={appliance.name}
       on.click={desk.revise(it => _ = it.appliances.remove(position))}
-    >
-      <Icon name={icons.x}/>
-    </button>
+    />
   </div>
   if @is_editing {
     <ApplianceDialog

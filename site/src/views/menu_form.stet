@@ -96,7 +96,7 @@ view DishPicker(course: Size, course_name: Str) {
       note="It goes on this order, and into the recipe book."
       taken={pantry.recipes.map(recipe => recipe.name)}
       on.save={
-        pantry.add_recipe(value)
+        pantry.save_recipe(value)
         add(value)
       }
       on.close={@is_creating = false}

@@ -7,6 +7,7 @@ import extra/data_table
 import ../rules/order { Details, Order, Status }
 import ../state/orders
 import ../state/samples
+import ./icon_buttons { DeleteButton }
 import ./words
 
 data OrderRow {
@@ -108,12 +109,5 @@ view RowButtons(id: Str, title: Str) {
   >
     <Icon name={icons.copy_plus}/>
   </button>
-  <button
-    class="ghost icon small"
-    aria-label="Delete {title}"
-    data-tip="Delete"
-    on.click={orders.remove(id, title)}
-  >
-    <Icon name={icons.trash_2}/>
-  </button>
+  <DeleteButton name={title} on.click={orders.remove(id, title)}/>
 }

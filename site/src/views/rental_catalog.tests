@@ -1,0 +1,34 @@
+import test_tabs { open_tab, wait }
+import ../steps { read, save }
+
+with test_tabs
+
+test "the check suggests what's cheapest in the caterer's own list" {
+  tab = open_tab("/?show=rentals")
+  tab.click("Edit Hot box")
+  save(tab, [("Rent, $", "1200")])
+  tab.click("Delete Countertop oven")
+  tab.click("New cabinet")
+  save(tab, [("Called", "Chafing dish"), ("Shelves", "1"), ("Rent, $", "9")])
+  expect read(tab, "tbody tr") == [
+    "Chafing dish cabinet 1 shelf · keeps warm $9",
+    "Banquet cabinet cabinet 12 shelves · keeps warm $85",
+    "Convection oven oven 6 shelves · up to 260 °C $130",
+    "Hot box cabinet 4 shelves · keeps warm $1,200",
+  ]
+
+  tab.click("Kitchen Check")
+  wait(1s)
+  expect read(tab, ".fix")[0] == "Rent 2 × Chafing dish $18, and the menu stays as it is"
+  tab.click("Rent 2 × Chafing dish")
+  tab.click("Confirm order")
+  expect read(tab, ".renting .total") == ["$18"]
+}
+
+test "a rental can't be saved without a price" {
+  tab = open_tab("/?show=rentals")
+  tab.click("Edit Hot box")
+  save(tab, [("Rent, $", "")])
+  tab.click("Cancel")
+  expect read(tab, "tbody tr")[0].ends_with("$35")
+}
