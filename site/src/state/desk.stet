@@ -1,21 +1,66 @@
 // The order that's open, which is the one that the address names.
 import router
-import ../rules/event { Event }
+import extra/undo
+import ../rules/event { Event, Guests }
 import ../rules/order { Details, Order }
 import ./orders
 
 pub live id = router.query("order") else ""
 pub live order: Order? = orders.all.get(@id)?.order
 
+// Undo goes back through events and not orders, so it can never bring back a confirmation.
+var history = undo.History<Event>.new()
+
+// The history leads up to this order and event. It's no use for another order, or once another tab
+// has changed this one.
+var last_saved: (Text, Event)? = none
+
+live has_history =
+  @last_saved is some((saved_id, saved)) and saved_id == @id and @order?.event == saved
+
+var is_sliding = false
+
+pub live can_undo = @has_history and @history.can_undo()
+pub live can_redo = @has_history and @history.can_redo()
+
 pub fn describe(make_change: fn(edit Details)) {
   orders.change(@id, it => make_change(edit it.details))
 }
 
-// Every change that matters in the kitchen comes through here.
 pub fn revise(make_change: fn(edit Event)) {
   var event = copy (@order else return).event
-  make_change(edit event)
+  if not @has_history { @history.clear() }
+  @history.change(edit event, make_change)
+  save(event)
+}
+
+// A whole drag of the slider is one step to undo.
+pub fn slide_guests(guests: Guests) {
+  if @is_sliding and @has_history {
+    save(Event { ..(@order else return).event, guests })
+  } else {
+    revise(it => it.guests = guests)
+  }
+
+  @is_sliding = true
+}
+
+pub fn end_slide() { @is_sliding = false }
+
+pub fn step_back() {
+  var event = copy (@order else return).event
+  if @has_history and @history.undo(edit event) { save(event) }
+}
+
+pub fn step_forward() {
+  var event = copy (@order else return).event
+  if @has_history and @history.redo(edit event) { save(event) }
+}
+
+// Every change that matters in the kitchen comes through here.
+fn save(event: Event) {
   orders.change(@id, it => it.revise(copy event))
+  (@last_saved, @is_sliding) = ((@id, event), false)
 }
 
 // The check is run again here, so nothing is confirmed on the strength of what was last drawn.

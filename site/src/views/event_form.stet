@@ -65,7 +65,8 @@ view GuestCount(guests: Guests) {
       min="1"
       max={max(@scale, guests)}
       value={guests}
-      on.input={desk.revise(it => it.guests = value)}
+      on.input={desk.slide_guests(value)}
+      on.change={desk.end_slide()}
     />
   </div>
 }

@@ -1,7 +1,9 @@
 // One order: its form on one side, and the kitchen check on the other.
+import icons { Icon }
 import locale
 import ../rules/check { Verdict, check }
 import ../rules/order { Order }
+import ../state/desk
 import ./confirmation { Confirmation }
 import ./event_form { EventForm }
 import ./kitchen_form { KitchenForm }
@@ -26,6 +28,7 @@ pub view Workspace(order: Order) {
           <h1>{words.title(order.details)}</h1>
           <p>{subtitle(order)}</p>
         </hgroup>
+        <UndoButtons/>
       </header>
       if @status is :reopened(guests) {
         <Reopened guests_then={guests} guests_now={@event.guests}/>
@@ -48,6 +51,27 @@ pub view Workspace(order: Order) {
       <KitchenForm event={@event}/>
     </div>
   </main>
+}
+
+view UndoButtons() {
+  <div class="row screen-only">
+    <button
+      class="ghost"
+      aria-label="Undo change"
+      disabled={not desk.can_undo}
+      on.click={desk.step_back()}
+    >
+      <Icon name={icons.undo_2}/>"Undo"
+    </button>
+    <button
+      class="ghost"
+      aria-label="Redo change"
+      disabled={not desk.can_redo}
+      on.click={desk.step_forward()}
+    >
+      <Icon name={icons.redo_2}/>"Redo"
+    </button>
+  </div>
 }
 
 fn subtitle(order: Order) -> Text {
