@@ -90,3 +90,27 @@ pub fn servings(event: Event) -> List<Serving> {
 
   names.map((minute, together) => Serving { minute, names: together }).sorted_by(it => it.minute)
 }
+
+// What's on each of an appliance's shelves at this minute.
+pub fn shelves_at(event: Event, trays: [Tray], appliance: Size, minute: Int) -> List<Block?> {
+  var shelves: List<Block?> = List.filled(event.appliances[appliance].shelves, none)
+  for tray in trays {
+    stay = stay_in(event, tray, appliance) else continue
+    if stay.from <= minute < stay.to { shelves[stay.shelf] = stay }
+  }
+
+  shelves
+}
+
+pub fn on_counter(event: Event, trays: [Tray], minute: Int) -> List<Tray> {
+  trays.filter(tray => tray.cabinet is none and tray.out_at <= minute < tray.serving_time(event))
+}
+
+// The first minute at which the most trays are heating or waiting.
+pub fn busiest_minute(event: Event, trays: [Tray]) -> Int? {
+  trays
+    .map(tray => Int(tray.in_at))
+    .min_by(
+      minute => (-trays.count(tray => tray.in_at <= minute < tray.serving_time(event)), minute)
+    )
+}

@@ -20,6 +20,9 @@
 .tick span { top: calc(100% + 0.2rem); translate: -50%; color: var(--muted-foreground) }
 .serving { z-index: 1; border-left: 2px solid var(--foreground); pointer-events: none }
 
+.playhead { z-index: 1; border-left: 1px solid color-mix(in srgb, var(--primary) 45%, transparent); pointer-events: none }
+.playhead::after { content: ""; position: absolute; bottom: -2px; left: -5.5px; border: 5px solid transparent; border-bottom: 7px solid var(--primary) }
+
 .serving span {
   right: 0;
   bottom: 100%;

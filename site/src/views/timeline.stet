@@ -6,13 +6,13 @@ import ./chart { Block, Span }
 import ./colors
 import ./words
 
-// `left_out` has a count for each dish, or is empty if everything fits.
-pub view Timeline(event: Event, trays: [Tray], left_out: [Size] = []) {
+// `left_out` has a count for each dish, or is empty if everything fits. A line marks `minute`.
+pub view Timeline(event: Event, trays: [Tray], left_out: [Size], minute: Int) {
   live span = chart.span(event, trays)
 
   <div class="scroller" tabindex="0" role="group" aria-label="Timeline of the shelves">
     <div class="timeline">
-      <Backdrop event={event} span={@span}/>
+      <Backdrop event={event} span={@span} minute={minute}/>
       for dish, count in left_out if count > 0 key dish {
         <LeftOut event={event} dish={dish} count={count} span={@span}/>
       }
@@ -29,7 +29,7 @@ pub view Timeline(event: Event, trays: [Tray], left_out: [Size] = []) {
 }
 
 // The clock, the time before the ovens are ready, and a line for each serving.
-view Backdrop(event: Event, span: Span) {
+view Backdrop(event: Event, span: Span, minute: Int) {
   <div class="backdrop">
     <div
       class="setup"
@@ -39,6 +39,7 @@ view Backdrop(event: Event, span: Span) {
     for tick in span.ticks() {
       <div class="tick" style.left="{span.percent(tick)}%"><span>{words.clock(tick)}</span></div>
     }
+    <div class="playhead screen-only" style.left="{span.percent(minute)}%"></div>
     for serving in chart.servings(event) key serving.minute {
       <div class="serving" style.left="{span.percent(serving.minute)}%">
         <span title={words.clock(serving.minute)}>{serving.names.join(" & ")}</span>

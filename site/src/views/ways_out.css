@@ -10,6 +10,7 @@ p { margin: 0 }
   display: flex;
   flex: 1 1 12rem;
   align-items: center;
+  justify-content: start;
   gap: 0.6rem;
   padding: 0.45rem 0.75rem;
   border: 1px solid var(--border);

@@ -7,8 +7,8 @@ import ../state/desk
 import ./confirmation { Confirmation }
 import ./event_form { EventForm }
 import ./kitchen_form { KitchenForm }
+import ./kitchen_view { KitchenView }
 import ./menu_form { MenuForm }
-import ./timeline { Timeline }
 import ./verdict { Reopened, VerdictCard }
 import ./words
 
@@ -37,12 +37,8 @@ pub view Workspace(order: Order) {
       if @status is :confirmed(trays) { <Confirmation event={@event} trays={trays}/> }
       match @verdict {
         :no_dishes => {}
-        :fits(trays) => <section class="panel"><Timeline event={@event} trays={trays}/></section>
-        :jammed(jam) => {
-          <section class="panel">
-            <Timeline event={@event} trays={jam.placed} left_out={jam.left_out}/>
-          </section>
-        }
+        :fits(trays) => <KitchenView event={@event} trays={trays}/>
+        :jammed(jam) => <KitchenView event={@event} trays={jam.placed} left_out={jam.left_out}/>
       }
     </div>
     <div class="form screen-only">
