@@ -53,6 +53,9 @@ h1, h2 { font-family: var(--font-heading) }
 
 .swatch { flex: none; width: 0.75rem; height: 0.75rem; border-radius: 4px; background: oklch(0.74 0.13 var(--hue)); print-color-adjust: exact }
 
+.row-buttons { position: relative; display: inline-flex }
+.row-buttons button { margin-inline: 0 !important }
+
 .pair { display: grid; grid-template-columns: repeat(2, minmax(0, 1fr)); gap: 0.75rem; align-items: start }
 .pair input { min-width: 0; width: 100% }
 

@@ -9,3 +9,11 @@ li { display: flex; align-items: baseline; gap: 0.5rem; margin: 0 }
 .serving-step { font-weight: 700 }
 .steps :global(td) { height: auto; padding-block: 0.35rem }
 .steps :global(tr:has(.serving-step)) { --row-background: var(--good-wash) }
+
+/* A phone has no room for a third column, so the place goes under the task. */
+.place { display: none; font-weight: 400 }
+
+@media screen and (max-width: 700px) {
+  .place { display: block }
+  .steps :global(:is(th, td):nth-child(3)) { display: none }
+}

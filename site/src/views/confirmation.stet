@@ -91,7 +91,7 @@ view HeatingTimetable(event: Event, trays: [Tray]) {
               if step.dish is some(dish) {
                 <span class="swatch" style.--hue={colors.hue(dish)}></span>
               }
-              {step.task}
+              <span>{step.task}<small class="muted place">{step.place}</small></span>
             </span>
           }
           else => "{step.place}"

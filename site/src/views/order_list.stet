@@ -1,6 +1,7 @@
 // Every order, and where each one stands.
 import fields
 import icons { Icon }
+import locale
 import router
 import time
 import extra/data_table
@@ -91,6 +92,7 @@ pub view OrderList() {
             :reopened => <span class="badge warning">"Reopened"</span>
             :confirmed => <span class="badge success">"Confirmed"</span>
           }
+          "date" => if row.date is some(day) { "{locale.date(day)}" }
           "actions" => <RowButtons id={row.id} title={row.title}/>
           else => "{@table.cell_text(row, field)}"
         }
@@ -101,13 +103,15 @@ pub view OrderList() {
 }
 
 view RowButtons(id: Str, title: Str) {
-  <button
-    class="ghost icon small"
-    aria-label="Copy {title}"
-    data-tip="Start a new order from this one"
-    on.click={duplicate(id)}
-  >
-    <Icon name={icons.copy_plus}/>
-  </button>
-  <DeleteButton name={title} on.click={orders.remove(id, title)}/>
+  <span class="row-buttons">
+    <button
+      class="ghost icon small"
+      aria-label="Copy {title}"
+      data-tip="Start a new order from this one"
+      on.click={duplicate(id)}
+    >
+      <Icon name={icons.copy_plus}/>
+    </button>
+    <DeleteButton name={title} on.click={orders.remove(id, title)}/>
+  </span>
 }

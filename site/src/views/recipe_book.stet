@@ -41,8 +41,10 @@ pub view RecipeBook() {
         match field {
           "coolest" => "{words.temperatures(recipe)}"
           "actions" => {
-            <EditButton name={recipe.name} on.click={open(recipe)}/>
-            <DeleteButton name={recipe.name} on.click={pantry.remove_recipe(recipe)}/>
+            <span class="row-buttons">
+              <EditButton name={recipe.name} on.click={open(recipe)}/>
+              <DeleteButton name={recipe.name} on.click={pantry.remove_recipe(recipe)}/>
+            </span>
           }
           else => "{@table.cell_text(recipe, field)}"
         }

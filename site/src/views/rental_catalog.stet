@@ -52,8 +52,10 @@ pub view RentalCatalog() {
           "rent" => "{words.money(row.rent)}"
           "actions" => {
             rental = pantry.rentals.first_where(it => it.name == row.name) else return
-            <EditButton name={row.name} on.click={(@chosen, @is_new) = (rental, false)}/>
-            <DeleteButton name={row.name} on.click={pantry.remove_rental(rental)}/>
+            <span class="row-buttons">
+              <EditButton name={row.name} on.click={(@chosen, @is_new) = (rental, false)}/>
+              <DeleteButton name={row.name} on.click={pantry.remove_rental(rental)}/>
+            </span>
           }
           else => "{@table.cell_text(row, field)}"
         }

@@ -79,5 +79,17 @@
 .legend { display: flex; flex-wrap: wrap; gap: 0.25rem 1rem; margin: 0; padding: 0; font-size: 0.8rem; list-style: none }
 .legend li { display: flex; align-items: center; gap: 0.4rem; margin: 0 }
 
+/* A phone shows the whole evening at once, and leaves the legend to name the narrow blocks. */
+@media screen and (max-width: 700px) {
+  .timeline { --names: 0rem; min-width: 0; margin-inline: 1.3rem }
+  .scroller { margin-inline: -1.1rem }
+  .lane { grid-template-columns: minmax(0, 1fr); gap: 0.15rem }
+  .name { z-index: 2; justify-self: start; background: var(--sheet) }
+  .name strong { display: inline; margin-right: 0.3rem }
+  .block.single { text-overflow: clip }
+  .tick:nth-child(even) span, .timeline .block > span { display: none }
+  .block { padding-inline: 0.1rem; font-size: 0.6rem }
+}
+
 /* Paper can't scroll. */
 @media print { .timeline { min-width: 0 } }

@@ -1,6 +1,7 @@
 // One order: its form on one side, and the kitchen check on the other.
 import icons { Icon }
 import locale
+import widgets/tabs
 import ../rules/check { Verdict, check }
 import ../rules/order { Order }
 import ../state/desk
@@ -12,7 +13,12 @@ import ./menu_form { MenuForm }
 import ./verdict { Reopened, VerdictCard }
 import ./words
 
+// A narrow screen shows one side at a time.
+type Side = form | result
+
 pub view Workspace(order: Order) {
+  var side: Side = if order.event.dishes.is_empty() { :form } else { :result }
+
   // These keep a change to the order's name from running the check again.
   live event = order.event
   live status = order.status
@@ -21,32 +27,71 @@ pub view Workspace(order: Order) {
   live verdict: Verdict = if @status is :confirmed(trays) { :fits(trays) } else { check(@event) }
 
   <title>"{words.title(order.details)} · Kitchen Check"</title>
-  <main class="workspace">
-    <div class="result">
-      <header>
-        <hgroup>
-          <h1>{words.title(order.details)}</h1>
-          <p>{subtitle(order)}</p>
-        </hgroup>
-        <UndoButtons/>
-      </header>
-      if @status is :reopened(guests) {
-        <Reopened guests_then={guests} guests_now={@event.guests}/>
+  <main id="workspace" class="workspace" class.on-form={@side == :form}>
+    <tabs.Tabs
+      id="sides"
+      class="sides screen-only"
+      aria-label="Parts of the order"
+      items={Side.all}
+      selected={@side}
+      on.select={
+        @side = value
+        Window.scroll_to("workspace")
       }
-      <VerdictCard event={@event} verdict={@verdict} is_confirmed={order.is_confirmed()}/>
-      if @status is :confirmed(trays) { <Confirmation event={@event} trays={trays}/> }
-      match @verdict {
-        :no_dishes => {}
-        :fits(trays) => <KitchenView event={@event} trays={trays}/>
-        :jammed(jam) => <KitchenView event={@event} trays={jam.placed} left_out={jam.left_out}/>
+    >
+      view label(choice) {
+        match choice {
+          :form => "Order form"
+          :result => {
+            "Kitchen check " <Signal verdict={@verdict} is_confirmed={order.is_confirmed()}/>
+          }
+        }
       }
-    </div>
-    <div class="form screen-only">
-      <EventForm order={order}/>
-      <MenuForm event={@event} blamed={if @verdict is :jammed(jam) { jam.dish } else { none }}/>
-      <KitchenForm event={@event}/>
-    </div>
+    </tabs.Tabs>
+    <tabs.Panel id="sides" class="both">
+      <div class="form screen-only">
+        <EventForm order={order}/>
+        <MenuForm event={@event} blamed={if @verdict is :jammed(jam) { jam.dish } else { none }}/>
+        <KitchenForm event={@event}/>
+      </div>
+      <Findings order={order} verdict={@verdict}/>
+    </tabs.Panel>
   </main>
+}
+
+// On a phone, this keeps the verdict in sight while the form is filled in.
+view Signal(verdict: Verdict, is_confirmed: Bool) {
+  match verdict {
+    :no_dishes => {}
+    :fits(_) => <span class="badge success">
+      if is_confirmed { "Confirmed" } else { "Fits" }
+    </span>
+    :jammed(_) => <span class="badge danger">"Jam"</span>
+  }
+}
+
+view Findings(order: Order, verdict: Verdict) {
+  live event = order.event
+
+  <div class="result">
+    <header>
+      <hgroup>
+        <h1>{words.title(order.details)}</h1>
+        <p>{subtitle(order)}</p>
+      </hgroup>
+      <UndoButtons/>
+    </header>
+    if order.status is :reopened(guests) {
+      <Reopened guests_then={guests} guests_now={@event.guests}/>
+    }
+    <VerdictCard event={@event} verdict={verdict} is_confirmed={order.is_confirmed()}/>
+    if order.status is :confirmed(trays) { <Confirmation event={@event} trays={trays}/> }
+    match verdict {
+      :no_dishes => {}
+      :fits(trays) => <KitchenView event={@event} trays={trays}/>
+      :jammed(jam) => <KitchenView event={@event} trays={jam.placed} left_out={jam.left_out}/>
+    }
+  </div>
 }
 
 view UndoButtons() {

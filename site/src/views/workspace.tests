@@ -1,4 +1,4 @@
-import test_tabs { open_tab, wait }
+import test_tabs { css, open_tab, role, wait }
 import ../steps { fill, finding, read }
 
 with test_tabs
@@ -56,4 +56,18 @@ test "Undo never reaches into another order, or over another tab's work" {
 
   tab.click("New order")
   expect tab.is_disabled("Undo change") and tab.is_disabled("Redo change")
+}
+
+test "on a phone, the verdict stays in sight from the form, and nothing runs off the side" {
+  tab = open_tab("/")
+  tab.resize(360, 740)
+  expect not tab.overflows_horizontally(css("html"))
+  expect not tab.is_visible("Guests")
+  tab.click(role(:tab, "Order form"))
+  expect not tab.overflows_horizontally(css("html"))
+  expect read(tab, "[role=tab] .badge") == ["Jam"]
+  fill(tab, "Guests", "100")
+  tab.click(role(:tab, "Kitchen check Fits"))
+  tab.click("Confirm order")
+  expect not tab.overflows_horizontally(css("html"))
 }
