@@ -21,7 +21,7 @@ table Screen | label: Str {
 
 live screen: Screen? = Screen.from_name(router.query("show") else "")
 
-view Page() at "/" {
+view Page() {
   <div class="shell">
     <header class="screen-only">
       <a class="brand" href="./"><Icon name={icons.chef_hat}/>"Kitchen Check"</a>

@@ -1,4 +1,4 @@
-import test_tabs { open_tab }
+import test_tabs { open_tab, wait }
 import ./steps { fill, finding, read }
 
 with test_tabs
@@ -10,7 +10,7 @@ test "a first visit opens a wedding that's two trays too much for its hall" {
   expect finding(tab) == [
     "The jam: Roast potatoes",
     "Some trays would have to be heated early, and there’s no cabinet shelf left to keep them warm.",
-    "The closest timetable leaves out 2 trays of Roast potatoes.",
+    "The closest timetable found leaves out 2 trays of Roast potatoes.",
   ]
 }
 
@@ -48,4 +48,19 @@ test "the order is still there after a reload" {
   fill(tab, "Guests", "64")
   tab.reload()
   expect read(tab, "hgroup > *") == ["Ada’s party", "Saturday, June 1, 2030 · 64 guests"]
+}
+
+test "the largest order that a dish allows gets a verdict and advice" {
+  tab = open_tab("/")
+  fill(tab, "Guests", "2000")
+  fill(tab, "Amount of Roast salmon", "5000")
+  wait(1s)
+  expect read(tab, ".dish .sum")[2] == "7,143 trays of 14 for 100,000 portions"
+  expect finding(tab)[0].starts_with("The jam") and read(tab, ".fix").size == 1
+}
+
+test "no run of clicks and keys breaks the page" {
+  set_time_limit(120s)
+  tab = open_tab(each("/", "/?show=orders", "/?show=recipes", "/?show=rentals"))
+  tab.run_random_steps(80)
 }

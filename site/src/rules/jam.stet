@@ -64,8 +64,7 @@ fn at_any_temperature(take event: Event, dish: Size) -> Event {
 }
 
 fn with_ample_cabinets(take event: Event) -> Event {
-  ample = Appliance { name: "Cabinet", kind: :cabinet, shelves: 40 }
-  event.appliances.grow_by(event.total_trays().ceil_div(ample.shelves), ample)
+  event.appliances.grow_by(10, Appliance { name: "Cabinet", kind: :cabinet, shelves: 40 })
   event
 }
 

@@ -4,6 +4,9 @@ import ../rules/event { Event }
 import ../rules/jam { Jam }
 import ./words
 
+// The timeline lists them all.
+const max_dishes_named = 3
+
 pub fn cause(event: Event, jam: Jam) -> Text {
   dish = event.dishes[jam.dish]
   recipe = dish.recipe
@@ -31,9 +34,14 @@ pub fn cause(event: Event, jam: Jam) -> Text {
 }
 
 pub fn left_out(event: Event, jam: Jam) -> Text {
-  parts = event.dish_positions()
-    .filter(dish => jam.left_out[dish] > 0)
-    .map(dish => "{words.trays(jam.left_out[dish])} of {event.dishes[dish].recipe.name}")
+  stuck = event.dish_positions().filter(dish => jam.left_out[dish] > 0)
+  what = if stuck.size > max_dishes_named {
+    "{words.trays(jam.left_out.sum())}, from {stuck.size} dishes"
+  } else {
+    locale.list(
+      stuck.map(dish => "{words.trays(jam.left_out[dish])} of {event.dishes[dish].recipe.name}")
+    )
+  }
 
-  "The closest timetable leaves out {locale.list(parts)}."
+  "The closest timetable found leaves out {what}."
 }

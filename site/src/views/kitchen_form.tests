@@ -7,7 +7,7 @@ test "two more cabinet shelves clear the jam, and one doesn't" {
   tab = open_tab("/")
   tab.click("Edit Warming cabinet")
   save(tab, [("Shelves", "7")])
-  expect finding(tab)[2].starts_with("The closest timetable leaves out 1 tray of")
+  expect finding(tab)[2].starts_with("The closest timetable found leaves out 1 tray of")
   tab.click("Add a cabinet")
   expect tab.value("Called") == "Warming cabinet 2"
   save(tab, [("Called", "wall oven"), ("Shelves", "1")])

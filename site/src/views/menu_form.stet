@@ -77,6 +77,7 @@ view DishPicker(course: Size, course_name: Str) {
       aria-label="Add a dish to {course_name}"
       placeholder="Add a dish from the recipe book…"
       mode={:auto_highlight}
+      popup_class="recipe-choices"
       text={@typed}
       options={@matches}
       on.input={@typed = value}

@@ -72,7 +72,7 @@ pub view OrderList() {
   <main class="flow">
     <header>
       <hgroup><h1>"Orders"</h1><p>"They’re saved in this browser only."</p></hgroup>
-      <data_table.Search table={@table}/>
+      <div class="search"><data_table.Search table={@table}/></div>
     </header>
     if orders.unreadable_count > 0 {
       <p class="alert warning">

@@ -29,7 +29,7 @@ pub view RecipeBook() {
         <h1>"Recipe book"</h1>
         <p>"The dishes that it came with are examples. Put in your own times and hold limits."</p>
       </hgroup>
-      <data_table.Search table={@table}/>
+      <div class="search"><data_table.Search table={@table}/></div>
       <button class="primary" on.click={open(none)}>"New dish"</button>
     </header>
     <data_table.Table

@@ -18,7 +18,7 @@ pub fn steps(event: Event, trays: [Tray]) -> List<Step> {
     if switching_on(event, trays, cabinet) is some(step) { all.push(step) }
   }
 
-  for load in grouped(trays, tray => none) { all.push(putting_in(event, load)) }
+  for load in grouped(trays, _ => none) { all.push(putting_in(event, load)) }
   for load in grouped(trays, tray => tray.cabinet?.appliance) { all.push(taking_out(event, load)) }
   for serving in chart.servings(event) {
     all.push(Step {

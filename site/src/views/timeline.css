@@ -6,7 +6,7 @@
   position: relative;
   display: grid;
   gap: 0.6rem;
-  min-width: 38rem;
+  min-width: 26rem;
   padding: 2rem 0 1.6rem;
   print-color-adjust: exact;
 }
@@ -92,4 +92,4 @@
 }
 
 /* Paper can't scroll. */
-@media print { .timeline { min-width: 0 } }
+@media print { .timeline { min-width: 0; break-inside: avoid } }

@@ -23,7 +23,7 @@ hgroup p { color: var(--muted-foreground); overflow-wrap: anywhere }
 @media screen and (min-width: 1000px) {
   .sides { display: none }
   .both { display: grid; grid-template-columns: 28rem minmax(0, 1fr); height: calc(100dvh - var(--look-bars)) }
-  .form, .result { position: relative; overflow-y: auto; padding: 1.25rem }
+  .form, .result { position: relative; overflow-y: auto; padding: 1.25rem; scrollbar-width: thin; scrollbar-color: var(--border) transparent }
   .form { padding-right: 0.6rem }
   .result { padding-left: 0.9rem }
 }
