@@ -87,6 +87,10 @@ pub fn Event.minute_of(self, time: ClockTime) -> Minute {
 
 pub fn Event.serving_time(self, dish: Dish) -> Minute {
   require dish.course < @courses.size
+  spec time = @courses[dish.course].time
+
+  // It's the time that was ordered, and it's only put off to the next day if it's before arrival.
+  claim result == time or (result == time + minutes_per_day and time < @arrival)
 
   @minute_of(@courses[dish.course].time)
 }

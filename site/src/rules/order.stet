@@ -29,7 +29,7 @@ pub fn Order.is_confirmed(self) -> Bool { @status is :confirmed(_) }
 pub fn Order.confirm(edit self) -> Bool {
   claim result == (check(old @event) is :fits(_))
   claim if result { @is_confirmed() } else { identical(self, old self) }
-  claim @event == old @event
+  claim @event == old @event and @details == old @details
 
   :fits(trays) = check(@event) else return false
   @status = :confirmed(trays)

@@ -1,5 +1,6 @@
 // What a cook can rely on in any sound timetable. These are worded from the brief, minute by
-// minute, and use none of the helpers that `is_sound` is built from.
+// minute. The only helpers that they share with `is_sound` are `serving_time` and `portions`, which
+// have their own claims.
 import ./event { Event }
 import ./timetable { Tray, is_sound }
 
@@ -23,6 +24,9 @@ pub proof fn every_portion_is_covered(event: Event, trays: [Tray], position: Siz
     :percent => heated * 100 >= event.guests * dish.quantity
     :portions => heated >= dish.quantity
   }
+
+  // One tray fewer wouldn't do.
+  claim heated - dish.recipe.portions_per_tray < dish.portions(event.guests)
 }
 
 pub proof fn no_oven_is_overfilled(event: Event, trays: [Tray], oven: Size, minute: Int) {
