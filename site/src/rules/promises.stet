@@ -103,21 +103,5 @@ proof fn one_to_a_shelf(
 
   claim trays.count(tray => is_in(tray) and 0 <= shelf(tray) < shelves) <= shelves
 
-  if shelves > 0 {
-    one_to_a_shelf(trays, is_in, shelf, shelves - 1)
-    if trays.find_where(tray => is_in(tray) and shelf(tray) == shelves - 1) is some(top) {
-      count_differs_at(
-        trays,
-        top,
-        tray => is_in(tray) and 0 <= shelf(tray) < shelves,
-        tray => is_in(tray) and 0 <= shelf(tray) < shelves - 1,
-      )
-    } else {
-      count_same(
-        trays,
-        tray => is_in(tray) and 0 <= shelf(tray) < shelves,
-        tray => is_in(tray) and 0 <= shelf(tray) < shelves - 1,
-      )
-    }
-  }
+  if shelves > 0 { one_to_a_shelf(trays, is_in, shelf, shelves - 1) }
 }
