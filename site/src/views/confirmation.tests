@@ -25,6 +25,9 @@ test "a confirmed order lists what to pack and to rent, even after a reload" {
     "Sticky toffee pudding 120 portions, 0 spare 5 trays",
   ]
   expect read(tab, ".renting li") == ["Hot box 4 shelves · keeps warm $35"]
+
+  // The potatoes come out at 6:10, to give the vegetables their 20 minutes.
+  expect finding(tab)[1].ends_with("the longest hold is 20 minutes.")
   expect read(tab, ".total") == ["26 trays", "$35"]
 }
 

@@ -14,7 +14,7 @@ test "the picture starts at the busiest minute, with what's on each shelf" {
 test "a tray is gone from its shelf in the minute that it's served" {
   tab = open_tab("/")
   tab.type("Time of day", "{18 * 60 + 29}")
-  expect read(tab, ".tray").size == 14
+  expect read(tab, ".tray small") == List.filled(14, "1 min")
   tab.type("Time of day", "{18 * 60 + 30}")
   expect read(tab, ".readout") == ["Empty", "Empty", "Empty"] and read(tab, ".tray") == []
 }

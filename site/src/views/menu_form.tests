@@ -93,3 +93,11 @@ test "a dish that's edited on an order is checked again, and Cancel changes noth
   save(tab, [("Portions in a tray", "60")])
   expect finding(tab)[0] == "It all fits"
 }
+
+test "the last little tray is only as full as its portions" {
+  tab = open_tab("/")
+  trays = `[aria-label="Canapés"] .trays i`
+  expect tab.count(css(trays)) == 5
+  expect tab.count(css("{trays}[style*='100%']")) == 4
+  expect (tab.attribute(css("{trays}:last-child"), "style") else "").contains("50%")
+}

@@ -36,4 +36,9 @@ test "a block is drawn over its own minutes and shelves" {
   expect (chicken.y - cabinet.y - cabinet.height / 3.0).abs() < 2.0
   expect (chicken.height - cabinet.height * 2.0 / 3.0).abs() < 3.0
   expect (tab.bounding_box(css(".tick", showing: "6:30")).x - mains.x).abs() < 2.0
+
+  // The potatoes take 30 minutes and hold for 40, so they had the 70 minutes before the mains.
+  stuck = tab.bounding_box(css(".left-out .block"))
+  expect (stuck.x + stuck.width - mains.x).abs() < 2.0
+  expect (stuck.width - (dessert.x - mains.x) * 70.0 / 60.0).abs() < 2.0
 }
