@@ -54,7 +54,7 @@ h1, h2 { font-family: var(--font-heading) }
 .swatch { flex: none; width: 0.75rem; height: 0.75rem; border-radius: 4px; background: oklch(0.74 0.13 var(--hue)); print-color-adjust: exact }
 
 .search { flex: 0 1 14rem }
-.recipe-choices { max-height: 19rem !important }
+.recipe-choices [role="listbox"] { max-height: min(19rem, var(--available-height)); overflow-y: auto }
 
 .row-buttons { position: relative; display: inline-flex }
 .row-buttons button { margin-inline: 0 !important }

@@ -101,3 +101,12 @@ test "the last little tray is only as full as its portions" {
   expect tab.count(css("{trays}[style*='100%']")) == 4
   expect (tab.attribute(css("{trays}:last-child"), "style") else "").contains("50%")
 }
+
+test "the list of recipes doesn't cover the field that it belongs to" {
+  tab = open_tab("/")
+  tab.resize(1280, 800)
+  field = tab.bounding_box("Add a dish to Canapés")
+  tab.click("Add a dish to Canapés")
+  list = tab.bounding_box(css("[role=listbox]"))
+  expect list.y + list.height <= field.y or list.y >= field.y + field.height
+}

@@ -19,7 +19,7 @@ test "the check suggests what's cheapest in the caterer's own list" {
 
   tab.click("Kitchen Check")
   wait(1s)
-  expect read(tab, ".fix")[0] == "Rent 2 × Chafing dish $18, and the menu stays as it is"
+  expect read(tab, ".fix")[0] == "Rent 2 × Chafing dish $18, with the same menu"
   tab.click("Rent 2 × Chafing dish")
   tab.click("Confirm order")
   expect read(tab, ".renting .total") == ["$18"]

@@ -59,10 +59,7 @@ fn describe(event: Event, fix: Fix) -> (Text, Text) {
       var counts = Map<Text, Int>()
       for item in items { counts.get_or_insert(item.name, 0) += 1 }
       names = counts.map((name, count) => "{count} × {name}")
-      (
-        "Rent {locale.list(names)}",
-        "{words.money(renting.price(items))}, and the menu stays as it is",
-      )
+      ("Rent {locale.list(names)}", "{words.money(renting.price(items))}, with the same menu")
     }
     :arrive(arrival) =>
       ("Arrive at {words.clock(arrival)}", "{words.minutes(event.arrival - arrival)} earlier")

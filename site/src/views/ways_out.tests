@@ -9,7 +9,7 @@ test "each way out of the wedding's jam clears it" {
   tab = open_tab("/")
   wait(1s)
   expect read(tab, ".fix small")
-    == ["$35, and the menu stays as it is", "15 fewer", "Everything else fits without it"]
+    == ["$35, with the same menu", "15 fewer", "Everything else fits without it"]
   tab.click(choice)
   expect finding(tab)[0] == "It all fits"
 }
