@@ -1,10 +1,13 @@
 import messages
+import time
 import ../rules/check { check }
 import ../rules/fixtures { at, cabinet, dinner, dish, oven, random_dinner }
+import ../state/samples
+import ./cook { Line }
 
 with Intl = messages.English {}
 
-fn sheet_for(event: Event) -> List<(Int, Text, Text)> {
+fn sheet_for(event: Event) -> List<Line> {
   :fits(trays) = check(event) else panic("it should fit")
   steps(event, trays).map(step => (step.minute, step.task, step.place))
 }
@@ -36,33 +39,46 @@ test "shelves that aren't neighbors are listed one by one" {
   expect shelves(dinner([], [oven(4)]), spots) == "Oven, shelves 1, 3, 4"
 }
 
-// This follows the sheet's own words, as a cook would, and knows nothing of the timetable.
-test "a cook who follows the sheet heats every tray, at the setting on the dial" (seed: u32) {
-  var event = random_dinner(seed)
+// Returns the sheet that the cook followed, or no lines for an order that jams.
+fn cooked(take event: Event) -> List<Line> {
+  if check(event) is not :fits(_) { return [] }
   for position, edit appliance in event.appliances { appliance.name = "No. {position}" }
-  :fits(trays) = check(event) else return
+  sheet = sheet_for(event)
+  cook.follow(event, sheet)
+  sheet
+}
 
-  var dials = Map<Text, Text>(), inside = Map<Text, Int>(), heated = 0
-  for step in steps(event, trays) {
-    expect step.minute >= event.arrival
-    (name, said) = (step.place.cut(',').0, step.task.words().list())
-    edit count = inside.get_or_insert(name, 0)
-    match step.act {
-      :set => {
-        expect count == 0
-        dials[name] = said[said.size - 2]
-      }
-      :put_in => {
-        expect dials.get(name) == said[said.size - 2]
-        added = said[1].to_int() else panic("a count of trays")
-        count += added
-        heated += added
-        expect event.appliances.any(it => it.name == name and count <= it.shelves)
-      }
-      :take_out | :keep_warm => count -= said[2].to_int() else panic("a count of trays")
-      :arrive | :serve => {}
-    }
+test "a cook who follows the sheet keeps every rule" (seed: u32) { _ = cooked(random_dinner(seed)) }
+
+test "the cook is given evenings with every kind of step" {
+  var lines = List<Line>()
+  for seed in 0..400 { lines += cooked(random_dinner(seed)) }
+  for wording in ["Turn to", "→ the counter", "→ the table", "→ No. 0", "→ No. 1"] {
+    expect lines.count(((_, task, place)) => "{task} {place}".contains(wording)) >= 10
   }
+}
 
-  expect heated == event.total_trays() and inside.all((_, left) => left == 0)
+test "a load that's split between two cabinets gets a step for each" {
+  var event = samples.wedding(time.date(Clock.now())).event
+  event.add_appliance(samples.rentals()[0])
+  sheet = sheet_for(event)
+  cook.follow(event, sheet)
+  expect sheet
+      .filter(line => line.1.starts_with("Take out 2 trays of Lemon chicken"))
+      .map(it => it.2)
+    == [
+      "Wall oven, shelves 1–2 → Warming cabinet, shelves 5–6",
+      "Wall oven, shelves 3–4 → Hot box, shelves 1–2",
+    ]
+}
+
+test "a cabinet's shelf is refilled in the minute that its course is served" {
+  menu = [dish("Pie", 2), dish("Tart", 3, hold: 30, course: 1)]
+  sheet = cooked(dinner(menu, [oven(2), cabinet(1)]))
+  expect sheet.filter(line => line.0 == at(19)).map(line => line.1) == [
+    "Take out 1 tray of Pie",
+    "Serve Mains",
+    "Take out 1 tray of Tart",
+    "Heat 2 trays of Tart at 180 °C",
+  ]
 }
