@@ -13,8 +13,8 @@
 .what small { display: block }
 
 .amount { display: flex; flex-wrap: wrap; align-items: center; gap: 0.35rem }
-.amount :is(input, select) { height: 1.9rem; min-height: 0; padding-block: 0 }
-.amount input { width: 3.5rem; padding-inline: 0.4rem; text-align: right }
+.amount :global(:is(input, select)) { height: 1.9rem; min-height: 0; padding-block: 0 }
+.amount :global(input) { width: 3.5rem; padding-inline: 0.4rem; text-align: right }
 .amount select { width: auto }
 
 .count { display: grid; flex: 1 1 9rem; gap: 0.2rem; padding-left: 0.2rem; font-size: 0.75rem }

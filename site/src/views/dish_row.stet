@@ -3,6 +3,7 @@ import ../rules/event { Dish, Guests }
 import ../state/desk
 import ./colors
 import ./icon_buttons { EditButton, RemoveButton }
+import ./number_field { NumberField }
 import ./recipe_dialog { RecipeDialog }
 import ./words
 
@@ -25,10 +26,9 @@ pub view DishRow(dish: Dish, position: Size, guests: Guests, is_blamed: Bool) {
       <RemoveButton name={name} on.click={desk.revise(it => _ = it.dishes.remove(position))}/>
     </div>
     <div class="amount">
-      <input
-        inputmode="numeric"
-        aria-label="Amount of {name}"
-        value={dish.quantity}
+      <NumberField
+        label="Amount of {name}"
+        number={dish.quantity}
         on.change={desk.revise(it => it.dishes[position].quantity = value)}
       />
       <select

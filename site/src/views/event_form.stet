@@ -2,6 +2,7 @@
 import ../rules/event { Guests, max_guests }
 import ../rules/order { Order }
 import ../state/desk
+import ./number_field { NumberField }
 import ./words
 
 const slider_step = 300
@@ -50,9 +51,9 @@ view GuestCount(guests: Guests) {
   <div class="guests">
     <label>
       "Guests"
-      <input
-        inputmode="numeric"
-        value={guests}
+      <NumberField
+        label="Guests"
+        number={guests}
         on.change={
           desk.revise(it => it.guests = value)
           @scale = scale_for(value)

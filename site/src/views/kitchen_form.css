@@ -17,4 +17,4 @@
 .allowances { display: grid; gap: 0.4rem; padding-top: 0.9rem; border-top: 1px solid var(--border) }
 .allowances h3 { font-size: 0.95rem }
 .allowances label { display: flex; align-items: center; justify-content: space-between; gap: 0.5rem; font-weight: 400 }
-.allowances input { flex: none; width: 4rem; text-align: right }
+.allowances :global(input) { flex: none; width: 4rem; text-align: right }

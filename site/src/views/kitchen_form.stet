@@ -6,6 +6,7 @@ import ../state/desk
 import ../state/pantry
 import ./appliance_dialog { ApplianceDialog }
 import ./icon_buttons { EditButton, RemoveButton }
+import ./number_field { NumberField }
 import ./words
 
 pub view KitchenForm(event: Event) {
@@ -106,5 +107,5 @@ view AllowanceFields(allowances: Allowances) {
 }
 
 view Minutes(label: Str, minutes: Allowance, on.change: Allowance) {
-  <label>{label} <input inputmode="numeric" value={minutes} on.change={on.change(value)}/></label>
+  <label>{label} <NumberField label={label} number={minutes} on.change={on.change(value)}/></label>
 }
