@@ -59,6 +59,7 @@ h1, h2 { font-family: var(--font-heading) }
 .row-buttons { position: relative; display: inline-flex }
 .row-buttons button { margin-inline: 0 !important }
 
+/* A form puts a field's message after its label, so in a dialog the two share a div. */
 .pair { display: grid; grid-template-columns: repeat(2, minmax(0, 1fr)); gap: 0.75rem; align-items: start }
 .pair input { min-width: 0; width: 100% }
 

@@ -14,46 +14,57 @@ pub view ApplianceDialog(
   on.save: Appliance,
   on.close,
 ) {
-  var name: Text = appliance.name
-  var shelves: Shelves? = appliance.shelves
-  var hottest: Degrees? = if appliance.kind is :oven(limit) { limit } else { none }
-  var rent: Price? = appliance.rent
   var problem: Text? = none
 
-  fn submit() {
-    @problem = name_problem(@name, taken)
+  // A cabinet's form has no `hottest`, and the form for the venue's own equipment has no `rent`.
+  fn submit(name: Text, shelves: Shelves, hottest: Degrees?, rent: Price?) {
+    @problem = name_problem(name, taken)
     if @problem is not none { return }
 
-    kind: Kind = if appliance.is_oven() { :oven(@hottest else return) } else { :cabinet }
-    on.save(Appliance {
-      name: unicode.trim(@name),
-      kind,
-      shelves: @shelves else return,
-      rent: @rent,
-    })
-
+    kind: Kind = if appliance.is_oven() { :oven(hottest else return) } else { :cabinet }
+    on.save(Appliance { name: unicode.trim(name), kind, shelves, rent })
     on.close()
   }
 
   <dialog.AlertDialog aria-label={title} on.close={on.close()}>
-    <form on.submit={submit()}>
+    <form on.submit={submit(form)}>
       <h2>{title}</h2>
-      <label>"Called" <input required value={edit @name}/></label>
+      <label>"Called" <input required name="name" value={appliance.name}/></label>
       <div class="pair">
-        <label>
-          "Shelves"
-          <input aria-label="Shelves" required inputmode="numeric" value={edit @shelves}/>
-          <small>"Count one for each tray that fits."</small>
-        </label>
-        if appliance.is_oven() {
+        <div>
           <label>
-            "Hottest, °C"
-            <input aria-label="Hottest, °C" required inputmode="numeric" value={edit @hottest}/>
-            <small>"What it really reaches."</small>
+            "Shelves"
+            <input
+              aria-label="Shelves"
+              required
+              inputmode="numeric"
+              name="shelves"
+              value={appliance.shelves}
+            />
+            <small>"Count one for each tray that fits."</small>
           </label>
+        </div>
+        if appliance.kind is :oven(hottest) {
+          <div>
+            <label>
+              "Hottest, °C"
+              <input
+                aria-label="Hottest, °C"
+                required
+                inputmode="numeric"
+                name="hottest"
+                value={hottest}
+              />
+              <small>"What it really reaches."</small>
+            </label>
+          </div>
         }
         if appliance.rent is not none {
-          <label>"Rent, $" <input required inputmode="numeric" value={edit @rent}/></label>
+          <div>
+            <label>
+              "Rent, $" <input required inputmode="numeric" name="rent" value={appliance.rent}/>
+            </label>
+          </div>
         }
       </div>
       if @problem is some(message) { <p class="danger" role="alert">{message}</p> }

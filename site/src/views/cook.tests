@@ -168,4 +168,6 @@ fn halves(text: Str, between: Str) -> (Text, Text) {
   (before, after)
 }
 
-fn number(text: Str) -> Int { text.cut(' ').0.to_int() else panic("“{text}” isn't a number") }
+fn number(text: Str) -> Int {
+  text.cut(' ').0.to_int() else panic("“{text}” isn't a number")
+}

@@ -1,4 +1,4 @@
-import test_tabs { css, open_tab }
+import test_tabs { open_tab, wait }
 import ../steps { fill, finding, read }
 
 with test_tabs
@@ -16,9 +16,13 @@ test "a refused entry says what the field takes, and leaves a confirmed order as
   fill(tab, "Guests", "50")
   tab.click("Confirm order")
   before = tab.value(label)
-  fill(tab, label, each(too_many, "-1", "many", "", "1.5", "1,5"))
-  expect tab.is_visible("{label}: {message}")
-  expect tab.value(label) == before and finding(tab)[0] == "Confirmed"
+  for typed in [too_many, "-1", "many", "", "1.5", "1,5"] {
+    fill(tab, label, typed)
+    expect tab.is_visible("{label}: {message}")
+    expect tab.value(label) == before and finding(tab)[0] == "Confirmed"
+    wait(10s)
+    expect not tab.is_visible("{label}: {message}")
+  }
 }
 
 test "the ends of a range are taken, with or without a comma" {

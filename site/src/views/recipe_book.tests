@@ -28,3 +28,43 @@ test "a deleted dish can be brought back, and a new one starts blank" {
   tab.click("New dish")
   expect tab.value("Dish") == ""
 }
+
+test "a recipe's form says what a refused field takes, and saves nothing" {
+  (label, typed, message) = each(
+    ("Portions in a tray", "201", "A tray holds 1 to 200 portions."),
+    ("Minutes to heat", "0", "Enter 1 to 600 minutes."),
+    ("Coolest setting, °C", "49", "Enter 50 to 300 °C."),
+    ("Hottest setting, °C", "301", "Enter 50 to 300 °C."),
+    ("Hold limit, in minutes", "241", "Enter 0 to 240 minutes."),
+    ("Hold limit, in minutes", "long", "Enter a whole number."),
+    ("Hold limit, in minutes", "", "This is required."),
+  )
+
+  tab = open_tab("/?show=recipes")
+  tab.click("Edit Arancini")
+  save(tab, [(label, typed)])
+  expect read(tab, ".field-error") == [message]
+  tab.click("Cancel")
+  expect read(tab, "tbody tr")[0] == "Arancini 40 190–210 °C 15 20"
+
+  // What was canceled is forgotten.
+  tab.click("Edit Arancini")
+  expect tab.value(label) != typed and read(tab, ".field-error") == []
+}
+
+test "each of a recipe's numbers is saved in its own place" {
+  tab = open_tab("/?show=recipes")
+  tab.click("New dish")
+  save(tab, [
+    ("Dish", "Apple pie"),
+    ("Portions in a tray", "12"),
+    ("Minutes to heat", "34"),
+    ("Coolest setting, °C", "156"),
+    ("Hottest setting, °C", "178"),
+    ("Hold limit, in minutes", "90"),
+  ])
+  tab.click("Edit Apple pie")
+  tab.click("Save")
+  tab.reload()
+  expect read(tab, "tbody tr")[0] == "Apple pie 12 156–178 °C 34 90"
+}

@@ -5,32 +5,32 @@ import ../rules/recipe { Degrees, HeatingMinutes, HoldMinutes, Recipe, TrayPorti
 
 // `recipe` is none for a new dish, and `taken` has the names that it can't be given.
 pub view RecipeDialog(recipe: Recipe?, note: Str, taken: [Text] = [], on.save: Recipe, on.close) {
-  var name: Text = recipe?.name else ""
-  var portions: TrayPortions? = recipe?.portions_per_tray
-  var coolest: Degrees? = recipe?.coolest
-  var hottest: Degrees? = recipe?.hottest
-  var minutes: HeatingMinutes? = recipe?.heating_minutes
-  var hold: HoldMinutes? = recipe?.hold_limit
   var problem = ""
 
-  fn entered() -> Recipe? {
-    Recipe {
-      name: unicode.trim(@name),
-      portions_per_tray: try @portions,
-      coolest: try @coolest,
-      hottest: try @hottest,
-      heating_minutes: try @minutes,
-      hold_limit: try @hold,
-    }
-  }
-
-  fn submit() {
-    if name_problem(@name, taken) is some(message) {
+  // The form reads these from its fields, and shows a type's message beside an entry that's
+  // refused.
+  fn submit(
+    name: Text,
+    portions: TrayPortions,
+    minutes: HeatingMinutes,
+    coolest: Degrees,
+    hottest: Degrees,
+    hold: HoldMinutes,
+  ) {
+    if name_problem(name, taken) is some(message) {
       @problem = message
-    } else if @coolest is some(low) and @hottest is some(high) and low > high {
+    } else if coolest > hottest {
       @problem = "The coolest setting can’t be above the hottest."
-    } else if entered() is some(complete) {
-      on.save(complete)
+    } else {
+      on.save(Recipe {
+        name: unicode.trim(name),
+        portions_per_tray: portions,
+        coolest,
+        hottest,
+        heating_minutes: minutes,
+        hold_limit: hold,
+      })
+
       on.close()
     }
   }
@@ -38,24 +38,44 @@ pub view RecipeDialog(recipe: Recipe?, note: Str, taken: [Text] = [], on.save: R
   title = if recipe is none { "New dish" } else { "Edit dish" }
 
   <dialog.AlertDialog aria-label={title} on.close={on.close()}>
-    <form on.submit={submit()}>
+    <form on.submit={submit(form)}>
       <hgroup><h2>{title}</h2><p class="muted">{note}</p></hgroup>
-      <label>"Dish" <input required value={edit @name}/></label>
+      <label>"Dish" <input required name="name" value={recipe?.name}/></label>
       <div class="pair">
-        <label>
-          "Portions in a tray" <input required inputmode="numeric" value={edit @portions}/>
-        </label>
-        <label>"Minutes to heat" <input required inputmode="numeric" value={edit @minutes}/></label>
-        <label>
-          "Coolest setting, °C" <input required inputmode="numeric" value={edit @coolest}/>
-        </label>
-        <label>
-          "Hottest setting, °C" <input required inputmode="numeric" value={edit @hottest}/>
-        </label>
+        <div>
+          <label>
+            "Portions in a tray"
+            <input required inputmode="numeric" name="portions" value={recipe?.portions_per_tray}/>
+          </label>
+        </div>
+        <div>
+          <label>
+            "Minutes to heat"
+            <input required inputmode="numeric" name="minutes" value={recipe?.heating_minutes}/>
+          </label>
+        </div>
+        <div>
+          <label>
+            "Coolest setting, °C"
+            <input required inputmode="numeric" name="coolest" value={recipe?.coolest}/>
+          </label>
+        </div>
+        <div>
+          <label>
+            "Hottest setting, °C"
+            <input required inputmode="numeric" name="hottest" value={recipe?.hottest}/>
+          </label>
+        </div>
       </div>
       <label>
         "Hold limit, in minutes"
-        <input aria-label="Hold limit, in minutes" required inputmode="numeric" value={edit @hold}/>
+        <input
+          aria-label="Hold limit, in minutes"
+          required
+          inputmode="numeric"
+          name="hold"
+          value={recipe?.hold_limit}
+        />
         <small>"The longest that you’d let it wait between the oven and the table."</small>
       </label>
       if not @problem.is_empty() { <p class="danger" role="alert">{@problem}</p> }

@@ -32,3 +32,20 @@ test "a rental can't be saved without a price" {
   tab.click("Cancel")
   expect read(tab, "tbody tr")[0].ends_with("$35")
 }
+
+test "an appliance's form says what a refused field takes, and saves nothing" {
+  (label, typed, message) = each(
+    ("Shelves", "41", "Enter 1 to 40 shelves."),
+    ("Hottest, °C", "450", "Enter 50 to 300 °C."),
+    ("Hottest, °C", "", "This is required."),
+    ("Rent, $", "-5", "Enter a whole price from 0 to 100,000."),
+    ("Rent, $", "", "This is required."),
+  )
+
+  tab = open_tab("/?show=rentals")
+  tab.click("Edit Countertop oven")
+  save(tab, [(label, typed)])
+  expect read(tab, ".field-error") == [message]
+  tab.click("Cancel")
+  expect read(tab, "tbody tr")[1] == "Countertop oven oven 3 shelves · up to 230 °C $70"
+}
