@@ -64,6 +64,8 @@ h1, h2 { font-family: var(--font-heading) }
 .pair input { min-width: 0; width: 100% }
 
 @media print {
+  /* The colors above are light on paper, so the text has to be dark, whatever the device prefers. */
+  :root { color-scheme: light }
   body { background: none }
   .screen-only { display: none !important }
 }
