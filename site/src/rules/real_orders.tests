@@ -1,0 +1,59 @@
+// Orders like those that the business takes, made from the sample recipe book.
+import random
+import ../state/samples
+import ./event { Appliance, Course, Dish, Event, Quantity, Unit }
+import ./fixtures { at, cabinet, oven }
+
+pub fn from_book(name: Str, course: Size, quantity: Quantity = 100, unit: Unit = :percent) -> Dish {
+  recipe =
+    samples.recipes().first_where(it => it.name == name) else panic("{name} isn't in the book")
+  Dish { recipe, course, quantity, unit }
+}
+
+const mains = [
+  "Beef lasagne", "Braised brisket", "Lemon chicken", "Macaroni cheese", "Roast salmon",
+]
+
+const sides = ["Roast potatoes", "Roast vegetables", "Dinner rolls"]
+const canapes = ["Arancini", "Spanakopita"]
+
+// It has up to three courses, 40 to 200 guests, one to three ovens and up to two cabinets.
+pub fn real_order(seed: Int) -> Event {
+  var rng = random.new(seed)
+  var event = Event { guests: rng.between(40, 200), arrival: at(15) + 30 * rng.below(4) }
+  served_at = at(18, 30) + 30 * rng.below(2)
+
+  if rng.chance(0.6) {
+    event.courses.push(Course { name: "Canapés", time: served_at - 15 * rng.between(2, 6) })
+    for name in rng.sample(canapes, rng.between(1, 2)) {
+      event.dishes.push(from_book(name, 0, quantity: 50 * rng.between(2, 3)))
+    }
+  }
+
+  course = event.courses.size
+  event.courses.push(Course { name: "Mains", time: served_at })
+  shares: List<Quantity> = if rng.chance(0.7) { [60, 40] } else { [100] }
+  for position, name in rng.sample(mains, shares.size) {
+    event.dishes.push(from_book(name, course, quantity: shares[position]))
+  }
+
+  if rng.chance(0.4) {
+    event.dishes.push(
+      from_book("Mushroom Wellington", course, quantity: rng.between(4, 20), unit: :portions)
+    )
+  }
+
+  for name in rng.sample(sides, rng.between(1, 3)) { event.dishes.push(from_book(name, course)) }
+  if rng.chance(0.6) {
+    event.courses.push(Course { name: "Dessert", time: served_at + 15 * rng.between(2, 4) })
+    event.dishes.push(from_book("Sticky toffee pudding", course + 1))
+  }
+
+  for count in 0..rng.between(1, 3) {
+    hottest = if count == 0 { 250 } else { 200 + 10 * rng.below(6) }
+    event.add_appliance(oven(rng.between(3, 6), hottest: hottest))
+  }
+
+  for _ in 0..rng.below(3) { event.add_appliance(cabinet(2 * rng.between(2, 6))) }
+  event
+}
