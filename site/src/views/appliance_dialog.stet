@@ -27,6 +27,7 @@ pub view ApplianceDialog(
   }
 
   <dialog.AlertDialog aria-label={title} on.close={on.close()}>
+    // allow(unchecked-edit): it opens afresh for one appliance, and shows all that it saves.
     <form on.submit={submit(form)}>
       <h2>{title}</h2>
       <label>"Called" <input required name="name" value={appliance.name}/></label>
@@ -44,6 +45,7 @@ pub view ApplianceDialog(
             <small>"Count one for each tray that fits."</small>
           </label>
         </div>
+        <input type="hidden" name="hottest"/>
         if appliance.kind is :oven(hottest) {
           <div>
             <label>

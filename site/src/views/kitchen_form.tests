@@ -1,4 +1,4 @@
-import test_tabs { open_tab }
+import test_tabs { open_tab, wait }
 import ../steps { fill, finding, read, save }
 
 with test_tabs
@@ -51,4 +51,16 @@ test "each allowance changes the check" {
   expect finding(tab)[1].contains("Heating starts at 4:30 PM")
   fill(tab, "To unload and preheat", "80")
   expect finding(tab)[1].ends_with("the ovens aren’t ready until 4:50 PM.")
+}
+
+test "saving an oven keeps what another tab has changed meanwhile" {
+  tab = open_tab("/")
+  tab.click("Edit Wall oven")
+  tab.type("Hottest, °C", "220")
+  other = open_tab("/")
+  other.click("Edit Wall oven")
+  save(other, [("Shelves", "2")])
+  wait(1s)
+  tab.click("Save")
+  expect read(tab, ".appliance .what")[1] == "Wall oven 2 shelves · up to 220 °C"
 }
