@@ -1,7 +1,7 @@
 // Ways out of a jam, and how much room there is when there's no jam.
 import ./event { Appliance, ClockTime, Event, Guests, max_guests, minutes_per_day }
 import ./renting
-import ./scheduler { fits }
+import ./scheduler { fits, fits_easily }
 
 const earlier_steps = [5, 10, 15, 30, 45, 60, 90, 120, 180]
 const later_steps = [5, 10, 15, 20, 30, 45, 60]
@@ -24,6 +24,7 @@ pub fn Fix.applied_to(self, take event: Event) -> Event {
 }
 
 fn Fix.clears(self, event: Event) -> Bool { fits(@applied_to(copy event)) }
+fn Fix.clears_easily(self, event: Event) -> Bool { fits_easily(@applied_to(copy event)) }
 
 fn delayed(take event: Event, course: Size, minutes: Int) -> Event {
   from = event.minute_of(event.courses[course].time)
@@ -53,8 +54,8 @@ pub fn fixes(event: Event, blamed: Size, catalog: [Appliance]) -> List<Fix> {
 // `ladder` goes from the mildest fix to the strongest. If the strongest fails, the rest aren't
 // tried.
 fn mildest(event: Event, ladder: [Fix]) -> Fix? {
-  if not (try ladder.last()).clears(event) { return none }
-  ladder.first_where(fix => fix.clears(event))
+  if not (try ladder.last()).clears_easily(event) { return none }
+  ladder.first_where(fix => fix.clears_easily(event))
 }
 
 fn earlier_arrival(event: Event) -> Fix? {
@@ -87,11 +88,18 @@ pub fn most_guests(event: Event) -> Guests {
   most_guests_between(event, event.guests, max_guests + 1)
 }
 
+// Mending is slow, so it's only tried where the easy fits end, and beyond that if it helps there.
 fn most_guests_between(event: Event, fitting: Guests, too_many: Int) -> Guests {
+  easy = bisect(fitting, too_many, guests => Fix.seat(guests).clears_easily(event))
+  if easy + 1 == too_many or not Fix.seat(easy + 1).clears(event) { return easy }
+  bisect(easy + 1, too_many, guests => Fix.seat(guests).clears(event))
+}
+
+fn bisect(fitting: Guests, too_many: Int, is_fitting: fn(Guests) -> Bool) -> Guests {
   var low: Guests = fitting, high = too_many
   while high - low > 1 {
     middle = (low + high) / 2
-    if Fix.seat(middle).clears(event) { low = middle } else { high = middle }
+    if is_fitting(middle) { low = middle } else { high = middle }
   }
 
   low
@@ -102,5 +110,5 @@ pub fn needless_rental(event: Event) -> Size? {
   rented = (event.ovens() + event.cabinets()).filter(it => event.appliances[it].rent is not none)
   rented
     .sorted_by(position => -(event.appliances[position].rent else 0))
-    .first_where(position => fits((copy event).without_appliance(position)))
+    .first_where(position => fits_easily((copy event).without_appliance(position)))
 }

@@ -1,5 +1,7 @@
+import ../state/samples
 import ./check { check }
 import ./fixtures { at, cabinet, dinner, dish, oven, random_dinner }
+import ./real_orders { real_order }
 
 const hot_box = Appliance { name: "Hot box", kind: :cabinet, shelves: 2, rent: 30 }
 const small_oven = Appliance { name: "Small oven", kind: :oven(200), shelves: 2, rent: 50 }
@@ -57,4 +59,27 @@ test "every fix that's offered passes the kitchen check" {
       expect check(fix.applied_to(copy event)) is :fits(_)
     }
   }
+}
+
+test "the check agrees with the advice on real orders" {
+  set_time_limit(120s)
+  for seed in 0..60 {
+    event = real_order(seed)
+    if check(event) is :jammed(jam) {
+      for fix in fixes(event, jam.dish, samples.rentals()) {
+        expect check(fix.applied_to(copy event)) is :fits(_)
+      }
+    } else {
+      most = most_guests(event)
+      expect most >= event.guests and check(Event { ..event, guests: most }) is :fits(_)
+      expect check(Event { ..event, guests: most + 1 }) is :jammed(_)
+    }
+  }
+}
+
+test "the room to spare counts the guests that only a mended timetable has room for" {
+  event = Event { ..real_order(254), guests: 1 }
+  most = most_guests(event)
+  expect most >= real_order(254).guests and not fits_easily(real_order(254))
+  expect check(Event { ..event, guests: most + 1 }) is :jammed(_)
 }

@@ -16,7 +16,11 @@ data Run { from: Int, to: Int, coolest: Degrees, hottest: Degrees }
 type OvenPlan { stays: List<Stay> = [], runs: List<Run> = [] }
 
 // `ovens` has an entry for every appliance, so that positions match the event's.
-pub type Board { loads: List<Load> = [], ovens: List<OvenPlan>, in_cabinets: List<Stay> = [] }
+pub type Board {
+  pub readonly loads: List<Load> = [],
+  ovens: List<OvenPlan>,
+  in_cabinets: List<Stay> = [],
+}
 
 pub fn Board.new(event: Event) -> Board {
   Board { ovens: List.filled(event.appliances.size, OvenPlan {}) }
@@ -28,29 +32,48 @@ pub fn Board.latest_load(self, event: Event, position: Size, oven: Size, wanted:
   dish = event.dishes[position]
   if not event.appliances[oven].reaches(dish.recipe.coolest) { return none }
 
-  for out_at in @ovens[oven].finishing_times(event, dish) {
-    in_at = out_at - dish.recipe.heating_minutes
-    load = Load { dish: position, oven, trays: wanted, in_at, out_at }
+  minutes = dish.recipe.heating_minutes
+  var out_at: Int = event.serving_time(dish)
+  earliest = max(event.ovens_ready() + minutes, out_at - dish.recipe.hold_limit)
+  while out_at >= earliest {
+    load = Load { dish: position, oven, trays: wanted, in_at: out_at - minutes, out_at }
     room = @room_for(event, load)
     if room > 0 { return Load { ..load, trays: min(room, wanted) } }
+    out_at = @ovens[oven].opening_before(out_at, event.allowances.changeover)
   }
 
   none
 }
 
-// Going back from the serving time, room only opens up where a load or a changeover begins, so
-// those are the only other times worth trying. The latest comes first.
-fn OvenPlan.finishing_times(self, event: Event, dish: Dish) -> List<Int> {
-  served_at = event.serving_time(dish)
-  first_out = event.ovens_ready() + dish.recipe.heating_minutes
-  earliest = max(first_out, served_at - dish.recipe.hold_limit)
+// The latest load in any oven, counting each as if it were its `reluctance` in minutes earlier.
+pub fn Board.best_load(
+  self,
+  event: Event,
+  position: Size,
+  wanted: Size,
+  reluctance: [Int],
+) -> Load? {
+  var loads = List<Load>()
+  for oven in 0..event.appliances.size {
+    if @latest_load(event, position, oven, wanted) is some(load) { loads.push(load) }
+  }
 
-  var times: List<Int> = [served_at]
-  for stay in @stays { times.push(stay.from) }
-  for run in @runs { times.push(run.from - event.allowances.changeover) }
-  times.retain(time => earliest <= time <= served_at)
-  times.sort_by(time => -time)
-  times
+  loads.min_by(load => (reluctance[load.oven] - load.out_at, -load.trays))
+}
+
+// Going back from the serving time, room only opens up where a load or a changeover begins, so
+// those are the only other times worth trying. This is 0 if there are none left.
+fn OvenPlan.opening_before(self, minute: Int, changeover: Int) -> Int {
+  var latest = 0
+  for stay in @stays {
+    if stay.from < minute { latest = max(latest, stay.from) }
+  }
+
+  for run in @runs {
+    if run.from - changeover < minute { latest = max(latest, run.from - changeover) }
+  }
+
+  latest
 }
 
 fn Board.room_for(self, event: Event, load: Load) -> Int {
@@ -116,6 +139,11 @@ pub fn Board.add(edit self, event: Event, load: Load) {
 
   if cabinet_stay(event, load) is some(wait) { @in_cabinets.push(wait) }
   @loads.push(load)
+}
+
+// Adds up the minutes for which each tray is held.
+pub fn Board.waiting(self, event: Event) -> Int {
+  @loads.sum(load => load.trays * (event.serving_time(event.dishes[load.dish]) - load.out_at))
 }
 
 // The middle of the run's range, rounded down to a mark on the dial if that's still in range.

@@ -1,6 +1,6 @@
 // Works out which dish is causing a jam, and why, by asking what would happen without it.
 import ./event { Appliance, Event, Minute }
-import ./scheduler { Attempt, fits, shortfall }
+import ./scheduler { Attempt, fits_easily, shortfall }
 import ./timetable { Tray }
 
 pub type Cause =
@@ -17,7 +17,7 @@ pub data Jam { dish: Size, cause: Cause, placed: List<Tray>, left_out: List<Size
 
 pub fn explain(event: Event, closest: Attempt) -> Jam {
   dish = culprit(event, closest.left_out)
-  cause = obstacle(event, dish) else bottleneck(event, dish, closest.trays_left_out())
+  cause = obstacle(event, dish) else bottleneck(event, dish)
   Jam { dish, cause, placed: closest.board.trays(event), left_out: closest.left_out }
 }
 
@@ -26,7 +26,7 @@ pub fn explain(event: Event, closest: Attempt) -> Jam {
 fn culprit(event: Event, left_out: [Size]) -> Size {
   suspects = event.dish_positions().sorted_by(position => -left_out[position])
   if suspects.first_where(dish => obstacle(event, dish) is not none) is some(dish) { return dish }
-  suspects.first_where(dish => fits((copy event).without_dish(dish))) else suspects[0]
+  suspects.first_where(dish => fits_easily((copy event).without_dish(dish))) else suspects[0]
 }
 
 // What would stop this dish even if it were the only one.
@@ -45,9 +45,9 @@ fn obstacle(event: Event, position: Size) -> Cause? {
 }
 
 // Lifts one limit at a time, and blames the one that lets the most trays in.
-fn bottleneck(event: Event, dish: Size, trays_left_out: Int) -> Cause {
+fn bottleneck(event: Event, dish: Size) -> Cause {
   trials: List<(Cause, Int)> = [
-    (:no_shelves, trays_left_out),
+    (:no_shelves, shortfall(event)),
     (:temperature(rivals(event, dish)), shortfall(at_any_temperature(event, dish))),
     (:nowhere_warm, shortfall(with_ample_cabinets(event))),
     (:late_start, shortfall(with_early_start(event))),

@@ -1,6 +1,6 @@
 // Chooses equipment to rent. It favors what's cheap, but doesn't try every combination.
 import ./event { Appliance, Event }
-import ./scheduler { fits, shortfall }
+import ./scheduler { fits_easily, shortfall }
 
 // Each round adds up to two items, and past a van load it's time to think again.
 const max_rounds = 6
@@ -58,7 +58,7 @@ fn pared_down(event: Event, take chosen: List<Appliance>) -> List<Appliance> {
   chosen.sort_by(item => item.rent else 0)
   for position in reverse 0..chosen.size {
     others = chosen[..position] + chosen[position + 1..]
-    if fits(with_rented(copy event, others)) { chosen = others }
+    if fits_easily(with_rented(copy event, others)) { chosen = others }
   }
 
   chosen

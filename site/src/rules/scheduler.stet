@@ -1,9 +1,10 @@
 // Searches for a timetable. Each attempt takes the dishes in some order, and heats each as late as
-// it can, which keeps food fresh and cabinets free. The search isn't exhaustive, but it gives the
-// same answer each time that it's asked.
+// it can, which keeps food fresh and cabinets free. If none of them fits, the closest is mended.
+// The search isn't exhaustive, but it gives the same answer each time that it's asked.
 import random
-import ./board { Board, Load }
+import ./board { Board }
 import ./event { Event }
+import ./mending { mend }
 
 const max_attempts = 100
 
@@ -24,14 +25,18 @@ pub fn Attempt.trays_left_out(self) -> Int { @left_out.sum() }
 fn Attempt.rank(self) -> (Int, Int) { (@trays_left_out(), @waiting) }
 
 // Returns the attempt that leaves out the fewest trays, and of those, holds food the least.
-pub fn search(event: Event) -> Attempt { search_until(event, best => best.rank() == (0, 0)) }
-
-// This makes the same attempts as `search`, but saves time by stopping at the first that fits.
-pub fn shortfall(event: Event) -> Int {
-  search_until(event, best => best.trays_left_out() == 0).trays_left_out()
+pub fn search(event: Event) -> Attempt {
+  mend(event, search_until(event, best => best.rank() == (0, 0)))
 }
 
-pub fn fits(event: Event) -> Bool { shortfall(event) == 0 }
+// This agrees with `search`, but saves time by stopping at the first attempt that fits.
+pub fn fits(event: Event) -> Bool { mend(event, first_to_fit(event)).trays_left_out() == 0 }
+
+// These leave out the mending, for advice that compares many kitchens. What fits easily also fits.
+pub fn shortfall(event: Event) -> Int { first_to_fit(event).trays_left_out() }
+pub fn fits_easily(event: Event) -> Bool { shortfall(event) == 0 }
+
+fn first_to_fit(event: Event) -> Attempt { search_until(event, best => best.trays_left_out() == 0) }
 
 fn search_until(event: Event, is_good_enough: fn(Attempt) -> Bool) -> Attempt {
   var rng = random.new(1), strategy = fussiest_first(event)
@@ -64,27 +69,18 @@ fn Strategy.shake(edit self, round: Int, edit rng: random.Rng) {
 }
 
 fn attempt(event: Event, strategy: Strategy) -> Attempt {
-  var board = Board(event), waiting = 0
+  var board = Board(event)
   var left_out = event.dishes.map(dish => dish.trays(event.guests))
 
   for position in strategy.order {
     reluctance = strategy.reluctance[position]
     while left_out[position] > 0 {
-      load = best_load(board, event, position, left_out[position], reluctance) else break
+      load = board.best_load(event, position, left_out[position], reluctance) else break
       board.add(event, load)
       left_out[position] -= load.trays
-      waiting += load.trays * (event.serving_time(event.dishes[position]) - load.out_at)
     }
   }
 
+  waiting = board.waiting(event)
   Attempt { board, left_out, waiting }
-}
-
-fn best_load(board: Board, event: Event, position: Size, wanted: Size, reluctance: [Int]) -> Load? {
-  var loads = List<Load>()
-  for oven in 0..event.appliances.size {
-    if board.latest_load(event, position, oven, wanted) is some(load) { loads.push(load) }
-  }
-
-  loads.min_by(load => (reluctance[load.oven] - load.out_at, -load.trays))
 }

@@ -1,4 +1,6 @@
+import ./exhaustive
 import ./fixtures { at, cabinet, dinner, dish, oven, random_dinner }
+import ./real_orders { real_order }
 import ./timetable { Tray, is_safe, is_sound }
 
 fn trays_of(event: Event) -> List<Tray> { search(event).board.trays(event) }
@@ -41,12 +43,14 @@ test "what doesn't fit is counted" {
 }
 
 test "whatever is placed keeps the rules, even when some trays are left out" (seed: u32) {
-  event = random_dinner(seed)
+  event = each(random_dinner(seed), real_order(seed))
   found = search(event)
   trays = found.board.trays(event)
 
   expect is_safe(event, trays)
-  expect shortfall(event) == found.trays_left_out()
+  expect shortfall(event) == search_until(event, _ => false).trays_left_out()
+  expect found.trays_left_out() <= shortfall(event)
+  expect fits(event) == (found.trays_left_out() == 0)
   expect trays.size + found.trays_left_out() == event.total_trays()
   expect is_sound(event, trays) == (found.trays_left_out() == 0)
 }
@@ -85,8 +89,31 @@ fn planted_dinner(seed: Int) -> Event {
 test "the search finds a timetable in tight kitchens that are known to have one" {
   var missed = List<Int>()
   for seed in 0..500 {
-    if not fits(planted_dinner(seed)) { missed.push(seed) }
+    if not fits_easily(planted_dinner(seed)) { missed.push(seed) }
   }
 
   expect missed == []
+}
+
+// README.md's figures come from this test, run on other seeds and with more patience.
+test "of 1,000 real orders, the slow search finds a timetable for only one jam" {
+  set_time_limit(120s)
+  var fitting = 0, ruled_out = 0, missed = List<Int>()
+  for seed in 0..1000 {
+    event = real_order(seed)
+    if fits(event) {
+      fitting += 1
+      continue
+    }
+
+    match exhaustive.find(event, 5000) {
+      :found(_) => missed.push(seed)
+      :impossible => ruled_out += 1
+      :gave_up => {}
+    }
+  }
+
+  // Order 156 is mended with ten times the effort, but the page would then lag on every near miss.
+  expect missed == [156]
+  expect fitting >= 450 and ruled_out >= 450
 }

@@ -2,6 +2,8 @@ import messages
 import time
 import ../rules/check { check }
 import ../rules/fixtures { at, cabinet, dinner, dish, oven, random_dinner }
+import ../rules/real_orders { real_order }
+import ../rules/scheduler
 import ../state/samples
 import ./cook { Line }
 
@@ -48,7 +50,9 @@ fn cooked(take event: Event) -> List<Line> {
   sheet
 }
 
-test "a cook who follows the sheet keeps every rule" (seed: u32) { _ = cooked(random_dinner(seed)) }
+test "a cook who follows the sheet keeps every rule" (seed: u32) {
+  _ = cooked(each(random_dinner(seed), real_order(seed)))
+}
 
 test "the cook is given evenings with every kind of step" {
   var lines = List<Line>()
@@ -81,4 +85,14 @@ test "a cabinet's shelf is refilled in the minute that its course is served" {
     "Take out 1 tray of Tart",
     "Heat 2 trays of Tart at 180 °C",
   ]
+}
+
+test "the cook can follow a timetable that had to be mended" {
+  var mended = 0
+  for seed in 0..500 {
+    event = real_order(seed)
+    if scheduler.shortfall(event) is 1 | 2 and not cooked(event).is_empty() { mended += 1 }
+  }
+
+  expect mended >= 3
 }

@@ -1,0 +1,96 @@
+// Tries to mend a timetable that leaves a few trays out. The scheduler's attempts place a dish's
+// trays one after another, but a tight order may need them split around other dishes. So this makes
+// one small change at a time to the order in which loads are placed, and keeps it if it's no worse.
+import random
+import ./board { Board, Load }
+import ./event { Event }
+import ./scheduler { Attempt }
+
+// This is enough for a few thousand changes to a usual order that's one tray short.
+const max_effort = 1_200_000
+
+// Some trays of one dish that are placed together, in `oven` if it has room.
+data Batch { dish: Size, trays: Size, oven: Size? = none, left_out: Size = 0 }
+
+data Layout { batches: List<Batch>, board: Board, left_out: Int }
+
+// Returns `closest` itself, unless it finds an attempt that leaves out fewer trays.
+pub fn mend(event: Event, take closest: Attempt) -> Attempt {
+  var fewest = closest.trays_left_out()
+  if fewest == 0 { return closest }
+
+  var rng = random.new(1), effort = 0
+  var layout = lay_out(event, batches_of(closest), fewest) else return closest
+  while fewest > 0 and effort < max_effort {
+    // It gives up sooner when there's less hope, and when each change takes longer to try.
+    effort += fewest * (layout.batches.size + 10).pow(2)
+
+    // Now and then it takes a step back, to get out of a dead end.
+    allowed = layout.left_out + (if rng.below(20) == 0 { 1 } else { 0 })
+    layout = lay_out(event, changed(event, copy layout.batches, edit rng), allowed) else continue
+    if layout.left_out < fewest { (closest, fewest) = (layout.attempt(event), layout.left_out) }
+  }
+
+  closest
+}
+
+fn batches_of(attempt: Attempt) -> List<Batch> {
+  var batches =
+    attempt.board.loads.map(load => Batch { dish: load.dish, trays: load.trays, oven: load.oven })
+  for dish, trays in attempt.left_out {
+    if trays > 0 { batches.push(Batch { dish, trays }) }
+  }
+
+  batches
+}
+
+// Moves a batch, or part of one, and may send it to another oven.
+fn changed(event: Event, take batches: List<Batch>, edit rng: random.Rng) -> List<Batch> {
+  var from = rng.below(batches.size), to = rng.below(batches.size)
+  if rng.below(3) == 0 {
+    while batches[from].left_out == 0 { from = (from + 1) % batches.size }
+    to = rng.below(from + 1)
+  }
+
+  var moved = copy batches[from]
+  if rng.below(7) == 0 { moved.trays = rng.between(1, moved.trays) }
+  if rng.below(4) == 0 {
+    ovens = event.ovens()
+    moved.oven = ovens.get(rng.below(ovens.size + 1))
+  }
+
+  batches[from].trays -= moved.trays
+  batches.insert(to, moved)
+  batches.retain(batch => batch.trays > 0)
+  batches
+}
+
+// Places the batches in turn. Returns none as soon as more than `allowed` trays are left out.
+fn lay_out(event: Event, take batches: List<Batch>, allowed: Int) -> Layout? {
+  var board = Board(event), left_out = 0
+  no_reluctance = List.filled(event.appliances.size, 0)
+  for edit batch in batches {
+    batch.left_out = batch.trays
+    while batch.left_out > 0 {
+      load = batch.in_own_oven(event, board)
+        else (board.best_load(event, batch.dish, batch.left_out, no_reluctance) else break)
+      board.add(event, load)
+      batch.left_out -= load.trays
+    }
+
+    left_out += batch.left_out
+    if left_out > allowed { return none }
+  }
+
+  Layout { batches, board, left_out }
+}
+
+fn Batch.in_own_oven(self, event: Event, board: Board) -> Load? {
+  board.latest_load(event, @dish, try @oven, @left_out)
+}
+
+fn Layout.attempt(self, event: Event) -> Attempt {
+  var left_out = List.filled(event.dishes.size, Size(0))
+  for batch in @batches { left_out[batch.dish] += batch.left_out }
+  Attempt { board: @board, left_out, waiting: @board.waiting(event) }
+}
