@@ -29,6 +29,8 @@ pub fn Board.new(event: Event) -> Board {
 // Finds the latest time at which this oven has room for the dish, and fills that room with up to
 // `wanted` trays.
 pub fn Board.latest_load(self, event: Event, position: Size, oven: Size, wanted: Size) -> Load? {
+  claim if wanted > 0 and result is some(found) { 0 < found.trays <= wanted }
+
   dish = event.dishes[position]
   if not event.appliances[oven].reaches(dish.recipe.coolest) { return none }
 
@@ -53,6 +55,8 @@ pub fn Board.best_load(
   wanted: Size,
   reluctance: [Int],
 ) -> Load? {
+  claim if wanted > 0 and result is some(found) { 0 < found.trays <= wanted }
+
   var loads = List<Load>()
   for oven in 0..event.appliances.size {
     if @latest_load(event, position, oven, wanted) is some(load) { loads.push(load) }

@@ -9,6 +9,7 @@ pub type Verdict = no_dishes | fits(List<Tray>) | jammed(Jam)
 pub fn check(event: Event) -> Verdict {
   claim if result is :fits(trays) { is_sound(event, trays) }
   claim (result is :no_dishes) == event.dishes.is_empty()
+  claim terminates
 
   if event.dishes.is_empty() { return :no_dishes }
   closest = scheduler.search(event)

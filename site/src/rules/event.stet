@@ -92,6 +92,9 @@ pub fn Event.serving_time(self, dish: Dish) -> Minute {
   // It's the time that was ordered, and it's only put off to the next day if it's before arrival.
   claim result == time or (result == time + minutes_per_day and time < @arrival)
 
+  // That's just when the crew arrives at noon or later, and it's served before 5:00.
+  claim (result != time) == (@arrival >= 12 * 60 and time < 5 * 60)
+
   @minute_of(@courses[dish.course].time)
 }
 
@@ -139,6 +142,13 @@ pub fn Event.add_course(edit self) {
 
 // The course's dishes go with it, and the others stay with their own courses.
 pub fn Event.remove_course(edit self, position: Size) {
+  spec kept = (old @dishes).filter(dish => dish.course != position)
+  claim @dishes.size == kept.size and @courses.size == old @courses.size - 1
+  claim every i, dish in @dishes {
+    dish == Dish { ..kept[i], course: dish.course }
+      and @courses[dish.course] == (old @courses)[kept[i].course]
+  }
+
   @dishes.retain(dish => dish.course != position)
   for edit dish in @dishes {
     if dish.course > position { dish.course -= 1 }
@@ -149,6 +159,9 @@ pub fn Event.remove_course(edit self, position: Size) {
 
 // Gives an appliance a name that no other has, as in "Hot box 2", so the crew can tell them apart.
 pub fn distinctly_named(take appliance: Appliance, others: [Appliance]) -> Appliance {
+  claim every other in others { other.name != result.name }
+  claim result == Appliance { ..old appliance, name: result.name }
+
   stem = copy appliance.name
   var number = 1
   while others.any(other => other.name == appliance.name) {

@@ -1,7 +1,7 @@
 // Works out which dish is causing a jam, and why, by asking what would happen without it.
 import ./event { Appliance, Event, Minute }
 import ./scheduler { Attempt, fits_easily, shortfall }
-import ./timetable { Tray }
+import ./timetable { Tray, is_sound }
 
 pub type Cause =
   | no_oven
@@ -42,6 +42,12 @@ fn obstacle(event: Event, position: Size) -> Cause? {
   }
 
   none
+}
+
+// Those three causes are certain: no timetable exists, however long one were to search.
+pub proof fn an_obstacle_rules_out_every_timetable(event: Event, position: Size, trays: [Tray]) {
+  require position < event.dishes.size, obstacle(event, position) is not none
+  claim not is_sound(event, trays)
 }
 
 // Lifts one limit at a time, and blames the one that lets the most trays in.

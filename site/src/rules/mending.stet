@@ -47,8 +47,14 @@ fn batches_of(attempt: Attempt) -> List<Batch> {
 // Moves a batch, or part of one, and may send it to another oven.
 fn changed(event: Event, take batches: List<Batch>, edit rng: random.Rng) -> List<Batch> {
   var from = rng.below(batches.size), to = rng.below(batches.size)
+
+  // Often it's one that was left out, which then gets an earlier turn.
   if rng.below(3) == 0 {
-    while batches[from].left_out == 0 { from = (from + 1) % batches.size }
+    for _ in 0..batches.size {
+      if batches[from].left_out > 0 { break }
+      from = (from + 1) % batches.size
+    }
+
     to = rng.below(from + 1)
   }
 
@@ -72,6 +78,8 @@ fn lay_out(event: Event, take batches: List<Batch>, allowed: Int) -> Layout? {
   for edit batch in batches {
     batch.left_out = batch.trays
     while batch.left_out > 0 {
+      decreases batch.left_out
+
       load = batch.in_own_oven(event, board)
         else (board.best_load(event, batch.dish, batch.left_out, no_reluctance) else break)
       board.add(event, load)

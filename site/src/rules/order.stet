@@ -28,7 +28,10 @@ pub fn Order.is_confirmed(self) -> Bool { @status is :confirmed(_) }
 // Returns false, and changes nothing, unless the kitchen check passes.
 pub fn Order.confirm(edit self) -> Bool {
   claim result == (check(old @event) is :fits(_))
-  claim if result { @is_confirmed() } else { identical(self, old self) }
+  claim if result { @status is :confirmed(_) } else { identical(self, old self) }
+
+  // What's confirmed is the very timetable that the check shows.
+  claim if check(old @event) is :fits(shown) { @status == :confirmed(shown) }
   claim @event == old @event and @details == old @details
 
   :fits(trays) = check(@event) else return false
@@ -40,10 +43,14 @@ pub fn Order.revise(edit self, take event: Event) {
   claim @event == event and @details == old @details
 
   // Changing the guest count reopens the check, even if the same trays would still do.
-  claim if event.guests != old @event.guests { not @is_confirmed() }
+  claim if event.guests != old @event.guests { @status is not :confirmed(_) }
 
-  // So does any other change, and only a change.
-  claim @is_confirmed() == (old @is_confirmed() and event == old @event)
+  // So does any other change, and only a change. Nothing here confirms an order.
+  claim if old @status is :confirmed(_) and event != old @event {
+    @status == :reopened(old @event.guests)
+  } else {
+    @status == old @status
+  }
 
   if event == @event { return }
   if @is_confirmed() { @status = :reopened(@event.guests) }

@@ -50,6 +50,29 @@ pub proof fn no_cabinet_is_overfilled(event: Event, trays: [Tray], cabinet: Size
   )
 }
 
+// The counts above aren't enough for a crew that's told which shelf to use.
+pub proof fn each_tray_has_a_shelf_of_its_own(
+  event: Event,
+  trays: [Tray],
+  a: Size,
+  b: Size,
+  minute: Int,
+) {
+  require is_sound(event, trays), a < trays.size, b < trays.size, a != b
+  claim are_on_separate_shelves(event, trays[a], trays[b], minute)
+}
+
+spec fn are_on_separate_shelves(event: Event, a: Tray, b: Tray, minute: Int) -> Bool {
+  share_oven_shelf = a.oven == b.oven
+    and is_in_oven(a, a.oven.appliance, minute)
+    and is_in_oven(b, a.oven.appliance, minute)
+  share_cabinet_shelf = a.cabinet is some(spot)
+    and b.cabinet == a.cabinet
+    and is_in_cabinet(event, a, spot.appliance, minute)
+    and is_in_cabinet(event, b, spot.appliance, minute)
+  not share_oven_shelf and not share_cabinet_shelf
+}
+
 pub proof fn temperatures_never_mix(event: Event, trays: [Tray], a: Size, b: Size, minute: Int) {
   require is_sound(event, trays), a < trays.size, b < trays.size
 
@@ -76,11 +99,14 @@ pub proof fn every_tray_is_hot_and_on_time(event: Event, trays: [Tray], position
   spec recipe = event.dishes[tray.dish].recipe
   spec served_at = event.serving_time(event.dishes[tray.dish])
   claim event.appliances[tray.oven.appliance].kind is :oven(hottest) and tray.degrees <= hottest
+  claim recipe.coolest <= tray.degrees <= recipe.hottest
+  claim tray.oven.shelf < event.appliances[tray.oven.appliance].shelves
   claim tray.in_at >= event.arrival + event.allowances.setup
   claim tray.out_at == tray.in_at + recipe.heating_minutes
   claim tray.out_at <= served_at <= tray.out_at + recipe.hold_limit
   claim match tray.cabinet {
     some(spot) => event.appliances[spot.appliance].kind is :cabinet
+      and spot.shelf < event.appliances[spot.appliance].shelves
     none => served_at <= tray.out_at + event.allowances.counter
   }
 }

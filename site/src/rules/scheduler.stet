@@ -75,6 +75,8 @@ fn attempt(event: Event, strategy: Strategy) -> Attempt {
   for position in strategy.order {
     reluctance = strategy.reluctance[position]
     while left_out[position] > 0 {
+      decreases left_out[position]
+
       load = board.best_load(event, position, left_out[position], reluctance) else break
       board.add(event, load)
       left_out[position] -= load.trays

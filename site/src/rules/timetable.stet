@@ -21,6 +21,11 @@ pub data Tray {
 pub Tray is Json
 
 pub fn is_sound(event: Event, trays: [Tray]) -> Bool {
+  claim terminates
+
+  // It also judges saved timetables, which may have been damaged in any way.
+  claim never panics
+
   has_every_tray(event, trays) and is_safe(event, trays)
 }
 
