@@ -4,12 +4,16 @@ import router
 import site
 import widgets/toasts
 import widgets/tooltips
+import ./rules/order { Order }
 import ./state/desk
 import ./state/orders
 import ./views/order_list { OrderList, start_order }
 import ./views/recipe_book { RecipeBook }
 import ./views/rental_catalog { RentalCatalog }
 import ./views/workspace { Workspace }
+
+// There's one way to confirm an order, and the desk claims that no edit or Undo takes it.
+claim never uses Order.confirm except [desk.confirm]
 
 const config = site.Config { base: "./" }
 

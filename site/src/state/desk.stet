@@ -28,6 +28,8 @@ pub fn describe(make_change: fn(edit Details)) {
 }
 
 pub fn revise(make_change: fn(edit Event)) {
+  claim never uses Order.confirm
+
   var event = copy (@order else return).event
   if not @has_history { @history.clear() }
   @history.change(edit event, make_change)
@@ -36,6 +38,8 @@ pub fn revise(make_change: fn(edit Event)) {
 
 // A whole drag of the slider is one step to undo.
 pub fn slide_guests(guests: Guests) {
+  claim never uses Order.confirm
+
   if @is_sliding and @has_history {
     save(Event { ..(@order else return).event, guests })
   } else {
@@ -48,11 +52,15 @@ pub fn slide_guests(guests: Guests) {
 pub fn end_slide() { @is_sliding = false }
 
 pub fn step_back() {
+  claim never uses Order.confirm
+
   var event = copy (@order else return).event
   if @has_history and @history.undo(edit event) { save(event) }
 }
 
 pub fn step_forward() {
+  claim never uses Order.confirm
+
   var event = copy (@order else return).event
   if @has_history and @history.redo(edit event) { save(event) }
 }

@@ -33,13 +33,32 @@ pub fn steps(event: Event, trays: [Tray]) -> List<Step> {
 
 // Gathers the trays of a dish that share an oven and a time, and are alike in `destination`.
 fn grouped(trays: [Tray], destination: fn(Tray) -> Size?) -> List<List<Tray>> {
+  claim result.sum(load => load.size) == trays.size
+  claim every load in result {
+    is_one_load(load) and every tray in load { destination(tray) == destination(load[0]) }
+  }
+
   var groups = Map<(Size, Size, Int, Size?), List<Tray>>()
   for tray in trays {
+    invariant every key, load in groups {
+      load.size > 0 and every it in load {
+        (it.dish, it.oven.appliance, it.in_at, destination(it)) == key
+      }
+    }
+
     groups.get_or_insert((tray.dish, tray.oven.appliance, tray.in_at, destination(tray)), [])
       .push(tray)
   }
 
   groups.values()
+}
+
+spec fn is_one_load(load: [Tray]) -> Bool {
+  load.size > 0 and every tray in load {
+    tray.dish == load[0].dish
+      and tray.oven.appliance == load[0].oven.appliance
+      and tray.in_at == load[0].in_at
+  }
 }
 
 // An oven is preheated before its first load, and its dial is turned as soon as it's empty.
@@ -68,7 +87,10 @@ fn switching_on(event: Event, trays: [Tray], cabinet: Size) -> Step? {
   Step { minute: first.from - event.allowances.setup, act: :set, task: "Switch on", place }
 }
 
+// A step is worded from its first tray, so it has to be true of the others too.
 fn putting_in(event: Event, load: [Tray]) -> Step {
+  proved require is_one_load(load)
+
   tray = load[0]
   Step {
     minute: tray.in_at,
@@ -80,6 +102,9 @@ fn putting_in(event: Event, load: [Tray]) -> Step {
 }
 
 fn taking_out(event: Event, load: [Tray]) -> Step {
+  proved require is_one_load(load)
+  proved require every it in load { it.cabinet?.appliance == load[0].cabinet?.appliance }
+
   tray = load[0]
   in_cabinet = load.filter_map(it => it.cabinet)
   destination = if not in_cabinet.is_empty() {
@@ -105,6 +130,8 @@ fn contents(event: Event, load: [Tray]) -> Text {
 
 // Names some shelves of one appliance, as in "Range oven, shelves 1–3".
 fn shelves(event: Event, spots: [Spot]) -> Text {
+  proved require every spot in spots { spot.appliance == spots[0].appliance }
+
   name = event.appliances[spots[0].appliance].name
   numbers = spots.map(spot => Int(spot.shelf) + 1).sorted()
   (first, last) = (numbers[0], numbers[numbers.size - 1])
