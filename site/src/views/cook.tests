@@ -108,7 +108,7 @@ fn Cook.serve(edit self, name: Str) {
   @courses_served.push(name)
 
   for dish in @order.dishes.filter(it => it.course == course) {
-    pans = @gather(dish.recipe.name)
+    pans = @gather(dish.recipe.name) + @gather("{dish.recipe.name} for {name}")
     expect pans.all(pan => @now - pan.since <= dish.recipe.hold_limit)
 
     // There's enough for everyone, and wouldn't be with a tray fewer. This counts in hundredths.
@@ -140,8 +140,14 @@ fn Cook.appliance(self, name: Str) -> Appliance {
   @order.appliances.first_where(it => it.name == name) else panic("there's no {name} here")
 }
 
+// The sheet has to leave no doubt which of the order's dishes it means.
 fn Cook.dish(self, name: Str) -> Dish {
-  @order.dishes.first_where(it => it.recipe.name == name) else panic("{name} wasn't ordered")
+  matches = @order.dishes.filter(it => {
+    name == it.recipe.name or name == "{it.recipe.name} for {@order.courses[it.course].name}"
+  })
+
+  [only] = matches else panic("“{name}” fits {matches.size} dishes")
+  only
 }
 
 // Reads "2 trays of Roast".

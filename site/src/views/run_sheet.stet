@@ -124,8 +124,13 @@ fn taking_out(event: Event, load: [Tray]) -> Step {
   }
 }
 
+// If two courses have the same dish, serving the wrong trays first could hold the others too long.
 fn contents(event: Event, load: [Tray]) -> Text {
-  "{words.trays(load.size)} of {event.dishes[load[0].dish].recipe.name}"
+  dish = event.dishes[load[0].dish]
+  what = "{words.trays(load.size)} of {dish.recipe.name}"
+  is_repeated =
+    event.dishes.any(it => it.recipe.name == dish.recipe.name and it.course != dish.course)
+  if is_repeated { "{what} for {event.course_name(dish.course)}" } else { what }
 }
 
 // Names some shelves of one appliance, as in "Range oven, shelves 1–3".
