@@ -83,3 +83,25 @@ test "the room to spare counts the guests that only a mended timetable has room 
   expect most >= real_order(254).guests and not fits_easily(real_order(254))
   expect check(Event { ..event, guests: most + 1 }) is :jammed(_)
 }
+
+test "a course after midnight is put back with those before it" {
+  var party = dinner([], [])
+  party.courses[1].time = at(0, 30)
+  expect Fix.delay(0, 15).applied_to(party).courses.map(it => it.time) == [at(19, 15), at(0, 45)]
+  expect Fix.delay(1, 15).applied_to(party).courses.map(it => it.time) == [at(19), at(0, 45)]
+}
+
+test "the crew isn't brought before noon if that would lose a course after midnight" {
+  var party = dinner([dish("Pie", 1), dish("Rolls", 1, course: 1)], [oven(1)])
+  (party.arrival, party.courses[0].time, party.courses[1].time) = (at(12, 15), at(13), at(0, 30))
+  expect fixes(party, 0, [])[0] == :arrive(at(12))
+}
+
+test "nothing is rented that the order would fit without" {
+  set_time_limit(120s)
+  for seed in 0..100 {
+    event = Event { ..real_order(seed), guests: 300 }
+    items = renting.choose(event, samples.rentals()) else continue
+    expect needless_rental(renting.with_rented(event, items)) is none
+  }
+}

@@ -55,3 +55,8 @@ test "the check accounts for every tray on a busy evening" (seed: u32) {
 test "the check gives a verdict for anything that the form can hold" (event: Event) {
   expect (check(event) is :no_dishes) == event.dishes.is_empty()
 }
+
+test "when no one dish is to blame, the worst affected is named" {
+  menu = [dish("Pie", 3, hold: 0), dish("Tart", 9, hold: 0, course: 1), dish("Bake", 1, hold: 0)]
+  expect blame(dinner(menu, [oven(2)])).0 == "Tart"
+}

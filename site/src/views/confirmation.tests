@@ -1,5 +1,10 @@
+import json
 import test_tabs { BrowserTab, open_tab, wait }
-import ../steps { fill, finding, read, save }
+import ../rules/event { Event }
+import ../rules/fixtures { at, cabinet, dinner, dish, oven }
+import ../rules/order { Details, Order }
+import ../state/orders { Entry }
+import ../steps { fill, finding, labels, read, save }
 
 with test_tabs
 
@@ -95,4 +100,93 @@ test "a long timetable is drawn whole" {
   tab = confirmed_wedding()
   rows = read(tab, ".steps tbody tr")
   expect rows.size > 25 and rows.last() == "7:30 PM Serve Dessert"
+}
+
+// Confirms an order, and opens it after making these replacements in what's saved.
+fn open_saved(event: Event, replacements: [(Str, Str)] = []) -> BrowserTab {
+  var order = Order(Details {}, event)
+  expect order.confirm()
+  var saved = json.encode(Entry { order, created: Clock.now() })
+  for (before, after) in replacements {
+    expect saved.contains(before)
+    saved = saved.replace(before, after)
+  }
+
+  tab = open_tab("/")
+  tab.store_file("orders/saved", saved.bytes)
+  tab.visit("/?order=saved")
+  tab
+}
+
+test "a confirmed order keeps its timetable, though the search would now choose another" {
+  tab = open_saved(dinner([dish("Pie", 1)], [oven(1)]), replacements: [
+    (`"in_at":1110,"out_at":1140`, `"in_at":1105,"out_at":1135`),
+  ])
+  expect finding(tab) == [
+    "Confirmed",
+    "1 tray for 100 guests. Heating starts at 6:25 PM, and the longest hold is 5 minutes.",
+  ]
+  expect read(tab, ".steps .time") == ["4:00 PM", "5:55 PM", "6:25 PM", "6:55 PM", "7:00 PM"]
+  expect labels(tab, ".block") == ["1 tray of Pie at 180 °C, 6:25 PM to 6:55 PM"]
+}
+
+test "a saved order whose timetable breaks a rule isn't opened" {
+  tab = open_saved(dinner([dish("Pie", 3)], [oven(2), cabinet(1)]), replacements: [
+    each(
+      (`"quantity":3`, `"quantity":4`),
+      (`"shelves":2`, `"shelves":1`),
+      (`"degrees":180`, `"degrees":190`),
+      (`"hold_limit":60`, `"hold_limit":29`),
+      (`"appliance":0`, `"appliance":7`),
+      (`"appliance":1`, `"appliance":7`),
+    ),
+  ])
+
+  expect read(tab, "h1") == ["That order isn’t here"]
+  tab.click("See all orders")
+  expect tab.is_visible("1 saved order couldn’t be read, and won’t be shown.")
+}
+
+test "a timetable runs on past midnight, and names a course that has no name" {
+  var party = dinner([dish("Pie", 1), dish("Rolls", 1, course: 1)], [oven(1)])
+  (party.courses[1].name, party.courses[1].time) = ("", at(0, 15))
+  expect read(open_saved(party), ".steps tbody tr:has(.time)")[4..] == [
+    "7:00 PM Serve Mains",
+    "11:45 PM Heat 1 tray of Rolls at 180 °C Oven, shelf 1",
+    "12:15 AM Take out 1 tray of Rolls Oven, shelf 1 → the table",
+    "12:15 AM Serve Course 2",
+  ]
+}
+
+test "the packing list and the start count the trays in every oven" {
+  var event = dinner([dish("Pie", 2, hold: 0), dish("Ham", 1, minutes: 90, hold: 0, course: 1)], [])
+  for _ in 0..3 { event.add_appliance(oven(1)) }
+  tab = open_saved(event)
+  expect read(tab, ".packing li")
+    == ["Pie 2 portions, 0 spare 2 trays", "Ham 1 portion, 0 spare 1 tray"]
+  expect finding(tab)[1].contains("Heating starts at 6:00 PM")
+}
+
+test "tabs that confirm and change the guests at once never leave too few trays" {
+  tab = open_tab("/")
+  fill(tab, "Guests", "50")
+  (other, third) = (open_tab("/"), open_tab("/"))
+  other.type("Guests", "100")
+  if each(true, false) {
+    tab.click("Confirm order")
+    other.press("enter")
+  } else {
+    other.press("enter")
+    tab.click("Confirm order")
+  }
+
+  third.type("Venue", "The barn")
+  wait(1s)
+  for each_tab in [tab, other, third] {
+    expect read(each_tab, "hgroup p")[0].starts_with("The barn")
+    expect finding(each_tab)[1].starts_with("23 trays for 100 guests.")
+    expect finding(each_tab) == finding(tab)
+    expect read(each_tab, ".packing .total")
+      == if finding(tab)[0] == "Confirmed" { ["23 trays"] } else { [] }
+  }
 }

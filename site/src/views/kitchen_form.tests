@@ -64,3 +64,22 @@ test "saving an oven keeps what another tab has changed meanwhile" {
   tab.click("Save")
   expect read(tab, ".appliance .what")[1] == "Wall oven 2 shelves · up to 220 °C"
 }
+
+test "each allowance is saved in its own place" {
+  entries = [
+    ("To unload and preheat", "45"),
+    ("For an oven to change temperature", "0"),
+    ("On the counter, without a cabinet", "7"),
+  ]
+
+  tab = open_tab("/")
+  for (label, minutes) in entries { fill(tab, label, minutes) }
+  tab.reload()
+  for (label, minutes) in entries { expect tab.value(label) == minutes }
+}
+
+test "the appliance that's removed is the one that was chosen" {
+  tab = open_tab("/")
+  tab.click("Remove Wall oven")
+  expect read(tab, ".appliance strong") == ["Range oven", "Warming cabinet"]
+}

@@ -110,3 +110,11 @@ test "the list of recipes doesn't cover the field that it belongs to" {
   list = tab.bounding_box(css("[role=listbox]"))
   expect list.y + list.height <= field.y or list.y >= field.y + field.height
 }
+
+test "the dish that's removed is the one that was chosen" {
+  tab = open_tab("/")
+  tab.click("Remove Roast salmon")
+  expect read(tab, `[aria-label="Mains"] .what strong`)
+    == ["Lemon chicken", "Roast potatoes", "Roast vegetables"]
+  expect read(tab, ".dish").size == 5
+}

@@ -56,3 +56,11 @@ test "a damaged order is reported, and the others still open" {
   expect tab.is_visible("1 saved order couldn’t be read, and won’t be shown.")
   expect read(tab, "tbody .row-link") == ["Okafor wedding"]
 }
+
+test "the bare address opens the newest order" {
+  tab = open_tab("/")
+  wait(1s)
+  tab.click("New order")
+  tab.visit("/")
+  expect read(tab, "h1") == ["Untitled order"]
+}

@@ -53,3 +53,12 @@ test "a jam with two separate causes has no one-step fix" {
   wait(1s)
   expect read(tab, ".ways-out")[0].starts_with("No single change")
 }
+
+test "a rental that another tab deletes is no longer offered" {
+  tab = open_tab("/")
+  wait(1s)
+  expect read(tab, ".fix strong")[0] == "Rent 1 × Hot box"
+  open_tab("/?show=rentals").click("Delete Hot box")
+  wait(1s)
+  expect read(tab, ".fix strong")[0] == "Rent 1 × Countertop oven"
+}
