@@ -5,8 +5,9 @@ import ../rules/timetable { Spot, Tray }
 import ./chart
 import ./words
 
-// Steps at the same minute come in this order, so that a shelf is emptied before it's filled.
-pub type Act = arrive | take_out | serve | keep_warm | set | put_in
+// Steps at the same minute come in this order, so that a cabinet is on before it's used, and a
+// shelf is emptied before it's filled.
+pub type Act = arrive | switch_on | take_out | serve | keep_warm | set | put_in
 
 pub data Step { minute: Int, act: Act, task: Text, place: Text = "", dish: Size? = none }
 pub Step is fields.Fields
@@ -84,7 +85,7 @@ fn settings(event: Event, trays: [Tray], oven: Size) -> List<Step> {
 fn switching_on(event: Event, trays: [Tray], cabinet: Size) -> Step? {
   first = try chart.blocks_in(event, trays, cabinet).first()
   place = event.appliances[cabinet].name
-  Step { minute: first.from - event.allowances.setup, act: :set, task: "Switch on", place }
+  Step { minute: first.from - event.allowances.setup, act: :switch_on, task: "Switch on", place }
 }
 
 // A step is worded from its first tray, so it has to be true of the others too.

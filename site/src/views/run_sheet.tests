@@ -102,3 +102,11 @@ test "a dish that's in two courses is named with its course" {
   sheet = cooked(dinner(menu, [oven(2), cabinet(4)]))
   expect sheet.any(line => line.1 == "Take out 2 trays of Rolls for Dessert")
 }
+
+test "with no time to set up, a cabinet is still switched on before it's used" {
+  var event = dinner([dish("Pie", 2)], [oven(1), cabinet(1)])
+  event.allowances.setup = 0
+  expect cooked(event).filter(line => line.0 == at(18, 30)).map(line => line.1)
+    == ["Switch on", "Take out 1 tray of Pie", "Heat 1 tray of Pie at 180 °C"]
+  expect cooked(random_dinner(810076217)) != []
+}
