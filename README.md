@@ -37,34 +37,62 @@ These are proved for every order, in site/src/rules. promises.stet has most of t
 
 - **Whole trays cover every portion ordered,** with no tray too many. A share of the guests is
   rounded up.
-- **A confirmed timetable never overfills an oven or a cabinet,** at any minute.
+- **A confirmed timetable never overfills an oven or a cabinet,** at any minute. Each tray is on a
+  shelf that exists, and has it to itself.
 - **It never mixes temperatures.** Trays that are in an oven together have one setting, which suits
   each of them and which the oven reaches. The oven stands empty while its setting changes.
 - **It never holds a dish beyond its limit,** or serves it late. Each tray goes in after the ovens
   are ready, gets its full time, and waits in a cabinet if the wait is too long for the counter.
 - **Changing the guest count reopens the check,** as does any other change that matters in the
-  kitchen. A confirmed order's timetable is always sound for the order as it now stands.
+  kitchen. A confirmed order's timetable is always sound for the order as it now stands, and is the
+  one that the check gives for it.
+- **Removing a course leaves every other dish in its own course.**
+- **A dish that's called too hot or too soon, or has no oven, really has no timetable.** No other
+  kind of jam is certain.
+- **The check always comes to an end.** How soon isn't proved.
 
-The search that proposes a timetable isn't proved. Its answer is checked against those rules on
-every call, and one that broke them would be an error and never a confirmation. The proofs also
-assume that the search and that check come to an end.
+Two more are about the page. The compiler checks that no edit, Undo or Redo runs the code that
+confirms an order. And it's proved that the trays in one of the crew's steps have one dish, one
+oven, one starting time and at most one cabinet, so a step never names one cabinet for another's
+shelves.
+
+### Where the proofs stop
+
+- The search that proposes a timetable isn't proved. Its answer is checked against the rules on
+  every call, and one that broke them would be an error and never a confirmation. A saved timetable
+  gets the same check as it's read.
+- A check that refused every order would keep these rules too. That good orders pass is tested.
+- The proofs begin at the order and end at its timetable. Getting what's typed into the order, and
+  the timetable into words and onto paper, is only tested.
 
 ## What's only tested
 
-- **That the search finds a timetable when there is one.** It makes up to 100 attempts, so a jam
-  means that none was found, and not that none exists. The tests give it 500 tight kitchens that are
-  known to have a timetable. In a trial of 3,000 such kitchens it missed one.
+- **That the search finds a timetable when there is one.** It makes up to 100 attempts and then
+  tries to mend the closest, so a jam means that none was found, and not that none exists. The tests
+  judge it by a slow, exhaustive search, on 1,000 orders drawn from the sample recipe book. Those
+  have up to three courses, 40 to 200 guests and one to three ovens. One of them is a known miss.
+  - In a trial of 10,000 other such orders, 4,955 were found to have a timetable, and the page
+    called 7 of those a jam. Of its other jams, 4,995 had no timetable, and 50 were left undecided.
+  - Misses are likeliest when a kitchen is nearly full. So, rarely, an order can jam although it
+    fits for more guests. Orders for over 200 guests haven't been judged in this way.
 - **Which dish is blamed, and why.** When several dishes compete equally, one of them is named.
-- **The ways out, and the room to spare.** Each is tried before it's offered. The rentals are cheap,
-  but may not be the cheapest possible, and a suggestion has at most 12 items.
-- **All that's drawn or printed,** including the crew's steps, which a test follows as a cook would.
-- **The forms, Undo, saving, and working in two tabs.**
+- **The ways out, and the room to spare.** Each is tried before it's offered. Rentals and times are
+  chosen without the mending, so a cheaper or milder one may exist. A suggestion has at most 12
+  items.
+- **The crew's steps.** A test follows their words as a cook would, and watches every shelf, dial,
+  cabinet, heating time, hold limit and portion.
+- **What's printed.** The same cook follows the timetable under Chromium's print styles, at three
+  widths of paper, and the tests look for the lists and for lines that are cut off. Page breaks,
+  colors and the Print button itself aren't tested.
+- **What's drawn, the forms and what they say of a refused entry, Undo, saving, and several tabs.**
 
 ## Other things that you'd notice
 
 - If the crew arrives at noon or later, a serving time before 5:00 is later that night.
 - All the trays of a course are ready at its serving time, and leave the cabinets then.
 - Loading an oven takes no time, and cold dishes are left off the order.
+- If two courses have the same dish, the crew's steps say which course each tray is for.
+- A refused number leaves the order as it was, and the page says what the field takes.
 - An order keeps its own copy of each recipe and rental, so editing the book or the list never
   changes an order.
 - Undo never brings back a confirmation, and a copy of an order starts unconfirmed.
@@ -75,9 +103,12 @@ assume that the search and that check come to an end.
 
 ## The code
 
-- site/src/rules has no vars or views. timetable.stet says what's acceptable, board.stet and
-  scheduler.stet search, jam.stet and advice.stet explain, and order.stet confirms and reopens.
+- site/src/rules has no vars or views. timetable.stet says what's acceptable. board.stet,
+  scheduler.stet and mending.stet search, jam.stet and advice.stet explain, and order.stet confirms
+  and reopens.
 - site/src/state has what's saved, and site/src/views has the screens. Tests are beside their code.
+- exhaustive.tests has the slow search, and cook.tests has the cook. Keep both apart from the code
+  that they judge.
 
 The page uses Stet's look, data tables, dialogs, toasts, tabs, menus, tooltips, combobox, icons and
 undo. The timeline and the ovens are drawn by hand, since there's no part for charts. The menu on an

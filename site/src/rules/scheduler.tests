@@ -95,7 +95,8 @@ test "the search finds a timetable in tight kitchens that are known to have one"
   expect missed == []
 }
 
-// README.md's figures come from this test, run on other seeds and with more patience.
+// README.md's trial counted the same way, for seeds 100,000 to 109,999 with a patience of
+// 1,000,000.
 test "of 1,000 real orders, the slow search finds a timetable for only one jam" {
   set_time_limit(120s)
   var fitting = 0, ruled_out = 0, missed = List<Int>()
