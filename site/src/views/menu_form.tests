@@ -118,3 +118,11 @@ test "the dish that's removed is the one that was chosen" {
     == ["Lemon chicken", "Roast potatoes", "Roast vegetables"]
   expect read(tab, ".dish").size == 5
 }
+
+test "a crew that comes in the morning can still serve after midnight" {
+  tab = open_tab("/")
+  fill(tab, "Guests", "50")
+  fill(tab, "Serve Dessert at", "00:15")
+  fill(tab, "Crew arrives", "11:30")
+  expect finding(tab)[0] == "It all fits" and tab.is_visible("That’s after midnight.")
+}
