@@ -95,6 +95,12 @@ pub fn Event.serving_time(self, dish: Dish) -> Minute {
   // That's just when the crew arrives at noon or later, and it's served before 5:00.
   claim (result != time) == (@arrival >= 12 * 60 and time < 5 * 60)
 
+  // A crew that starts at 7:00 or later isn't turned away from a supper by 2:00 that night.
+  claim if @arrival >= 7 * 60 and time <= 2 * 60 { result > @arrival }
+
+  // One that's up to four hours late for a course isn't told that it has until tomorrow.
+  claim if time < @arrival <= time + 4 * 60 { result < @arrival }
+
   @minute_of(@courses[dish.course].time)
 }
 
