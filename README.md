@@ -88,7 +88,7 @@ shelves.
 
 ## Other things that you'd notice
 
-- If the crew arrives at noon or later, a serving time before 5:00 is later that night.
+- A serving time before 5:00 is later that night, if it's five hours or more before the crew arrives.
 - All the trays of a course are ready at its serving time, and leave the cabinets then.
 - Loading an oven takes no time, and cold dishes are left off the order.
 - If two courses have the same dish, the crew's steps say which course each tray is for.

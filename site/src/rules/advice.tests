@@ -91,7 +91,7 @@ test "a course after midnight is put back with those before it" {
   expect Fix.delay(1, 15).applied_to(party).courses.map(it => it.time) == [at(19), at(0, 45)]
 }
 
-test "the crew isn't brought before noon if that would lose a course after midnight" {
+test "an earlier arrival keeps a course that's after midnight" {
   var party = dinner([dish("Pie", 1), dish("Rolls", 1, course: 1)], [oven(1)])
   (party.arrival, party.courses[0].time, party.courses[1].time) = (at(12, 15), at(13), at(0, 30))
   expect fixes(party, 0, [])[0] == :arrive(at(12))

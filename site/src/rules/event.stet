@@ -5,8 +5,10 @@ import ./recipe { Degrees, Name, Recipe }
 pub const max_guests = 2000
 pub const minutes_per_day = 24 * 60
 
-const noon = 12 * 60
 const dawn = 5 * 60
+
+// Nobody plans to come this long after a course, so a longer gap means that it's the next night's.
+const overnight_gap = 5 * 60
 
 pub type Guests = Int where 1 <= it <= max_guests, "Enter 1 to 2,000 guests."
 pub type Quantity = Int where 1 <= it <= 5000, "Enter a whole number from 1 to 5,000."
@@ -80,9 +82,9 @@ pub fn Event.total_trays(self) -> Int { @dishes.sum(dish => dish.trays(@guests))
 // The first minute at which a tray can go in.
 pub fn Event.ovens_ready(self) -> Minute { @arrival + @allowances.setup }
 
-// When the crew arrives after noon, a time in the small hours means later that night.
+// A time in the small hours means later that night, unless the crew has only just missed it.
 pub fn Event.minute_of(self, time: ClockTime) -> Minute {
-  if @arrival >= noon and time < dawn { time + minutes_per_day } else { time }
+  if time < dawn and @arrival >= time + overnight_gap { time + minutes_per_day } else { time }
 }
 
 pub fn Event.serving_time(self, dish: Dish) -> Minute {
@@ -92,8 +94,8 @@ pub fn Event.serving_time(self, dish: Dish) -> Minute {
   // It's the time that was ordered, and it's only put off to the next day if it's before arrival.
   claim result == time or (result == time + minutes_per_day and time < @arrival)
 
-  // That's just when the crew arrives at noon or later, and it's served before 5:00.
-  claim (result != time) == (@arrival >= 12 * 60 and time < 5 * 60)
+  // That's just when it's before 5:00, and five hours or more before the crew arrives.
+  claim (result != time) == (time < 5 * 60 and @arrival - time >= 5 * 60)
 
   // A crew that starts at 7:00 or later isn't turned away from a supper by 2:00 that night.
   claim if @arrival >= 7 * 60 and time <= 2 * 60 { result > @arrival }
@@ -119,10 +121,10 @@ pub fn Event.cabinet_shelves(self) -> Int {
   @appliances.sum(appliance => if appliance.is_oven() { 0 } else { appliance.shelves })
 }
 
-// The crew can't come before noon if a course is after midnight, since that course would then be
-// read as one in the morning.
+// If the crew came any sooner, a course after midnight would be read as one that same morning.
 pub fn Event.earliest_arrival(self) -> ClockTime {
-  if @courses.any(course => @minute_of(course.time) != course.time) { noon } else { 0 }
+  overnight = @courses.filter(course => @minute_of(course.time) != course.time)
+  overnight.map(course => course.time + overnight_gap).max() else 0
 }
 
 pub fn Event.dish_positions(self) -> List<Size> { positions(@dishes.size) }

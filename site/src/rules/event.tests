@@ -25,3 +25,14 @@ test "the small hours belong to the night after an afternoon arrival" {
   expect evening.minute_of(at(5)) == at(5)
   expect Event { ..evening, arrival: at(3) }.minute_of(at(4, 30)) == at(4, 30)
 }
+
+test "the crew can come as early as it likes, short of moving a course to another day" (
+  event: Event,
+) {
+  earliest = Event { ..event, arrival: event.earliest_arrival() }
+  expect event.courses.all(it => earliest.minute_of(it.time) == event.minute_of(it.time))
+  if earliest.arrival == 0 { return }
+
+  sooner = Event { ..event, arrival: earliest.arrival - 1 }
+  expect event.courses.any(it => sooner.minute_of(it.time) != event.minute_of(it.time))
+}
