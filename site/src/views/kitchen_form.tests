@@ -83,3 +83,12 @@ test "the appliance that's removed is the one that was chosen" {
   tab.click("Remove Wall oven")
   expect read(tab, ".appliance strong") == ["Range oven", "Warming cabinet"]
 }
+
+test "a rental isn't given the name of the venue's own equipment, however that's capitalized" {
+  tab = open_tab("/")
+  tab.click("Edit Warming cabinet")
+  save(tab, [("Called", "Hot Box")])
+  wait(1s)
+  tab.click("Rent 1 × Hot box")
+  expect read(tab, ".appliance strong")[2..] == ["Hot Box", "Hot box 2"]
+}

@@ -110,3 +110,20 @@ test "with no time to set up, a cabinet is still switched on before it's used" {
     == ["Switch on", "Take out 1 tray of Pie", "Heat 1 tray of Pie at 180 °C"]
   expect cooked(random_dinner(810076217)) != []
 }
+
+fn tasks_that_heat(event: Event) -> List<Text> {
+  sheet_for(event).map(line => line.1).filter(task => task.starts_with("Heat"))
+}
+
+test "two dishes of one name in one course are told apart" {
+  menu = [dish("Pie", 1, minutes: 50), dish("Pie", 1, minutes: 20)]
+  expect tasks_that_heat(dinner(menu, [oven(2)]))
+    == ["Heat 1 tray of Pie at 180 °C", "Heat 1 tray of Pie (2) at 180 °C"]
+}
+
+test "two courses of one name are told apart" {
+  var event = dinner([dish("Pie", 1), dish("Tart", 1, course: 1)], [oven(2)])
+  event.courses[1].name = "Mains"
+  expect sheet_for(event).map(line => line.1).filter(task => task.starts_with("Serve"))
+    == ["Serve Mains", "Serve Mains (2)"]
+}
