@@ -1,5 +1,6 @@
 // Everything that the kitchen check depends on: the guests, the menu, the times and the equipment.
 import json { Json }
+import unicode
 import ./recipe { Degrees, Name, Recipe }
 
 pub const max_guests = 2000
@@ -167,7 +168,7 @@ pub fn Event.remove_course(edit self, position: Size) {
 
 // Gives an appliance a name that no other has, as in "Hot box 2", so the crew can tell them apart.
 pub fn distinctly_named(take appliance: Appliance, others: [Appliance]) -> Appliance {
-  claim every other in others { other.name != result.name }
+  claim every other in others { unicode.name_key(other.name) != unicode.name_key(result.name) }
   claim result == Appliance { ..old appliance, name: result.name }
 
   stem = copy appliance.name

@@ -5,7 +5,8 @@ import ../rules/event { Appliance, Dish, Event }
 // One line of the sheet: when, what to do, and where.
 pub type Line = (Int, Text, Text)
 
-data Pan { dish: Text, since: Int }
+// `dish` is a position on the order's menu.
+data Pan { dish: Size, since: Int }
 data Dial { degrees: Int, ready_at: Int }
 
 // `shelves` is keyed by an appliance's name and a shelf's number. A pan's `since` is when it last
@@ -18,7 +19,7 @@ type Cook {
   shelves: Map<(Text, Int), Pan> = Map(),
   counter: List<Pan> = [],
   table: List<Pan> = [],
-  courses_served: List<Text> = [],
+  courses_served: List<Size> = [],
 }
 
 pub fn follow(order: Event, sheet: [Line]) {
@@ -32,7 +33,7 @@ pub fn follow(order: Event, sheet: [Line]) {
   }
 
   expect cook.shelves.is_empty() and cook.counter.is_empty() and cook.table.is_empty()
-  expect order.dishes.all(dish => cook.courses_served.has(order.courses[dish.course].name))
+  expect order.dishes.all(dish => cook.courses_served.has(dish.course))
 }
 
 fn Cook.carry_out(edit self, task: Str, place: Str) {
@@ -65,18 +66,18 @@ fn Cook.set_dial(edit self, oven: Str, degrees: Int, minutes_to_reach: Int) {
 }
 
 fn Cook.heat(edit self, load: Str, degrees: Int, place: Str) {
-  (count, dish) = contents(load)
+  (count, dish) = @contents(load)
   (oven, numbers) = shelf_numbers(place)
-  recipe = @dish(dish).recipe
+  recipe = @order.dishes[dish].recipe
   expect @dials.get(oven) is some(dial) and dial.degrees == degrees and dial.ready_at <= @now
   expect recipe.coolest <= degrees <= recipe.hottest
   @put(oven, numbers, List.filled(count, Pan { dish, since: @now }))
 }
 
 fn Cook.take_out(edit self, load: Str, from: Str, to: Str) {
-  (count, dish) = contents(load)
+  (count, dish) = @contents(load)
   (oven, numbers) = shelf_numbers(from)
-  heated = Pan { dish, since: @now - @dish(dish).recipe.heating_minutes }
+  heated = Pan { dish, since: @now - @order.dishes[dish].recipe.heating_minutes }
   expect @appliance(oven).kind is :oven(_) and numbers.size == count
   for shelf in numbers { expect @shelves.swap_remove((oven, shelf)) == heated }
 
@@ -103,12 +104,13 @@ fn Cook.put(edit self, appliance: Str, numbers: [Int], pans: [Pan]) {
 }
 
 fn Cook.serve(edit self, name: Str) {
-  course = @order.courses.find_where(it => it.name == name) else panic("{name} isn't a course")
-  expect @now % (24 * 60) == @order.courses[course].time and not @courses_served.has(name)
-  @courses_served.push(name)
+  course = @course(name)
+  expect @now % (24 * 60) == @order.courses[course].time and not @courses_served.has(course)
+  @courses_served.push(course)
 
-  for dish in @order.dishes.filter(it => it.course == course) {
-    pans = @gather(dish.recipe.name) + @gather("{dish.recipe.name} for {name}")
+  for position, dish in copy @order.dishes {
+    if dish.course != course { continue }
+    pans = @gather(position)
     expect pans.all(pan => @now - pan.since <= dish.recipe.hold_limit)
 
     // There's enough for everyone, and wouldn't be with a tray fewer. This counts in hundredths.
@@ -119,7 +121,7 @@ fn Cook.serve(edit self, name: Str) {
 }
 
 // Collects a dish from the table, the counter and the cabinets.
-fn Cook.gather(edit self, dish: Str) -> List<Pan> {
+fn Cook.gather(edit self, dish: Size) -> List<Pan> {
   var pans = @table.filter(pan => pan.dish == dish)
   expect pans.all(pan => pan.since == @now)
   pans += @counter.filter(pan => pan.dish == dish)
@@ -136,24 +138,43 @@ fn Cook.gather(edit self, dish: Str) -> List<Pan> {
   pans
 }
 
+// Names get called across a kitchen, so capitals don't tell two things apart.
+fn sounds_like(a: Str, b: Str) -> Bool { a.lower_ascii() == b.lower_ascii() }
+
 fn Cook.appliance(self, name: Str) -> Appliance {
-  @order.appliances.first_where(it => it.name == name) else panic("there's no {name} here")
-}
-
-// The sheet has to leave no doubt which of the order's dishes it means.
-fn Cook.dish(self, name: Str) -> Dish {
-  matches = @order.dishes.filter(it => {
-    name == it.recipe.name or name == "{it.recipe.name} for {@order.courses[it.course].name}"
-  })
-
-  [only] = matches else panic("“{name}” fits {matches.size} dishes")
+  matches = @order.appliances.filter(it => sounds_like(it.name, name))
+  [only] = matches else panic("“{name}” fits {matches.size} appliances")
   only
 }
 
-// Reads "2 trays of Roast".
-fn contents(load: Str) -> (Size, Text) {
-  (trays, dish) = halves(load, " of ")
-  (number(trays), dish)
+// "Pie" is the first of that name on the order, and "Pie (2)" is the second.
+fn position_of(label: Str, names: [Text]) -> Size {
+  (name, rest) = label.cut_text(" (")
+  var to_go = if rest is some(digits) { number(digits.replace(")", "")) } else { 1 }
+  for position, other in names {
+    if sounds_like(other, name) { to_go -= 1 }
+    if to_go == 0 { return position }
+  }
+
+  panic("“{label}” isn't on the order")
+}
+
+fn Cook.course(self, label: Str) -> Size { position_of(label, @order.courses.map(it => it.name)) }
+
+// Reads "2 trays of Roast". If two courses have that dish, it has to go on "for Mains".
+fn Cook.contents(self, load: Str) -> (Size, Size) {
+  (trays, rest) = halves(load, " of ")
+  (label, course) = rest.cut_text(" for ")
+  position = position_of(label, @order.dishes.map(it => "{it.recipe.name}"))
+  dish = @order.dishes[position]
+  if course is some(named) {
+    expect @course(named) == dish.course
+  } else {
+    namesakes = @order.dishes.filter(it => sounds_like(it.recipe.name, dish.recipe.name))
+    expect namesakes.all(it => it.course == dish.course)
+  }
+
+  (number(trays), position)
 }
 
 // Reads "Oven, shelf 1", "Oven, shelves 1–3" or "Oven, shelves 1, 3, 4".

@@ -1,6 +1,8 @@
 import messages
+import random
 import time
 import ../rules/check { check }
+import ../rules/event { Appliance }
 import ../rules/fixtures { at, cabinet, dinner, dish, oven, random_dinner }
 import ../rules/real_orders { real_order }
 import ../rules/scheduler
@@ -126,4 +128,15 @@ test "two courses of one name are told apart" {
   event.courses[1].name = "Mains"
   expect sheet_for(event).map(line => line.1).filter(task => task.starts_with("Serve"))
     == ["Serve Mains", "Serve Mains (2)"]
+}
+
+test "the cook can follow the sheet, however many things were given the same name" (seed: u32) {
+  var rng = random.new(seed), event = random_dinner(seed)
+  for edit it in event.dishes { it.recipe.name = ["Pie", "pie", "Tart"][rng.below(3)] }
+  for edit it in event.courses { it.name = ["Mains", "MAINS", "Supper"][rng.below(3)] }
+  for it in replace(edit event.appliances, []) {
+    event.add_appliance(Appliance { ..it, name: ["Unit", "unit", "Unit 2"][rng.below(3)] })
+  }
+
+  if check(event) is :fits(_) { cook.follow(event, sheet_for(event)) }
 }
