@@ -91,7 +91,8 @@ shelves.
 - A serving time before 5:00 is later that night, if it's five hours or more before the crew arrives.
 - All the trays of a course are ready at its serving time, and leave the cabinets then.
 - Loading an oven takes no time, and cold dishes are left off the order.
-- If two courses have the same dish, the crew's steps say which course each tray is for.
+- A second dish or course of the same name gets a number, as in "Dinner rolls (2)". If two courses
+  have the same dish, the crew's steps also say which course each tray is for.
 - A refused number leaves the order as it was, and the page says what the field takes.
 - An order keeps its own copy of each recipe and rental, so editing the book or the list never
   changes an order.

@@ -1,6 +1,7 @@
 // Everything that the kitchen check depends on: the guests, the menu, the times and the equipment.
 import json { Json }
 import unicode
+import ./names
 import ./recipe { Degrees, Name, Recipe }
 
 pub const max_guests = 2000
@@ -135,9 +136,17 @@ pub fn Event.without_dish(take self, position: Size) -> Event {
   self
 }
 
+// These two give what a dish or a course is called, on the screen and on paper.
+pub fn Event.dish_name(self, position: Size) -> Text {
+  names.told_apart(@dishes.map(dish => "{dish.recipe.name}"))[position]
+}
+
 pub fn Event.course_name(self, position: Size) -> Text {
-  name = @courses[position].name
-  if name.is_blank() { "Course {position + 1}" } else { name }
+  given = List.filled_by(@courses.size, i => {
+    if @courses[i].name.is_blank() { "Course {i + 1}" } else { @courses[i].name }
+  })
+
+  names.told_apart(given)[position]
 }
 
 // A new course is an hour after the last one, or two hours after the crew arrives.
@@ -168,12 +177,15 @@ pub fn Event.remove_course(edit self, position: Size) {
 
 // Gives an appliance a name that no other has, as in "Hot box 2", so the crew can tell them apart.
 pub fn distinctly_named(take appliance: Appliance, others: [Appliance]) -> Appliance {
-  claim every other in others { unicode.name_key(other.name) != unicode.name_key(result.name) }
+  claim every other in others {
+    unicode.name_key(other.name) != unicode.name_key(result.name)
+  }
+
   claim result == Appliance { ..old appliance, name: result.name }
 
   stem = copy appliance.name
   var number = 1
-  while others.any(other => other.name == appliance.name) {
+  while others.any(other => names.are_alike(other.name, appliance.name)) {
     number += 1
     appliance.name = "{stem} {number}"
   }

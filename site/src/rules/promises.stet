@@ -2,6 +2,7 @@
 // minute. The only helpers that they share with `is_sound` are `serving_time` and `portions`, which
 // have their own claims.
 import ./event { Event }
+import ./names { are_alike }
 import ./timetable { Tray, is_sound }
 
 spec fn is_in_oven(tray: Tray, oven: Int, minute: Int) -> Bool {
@@ -108,6 +109,17 @@ pub proof fn every_tray_is_hot_and_on_time(event: Event, trays: [Tray], position
     some(spot) => event.appliances[spot.appliance].kind is :cabinet
       and spot.shelf < event.appliances[spot.appliance].shelves
     none => served_at <= tray.out_at + event.allowances.counter
+  }
+}
+
+pub proof fn no_two_are_called_the_same(event: Event, a: Size, b: Size) {
+  require a < b
+  claim if event.dish_name(a) returns first and event.dish_name(b) returns second {
+    not are_alike(first, second)
+  }
+
+  claim if event.course_name(a) returns first and event.course_name(b) returns second {
+    not are_alike(first, second)
   }
 }
 

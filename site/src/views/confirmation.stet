@@ -26,7 +26,7 @@ view PackingList(event: Event, trays: [Tray]) {
         <li>
           <span class="swatch" style.--hue={colors.hue(position)}></span>
           <span class="item">
-            "{dish.recipe.name} "
+            "{event.dish_name(position)} "
             <small class="muted">
               "{portions.with_noun("portion", "portions")}, {spare} spare"
             </small>

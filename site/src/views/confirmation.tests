@@ -190,3 +190,13 @@ test "tabs that confirm and change the guests at once never leave too few trays"
       == if finding(tab)[0] == "Confirmed" { ["23 trays"] } else { [] }
   }
 }
+
+test "a repeated dish has the same number on the menu, the packing list and the timeline" {
+  tab = open_saved(dinner([dish("Pie", 1), dish("Pie", 2, minutes: 20)], [oven(3)]))
+  expect read(tab, ".dish .what strong") == ["Pie", "Pie (2)"]
+  expect read(tab, ".legend li") == ["Pie", "Pie (2)"]
+  expect read(tab, ".block span") == ["Pie", "Pie (2)"]
+  expect read(tab, ".packing li")[1] == "Pie (2) 2 portions, 0 spare 2 trays"
+  fill(tab, "Amount of Pie (2)", "9")
+  expect finding(tab)[0] == "The jam: Pie (2)"
+}

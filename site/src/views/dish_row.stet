@@ -10,10 +10,8 @@ import ./words
 // Past this many, the little trays are too small to count.
 const max_trays_drawn = 40
 
-pub view DishRow(dish: Dish, position: Size, guests: Guests, is_blamed: Bool) {
+pub view DishRow(dish: Dish, name: Str, position: Size, guests: Guests, is_blamed: Bool) {
   var is_editing = false
-
-  name = dish.recipe.name
 
   <div class="dish" class.blamed={is_blamed} style.--hue={colors.hue(position)}>
     <div class="top">

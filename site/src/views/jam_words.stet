@@ -23,8 +23,7 @@ pub fn cause(event: Event, jam: Jam) -> Text {
     :temperature([]) =>
       "It needs {words.temperatures(recipe)}, and too few shelves are free at that heat."
     :temperature(rivals) => {
-      names =
-        locale.list(rivals.map(rival => event.dishes[rival].recipe.name), list_type: :disjunction)
+      names = locale.list(rivals.map(rival => event.dish_name(rival)), list_type: :disjunction)
       "It needs {words.temperatures(recipe)}, so it can’t share an oven with {names}."
     }
     :nowhere_warm => "Some trays would have to be heated early, and there’s no cabinet shelf left to keep them warm."
@@ -38,9 +37,7 @@ pub fn left_out(event: Event, jam: Jam) -> Text {
   what = if stuck.size > max_dishes_named {
     "{words.trays(jam.left_out.sum())}, from {stuck.size} dishes"
   } else {
-    locale.list(
-      stuck.map(dish => "{words.trays(jam.left_out[dish])} of {event.dishes[dish].recipe.name}")
-    )
+    locale.list(stuck.map(dish => "{words.trays(jam.left_out[dish])} of {event.dish_name(dish)}"))
   }
 
   "The closest timetable found leaves out {what}."

@@ -99,7 +99,7 @@ view Inside(event: Event, trays: [Tray], position: Size, minute: Int) {
 
 view TrayOf(event: Event, dish: Size, minutes_left: Int? = none) {
   <span class="tray" style.--hue={colors.hue(dish)}>
-    <span>{event.dishes[dish].recipe.name}</span>
+    <span>{event.dish_name(dish)}</span>
     if minutes_left is some(left) { <small>"{left} min"</small> }
   </span>
 }

@@ -56,7 +56,13 @@ view CourseForm(event: Event, position: Size, blamed: Size?) {
       <small class="muted">"That’s after midnight."</small>
     }
     for place, dish in event.dishes if dish.course == position key (place, dish.recipe.name) {
-      <DishRow dish={dish} position={place} guests={event.guests} is_blamed={blamed == place}/>
+      <DishRow
+        dish={dish}
+        name={event.dish_name(place)}
+        position={place}
+        guests={event.guests}
+        is_blamed={blamed == place}
+      />
     }
     <DishPicker course={position} course_name={name}/>
   </div>

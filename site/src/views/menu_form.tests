@@ -79,7 +79,7 @@ test "a new dish can't be saved half filled, back to front, or under a name that
   expect read(tab, `[aria-label="Dessert"] .sum`)[1] == "3 trays of 50 for 120 portions"
 
   fill(tab, "Add a dish to Canapés", "churros")
-  expect read(tab, `[aria-label="Canapés"] .what strong`) == ["Arancini", "Churros"]
+  expect read(tab, `[aria-label="Canapés"] .what strong`) == ["Arancini", "Churros (2)"]
 }
 
 test "a dish that's edited on an order is checked again, and Cancel changes nothing" {

@@ -1,6 +1,7 @@
 // The form for a recipe, whether it's in the book or on an order.
 import unicode
 import widgets/dialog
+import ../rules/names { are_alike }
 import ../rules/recipe { Degrees, HeatingMinutes, HoldMinutes, Recipe, TrayPortions }
 
 // `recipe` is none for a new dish, and `taken` has the names that it can't be given.
@@ -90,9 +91,7 @@ pub view RecipeDialog(recipe: Recipe?, note: Str, taken: [Text] = [], on.save: R
 
 pub fn name_problem(name: Str, taken: [Text]) -> Text? {
   if unicode.trim(name).is_blank() { return "Give it a name." }
-  if taken.any(other => unicode.name_key(other) == unicode.name_key(name)) {
-    return "There’s already one with that name."
-  }
+  if taken.any(other => are_alike(other, name)) { return "There’s already one with that name." }
 
   none
 }

@@ -1,6 +1,7 @@
 // Turns a timetable into what the crew has to do, in order.
 import fields
 import ../rules/event { Event }
+import ../rules/names { are_alike }
 import ../rules/timetable { Spot, Tray }
 import ./chart
 import ./words
@@ -128,9 +129,9 @@ fn taking_out(event: Event, load: [Tray]) -> Step {
 // If two courses have the same dish, serving the wrong trays first could hold the others too long.
 fn contents(event: Event, load: [Tray]) -> Text {
   dish = event.dishes[load[0].dish]
-  what = "{words.trays(load.size)} of {dish.recipe.name}"
+  what = "{words.trays(load.size)} of {event.dish_name(load[0].dish)}"
   is_repeated =
-    event.dishes.any(it => it.recipe.name == dish.recipe.name and it.course != dish.course)
+    event.dishes.any(it => are_alike(it.recipe.name, dish.recipe.name) and it.course != dish.course)
   if is_repeated { "{what} for {event.course_name(dish.course)}" } else { what }
 }
 

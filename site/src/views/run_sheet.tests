@@ -102,7 +102,7 @@ test "the cook can follow a timetable that had to be mended" {
 test "a dish that's in two courses is named with its course" {
   menu = [dish("Rolls", 3), dish("Rolls", 3, course: 1)]
   sheet = cooked(dinner(menu, [oven(2), cabinet(4)]))
-  expect sheet.any(line => line.1 == "Take out 2 trays of Rolls for Dessert")
+  expect sheet.any(line => line.1 == "Take out 2 trays of Rolls (2) for Dessert")
 }
 
 test "with no time to set up, a cabinet is still switched on before it's used" {

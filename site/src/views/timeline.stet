@@ -22,8 +22,10 @@ pub view Timeline(event: Event, trays: [Tray], left_out: [Size], minute: Int) {
     </div>
   </div>
   <ul class="legend" aria-label="Colors of the dishes">
-    for position, dish in event.dishes key position {
-      <li><span class="swatch" style.--hue={colors.hue(position)}></span>{dish.recipe.name}</li>
+    for position in event.dish_positions() {
+      <li>
+        <span class="swatch" style.--hue={colors.hue(position)}></span>{event.dish_name(position)}
+      </li>
     }
   </ul>
 }
@@ -58,7 +60,7 @@ view Lane(event: Event, trays: [Tray], position: Size, span: Span) {
     </div>
     <div class="shelves" style.--shelves={appliance.shelves}>
       for block in chart.blocks_in(event, trays, position) key (block.from, block.shelf) {
-        <TrayBlock name={event.dishes[block.dish].recipe.name} block={block} span={span}/>
+        <TrayBlock name={event.dish_name(block.dish)} block={block} span={span}/>
       }
     </div>
   </div>
@@ -89,7 +91,9 @@ view TrayBlock(name: Str, block: Block, span: Span) {
 
 // The block covers all the time in which these trays could have been heated.
 view LeftOut(event: Event, dish: Size, count: Size, span: Span) {
-  name = (event.dishes.get(dish) else return).recipe.name
+  if dish >= event.dishes.size { return }
+
+  name = event.dish_name(dish)
   (from, to) = heating_window(event, dish)
 
   <div class="lane left-out">

@@ -30,7 +30,7 @@ pub view VerdictCard(event: Event, verdict: Verdict, is_confirmed: Bool) {
           <p>{summary(event, trays)}</p>
         }
         :jammed(jam) => {
-          <h2>"The jam: {event.dishes[jam.dish].recipe.name}"</h2>
+          <h2>"The jam: {event.dish_name(jam.dish)}"</h2>
           <p>{jam_words.cause(event, jam)}</p>
           <p>{jam_words.left_out(event, jam)}</p>
         }

@@ -70,7 +70,7 @@ fn describe(event: Event, fix: Fix) -> (Text, Text) {
         "{words.minutes(minutes)} later, as is any course after it",
       )
     }
-    :drop(dish) => ("Drop {event.dishes[dish].recipe.name}", "Everything else fits without it")
+    :drop(dish) => ("Drop {event.dish_name(dish)}", "Everything else fits without it")
     :seat(guests) => ("Cater for {words.guests(guests)}", "{event.guests - guests} fewer")
   }
 }
