@@ -1,4 +1,4 @@
-import test_tabs { open_tab }
+import test_tabs { open_tab, wait }
 import ../steps { fill, read, save }
 
 with test_tabs
@@ -67,4 +67,26 @@ test "each of a recipe's numbers is saved in its own place" {
   tab.click("Save")
   tab.reload()
   expect read(tab, "tbody tr")[0] == "Apple pie 12 156–178 °C 34 90"
+}
+
+test "saving a recipe keeps a hold limit that another tab has shortened meanwhile" {
+  tab = open_tab("/?show=recipes")
+  tab.click("Edit Arancini")
+  tab.type("Portions in a tray", "50")
+  other = open_tab("/?show=recipes")
+  other.click("Edit Arancini")
+  save(other, [("Hold limit, in minutes", "5")])
+  wait(1s)
+  tab.click("Save")
+  expect read(tab, "tbody tr")[0] == "Arancini 50 190–210 °C 15 5"
+}
+
+test "bringing back a deleted recipe keeps one that has taken its name" {
+  tab = open_tab("/?show=recipes")
+  tab.click("Delete Arancini")
+  tab.click("Edit Spanakopita")
+  save(tab, [("Dish", "Arancini")])
+  tab.click("Undo")
+  expect read(tab, "tbody tr")[..2]
+    == ["Arancini 48 180–200 °C 20 30", "Arancini (2) 40 190–210 °C 15 20"]
 }
