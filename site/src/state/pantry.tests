@@ -1,0 +1,68 @@
+// Nothing that's saved in the recipe book or the rental list may be lost.
+import test_tabs { BrowserTab, open_tab, wait }
+import ../steps { read, save }
+
+with test_tabs
+
+// A form, where it's found, and a new value for each of its numbers.
+data Form { address: Text, thing: Text, name_field: Text, entries: List<(Text, Text)> }
+
+const recipe_form = Form {
+  address: "/?show=recipes",
+  thing: "Arancini",
+  name_field: "Dish",
+  entries: [
+    ("Portions in a tray", "41"),
+    ("Minutes to heat", "16"),
+    ("Coolest setting, °C", "191"),
+    ("Hottest setting, °C", "211"),
+    ("Hold limit, in minutes", "5"),
+  ],
+}
+
+const rental_form = Form {
+  address: "/?show=rentals",
+  thing: "Countertop oven",
+  name_field: "Called",
+  entries: [("Shelves", "2"), ("Hottest, °C", "199"), ("Rent, $", "71")],
+}
+
+fn Form.open(self) -> BrowserTab {
+  tab = open_tab(@address)
+  tab.click("Edit {@thing}")
+  tab
+}
+
+test "two tabs that change different fields of any form keep both changes" {
+  form = each(
+    recipe_form,
+    rental_form,
+    Form { ..recipe_form, address: "/" },
+    Form { ..rental_form, address: "/", thing: "Wall oven", entries: rental_form.entries[..2] },
+  )
+
+  field = each(0..form.entries.size)
+  (mine, theirs) = (form.entries[field], form.entries[(field + 1) % form.entries.size])
+  tab = form.open()
+  tab.type(mine.0, mine.1)
+  save(form.open(), [(theirs.0, theirs.1)])
+  wait(1s)
+  tab.click("Save")
+
+  saved = form.open()
+  expect saved.value(mine.0) == mine.1 and saved.value(theirs.0) == theirs.1
+}
+
+test "undoing a deletion adds one row with a name of its own, and leaves the others alone" {
+  (form, deleted) = each((recipe_form, "Spanakopita"), (rental_form, "Hot box"))
+  tab = open_tab(form.address)
+  tab.click("Delete {deleted}")
+  tab.click("Edit {form.thing}")
+  save(tab, [(form.name_field, each("{deleted}", deleted.upper_ascii(), "Another"))])
+  before = read(tab, "tbody tr")
+  tab.click("Undo")
+
+  after = read(tab, "tbody tr")
+  expect after.size == before.size + 1 and before.all(row => after.has(row))
+  expect Set.of(read(tab, "tbody tr > :first-child").map(it => it.lower_ascii())).size == after.size
+}
