@@ -3,7 +3,8 @@ import json { Json }
 import locale
 import storage
 import widgets/toasts
-import ../rules/event { Appliance }
+import ../rules/event { Appliance, distinctly_named }
+import ../rules/names
 import ../rules/recipe { Recipe }
 import ./samples
 
@@ -35,18 +36,23 @@ pub fn save_rental(rental: Appliance, former: Str = "") {
   })
 }
 
+// By the time that Undo is pressed, something else may have taken the name.
 pub action remove_recipe(recipe: Recipe) {
   overlap if running
 
   @store.change(it => it.recipes.retain(other => other.name != recipe.name))
-  if await toasts.show_with_button("Deleted “{recipe.name}”.", "Undo") { save_recipe(recipe) }
+  if await toasts.show_with_button("Deleted “{recipe.name}”.", "Undo") {
+    save_recipe(Recipe { ..recipe, name: names.unused(recipe.name, @recipes.map(it => it.name)) })
+  }
 }
 
 pub action remove_rental(rental: Appliance) {
   overlap if running
 
   @store.change(it => it.rentals.retain(other => other.name != rental.name))
-  if await toasts.show_with_button("Deleted “{rental.name}”.", "Undo") { save_rental(rental) }
+  if await toasts.show_with_button("Deleted “{rental.name}”.", "Undo") {
+    save_rental(distinctly_named(rental, @rentals))
+  }
 }
 
 fn by_name(take list: List<Recipe>) -> List<Recipe> {

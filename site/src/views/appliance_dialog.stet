@@ -27,7 +27,7 @@ pub view ApplianceDialog(
   }
 
   <dialog.AlertDialog aria-label={title} on.close={on.close()}>
-    // allow(unchecked-edit): it opens afresh for one appliance, and shows all that it saves.
+    // allow(unchecked-edit): callers pass the newest appliance, and untouched fields follow it.
     <form on.submit={submit(form)}>
       <h2>{title}</h2>
       <label>"Called" <input required name="name" value={appliance.name}/></label>

@@ -53,8 +53,10 @@ pub view RecipeBook() {
     <data_table.Footer table={@table}/>
     if @is_open {
       former = @chosen?.name else ""
+
+      // The form follows the book, so that saving it keeps what another tab has changed.
       <RecipeDialog
-        recipe={@chosen}
+        recipe={pantry.recipes.first_where(recipe => recipe.name == former) else @chosen}
         note="An order that already has a dish keeps its own copy."
         taken={pantry.recipes.map(recipe => recipe.name).filter(name => name != former)}
         on.save={pantry.save_recipe(value, former: former)}

@@ -39,7 +39,7 @@ pub view RecipeDialog(recipe: Recipe?, note: Str, taken: [Text] = [], on.save: R
   title = if recipe is none { "New dish" } else { "Edit dish" }
 
   <dialog.AlertDialog aria-label={title} on.close={on.close()}>
-    // allow(unchecked-edit): it opens afresh for one recipe, and shows all that it saves.
+    // allow(unchecked-edit): callers pass the newest recipe, and untouched fields follow it.
     <form on.submit={submit(form)}>
       <hgroup><h2>{title}</h2><p class="muted">{note}</p></hgroup>
       <label>"Dish" <input required name="name" value={recipe?.name}/></label>

@@ -64,9 +64,11 @@ pub view RentalCatalog() {
     <data_table.Footer table={@table}/>
     if @chosen is some(rental) {
       former: Text = if @is_new { "" } else { rental.name }
+
+      // The form follows the list, so that saving it keeps what another tab has changed.
       <ApplianceDialog
         title="{if @is_new { "New" } else { "Edit" }} {words.kind(rental)}"
-        appliance={rental}
+        appliance={pantry.rentals.first_where(other => other.name == former) else rental}
         taken={pantry.rentals.map(other => other.name).filter(name => name != former)}
         on.save={pantry.save_rental(value, former: former)}
         on.close={@chosen = none}
