@@ -66,3 +66,13 @@ test "undoing a deletion adds one row with a name of its own, and leaves the oth
   expect after.size == before.size + 1 and before.all(row => after.has(row))
   expect Set.of(read(tab, "tbody tr > :first-child").map(it => it.lower_ascii())).size == after.size
 }
+
+const pantry_warning = "Your recipe book and rental list couldn’t be read"
+
+test "the examples don't silently stand in for a book that can't be read" {
+  tab = recipe_form.open()
+  save(tab, [("Hold limit, in minutes", "5")])
+  tab.store(:local, "pantry", "\{")
+  tab.reload()
+  expect read(tab, ".alert").any(alert => alert.starts_with(pantry_warning))
+}
