@@ -76,3 +76,21 @@ test "the examples don't silently stand in for a book that can't be read" {
   tab.reload()
   expect read(tab, ".alert").any(alert => alert.starts_with(pantry_warning))
 }
+
+test "every screen warns of a damaged book or list, and only while it's damaged" {
+  tab = recipe_form.open()
+  save(tab, [("Hold limit, in minutes", "5")])
+  saved = tab.stored(:local, "pantry") else panic("it was saved")
+  damaged = each(
+    "{saved.first_bytes(saved.size / 2)}",
+    saved.replace(`"hold_limit":5`, `"hold_limit":-5`),
+    saved.replace(`"shelves":4`, `"shelves":0`),
+  )
+
+  tab.store(:local, "pantry", damaged)
+  tab.visit(each("/", "/?show=orders", "/?show=recipes", "/?show=rentals"))
+  expect read(tab, ".alert").any(alert => alert.starts_with(pantry_warning))
+  tab.store(:local, "pantry", saved)
+  wait(1s)
+  expect read(tab, ".alert") == []
+}

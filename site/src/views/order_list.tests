@@ -64,3 +64,12 @@ test "the bare address opens the newest order" {
   tab.visit("/")
   expect read(tab, "h1") == ["Untitled order"]
 }
+
+test "a damaged order's own address says that it's damaged, and not that it's gone" {
+  tab = open_tab("/")
+  tab.store_file("orders/damaged", "\{".bytes)
+  tab.visit("/?order=damaged")
+  expect read(tab, "main p")[0] == "It’s saved in this browser, but it couldn’t be read."
+  tab.visit("/?order=gone")
+  expect read(tab, "main p")[0] == "It may have been deleted, or saved in another browser."
+}
