@@ -100,7 +100,8 @@ shelves.
 - An order can have up to 2,000 guests. Advice for a very large jam can hold the page up for about
   a second.
 - A saved order that's damaged, or whose confirmed timetable breaks a rule, isn't opened. The list
-  of orders says so.
+  of orders says so. If the recipe book or the rental list is damaged, the examples stand in for
+  both, and every screen says so until one of them is next saved.
 
 ## The code
 

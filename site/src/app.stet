@@ -7,6 +7,7 @@ import widgets/tooltips
 import ./rules/order { Order }
 import ./state/desk
 import ./state/orders
+import ./state/pantry
 import ./views/order_list { OrderList, start_order }
 import ./views/recipe_book { RecipeBook }
 import ./views/rental_catalog { RentalCatalog }
@@ -36,6 +37,11 @@ view Page() {
         <Icon name={icons.plus}/>"New order"
       </button>
     </header>
+    if pantry.is_unreadable {
+      <p class="alert warning screen-only" role="alert">
+        "Your recipe book and rental list couldn’t be read, so the examples are standing in. Check their times and hold limits before you use them."
+      </p>
+    }
     if not orders.is_ready {
       <main class="flow" aria-busy="true"></main>
     } else if @screen is some(shown) {
@@ -68,7 +74,11 @@ view ScreenLink(place: Screen) {
 view MissingOrder() {
   <main class="flow narrow">
     <h1>"That order isn’t here"</h1>
-    <p>"It may have been deleted, or saved in another browser."</p>
+    if orders.unreadable.has(desk.id) {
+      <p>"It’s saved in this browser, but it couldn’t be read."</p>
+    } else {
+      <p>"It may have been deleted, or saved in another browser."</p>
+    }
     <p><a href="?show=orders">"See all orders"</a></p>
   </main>
 }

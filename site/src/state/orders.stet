@@ -16,7 +16,7 @@ live has_had_sample = storage.slot("has-had-sample", false)
 
 pub live all = @store.all
 pub live is_ready = not @store.is_loading and (@has_had_sample.value or @has_tried_sample)
-pub live unreadable_count = @store.unreadable.size
+pub live unreadable = @store.unreadable
 pub live newest: Text? = @all.map((id, entry) => (entry.created, id)).max()?.1
 
 // This lets the page open even if the browser won't save `has_had_sample`.

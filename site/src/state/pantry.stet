@@ -18,6 +18,7 @@ Pantry is Json
 live store =
   storage.slot("pantry", Pantry { recipes: samples.recipes(), rentals: samples.rentals() })
 
+pub live is_unreadable = @store.is_unreadable
 pub live recipes = by_name(@store.value.recipes)
 pub live rentals = @store.value.rentals.sorted_by(rental => rental.rent else 0)
 

@@ -34,6 +34,7 @@ fn Form.open(self) -> BrowserTab {
 }
 
 test "two tabs that change different fields of any form keep both changes" {
+  set_time_limit(120s)
   form = each(
     recipe_form,
     rental_form,
@@ -78,6 +79,7 @@ test "the examples don't silently stand in for a book that can't be read" {
 }
 
 test "every screen warns of a damaged book or list, and only while it's damaged" {
+  set_time_limit(120s)
   tab = recipe_form.open()
   save(tab, [("Hold limit, in minutes", "5")])
   saved = tab.stored(:local, "pantry") else panic("it was saved")

@@ -74,9 +74,9 @@ pub view OrderList() {
       <hgroup><h1>"Orders"</h1><p>"They’re saved in this browser only."</p></hgroup>
       <div class="search"><data_table.Search table={@table}/></div>
     </header>
-    if orders.unreadable_count > 0 {
+    if orders.unreadable.size > 0 {
       <p class="alert warning">
-        "{orders.unreadable_count.with_noun("saved order", "saved orders")} couldn’t be read, and won’t be shown."
+        "{orders.unreadable.size.with_noun("saved order", "saved orders")} couldn’t be read, and won’t be shown."
       </p>
     }
     <data_table.Table
