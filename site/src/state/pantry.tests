@@ -96,3 +96,10 @@ test "every screen warns of a damaged book or list, and only while it's damaged"
   wait(1s)
   expect read(tab, ".alert") == []
 }
+
+// A test can't kill its browser, so this looks in the one area that Stet restores after a crash.
+test "the book is saved where it outlasts a crash" {
+  tab = recipe_form.open()
+  save(tab, [("Hold limit, in minutes", "5")])
+  expect tab.stored(:unsent, "pantry") is some(saved) and saved.contains(`"hold_limit":5`)
+}
