@@ -15,10 +15,13 @@ pub const usual_cabinet = Appliance { name: "Warming cabinet", kind: :cabinet, s
 data Pantry { recipes: List<Recipe>, rentals: List<Appliance> }
 Pantry is Json
 
-live store =
+// Earlier versions saved here, where a crash can undo a minute of changes. It's now only read.
+live earlier =
   storage.slot("pantry", Pantry { recipes: samples.recipes(), rentals: samples.rentals() })
 
-pub live is_unreadable = @store.is_unreadable
+live store = storage.slot("pantry", @earlier.value, area: :unsent)
+
+pub live is_unreadable = @store.is_unreadable or (@store.found is none and @earlier.is_unreadable)
 pub live recipes = by_name(@store.value.recipes)
 pub live rentals = @store.value.rentals.sorted_by(rental => rental.rent else 0)
 

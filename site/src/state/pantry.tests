@@ -73,7 +73,7 @@ const pantry_warning = "Your recipe book and rental list couldn’t be read"
 test "the examples don't silently stand in for a book that can't be read" {
   tab = recipe_form.open()
   save(tab, [("Hold limit, in minutes", "5")])
-  tab.store(:local, "pantry", "\{")
+  tab.store(:unsent, "pantry", "\{")
   tab.reload()
   expect read(tab, ".alert").any(alert => alert.starts_with(pantry_warning))
 }
@@ -82,17 +82,17 @@ test "every screen warns of a damaged book or list, and only while it's damaged"
   set_time_limit(120s)
   tab = recipe_form.open()
   save(tab, [("Hold limit, in minutes", "5")])
-  saved = tab.stored(:local, "pantry") else panic("it was saved")
+  saved = tab.stored(:unsent, "pantry") else panic("it was saved")
   damaged = each(
     "{saved.first_bytes(saved.size / 2)}",
     saved.replace(`"hold_limit":5`, `"hold_limit":-5`),
     saved.replace(`"shelves":4`, `"shelves":0`),
   )
 
-  tab.store(:local, "pantry", damaged)
+  tab.store(:unsent, "pantry", damaged)
   tab.visit(each("/", "/?show=orders", "/?show=recipes", "/?show=rentals"))
   expect read(tab, ".alert").any(alert => alert.starts_with(pantry_warning))
-  tab.store(:local, "pantry", saved)
+  tab.store(:unsent, "pantry", saved)
   wait(1s)
   expect read(tab, ".alert") == []
 }
@@ -102,4 +102,25 @@ test "the book is saved where it outlasts a crash" {
   tab = recipe_form.open()
   save(tab, [("Hold limit, in minutes", "5")])
   expect tab.stored(:unsent, "pantry") is some(saved) and saved.contains(`"hold_limit":5`)
+}
+
+fn open_earlier_book(saved: Str) -> BrowserTab {
+  tab = test_tabs.open_blank_tab()
+  tab.store(:local, "pantry", saved)
+  tab.visit("/?show=recipes")
+  tab
+}
+
+test "a book that an earlier version saved is carried on from" {
+  tab = open_earlier_book(json.encode(Pantry { recipes: samples.recipes()[..2], rentals: [] }))
+  tab.click("Delete Arancini")
+  tab.reload()
+  expect read(tab, "tbody tr") == ["Beef lasagne 16 170–190 °C 45 90"]
+}
+
+test "an earlier version's damaged book is reported until there's a new one" {
+  tab = open_earlier_book("\{")
+  expect read(tab, ".alert").any(alert => alert.starts_with(pantry_warning))
+  tab.click("Delete Arancini")
+  expect read(tab, ".alert") == []
 }
