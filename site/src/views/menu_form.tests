@@ -1,4 +1,4 @@
-import test_tabs { css, open_tab }
+import test_tabs { css, open_tab, wait }
 import ../steps { fill, finding, read, save }
 
 with test_tabs
@@ -125,4 +125,22 @@ test "a crew that comes in the morning can still serve after midnight" {
   fill(tab, "Serve Dessert at", "00:15")
   fill(tab, "Crew arrives", "11:30")
   expect finding(tab)[0] == "It all fits" and tab.is_visible("That’s after midnight.")
+}
+
+const pie = [
+  ("Dish", "Pie"),
+  ("Portions in a tray", "50"),
+  ("Minutes to heat", "12"),
+  ("Coolest setting, °C", "180"),
+  ("Hottest setting, °C", "190"),
+  ("Hold limit, in minutes", "0"),
+]
+
+test "a new dish goes to the course that it was begun in, though another tab has moved that up" {
+  tab = open_tab("/")
+  tab.click("New dish for Mains")
+  open_tab("/").click("Remove Canapés")
+  wait(1s)
+  save(tab, pie)
+  expect read(tab, `[aria-label="Mains"] .what strong`).last() == "Pie"
 }
