@@ -144,3 +144,27 @@ test "a new dish goes to the course that it was begun in, though another tab has
   save(tab, pie)
   expect read(tab, `[aria-label="Mains"] .what strong`).last() == "Pie"
 }
+
+test "whichever course another tab removes, what's being entered reaches no other course" {
+  set_time_limit(120s)
+  courses = ["Canapés", "Mains", "Dessert"]
+  (mine, removed) = (each(0..3), each(0..3))
+  (adding, renaming) = (open_tab("/"), open_tab("/"))
+  adding.click("New dish for {courses[mine]}")
+  renaming.type("Name of course {mine + 1}", "Supper")
+  open_tab("/").click("Remove {courses[removed]}")
+  wait(1s)
+
+  save(adding, pie)
+  with_pie = courses.filter(it => read(adding, "[aria-label='{it}'] .what strong").has("Pie"))
+  expect with_pie == courses.filter(it => it == courses[mine] and mine != removed)
+
+  wait(1s)
+  renaming.press("enter")
+  for position, name in courses {
+    if position != mine and position != removed { expect read(renaming, ".serving").has(name) }
+  }
+
+  adding.click("Recipe book")
+  expect adding.is_visible("Edit Pie")
+}
