@@ -2,7 +2,8 @@
 import icons { Icon }
 import text_search
 import widgets/combobox
-import ../rules/event { Dish, Event }
+import widgets/toasts
+import ../rules/event { Course, Dish, Event }
 import ../rules/recipe { Recipe }
 import ../state/desk
 import ../state/pantry
@@ -12,21 +13,33 @@ import ./words
 
 // `blamed` is the dish that's causing a jam.
 pub view MenuForm(event: Event, blamed: Size?) {
+  var creating_for: Course? = none
+
   <section class="panel" tabindex="-1">
     <header>
       <h2>"The menu"</h2>
       <span class="muted tray-total">{words.trays(event.total_trays())}</span>
     </header>
-    for position in 0..event.courses.size {
-      <CourseForm event={event} position={position} blamed={blamed}/>
+    // The forms start over when the courses may have moved, so what's half typed can't reach
+    // another.
+    for position in 0..event.courses.size key (position, event.courses.size) {
+      <CourseForm
+        event={event}
+        position={position}
+        blamed={blamed}
+        on.create={@creating_for = event.courses[position]}
+      />
     }
     <button on.click={desk.revise(it => it.add_course())}>
       <Icon name={icons.plus}/>"Add a course"
     </button>
+    if @creating_for is some(course) {
+      <NewDishDialog event={event} course={course} on.close={@creating_for = none}/>
+    }
   </section>
 }
 
-view CourseForm(event: Event, position: Size, blamed: Size?) {
+view CourseForm(event: Event, position: Size, blamed: Size?, on.create) {
   course = event.courses.get(position) else return
   name = event.course_name(position)
 
@@ -64,13 +77,12 @@ view CourseForm(event: Event, position: Size, blamed: Size?) {
         is_blamed={blamed == place}
       />
     }
-    <DishPicker course={position} course_name={name}/>
+    <DishPicker course={position} course_name={name} on.create={on.create()}/>
   </div>
 }
 
-view DishPicker(course: Size, course_name: Str) {
+view DishPicker(course: Size, course_name: Str, on.create) {
   var typed = ""
-  var is_creating = false
   live matches = pantry.recipes.filter(recipe => text_search.contains(recipe.name, @typed))
 
   fn add(recipe: Recipe) {
@@ -95,18 +107,30 @@ view DishPicker(course: Size, course_name: Str) {
         </span>
       }
     </combobox.Combobox>
-    <button aria-label="New dish for {course_name}" on.click={@is_creating = true}>"New"</button>
+    <button aria-label="New dish for {course_name}" on.click={on.create()}>"New"</button>
   </div>
-  if @is_creating {
-    <RecipeDialog
-      recipe={none}
-      note="It goes on this order, and into the recipe book."
-      taken={pantry.recipes.map(recipe => recipe.name)}
-      on.save={
-        pantry.save_recipe(value)
-        add(value)
-      }
-      on.close={@is_creating = false}
-    />
+}
+
+view NewDishDialog(event: Event, course: Course, on.close) {
+  // Another tab may have moved the course, so it's looked for as the dish is saved.
+  fn add(recipe: Recipe) {
+    pantry.save_recipe(recipe)
+    if event.courses.find(course) is some(position) {
+      desk.revise(it => it.dishes.push(Dish { recipe, course: position }))
+    } else {
+      toasts.show(
+        "That course has changed, so “{recipe.name}” is only in the recipe book.",
+        kind: :warning,
+        duration: 0s,
+      )
+    }
   }
+
+  <RecipeDialog
+    recipe={none}
+    note="It goes on this order, and into the recipe book."
+    taken={pantry.recipes.map(recipe => recipe.name)}
+    on.save={add(value)}
+    on.close={on.close()}
+  />
 }

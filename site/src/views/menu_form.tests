@@ -158,6 +158,8 @@ test "whichever course another tab removes, what's being entered reaches no othe
   save(adding, pie)
   with_pie = courses.filter(it => read(adding, "[aria-label='{it}'] .what strong").has("Pie"))
   expect with_pie == courses.filter(it => it == courses[mine] and mine != removed)
+  expect adding.is_visible("That course has changed, so “Pie” is only in the recipe book.")
+    == (mine == removed)
 
   wait(1s)
   renaming.press("enter")
@@ -167,4 +169,12 @@ test "whichever course another tab removes, what's being entered reaches no othe
 
   adding.click("Recipe book")
   expect adding.is_visible("Edit Pie")
+}
+
+test "a course can be given a new dish while its name is still being typed" {
+  tab = open_tab("/")
+  tab.type("Name of course 2", "Dinner")
+  tab.click("New dish for Mains")
+  save(tab, pie)
+  expect read(tab, `[aria-label="Dinner"] .what strong`).last() == "Pie"
 }
