@@ -60,3 +60,15 @@ test "when no one dish is to blame, the worst affected is named" {
   menu = [dish("Pie", 3, hold: 0), dish("Tart", 9, hold: 0, course: 1), dish("Bake", 1, hold: 0)]
   expect blame(dinner(menu, [oven(2)])).0 == "Tart"
 }
+
+test "a dish that can't wait isn't said to need the cabinet that another course lacks" {
+  menu = [dish("Pie", 2), dish("Bun", 2), dish("Tart", 5, hold: 0, course: 1)]
+  var event = dinner(menu, [oven(2)])
+  event.courses[1].time = at(23)
+  expect blame(event) == ("Tart", :no_shelves)
+}
+
+test "a four-hour hold limit isn't blamed when the ovens are on for only 45 minutes" {
+  late = Event { ..dinner([dish("Pie", 4, hold: 240)], [oven(2)]), arrival: at(17, 45) }
+  expect blame(late) == ("Pie", :late_start)
+}
