@@ -1,3 +1,4 @@
+import ./event { Course }
 import ./fixtures { at, cabinet, dinner, dish, oven, random_dinner }
 import ./jam { Cause }
 
@@ -71,4 +72,24 @@ test "a dish that can't wait isn't said to need the cabinet that another course 
 test "a four-hour hold limit isn't blamed when the ovens are on for only 45 minutes" {
   late = Event { ..dinner([dish("Pie", 4, hold: 240)], [oven(2)]), arrival: at(17, 45) }
   expect blame(late) == ("Pie", :late_start)
+}
+
+test "a separate jam, hours later, never changes the reason that's given for a dish" {
+  set_time_limit(120s)
+  var compared = 0
+  for seed in 0..200 {
+    var event = random_dinner(seed)
+    :jammed(alone) = check(event) else continue
+
+    event.courses.push(Course { name: "Supper", time: at(23, 30) })
+    trays = event.appliances.sum(it => it.shelves) + 1
+    event.dishes.push(dish("Snack", trays, minutes: 25, hold: 120, course: 2))
+    :jammed(together) = check(event) else panic("the snack has a tray too many")
+    if together.dish != alone.dish { continue }
+
+    expect (seed, together.cause) == (seed, alone.cause)
+    compared += 1
+  }
+
+  expect compared >= 50
 }

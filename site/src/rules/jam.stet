@@ -52,6 +52,13 @@ pub proof fn an_obstacle_rules_out_every_timetable(event: Event, position: Size,
 
 // Lifts one limit at a time, and blames the one that lets the most trays in.
 fn bottleneck(event: Event, dish: Size) -> Cause {
+  require dish < event.dishes.size
+  spec recipe = event.dishes[dish].recipe
+  spec minutes_on = event.serving_time(event.dishes[dish]) - event.ovens_ready()
+
+  // A hold limit is only blamed if it keeps the dish out of ovens that are already on.
+  claim if result is :no_shelves { recipe.heating_minutes + recipe.hold_limit < minutes_on }
+
   trials: List<(Cause, Int)> = [
     (:no_shelves, shortfall(event)),
     (:temperature(rivals(event, dish)), shortfall(at_any_temperature(event, dish))),
