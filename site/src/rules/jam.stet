@@ -59,15 +59,38 @@ fn bottleneck(event: Event, dish: Size) -> Cause {
   // A hold limit is only blamed if it keeps the dish out of ovens that are already on.
   claim if result is :no_shelves { recipe.heating_minutes + recipe.hold_limit < minutes_on }
 
+  // The first trial lifts nothing, and wins if no one limit is in the way.
+  uses_all_the_time = heating_window(event, dish).0 == event.ovens_ready()
+  involved = contenders(event, dish)
   trials: List<(Cause, Int)> = [
-    (:no_shelves, shortfall(event)),
-    (:temperature(rivals(event, dish)), shortfall(at_any_temperature(event, dish))),
-    (:nowhere_warm, shortfall(with_ample_cabinets(event))),
-    (:late_start, shortfall(with_early_start(event))),
+    (if uses_all_the_time { :late_start } else { :no_shelves }, shortfall_of(involved, event)),
+    (:temperature(rivals(event, dish)), shortfall_of(involved, at_any_temperature(event, dish))),
+    (:nowhere_warm, shortfall_of(involved, with_ample_cabinets(event))),
+    (:late_start, shortfall_of(involved, with_early_start(event))),
   ]
 
   best = trials.min_by(trial => trial.1) else panic("there are trials")
   best.0
+}
+
+// The dishes that want the kitchen in one unbroken stretch with this one. A jam among the others
+// says nothing about it.
+fn contenders(event: Event, position: Size) -> List<Size> {
+  var found: List<Size> = [position]
+  for _ in event.dishes {
+    found = event.dish_positions().filter(other => found.any(it => it == other or are_close(event, it, other)))
+  }
+
+  found
+}
+
+fn are_close(event: Event, a: Size, b: Size) -> Bool {
+  (first, second) = (heating_window(event, a), heating_window(event, b))
+  max(first.0, second.0) - min(first.1, second.1) < event.allowances.changeover
+}
+
+fn shortfall_of(positions: [Size], event: Event) -> Int {
+  shortfall(Event { ..event, dishes: positions.map(position => event.dishes[position]) })
 }
 
 fn at_any_temperature(take event: Event, dish: Size) -> Event {
