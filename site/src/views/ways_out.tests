@@ -62,3 +62,11 @@ test "a rental that another tab deletes is no longer offered" {
   wait(1s)
   expect read(tab, ".fix strong")[0] == "Rent 1 × Countertop oven"
 }
+
+test "a crew that's four hours late is told when to come" {
+  tab = open_tab("/")
+  fill(tab, "Guests", "50")
+  fill(tab, "Crew arrives", "20:15")
+  wait(1s)
+  expect read(tab, ".ways-out") == ["Arrive at 4:15 PM 240 minutes earlier"]
+}
