@@ -105,3 +105,14 @@ test "nothing is rented that the order would fit without" {
     expect needless_rental(renting.with_rented(event, items)) is none
   }
 }
+
+test "an earlier arrival is offered whenever coming at the start of the day would do" (
+  seed: u32,
+  arrival: ClockTime,
+) {
+  event = Event { ..random_dinner(seed), arrival }
+  :jammed(jam) = check(event) else return
+  if fits_easily(Event { ..event, arrival: 0 }) {
+    expect fixes(event, jam.dish, []).any(fix => fix is :arrive(_))
+  }
+}
