@@ -3,7 +3,7 @@ import ./event { Appliance, ClockTime, Event, Guests, max_guests, minutes_per_da
 import ./renting
 import ./scheduler { fits, fits_easily }
 
-const earlier_steps = [5, 10, 15, 30, 45, 60, 90, 120, 180]
+const earlier_steps: List<Int> = [5, 10, 15, 30, 45, 60, 90] + List.filled_by(23, i => (i + 2) * 60)
 const later_steps = [5, 10, 15, 20, 30, 45, 60]
 
 pub type Fix =
@@ -59,8 +59,8 @@ fn mildest(event: Event, ladder: [Fix]) -> Fix? {
 }
 
 fn earlier_arrival(event: Event) -> Fix? {
-  steps = earlier_steps.filter(minutes => event.arrival - minutes >= event.earliest_arrival())
-  mildest(event, steps.map(minutes => Fix.arrive(event.arrival - minutes)))
+  earliest = event.earliest_arrival()
+  mildest(event, earlier_steps.map(minutes => Fix.arrive(max(earliest, event.arrival - minutes))))
 }
 
 // It may be the next course that's in the blamed dish's way, so that's tried too.

@@ -26,7 +26,9 @@ pub view WaysOut(event: Event, blamed: Size) {
   <div class="ways-out screen-only" aria-busy={@found is none}>
     match @found {
       none => <p class="muted">"Looking for ways out…"</p>
-      some([]) => <p>"No single change clears this. Start with that dish, or with the kitchen."</p>
+      some([]) => <p>
+        "No single change was found that clears this. Start with that dish, or with the kitchen."
+      </p>
       some(fixes) => for position, fix in fixes key position {
         <FixButton event={event} fix={fix}/>
       }
