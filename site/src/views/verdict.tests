@@ -23,3 +23,21 @@ test "a copied order says when it holds a dish for longer than the book now allo
     "Roast potatoes is held for longer than the recipe book’s limit of 5 minutes, because this order allows 40. Edit the dish on this order to change that.",
   ]
 }
+
+// These are the longest waits on the wedding's printed sheet.
+test "a dish is warned of just when its longest wait is over the book's limit" {
+  set_time_limit(120s)
+  tab = open_tab("/")
+  wait(1s)
+  tab.click("Rent 1 × Hot box")
+  if each(true, false) { tab.click("Confirm order") }
+
+  book = open_tab("/?show=recipes")
+  for (dish, longest) in [("Roast potatoes", 20), ("Lemon chicken", 15), ("Roast salmon", 0)] {
+    for limit in [max(0, longest - 1), longest] {
+      set_hold_limit(book, dish, limit)
+      warned_of = read(tab, ".overheld strong").join(", ")
+      expect warned_of == if limit < longest { dish } else { "" }
+    }
+  }
+}
