@@ -95,7 +95,8 @@ shelves.
   have the same dish, the crew's steps also say which course each tray is for.
 - A refused number leaves the order as it was, and the page says what the field takes.
 - An order keeps its own copy of each recipe and rental, so editing the book or the list never
-  changes an order.
+  changes an order. If a dish would wait for longer than the book now allows for one of its name,
+  the order warns of that, on the screen and on paper.
 - Undo never brings back a confirmation, and a copy of an order starts unconfirmed.
 - An order can have up to 2,000 guests. Advice for a very large jam can hold the page up for about
   a second.

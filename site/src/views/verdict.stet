@@ -1,9 +1,11 @@
 // The answer of the kitchen check, at the top of the order.
 import icons { Icon }
+import ../rules/book_limits { broken_limit }
 import ../rules/check { Verdict }
 import ../rules/event { Event }
 import ../rules/timetable { Tray }
 import ../state/desk
+import ../state/pantry
 import ./jam_words
 import ./ways_out { RoomToSpare, WaysOut }
 import ./words
@@ -65,6 +67,19 @@ pub view Reopened(guests_then: Int, guests_now: Int) {
       <strong>"The kitchen check is open again. "</strong>"{change} Don’t use the old timetable."
     </span>
   </p>
+}
+
+pub view BookLimitWarnings(event: Event, trays: [Tray]) {
+  for position, dish in event.dishes key position {
+    limit = broken_limit(event, trays, position, pantry.recipes) else continue
+    <p class="alert warning overheld" role="status">
+      <span>
+        <strong>{event.dish_name(position)}</strong>
+        " is held for longer than the recipe book’s limit of {words.minutes(limit)}, because this order allows {dish.recipe.hold_limit}."
+        " Edit the dish on this order to change that."
+      </span>
+    </p>
+  }
 }
 
 fn summary(event: Event, trays: [Tray]) -> Text {

@@ -10,7 +10,7 @@ import ./event_form { EventForm }
 import ./kitchen_form { KitchenForm }
 import ./kitchen_view { KitchenView }
 import ./menu_form { MenuForm }
-import ./verdict { Reopened, VerdictCard }
+import ./verdict { BookLimitWarnings, Reopened, VerdictCard }
 import ./words
 
 // A narrow screen shows one side at a time.
@@ -85,6 +85,7 @@ view Findings(order: Order, verdict: Verdict) {
       <Reopened guests_then={guests} guests_now={@event.guests}/>
     }
     <VerdictCard event={@event} verdict={verdict} is_confirmed={order.is_confirmed()}/>
+    if verdict is :fits(trays) { <BookLimitWarnings event={@event} trays={trays}/> }
     if order.status is :confirmed(trays) { <Confirmation event={@event} trays={trays}/> }
     match verdict {
       :no_dishes => {}
