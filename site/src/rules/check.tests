@@ -1,4 +1,4 @@
-import ./event { Course }
+import ./event { Allowances, Course, Dish }
 import ./fixtures { at, cabinet, dinner, dish, oven, random_dinner }
 import ./jam { Cause }
 
@@ -92,4 +92,16 @@ test "a separate jam, hours later, never changes the reason that's given for a d
   }
 
   expect compared >= 50
+}
+
+// This kitchen has 18 shelves in its ovens, and 55 in its cabinets.
+fn long_menu(take dishes: List<Dish>) -> Event {
+  ovens = [1, 1, 2, 1, 2, 2, 1, 2, 6].map(shelves => oven(shelves))
+  event = dinner(dishes, ovens + [cabinet(39), cabinet(16)])
+  Event { ..event, allowances: Allowances { setup: 0, changeover: 178, counter: 1 } }
+}
+
+test "a jam among 134 small dishes is explained in time" {
+  menu = List.filled(134, dish("Bite", 1, minutes: 2, hold: 99))
+  expect blame(long_menu(menu)) == ("Bite", :nowhere_warm)
 }
