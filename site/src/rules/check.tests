@@ -105,3 +105,8 @@ test "a jam among 134 small dishes is explained in time" {
   menu = List.filled(134, dish("Bite", 1, minutes: 2, hold: 99))
   expect blame(long_menu(menu)) == ("Bite", :nowhere_warm)
 }
+
+test "a long menu of unlike dishes gets its verdict in time" {
+  menu = List.filled_by(each(80, 134, 200), i => dish("Bite", 1, minutes: 2 + i % 23, hold: 99))
+  expect check(long_menu(menu)) is :jammed(_)
+}
