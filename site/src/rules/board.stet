@@ -7,8 +7,9 @@ import ./timetable { Spot, Tray }
 // Some trays of one dish that go into one oven together.
 pub data Load { dish: Size, oven: Size, trays: Size, in_at: Minute, out_at: Minute }
 
-// Trays that take up shelves from one minute up to another.
-data Stay { from: Int, to: Int, trays: Int }
+// Trays that take up shelves from one minute up to another. `crowd` is how many are there in all
+// as these arrive, which `add_stay` keeps up to date.
+data Stay { from: Int, to: Int, trays: Int, crowd: Int = 0 }
 
 // Loads that come too close together for the oven to change, and the settings that suit them all.
 data Run { from: Int, to: Int, coolest: Degrees, hottest: Degrees }
@@ -94,14 +95,24 @@ fn Board.room_for(self, event: Event, load: Load) -> Int {
 
 // The most trays that are there at once, at any minute from `from` up to `to`.
 fn peak(stays: [Stay], from: Int, to: Int) -> Int {
-  var most = 0
+  var most = trays_at(stays, from)
   for stay in stays {
-    if stay.from >= to or stay.to <= from { continue }
-    minute = max(stay.from, from)
-    most = max(most, stays.sum(it => if it.from <= minute < it.to { it.trays } else { 0 }))
+    if from < stay.from < to { most = max(most, stay.crowd) }
   }
 
   most
+}
+
+fn trays_at(stays: [Stay], minute: Int) -> Int {
+  stays.sum(stay => if stay.from <= minute < stay.to { stay.trays } else { 0 })
+}
+
+fn add_stay(edit stays: List<Stay>, added: Stay) {
+  for edit stay in stays {
+    if added.from <= stay.from < added.to { stay.crowd += added.trays }
+  }
+
+  stays.push(Stay { ..added, crowd: trays_at(stays, added.from) + added.trays })
 }
 
 // This is none for a load whose wait is short enough to spend on the counter.
@@ -139,9 +150,9 @@ pub fn Board.add(edit self, event: Event, load: Load) {
   joined = plan.run_with(event, load)
   plan.runs.retain(run => not run.is_near(load, event.allowances.changeover))
   plan.runs.push(joined)
-  plan.stays.push(Stay { from: load.in_at, to: load.out_at, trays: load.trays })
+  add_stay(edit plan.stays, Stay { from: load.in_at, to: load.out_at, trays: load.trays })
 
-  if cabinet_stay(event, load) is some(wait) { @in_cabinets.push(wait) }
+  if cabinet_stay(event, load) is some(wait) { add_stay(edit @in_cabinets, wait) }
   @loads.push(load)
 }
 

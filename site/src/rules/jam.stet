@@ -3,6 +3,10 @@ import ./event { Appliance, Event, Minute }
 import ./scheduler { Attempt, fits_easily, shortfall }
 import ./timetable { Tray, is_sound }
 
+// Trying the menu without a dish takes a whole search. This is enough for every dish of 40, and a
+// longer menu tries fewer.
+const max_dishes_searched = 40 * 40
+
 pub type Cause =
   | no_oven
   | too_hot                  // No oven reaches the dish's temperature.
@@ -26,7 +30,9 @@ pub fn explain(event: Event, closest: Attempt) -> Jam {
 fn culprit(event: Event, left_out: [Size]) -> Size {
   suspects = event.dish_positions().sorted_by(position => -left_out[position])
   if suspects.first_where(dish => obstacle(event, dish) is not none) is some(dish) { return dish }
-  suspects.first_where(dish => fits_easily((copy event).without_dish(dish))) else suspects[0]
+
+  tried = suspects[..min(suspects.size, max_dishes_searched / suspects.size)]
+  tried.first_where(dish => fits_easily((copy event).without_dish(dish))) else suspects[0]
 }
 
 // What would stop this dish even if it were the only one.
