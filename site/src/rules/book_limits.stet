@@ -10,5 +10,9 @@ pub fn broken_limit(event: Event, trays: [Tray], position: Size, book: [Recipe])
   dish = event.dishes[position]
   limit = (try book.first_where(recipe => are_alike(recipe.name, dish.recipe.name))).hold_limit
   served_at = event.serving_time(dish)
-  if trays.any(tray => tray.dish == position and served_at - tray.out_at > limit) { limit } else { none }
+  if trays.any(tray => tray.dish == position and served_at - tray.out_at > limit) {
+    limit
+  } else {
+    none
+  }
 }

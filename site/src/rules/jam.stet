@@ -83,11 +83,14 @@ fn bottleneck(event: Event, dish: Size) -> Cause {
 // says nothing about it.
 fn contenders(event: Event, position: Size) -> List<Size> {
   var found: List<Size> = [position]
-  for _ in event.dishes {
-    found = event.dish_positions().filter(other => found.any(it => it == other or are_close(event, it, other)))
+  for turn in 0..event.dishes.size {
+    next = copy (found.get(turn) else break)
+    for other in event.dish_positions() {
+      if are_close(event, next, other) and not found.has(other) { found.push(other) }
+    }
   }
 
-  found
+  found.sorted()
 }
 
 fn are_close(event: Event, a: Size, b: Size) -> Bool {

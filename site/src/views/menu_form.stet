@@ -20,8 +20,7 @@ pub view MenuForm(event: Event, blamed: Size?) {
       <h2>"The menu"</h2>
       <span class="muted tray-total">{words.trays(event.total_trays())}</span>
     </header>
-    // The forms start over when the courses may have moved, so what's half typed can't reach
-    // another.
+    // These start over when courses may have moved, so a half-typed name can't reach another.
     for position in 0..event.courses.size key (position, event.courses.size) {
       <CourseForm
         event={event}
