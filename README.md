@@ -28,7 +28,19 @@ The brief leaves these open. The page takes the answer that follows each.
 - **May a tray wait outside a cabinet?** For 10 minutes, which each order can change, and never past
   its dish's hold limit. An idle oven isn't used as a cabinet.
 - **Does anything but the guest count reopen the check?** Any change to the menu, the times or the
-  kitchen does. The order's name, venue and date don't.
+  kitchen does. The order's name, venue and date don't, so an order that moves to another venue
+  stays confirmed until its ovens are changed.
+- **Should a shorter hold limit in the recipe book overrule an order's own?** No. The order warns of
+  it, and can still be confirmed.
+- **Does a crew ever stay from the evening until breakfast?** No. A course at 5:00 or later is on
+  the day that the crew arrives, so the next morning's breakfast is called too soon.
+- **Does an event ever run through a change of the clocks?** No. A tray that's heating or waiting as
+  they change would be an hour out, and nothing warns of that.
+- **Is quick advice better than the cheapest rental?** Yes. In a trial, 10 of 146 suggestions could
+  have been cheaper, by up to $70.
+- **Is the rental list short?** Yes. Every pair of its items is tried, and the page waits meanwhile.
+  With 24 items, that took about a second for 400 guests and 8 seconds for 2,000.
+- **Is one browser enough?** Yes. There's no backup, so clearing its data loses everything.
 - **Which units?** °C, and whole dollars.
 
 ## The rules, and what's proved
@@ -43,12 +55,15 @@ These are proved for every order, in site/src/rules. promises.stet has most of t
   each of them and which the oven reaches. The oven stands empty while its setting changes.
 - **It never holds a dish beyond its limit,** or serves it late. Each tray goes in after the ovens
   are ready, gets its full time, and waits in a cabinet if the wait is too long for the counter.
+  The limit is the one on the order. The warning about the recipe book's is only tested.
 - **Changing the guest count reopens the check,** as does any other change that matters in the
   kitchen. A confirmed order's timetable is always sound for the order as it now stands, and is the
   one that the check gives for it.
 - **Removing a course leaves every other dish in its own course.**
-- **A dish that's called too hot or too soon, or has no oven, really has no timetable.** No other
-  kind of jam is certain.
+- **A dish that's called too hot or too soon, or has no oven, really has no timetable,** on the
+  day that the page takes its course to be. No other kind of jam is certain.
+- **No two dishes or courses are called the same,** and an added appliance gets a name of its own.
+  That the screens and the paper use those names is only tested.
 - **The check always comes to an end.** How soon isn't proved.
 
 Two more are about the page. The compiler checks that no edit, Undo or Redo runs the code that
@@ -74,8 +89,12 @@ shelves.
   - In a trial of 10,000 other such orders, 4,955 were found to have a timetable, and the page
     called 7 of those a jam. Of its other jams, 4,995 had no timetable, and 50 were left undecided.
   - Misses are likeliest when a kitchen is nearly full. So, rarely, an order can jam although it
-    fits for more guests. Orders for over 200 guests haven't been judged in this way.
-- **Which dish is blamed, and why.** When several dishes compete equally, one of them is named.
+    fits for more guests.
+  - Of 300 orders for 201 to 400 guests, with twice the equipment, 134 fitted, 130 had no timetable
+    and 36 were left undecided. Larger orders haven't been judged.
+- **Which dish is blamed, and why.** When several dishes compete equally, one of them is named. In
+  about half of the drawn jams, dropping one dish isn't enough, and the worst affected is named. On
+  a menu of over 40 dishes, only some are tried as the cause.
 - **The ways out, and the room to spare.** Each is tried before it's offered. Rentals and times are
   chosen without the mending, so a cheaper or milder one may exist. A suggestion has at most 12
   items.
@@ -83,7 +102,7 @@ shelves.
   cabinet, heating time, hold limit and portion.
 - **What's printed.** The same cook follows the timetable under Chromium's print styles, at three
   widths of paper, and the tests look for the lists and for lines that are cut off. Page breaks,
-  colors and the Print button itself aren't tested.
+  colors and the Print button itself have only been tried by hand.
 - **What's drawn, the forms and what they say of a refused entry, Undo, saving, and several tabs.**
 
 ## Other things that you'd notice
@@ -98,8 +117,9 @@ shelves.
   changes an order. If a dish would wait for longer than the book now allows for one of its name,
   the order warns of that, on the screen and on paper.
 - Undo never brings back a confirmation, and a copy of an order starts unconfirmed.
-- An order can have up to 2,000 guests. Advice for a very large jam can hold the page up for about
-  a second.
+- An order can have up to 2,000 guests.
+- If two tabs save one order at the same moment, the later save wins. An unfinished edit is dropped
+  if another tab moves its dish, course or appliance.
 - A saved order that's damaged, or whose confirmed timetable breaks a rule, isn't opened. The list
   of orders says so. If the recipe book or the rental list is damaged, the examples stand in for
   both, and every screen says so until one of them is next saved.
@@ -108,7 +128,7 @@ shelves.
 
 - site/src/rules has no vars or views. timetable.stet says what's acceptable. board.stet,
   scheduler.stet and mending.stet search, jam.stet and advice.stet explain, and order.stet confirms
-  and reopens.
+  and reopens. names.stet keeps names apart, and book_limits.stet compares an order with the book.
 - site/src/state has what's saved, and site/src/views has the screens. Tests are beside their code.
 - exhaustive.tests has the slow search, and cook.tests has the cook. Keep both apart from the code
   that they judge.
