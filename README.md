@@ -20,28 +20,46 @@ It's written in Stet. Stet's pages are experimental, and this one has been tried
     stet prove
     stet release        # writes the site to site/dist, for any folder of a static host
 
-## Questions for the owner
+## Rules and limits
 
-The brief leaves these open. The page takes the answer that follows each.
+**Hold limits.** An order may be stricter than the recipe book, and never looser.
 
-- **Is every tray the same size?** Yes. A shelf takes one tray, so count a wide shelf as two.
-- **May a tray wait outside a cabinet?** For 10 minutes, which each order can change, and never past
-  its dish's hold limit. An idle oven isn't used as a cabinet.
-- **Does anything but the guest count reopen the check?** Any change to the menu, the times or the
-  kitchen does. The order's name, venue and date don't, so an order that moves to another venue
-  stays confirmed until its ovens are changed.
-- **Should a shorter hold limit in the recipe book overrule an order's own?** No. The order warns of
-  it, and can still be confirmed.
-- **Does a crew ever stay from the evening until breakfast?** No. A course at 5:00 or later is on
-  the day that the crew arrives, so the next morning's breakfast is called too soon.
-- **Does an event ever run through a change of the clocks?** No. A tray that's heating or waiting as
-  they change would be an hour out, and nothing warns of that.
-- **Is quick advice better than the cheapest rental?** Yes. In a trial, 10 of 146 suggestions could
-  have been cheaper, by up to $70.
-- **Is the rental list short?** Yes. Every pair of its items is tried, and the page waits meanwhile.
+- The limit that counts for a dish is the shorter of the order's own and that of the book's dish of
+  the same name. Capitals, and spaces at either end, make no difference to a name. If the book has no
+  such dish, or can't be read, the order's own counts.
+- The check, its advice and Confirm go by that limit. The dish's line shows it, and says when it's
+  the book's.
+- While a confirmed timetable breaks one of the book's limits, the order is shown as reopened, and
+  its notice names each such dish. If the book comes to allow that timetable again, the order is
+  confirmed as it was, unless it has been changed or confirmed anew meanwhile.
+- An order keeps its own copy of each recipe and rental, and the book and the list never rewrite it.
+
+**Reopening.** Any change to the guest count, the menu, the times, the kitchen or the venue reopens
+a confirmed order, and changing it back doesn't confirm it. The order's name and date reopen nothing.
+After a change of venue, the equipment stays as it was entered, and the notice says to check the
+venue's ovens and cabinets until the order is confirmed again.
+
+**The kitchen.**
+
+- Every tray is the same size. A shelf takes one tray, so count a wide shelf as two.
+- A tray may wait on the counter for 10 minutes, which each order can change, and never past its
+  dish's hold limit. An idle oven isn't used as a cabinet.
+- A crew doesn't stay from the evening until breakfast. A course at 5:00 or later is on the day that
+  the crew arrives, so the next morning's breakfast is called too soon.
+- An event doesn't run through a change of the clocks. A tray that's heating or waiting as they
+  change would be an hour out, and nothing warns of that.
+
+**The page.**
+
+- Quick advice comes before the cheapest rental. In a trial, 10 of 146 suggestions could have been
+  cheaper, by up to $70.
+- The rental list has to be short. Every pair of its items is tried, and the page waits meanwhile.
   With 24 items, that took about a second for 400 guests and 8 seconds for 2,000.
-- **Is one browser enough?** Yes. There's no backup, so clearing its data loses everything.
-- **Which units?** °C, and whole dollars.
+- Everything is in one browser. There's no backup, so clearing its data loses everything.
+- Temperatures are in °C, and prices are in whole dollars.
+
+The owner has accepted three things that are described below: the rare false jam, the later of two
+saves winning, and that page breaks, colors and the Print button are only tried by hand.
 
 ## The rules, and what's proved
 
@@ -113,9 +131,6 @@ shelves.
 - A second dish or course of the same name gets a number, as in "Dinner rolls (2)". If two courses
   have the same dish, the crew's steps also say which course each tray is for.
 - A refused number leaves the order as it was, and the page says what the field takes.
-- An order keeps its own copy of each recipe and rental, so editing the book or the list never
-  changes an order. If a dish would wait for longer than the book now allows for one of its name,
-  the order warns of that, on the screen and on paper.
 - Undo never brings back a confirmation, and a copy of an order starts unconfirmed.
 - An order can have up to 2,000 guests.
 - If two tabs save one order at the same moment, the later save wins. An unfinished edit is dropped
