@@ -1,5 +1,5 @@
 // Steps and questions that the page tests share.
-import test_tabs { BrowserTab, css }
+import test_tabs { BrowserTab, css, open_tab, wait }
 
 // Types into a field and leaves it, as a person would before looking at the result.
 pub fn fill(tab: BrowserTab, label: Str, text: Str) {
@@ -26,4 +26,34 @@ pub fn labels(tab: BrowserTab, selector: Str) -> List<Text> {
 pub fn save(tab: BrowserTab, entries: [(Str, Str)]) {
   for (label, text) in entries { tab.type(label, text) }
   tab.click("Save")
+}
+
+pub fn confirmed_wedding() -> BrowserTab {
+  tab = open_tab("/")
+  expect not tab.is_visible("Confirm order")
+  wait(1s)
+  tab.click("Rent 1 × Hot box")
+  tab.click("Confirm order")
+  expect finding(tab)[0] == "Confirmed"
+  tab
+}
+
+// This works in the recipe book, and on an order.
+pub fn set_hold_limit(tab: BrowserTab, dish: Str, minutes: Int) {
+  tab.click("Edit {dish}")
+  save(tab, [("Hold limit, in minutes", "{minutes}")])
+  wait(1s)
+}
+
+// When each line of the heating timetable is, what it says to do, and where.
+pub fn sheet(tab: BrowserTab) -> List<(Int, Text, Text)> {
+  read(tab, ".steps tbody tr:has(.time) > *")
+    .chunks(3)
+    .map(cells => (minute_of(cells[0]), cells[1], cells[2]))
+}
+
+// Reads "6:15 PM".
+fn minute_of(clock: Str) -> Int {
+  parts = clock.replace(":", " ").words().filter_map(word => word.to_int())
+  parts[0] % 12 * 60 + parts[1] + (if clock.ends_with("PM") { 12 * 60 } else { 0 })
 }

@@ -4,19 +4,9 @@ import ../rules/event { Event }
 import ../rules/fixtures { at, cabinet, dinner, dish, oven }
 import ../rules/order { Details, Order }
 import ../state/orders { Entry }
-import ../steps { fill, finding, labels, read, save }
+import ../steps { confirmed_wedding, fill, finding, labels, read, save }
 
 with test_tabs
-
-fn confirmed_wedding() -> BrowserTab {
-  tab = open_tab("/")
-  expect not tab.is_visible("Confirm order")
-  wait(1s)
-  tab.click("Rent 1 × Hot box")
-  tab.click("Confirm order")
-  expect finding(tab)[0] == "Confirmed"
-  tab
-}
 
 test "a confirmed order lists what to pack and to rent, even after a reload" {
   tab = confirmed_wedding()

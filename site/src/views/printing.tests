@@ -1,41 +1,21 @@
 // What's on the paper. These tests switch Chromium to the page's print styles.
 import json
-import test_tabs { BrowserTab, css, open_tab, role, wait }
+import test_tabs { BrowserTab, css, open_tab, role }
 import time
 import ../rules/event { Event }
 import ../rules/fixtures { cabinet, dinner, dish, oven }
 import ../rules/order { Details, Order }
 import ../state/orders { Entry }
 import ../state/samples
-import ../steps { fill, finding, read }
-import ./cook { Line }
+import ../steps { confirmed_wedding, fill, finding, read, sheet }
+import ./cook
 
 with test_tabs
-
-fn confirmed_wedding() -> BrowserTab {
-  tab = open_tab("/")
-  wait(1s)
-  tab.click("Rent 1 × Hot box")
-  tab.click("Confirm order")
-  tab
-}
 
 fn wedding_with_hot_box() -> Event {
   var event = samples.wedding(time.date(Clock.now())).event
   event.add_appliance(samples.rentals()[0])
   event
-}
-
-fn printed_sheet(tab: BrowserTab) -> List<Line> {
-  read(tab, ".steps tbody tr:has(.time) > *")
-    .chunks(3)
-    .map(cells => (minute_of(cells[0]), cells[1], cells[2]))
-}
-
-// Reads "6:15 PM".
-fn minute_of(clock: Str) -> Int {
-  parts = clock.replace(":", " ").words().filter_map(word => word.to_int())
-  parts[0] % 12 * 60 + parts[1] + (if clock.ends_with("PM") { 12 * 60 } else { 0 })
 }
 
 // Nothing can be scrolled to on paper, so the last line has to lie inside each box that holds it.
@@ -62,7 +42,7 @@ test "the paper has the order, its lists and a timetable that a cook can follow"
   expect read(tab, ".renting li") == ["Hot box 4 shelves · keeps warm $35"]
   expect read(tab, ".lane .name strong")
     == ["Range oven", "Wall oven", "Warming cabinet", "Hot box"]
-  cook.follow(wedding_with_hot_box(), printed_sheet(tab))
+  cook.follow(wedding_with_hot_box(), sheet(tab))
   expect_nothing_cut_off(tab)
 }
 
@@ -74,7 +54,7 @@ test "the form and the controls are left off the paper, even if a phone was show
 
   tab.set_printing(true)
   expect read(tab, "input, select, button, nav") == [] and finding(tab)[0] == "Confirmed"
-  cook.follow(wedding_with_hot_box(), printed_sheet(tab))
+  cook.follow(wedding_with_hot_box(), sheet(tab))
 }
 
 test "a timetable of several pages is printed whole" {
@@ -88,9 +68,9 @@ test "a timetable of several pages is printed whole" {
   tab.resize(718, 700)
   tab.set_printing(true)
 
-  sheet = printed_sheet(tab)
-  expect sheet.size > 280
-  cook.follow(event, sheet)
+  lines = sheet(tab)
+  expect lines.size > 280
+  cook.follow(event, lines)
   expect_nothing_cut_off(tab)
 }
 

@@ -1,13 +1,7 @@
-import test_tabs { BrowserTab, open_tab, wait }
-import ../steps { finding, read, save }
+import test_tabs { open_tab, wait }
+import ../steps { finding, read, set_hold_limit }
 
 with test_tabs
-
-fn set_hold_limit(tab: BrowserTab, dish: Str, minutes: Int) {
-  tab.click("Edit {dish}")
-  save(tab, [("Hold limit, in minutes", "{minutes}")])
-  wait(1s)
-}
 
 test "a copied order says when it holds a dish for longer than the book now allows" {
   tab = open_tab("/?show=recipes")
