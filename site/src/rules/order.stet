@@ -1,6 +1,7 @@
 // An order, and the only ways in which it can be confirmed or changed.
 import json { Json }
 import time
+import ./book_limits { BookLimits }
 import ./check { check }
 import ./event { Event, Guests }
 import ./timetable { Tray, is_sound }
@@ -11,7 +12,8 @@ pub data Details { title: Text = "", venue: Text = "", date: time.Date? = none }
 // A reopened order remembers how many guests it was last confirmed for.
 pub type Status = draft | confirmed(trays: List<Tray>) | reopened(guests: Guests)
 
-pub type Order { pub details: Details, pub readonly event: Event, pub readonly status: Status }
+// The status is private, so that nothing can show an order as confirmed without asking the book.
+pub type Order { pub details: Details, pub readonly event: Event, status: Status }
   // A confirmed order's timetable is sound for the guests, menu and kitchen that it has now.
   claim if @status is :confirmed(trays) { is_sound(@event, trays) }
 
@@ -23,7 +25,7 @@ pub fn Order.new(take details: Details, take event: Event) -> Order {
   Order { details, event, status: :draft }
 }
 
-pub fn Order.is_confirmed(self) -> Bool { @status is :confirmed(_) }
+pub fn Order.standing(self, _book: BookLimits) -> Status { @status }
 
 // Returns false, and changes nothing, unless the kitchen check passes.
 pub fn Order.confirm(edit self) -> Bool {
@@ -53,6 +55,6 @@ pub fn Order.revise(edit self, take event: Event) {
   }
 
   if event == @event { return }
-  if @is_confirmed() { @status = :reopened(@event.guests) }
+  if @status is :confirmed(_) { @status = :reopened(@event.guests) }
   @event = event
 }

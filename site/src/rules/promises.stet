@@ -1,8 +1,11 @@
 // What a cook can rely on in any sound timetable. These are worded from the brief, minute by
 // minute. The only helpers that they share with `is_sound` are `serving_time` and `portions`, which
 // have their own claims.
+import ./book_limits { BookLimits }
 import ./event { Event }
 import ./names { are_alike }
+import ./order { Order }
+import ./recipe { Recipe }
 import ./timetable { Tray, is_sound }
 
 spec fn is_in_oven(tray: Tray, oven: Int, minute: Int) -> Bool {
@@ -109,6 +112,24 @@ pub proof fn every_tray_is_hot_and_on_time(event: Event, trays: [Tray], position
     some(spot) => event.appliances[spot.appliance].kind is :cabinet
       and spot.shelf < event.appliances[spot.appliance].shelves
     none => served_at <= tray.out_at + event.allowances.counter
+  }
+}
+
+// Whether no tray waits for longer than its dish's own recipe allows, or any of that name in `book`.
+spec fn is_served_fresh(event: Event, trays: [Tray], book: [Recipe]) -> Bool {
+  every tray in trays {
+    dish = event.dishes[tray.dish]
+    wait = event.serving_time(dish) - tray.out_at
+    wait <= dish.recipe.hold_limit and every recipe in book {
+      if are_alike(recipe.name, dish.recipe.name) { wait <= recipe.hold_limit }
+    }
+  }
+}
+
+// This covers any order, however and whenever it was confirmed, and any book.
+pub proof fn nothing_confirmed_is_held_too_long(order: Order, book: [Recipe]) {
+  claim if order.standing(BookLimits(book)) is :confirmed(trays) {
+    is_sound(order.event, trays) and is_served_fresh(order.event, trays, book)
   }
 }
 

@@ -3,6 +3,7 @@ import json { Json }
 import locale
 import storage
 import widgets/toasts
+import ../rules/book_limits { BookLimits }
 import ../rules/event { Appliance, distinctly_named }
 import ../rules/names
 import ../rules/recipe { Recipe }
@@ -24,6 +25,9 @@ live store = storage.slot("pantry", @earlier.value, area: :unsent)
 pub live is_unreadable = @store.is_unreadable or (@store.found is none and @earlier.is_unreadable)
 pub live recipes = by_name(@store.value.recipes)
 pub live rentals = @store.value.rentals.sorted_by(rental => rental.rent else 0)
+
+// The examples that stand in for a book that can't be read aren't the caterer's limits.
+pub live limits = if @is_unreadable { BookLimits([]) } else { BookLimits(@store.value.recipes) }
 
 // Things are known by name. What's saved replaces the one that was called `former`, if any.
 pub fn save_recipe(recipe: Recipe, former: Str = "") {

@@ -1,7 +1,10 @@
 // An order may be stricter than the recipe book, and never looser.
 import test_tabs { BrowserTab, open_tab, wait }
+import time
 import ../rules/fixtures { at }
-import ../steps { finding, read, set_hold_limit, sheet }
+import ../state/samples
+import ../steps { confirmed_wedding, finding, read, set_hold_limit, sheet }
+import ./cook
 
 with test_tabs
 
@@ -22,4 +25,33 @@ test "a copied order is confirmed within the book's shorter limit" {
   tab.click("Confirm order")
   expect finding(tab)[0] == "Confirmed" and read(tab, ".packing .total") == ["26 trays"]
   for out_at in times_out(tab, "Roast potatoes") { expect at(18, 25) <= out_at <= at(18, 30) }
+}
+
+// These are the longest waits on the wedding's printed sheet.
+test "a confirmed order keeps its sheet just while each longest wait is within the book's limit" {
+  set_time_limit(120s)
+  (tab, list) = (confirmed_wedding(), open_tab("/?show=orders"))
+  (book, first) = (open_tab("/?show=recipes"), sheet(tab))
+  for (dish, longest) in [("Roast potatoes", 20), ("Lemon chicken", 15), ("Roast salmon", 0)] {
+    for limit in [max(0, longest - 1), longest] {
+      set_hold_limit(book, dish, limit)
+      expect sheet(tab) == if limit < longest { [] } else { first }
+      expect read(list, "tbody .badge")
+        == if limit < longest { ["Reopened"] } else { ["Confirmed"] }
+    }
+  }
+}
+
+test "whichever limit the book cuts, a cook can follow the confirmed sheet within it" {
+  set_time_limit(120s)
+  var event = samples.wedding(time.date(Clock.now())).event
+  event.add_appliance(samples.rentals()[0])
+  (position, limit) = (each(0..event.dishes.size), each(0, 12))
+  event.dishes[position].recipe.hold_limit = limit
+
+  tab = confirmed_wedding()
+  set_hold_limit(open_tab("/?show=recipes"), event.dishes[position].recipe.name, limit)
+  if tab.is_visible("Confirm order") { tab.click("Confirm order") }
+  expect finding(tab)[0] == "Confirmed"
+  cook.follow(event, sheet(tab))
 }

@@ -5,8 +5,10 @@ import locale
 import router
 import time
 import extra/data_table
+import ../rules/book_limits { BookLimits }
 import ../rules/order { Details, Order, Status }
 import ../state/orders
+import ../state/pantry
 import ../state/samples
 import ./icon_buttons { DeleteButton }
 import ./words
@@ -33,7 +35,7 @@ fn standing(status: Status) -> Standing {
   }
 }
 
-fn row_for(id: Str, order: Order) -> OrderRow {
+fn row_for(id: Str, order: Order, book: BookLimits) -> OrderRow {
   OrderRow {
     id,
     title: words.title(order.details),
@@ -41,7 +43,7 @@ fn row_for(id: Str, order: Order) -> OrderRow {
     date: order.details.date,
     guests: order.event.guests,
     trays: order.event.total_trays(),
-    standing: standing(order.status),
+    standing: standing(order.standing(book)),
   }
 }
 
@@ -65,7 +67,7 @@ fn duplicate(id: Str) {
 }
 
 pub view OrderList() {
-  live rows = orders.all.map((id, entry) => row_for(id, entry.order))
+  live rows = orders.all.map((id, entry) => row_for(id, entry.order, pantry.limits))
   live table = data_table.table(@rows, row => row.id, columns, default_sort: "date")
 
   <title>"Orders · Kitchen Check"</title>

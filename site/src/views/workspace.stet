@@ -3,8 +3,9 @@ import icons { Icon }
 import locale
 import widgets/tabs
 import ../rules/check { Verdict, check }
-import ../rules/order { Order }
+import ../rules/order { Order, Status }
 import ../state/desk
+import ../state/pantry
 import ./confirmation { Confirmation }
 import ./event_form { EventForm }
 import ./kitchen_form { KitchenForm }
@@ -21,10 +22,10 @@ pub view Workspace(order: Order) {
 
   // These keep a change to the order's name from running the check again.
   live event = order.event
-  live status = order.status
+  live standing = order.standing(pantry.limits)
 
   // A confirmed order shows the timetable that was accepted.
-  live verdict: Verdict = if @status is :confirmed(trays) { :fits(trays) } else { check(@event) }
+  live verdict: Verdict = if @standing is :confirmed(trays) { :fits(trays) } else { check(@event) }
 
   <title>"{words.title(order.details)} · Kitchen Check"</title>
   <main id="workspace" class="workspace" class.on-form={@side == :form}>
@@ -43,7 +44,7 @@ pub view Workspace(order: Order) {
         match choice {
           :form => "Order form"
           :result => {
-            "Kitchen check " <Signal verdict={@verdict} is_confirmed={order.is_confirmed()}/>
+            "Kitchen check " <Signal verdict={@verdict} is_confirmed={@standing is :confirmed(_)}/>
           }
         }
       }
@@ -54,7 +55,7 @@ pub view Workspace(order: Order) {
         <MenuForm event={@event} blamed={if @verdict is :jammed(jam) { jam.dish } else { none }}/>
         <KitchenForm event={@event}/>
       </div>
-      <Findings order={order} verdict={@verdict}/>
+      <Findings order={order} standing={@standing} verdict={@verdict}/>
     </tabs.Panel>
   </main>
 }
@@ -70,7 +71,7 @@ view Signal(verdict: Verdict, is_confirmed: Bool) {
   }
 }
 
-view Findings(order: Order, verdict: Verdict) {
+view Findings(order: Order, standing: Status, verdict: Verdict) {
   live event = order.event
 
   <div class="result">
@@ -81,12 +82,12 @@ view Findings(order: Order, verdict: Verdict) {
       </hgroup>
       <UndoButtons/>
     </header>
-    if order.status is :reopened(guests) {
+    if standing is :reopened(guests) {
       <Reopened guests_then={guests} guests_now={@event.guests}/>
     }
-    <VerdictCard event={@event} verdict={verdict} is_confirmed={order.is_confirmed()}/>
+    <VerdictCard event={@event} verdict={verdict} is_confirmed={standing is :confirmed(_)}/>
     if verdict is :fits(trays) { <BookLimitWarnings event={@event} trays={trays}/> }
-    if order.status is :confirmed(trays) { <Confirmation event={@event} trays={trays}/> }
+    if standing is :confirmed(trays) { <Confirmation event={@event} trays={trays}/> }
     match verdict {
       :no_dishes => {}
       :fits(trays) => <KitchenView event={@event} trays={trays}/>
