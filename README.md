@@ -73,10 +73,13 @@ These are proved for every order, in site/src/rules. promises.stet has most of t
   each of them and which the oven reaches. The oven stands empty while its setting changes.
 - **It never holds a dish beyond its limit,** or serves it late. Each tray goes in after the ovens
   are ready, gets its full time, and waits in a cabinet if the wait is too long for the counter.
-  The limit is the one on the order. The warning about the recipe book's is only tested.
+- **No order counts as confirmed while a tray waits past its own limit or the book's,** whenever it
+  was saved. The limit that counts is the shorter of the two.
+- **The book never alters a confirmed timetable.** The order stands as confirmed, with that same
+  timetable, under any book that allows it.
 - **Changing the guest count reopens the check,** as does any other change that matters in the
   kitchen. A confirmed order's timetable is always sound for the order as it now stands, and is the
-  one that the check gives for it.
+  one that the check gave when it was confirmed.
 - **Removing a course leaves every other dish in its own course.**
 - **A dish that's called too hot or too soon, or has no oven, really has no timetable,** on the
   day that the page takes its course to be. No other kind of jam is certain.
@@ -92,11 +95,12 @@ shelves.
 ### Where the proofs stop
 
 - The search that proposes a timetable isn't proved. Its answer is checked against the rules on
-  every call, and one that broke them would be an error and never a confirmation. A saved timetable
-  gets the same check as it's read.
+  every call, and one that broke them would be an error and never a confirmation. Confirm checks it
+  again by the order's own limits, and a saved timetable gets that check as it's read.
 - A check that refused every order would keep these rules too. That good orders pass is tested.
 - The proofs begin at the order and end at its timetable. Getting what's typed into the order, and
-  the timetable into words and onto paper, is only tested.
+  the timetable into words and onto paper, is only tested. So is that every screen and tab, and the
+  advice, are given the book as it now stands, and none if it can't be read.
 
 ## What's only tested
 
@@ -143,7 +147,7 @@ shelves.
 
 - site/src/rules has no vars or views. timetable.stet says what's acceptable. board.stet,
   scheduler.stet and mending.stet search, jam.stet and advice.stet explain, and order.stet confirms
-  and reopens. names.stet keeps names apart, and book_limits.stet compares an order with the book.
+  and reopens. names.stet keeps names apart, and book_limits.stet has the limits that count.
 - site/src/state has what's saved, and site/src/views has the screens. Tests are beside their code.
 - exhaustive.tests has the slow search, and cook.tests has the cook. Keep both apart from the code
   that they judge.

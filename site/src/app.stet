@@ -39,7 +39,7 @@ view Page() {
     </header>
     if pantry.is_unreadable {
       <p class="alert warning screen-only" role="alert">
-        "Your recipe book and rental list couldn’t be read, so the examples are standing in. Check their times and hold limits before you use them."
+        "Your recipe book and rental list couldn’t be read, so the examples are standing in. Check their times and hold limits before you use them. Meanwhile, each order goes by its own limits."
       </p>
     }
     if not orders.is_ready {

@@ -1,8 +1,7 @@
-// An order keeps its own copy of each recipe, so a sound timetable may still break a hold limit
-// that the recipe book has now.
+// An order keeps its own copy of each recipe, which may be stricter than the recipe book and never
+// looser. So the book's hold limits are applied as an order is used, and are never saved in it.
 import unicode
-import ./event { Event }
-import ./names { are_alike }
+import ./event { Dish, Event }
 import ./recipe { HoldMinutes, Recipe }
 import ./timetable { Tray }
 
@@ -11,6 +10,18 @@ pub type BookLimits { by_name: Map<Text, HoldMinutes> }
 
 // If the book has somehow come to have two dishes of one name, the stricter counts.
 pub fn BookLimits.new(recipes: [Recipe]) -> BookLimits {
+  claim every recipe in recipes {
+    result.by_name.get(unicode.name_key(recipe.name)) is some(limit) and limit <= recipe.hold_limit
+  }
+
+  claim every key: Text {
+    if result.by_name.get(key) is some(limit) {
+      any recipe in recipes {
+        unicode.name_key(recipe.name) == key and recipe.hold_limit == limit
+      }
+    }
+  }
+
   var by_name = Map<Text, HoldMinutes>()
   for recipe in recipes {
     key = unicode.name_key(recipe.name)
@@ -20,14 +31,32 @@ pub fn BookLimits.new(recipes: [Recipe]) -> BookLimits {
   BookLimits { by_name }
 }
 
-// Returns the book's hold limit for this dish, if any of its trays waits for longer.
-pub fn broken_limit(event: Event, trays: [Tray], position: Size, book: [Recipe]) -> HoldMinutes? {
-  dish = event.dishes[position]
-  limit = (try book.first_where(recipe => are_alike(recipe.name, dish.recipe.name))).hold_limit
-  served_at = event.serving_time(dish)
-  if trays.any(tray => tray.dish == position and served_at - tray.out_at > limit) {
-    limit
-  } else {
-    none
+// The hold limit that counts for an order's copy of a recipe.
+pub fn BookLimits.limit_for(self, recipe: Recipe) -> HoldMinutes {
+  min(recipe.hold_limit, @by_name.get(unicode.name_key(recipe.name)) else recipe.hold_limit)
+}
+
+// The event as the kitchen check takes it.
+pub fn BookLimits.applied_to(self, event: Event) -> Event {
+  dishes = event.dishes.map(dish => {
+    Dish { ..dish, recipe: Recipe { ..dish.recipe, hold_limit: @limit_for(dish.recipe) } }
+  })
+
+  Event { ..event, dishes }
+}
+
+// The positions of the dishes that have a tray which waits past the limit that counts.
+pub fn BookLimits.overheld(self, event: Event, trays: [Tray]) -> List<Size> {
+  claim every position in result { position < event.dishes.size }
+  claim every position, dish in event.dishes {
+    result.has(position) == any tray in trays {
+      tray.dish == position and event.serving_time(dish) - tray.out_at > @limit_for(dish.recipe)
+    }
   }
+
+  event.dish_positions().filter(position => {
+    dish = event.dishes[position]
+    earliest = event.serving_time(dish) - @limit_for(dish.recipe)
+    trays.any(tray => tray.dish == position and tray.out_at < earliest)
+  })
 }

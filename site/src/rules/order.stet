@@ -10,7 +10,15 @@ import ./timetable { Tray, is_sound }
 pub data Details { title: Text = "", venue: Text = "", date: time.Date? = none }
 
 // A reopened order remembers how many guests it was last confirmed for.
-pub type Status = draft | confirmed(trays: List<Tray>) | reopened(guests: Guests)
+type Status = draft | confirmed(trays: List<Tray>) | reopened(guests: Guests)
+
+// What an order is shown as. It's `overheld` while its confirmed timetable holds these dishes for
+// longer than the book allows. That's never saved, so putting the book right brings it back.
+pub type Standing =
+  | draft
+  | confirmed(trays: List<Tray>)
+  | reopened(guests: Guests)
+  | overheld(dishes: List<Size>)
 
 // The status is private, so that nothing can show an order as confirmed without asking the book.
 pub type Order { pub details: Details, pub readonly event: Event, status: Status }
@@ -25,18 +33,33 @@ pub fn Order.new(take details: Details, take event: Event) -> Order {
   Order { details, event, status: :draft }
 }
 
-pub fn Order.standing(self, _book: BookLimits) -> Status { @status }
+pub fn Order.standing(self, book: BookLimits) -> Standing {
+  // The book can only withhold the timetable that was confirmed, and never alters it.
+  claim if result is :confirmed(shown) { @status == :confirmed(shown) }
+  claim (result is :confirmed(_) | :overheld(_)) == (@status is :confirmed(_))
+
+  match @status {
+    :draft => :draft
+    :reopened(guests) => :reopened(guests)
+    :confirmed(trays) => {
+      dishes = book.overheld(@event, trays)
+      if dishes.is_empty() { :confirmed(trays) } else { :overheld(dishes) }
+    }
+  }
+}
 
 // Returns false, and changes nothing, unless the kitchen check passes.
-pub fn Order.confirm(edit self) -> Bool {
-  claim result == (check(old @event) is :fits(_))
+pub fn Order.confirm(edit self, book: BookLimits) -> Bool {
+  spec verdict = check(book.applied_to(old @event))
+  claim result == (verdict is :fits(_))
   claim if result { @status is :confirmed(_) } else { identical(self, old self) }
 
   // What's confirmed is the very timetable that the check shows.
-  claim if check(old @event) is :fits(shown) { @status == :confirmed(shown) }
+  claim if verdict is :fits(shown) { @standing(book) == :confirmed(shown) }
   claim @event == old @event and @details == old @details
 
-  :fits(trays) = check(@event) else return false
+  :fits(trays) = check(book.applied_to(@event)) else return false
+  if not is_sound(@event, trays) { panic("the book loosened a limit of the order's") }
   @status = :confirmed(trays)
   true
 }

@@ -2,14 +2,14 @@ import ./fixtures { dinner, dish, oven }
 
 fn confirmed_order() -> Order {
   var order = Order(Details {}, dinner([dish("Pie", 2)], [oven(2)]))
-  expect order.confirm()
+  expect order.confirm(BookLimits([]))
   order
 }
 
 test "a jammed order or an empty one can't be confirmed" {
   var jammed = Order(Details {}, dinner([dish("Pie", 3)], [oven(2)]))
   var empty = Order(Details {}, dinner([], [oven(2)]))
-  expect not jammed.confirm() and not empty.confirm()
+  expect not jammed.confirm(BookLimits([])) and not empty.confirm(BookLimits([]))
   expect jammed.status == :draft
 }
 
@@ -19,7 +19,7 @@ test "one guest fewer reopens the check, and putting them back doesn't close it"
   expect order.status == :reopened(100)
   order.revise(Event { ..order.event, guests: 100 })
   expect order.status == :reopened(100)
-  expect order.confirm()
+  expect order.confirm(BookLimits([]))
 }
 
 test "a confirmed order is saved and read back" {

@@ -1,6 +1,7 @@
 // What a cook can rely on in any sound timetable. These are worded from the brief, minute by
 // minute. The only helpers that they share with `is_sound` are `serving_time` and `portions`, which
 // have their own claims.
+import unicode
 import ./book_limits { BookLimits }
 import ./event { Event }
 import ./names { are_alike }
@@ -115,13 +116,16 @@ pub proof fn every_tray_is_hot_and_on_time(event: Event, trays: [Tray], position
   }
 }
 
-// Whether no tray waits for longer than its dish's own recipe allows, or any of that name in `book`.
+// Whether no tray waits for longer than its dish's own recipe allows, or any of that name in
+// `book`.
 spec fn is_served_fresh(event: Event, trays: [Tray], book: [Recipe]) -> Bool {
   every tray in trays {
     dish = event.dishes[tray.dish]
     wait = event.serving_time(dish) - tray.out_at
     wait <= dish.recipe.hold_limit and every recipe in book {
-      if are_alike(recipe.name, dish.recipe.name) { wait <= recipe.hold_limit }
+      if unicode.name_key(recipe.name) == unicode.name_key(dish.recipe.name) {
+        wait <= recipe.hold_limit
+      }
     }
   }
 }
@@ -130,6 +134,33 @@ spec fn is_served_fresh(event: Event, trays: [Tray], book: [Recipe]) -> Bool {
 pub proof fn nothing_confirmed_is_held_too_long(order: Order, book: [Recipe]) {
   claim if order.standing(BookLimits(book)) is :confirmed(trays) {
     is_sound(order.event, trays) and is_served_fresh(order.event, trays, book)
+  }
+}
+
+// Editing the book costs a confirmation only while the book forbids its timetable.
+pub proof fn a_timetable_stands_under_any_book_that_allows_it(
+  order: Order,
+  before: [Recipe],
+  after: [Recipe],
+) {
+  claim if order.standing(BookLimits(before)) is :confirmed(trays)
+      and is_served_fresh(order.event, trays, after) {
+    order.standing(BookLimits(after)) == :confirmed(trays)
+  }
+}
+
+pub proof fn the_shorter_limit_counts(own: Recipe, book: [Recipe]) {
+  spec key = unicode.name_key(own.name)
+  spec limit = BookLimits(book).limit_for(own)
+  claim limit <= own.hold_limit
+  claim every recipe in book {
+    if unicode.name_key(recipe.name) == key { limit <= recipe.hold_limit }
+  }
+
+  claim if every recipe in book { unicode.name_key(recipe.name) returns _ } {
+    limit == own.hold_limit or any recipe in book {
+      unicode.name_key(recipe.name) == key and limit == recipe.hold_limit
+    }
   }
 }
 

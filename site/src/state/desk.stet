@@ -4,6 +4,7 @@ import extra/undo
 import ../rules/event { Event, Guests }
 import ../rules/order { Details, Order }
 import ./orders
+import ./pantry
 
 pub live id = router.query("order") else ""
 pub live order: Order? = orders.all.get(@id)?.order
@@ -72,4 +73,4 @@ fn save(event: Event) {
 }
 
 // The check is run again here, so nothing is confirmed on the strength of what was last drawn.
-pub fn confirm() { orders.change(@id, it => _ = it.confirm()) }
+pub fn confirm() { orders.change(@id, it => _ = it.confirm(pantry.limits)) }

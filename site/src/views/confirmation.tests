@@ -1,5 +1,6 @@
 import json
 import test_tabs { BrowserTab, open_tab, wait }
+import ../rules/book_limits { BookLimits }
 import ../rules/event { Event }
 import ../rules/fixtures { at, cabinet, dinner, dish, oven }
 import ../rules/order { Details, Order }
@@ -95,7 +96,7 @@ test "a long timetable is drawn whole" {
 // Confirms an order, and opens it after making these replacements in what's saved.
 fn open_saved(event: Event, replacements: [(Str, Str)] = []) -> BrowserTab {
   var order = Order(Details {}, event)
-  expect order.confirm()
+  expect order.confirm(BookLimits([]))
   var saved = json.encode(Entry { order, created: Clock.now() })
   for (before, after) in replacements {
     expect saved.contains(before)

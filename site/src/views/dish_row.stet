@@ -1,6 +1,8 @@
 // One dish on the menu, and how its portions come out in trays.
 import ../rules/event { Dish, Guests }
+import ../rules/recipe { HoldMinutes, Recipe }
 import ../state/desk
+import ../state/pantry
 import ./colors
 import ./icon_buttons { EditButton, RemoveButton }
 import ./number_field { NumberField }
@@ -18,7 +20,7 @@ pub view DishRow(dish: Dish, name: Str, position: Size, guests: Guests, is_blame
       <div class="what">
         <strong>"{name} "</strong>
         if is_blamed { <span class="badge danger">"Jam"</span> }
-        <small class="muted">{words.heating(dish.recipe)}</small>
+        <small class="muted">{heating(dish.recipe, pantry.limits.limit_for(dish.recipe))}</small>
       </div>
       <EditButton name={name} on.click={@is_editing = true}/>
       <RemoveButton name={name} on.click={desk.revise(it => _ = it.dishes.remove(position))}/>
@@ -43,11 +45,16 @@ pub view DishRow(dish: Dish, name: Str, position: Size, guests: Guests, is_blame
   if @is_editing {
     <RecipeDialog
       recipe={dish.recipe}
-      note="This changes it on this order only."
+      note="This changes it on this order only. If the recipe book’s hold limit is shorter, that one counts."
       on.save={desk.revise(it => it.dishes[position].recipe = copy value)}
       on.close={@is_editing = false}
     />
   }
+}
+
+fn heating(recipe: Recipe, limit: HoldMinutes) -> Text {
+  line = words.heating(Recipe { ..recipe, hold_limit: limit })
+  if limit < recipe.hold_limit { "{line}, the recipe book’s limit" } else { line }
 }
 
 view TrayCount(dish: Dish, guests: Guests) {

@@ -15,6 +15,10 @@ fn times_out(tab: BrowserTab, dish: Str) -> List<Int> {
   loads.map(line => line.0)
 }
 
+fn notice(limits: Str) -> Text {
+  "The kitchen check is open again. Its timetable holds food for longer than the recipe book allows, which is {limits}. Don’t use the old timetable."
+}
+
 test "a copied order is confirmed within the book's shorter limit" {
   tab = open_tab("/?show=recipes")
   set_hold_limit(tab, "Roast potatoes", 5)
@@ -25,6 +29,10 @@ test "a copied order is confirmed within the book's shorter limit" {
   tab.click("Confirm order")
   expect finding(tab)[0] == "Confirmed" and read(tab, ".packing .total") == ["26 trays"]
   for out_at in times_out(tab, "Roast potatoes") { expect at(18, 25) <= out_at <= at(18, 30) }
+  expect read(tab, ".dish .what")[2..4] == [
+    "Roast salmon 160–180 °C · 15 min · holds 15 min",
+    "Roast potatoes 210–230 °C · 30 min · holds 5 min, the recipe book’s limit",
+  ]
 }
 
 // These are the longest waits on the wedding's printed sheet.
@@ -36,6 +44,8 @@ test "a confirmed order keeps its sheet just while each longest wait is within t
     for limit in [max(0, longest - 1), longest] {
       set_hold_limit(book, dish, limit)
       expect sheet(tab) == if limit < longest { [] } else { first }
+      expect read(tab, ".reopened")
+        == if limit < longest { [notice("{limit} minutes for {dish}")] } else { [] }
       expect read(list, "tbody .badge")
         == if limit < longest { ["Reopened"] } else { ["Confirmed"] }
     }

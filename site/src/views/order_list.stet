@@ -6,7 +6,7 @@ import router
 import time
 import extra/data_table
 import ../rules/book_limits { BookLimits }
-import ../rules/order { Details, Order, Status }
+import ../rules/order { Details, Order }
 import ../state/orders
 import ../state/pantry
 import ../state/samples
@@ -27,10 +27,10 @@ pub OrderRow is fields.Fields
 
 type Standing = draft | reopened | confirmed
 
-fn standing(status: Status) -> Standing {
-  match status {
+fn standing(order: Order, book: BookLimits) -> Standing {
+  match order.standing(book) {
     :draft => :draft
-    :reopened(_) => :reopened
+    :reopened(_) | :overheld(_) => :reopened
     :confirmed(_) => :confirmed
   }
 }
@@ -43,7 +43,7 @@ fn row_for(id: Str, order: Order, book: BookLimits) -> OrderRow {
     date: order.details.date,
     guests: order.event.guests,
     trays: order.event.total_trays(),
-    standing: standing(order.standing(book)),
+    standing: standing(order, book),
   }
 }
 

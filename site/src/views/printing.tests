@@ -2,6 +2,7 @@
 import json
 import test_tabs { BrowserTab, css, open_tab, role }
 import time
+import ../rules/book_limits { BookLimits }
 import ../rules/event { Event }
 import ../rules/fixtures { cabinet, dinner, dish, oven }
 import ../rules/order { Details, Order }
@@ -61,7 +62,7 @@ test "a timetable of several pages is printed whole" {
   var event = dinner([dish("Blinis", 140, minutes: 1, hold: 240)], [oven(1)])
   for _ in 0..4 { event.add_appliance(cabinet(40)) }
   var order = Order(Details {}, event)
-  expect order.confirm()
+  expect order.confirm(BookLimits([]))
   tab = open_tab("/")
   tab.store_file("orders/long", json.encode(Entry { order, created: Clock.now() }).bytes)
   tab.visit("/?order=long")

@@ -57,7 +57,7 @@ pub view RecipeBook() {
       // The form follows the book, so that saving it keeps what another tab has changed.
       <RecipeDialog
         recipe={pantry.recipes.first_where(recipe => recipe.name == former) else @chosen}
-        note="An order that already has a dish keeps its own copy."
+        note="An order that already has a dish keeps its own copy, but goes by this hold limit if it’s shorter."
         taken={pantry.recipes.map(recipe => recipe.name).filter(name => name != former)}
         on.save={pantry.save_recipe(value, former: former)}
         on.close={@is_open = false}

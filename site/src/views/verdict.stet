@@ -1,11 +1,11 @@
 // The answer of the kitchen check, at the top of the order.
 import icons { Icon }
-import ../rules/book_limits { broken_limit }
+import locale
 import ../rules/check { Verdict }
 import ../rules/event { Event }
+import ../rules/order { Standing }
 import ../rules/timetable { Tray }
 import ../state/desk
-import ../state/pantry
 import ./jam_words
 import ./ways_out { RoomToSpare, WaysOut }
 import ./words
@@ -55,31 +55,31 @@ pub view VerdictCard(event: Event, verdict: Verdict, is_confirmed: Bool) {
   </section>
 }
 
-pub view Reopened(guests_then: Int, guests_now: Int) {
-  change = if guests_then == guests_now {
-    "The order has been changed since it was confirmed."
-  } else {
-    "It was confirmed for {words.guests(guests_then)}, and is now for {guests_now}."
+pub view Reopened(event: Event, standing: Standing) {
+  reason = match standing {
+    :draft | :confirmed(_) => return
+    :reopened(guests) => changes(guests, event.guests)
+    :overheld(dishes) => broken_limits(event, dishes)
   }
 
   <p class="alert warning reopened" role="status">
     <span>
-      <strong>"The kitchen check is open again. "</strong>"{change} Don’t use the old timetable."
+      <strong>"The kitchen check is open again. "</strong>"{reason} Don’t use the old timetable."
     </span>
   </p>
 }
 
-pub view BookLimitWarnings(event: Event, trays: [Tray]) {
-  for position, dish in event.dishes key position {
-    limit = broken_limit(event, trays, position, pantry.recipes) else continue
-    <p class="alert warning overheld" role="status">
-      <span>
-        <strong>{event.dish_name(position)}</strong>
-        " is held for longer than the recipe book’s limit of {words.minutes(limit)}, because this order allows {dish.recipe.hold_limit}."
-        " Edit the dish on this order to change that."
-      </span>
-    </p>
-  }
+fn changes(guests_then: Int, guests_now: Int) -> Text {
+  if guests_then == guests_now { return "The order has been changed since it was confirmed." }
+  "It was confirmed for {words.guests(guests_then)}, and is now for {guests_now}."
+}
+
+fn broken_limits(event: Event, dishes: [Size]) -> Text {
+  limits = dishes.map(dish => {
+    "{words.minutes(event.dishes[dish].recipe.hold_limit)} for {event.dish_name(dish)}"
+  })
+
+  "Its timetable holds food for longer than the recipe book allows, which is {locale.list(limits)}."
 }
 
 fn summary(event: Event, trays: [Tray]) -> Text {

@@ -3,7 +3,8 @@ import icons { Icon }
 import locale
 import widgets/tabs
 import ../rules/check { Verdict, check }
-import ../rules/order { Order, Status }
+import ../rules/event { Event }
+import ../rules/order { Order, Standing }
 import ../state/desk
 import ../state/pantry
 import ./confirmation { Confirmation }
@@ -11,7 +12,7 @@ import ./event_form { EventForm }
 import ./kitchen_form { KitchenForm }
 import ./kitchen_view { KitchenView }
 import ./menu_form { MenuForm }
-import ./verdict { BookLimitWarnings, Reopened, VerdictCard }
+import ./verdict { Reopened, VerdictCard }
 import ./words
 
 // A narrow screen shows one side at a time.
@@ -22,10 +23,15 @@ pub view Workspace(order: Order) {
 
   // These keep a change to the order's name from running the check again.
   live event = order.event
+  live limited = pantry.limits.applied_to(@event)
   live standing = order.standing(pantry.limits)
 
   // A confirmed order shows the timetable that was accepted.
-  live verdict: Verdict = if @standing is :confirmed(trays) { :fits(trays) } else { check(@event) }
+  live verdict: Verdict = if @standing is :confirmed(trays) {
+    :fits(trays)
+  } else {
+    check(@limited)
+  }
 
   <title>"{words.title(order.details)} · Kitchen Check"</title>
   <main id="workspace" class="workspace" class.on-form={@side == :form}>
@@ -55,7 +61,7 @@ pub view Workspace(order: Order) {
         <MenuForm event={@event} blamed={if @verdict is :jammed(jam) { jam.dish } else { none }}/>
         <KitchenForm event={@event}/>
       </div>
-      <Findings order={order} standing={@standing} verdict={@verdict}/>
+      <Findings order={order} event={@limited} standing={@standing} verdict={@verdict}/>
     </tabs.Panel>
   </main>
 }
@@ -71,9 +77,8 @@ view Signal(verdict: Verdict, is_confirmed: Bool) {
   }
 }
 
-view Findings(order: Order, standing: Status, verdict: Verdict) {
-  live event = order.event
-
+// `event` is the order's, with the hold limits that count.
+view Findings(order: Order, event: Event, standing: Standing, verdict: Verdict) {
   <div class="result">
     <header>
       <hgroup>
@@ -82,16 +87,13 @@ view Findings(order: Order, standing: Status, verdict: Verdict) {
       </hgroup>
       <UndoButtons/>
     </header>
-    if standing is :reopened(guests) {
-      <Reopened guests_then={guests} guests_now={@event.guests}/>
-    }
-    <VerdictCard event={@event} verdict={verdict} is_confirmed={standing is :confirmed(_)}/>
-    if verdict is :fits(trays) { <BookLimitWarnings event={@event} trays={trays}/> }
-    if standing is :confirmed(trays) { <Confirmation event={@event} trays={trays}/> }
+    <Reopened event={event} standing={standing}/>
+    <VerdictCard event={event} verdict={verdict} is_confirmed={standing is :confirmed(_)}/>
+    if standing is :confirmed(trays) { <Confirmation event={event} trays={trays}/> }
     match verdict {
       :no_dishes => {}
-      :fits(trays) => <KitchenView event={@event} trays={trays}/>
-      :jammed(jam) => <KitchenView event={@event} trays={jam.placed} left_out={jam.left_out}/>
+      :fits(trays) => <KitchenView event={event} trays={trays}/>
+      :jammed(jam) => <KitchenView event={event} trays={jam.placed} left_out={jam.left_out}/>
     }
   </div>
 }
