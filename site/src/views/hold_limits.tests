@@ -3,7 +3,7 @@ import test_tabs { BrowserTab, open_tab, wait }
 import time
 import ../rules/fixtures { at }
 import ../state/samples
-import ../steps { confirmed_wedding, finding, read, set_hold_limit, sheet }
+import ../steps { confirmed_wedding, fill, finding, read, save, set_hold_limit, sheet }
 import ./cook
 
 with test_tabs
@@ -64,4 +64,181 @@ test "whichever limit the book cuts, a cook can follow the confirmed sheet withi
   if tab.is_visible("Confirm order") { tab.click("Confirm order") }
   expect finding(tab)[0] == "Confirmed"
   cook.follow(event, sheet(tab))
+}
+
+// Its 4 trays need two rounds, so two of them wait 45 minutes. The order's own limit is 90.
+fn lasagne_supper() -> BrowserTab {
+  tab = open_tab("/")
+  tab.click("New order")
+  fill(tab, "Guests", "64")
+  fill(tab, "Add a dish to Mains", "lasagne")
+  tab.click("Add an oven")
+  save(tab, [("Shelves", "2")])
+  tab.click("Add a cabinet")
+  save(tab, [("Shelves", "6")])
+  tab
+}
+
+const lasagne_jam: List<Text> = [
+  "The jam: Beef lasagne",
+  "It can be held for only 44 minutes, and there aren’t enough oven shelves that close to 6:30 PM.",
+  "The closest timetable found leaves out 2 trays of Beef lasagne.",
+]
+
+test "the book's limit jams an order, until the dish is deleted from the book" {
+  (tab, book) = (lasagne_supper(), open_tab("/?show=recipes"))
+  set_hold_limit(book, "Beef lasagne", 45)
+  expect finding(tab)[0] == "It all fits" and tab.is_visible("Confirm order")
+  set_hold_limit(book, "Beef lasagne", 44)
+  expect finding(tab) == lasagne_jam and not tab.is_visible("Confirm order")
+
+  book.click("Delete Beef lasagne")
+  wait(1s)
+  expect finding(tab)[0] == "It all fits"
+  expect read(tab, ".what small")[0] == "170–190 °C · 45 min · holds 90 min"
+}
+
+test "an order may be stricter than the book" {
+  tab = lasagne_supper()
+  set_hold_limit(tab, "Beef lasagne", 44)
+  expect finding(tab) == lasagne_jam
+  expect read(tab, ".what small")[0] == "170–190 °C · 45 min · holds 44 min"
+}
+
+test "each way out keeps to the book's limit, and leaves the order's own as it was" {
+  (tab, book) = (lasagne_supper(), open_tab("/?show=recipes"))
+  set_hold_limit(book, "Beef lasagne", 44)
+  offered = read(tab, ".fix strong")
+  expect offered == ["Rent 1 × Countertop oven", "Cater for 32 guests"]
+  tab.click(offered[each(0..2)])
+  tab.click("Confirm order")
+  for out_at in times_out(tab, "Beef lasagne") { expect at(18, 30) - out_at <= 44 }
+
+  set_hold_limit(book, "Beef lasagne", 240)
+  expect read(tab, ".what small")[0] == "170–190 °C · 45 min · holds 90 min"
+}
+
+test "the room to spare goes by the book's limit" {
+  tab = lasagne_supper()
+  fill(tab, "Guests", "30")
+  wait(1s)
+  expect read(tab, ".spare") == ["This kitchen would cope with 64 guests, but not 65."]
+  set_hold_limit(open_tab("/?show=recipes"), "Beef lasagne", 44)
+  expect read(tab, ".spare") == ["This kitchen would cope with 32 guests, but not 33."]
+}
+
+test "the book never rewrites an order's recipe, even when that's opened and saved" {
+  (tab, book) = (confirmed_wedding(), open_tab("/?show=recipes"))
+  first = sheet(tab)
+  book.click("Edit Roast potatoes")
+  save(book, [
+    ("Dish", "ROAST POTATOES"),
+    ("Portions in a tray", "10"),
+    ("Minutes to heat", "50"),
+    ("Coolest setting, °C", "220"),
+    ("Hold limit, in minutes", "20"),
+  ])
+
+  wait(1s)
+  expect read(tab, ".dish .what")[3]
+    == "Roast potatoes 210–230 °C · 30 min · holds 20 min, the recipe book’s limit"
+  tab.click("Edit Roast potatoes")
+  expect tab.value("Hold limit, in minutes") == "40"
+  tab.click("Save")
+  expect sheet(tab) == first
+}
+
+test "a slip in the book reopens an order everywhere, and putting it right confirms it as it was" {
+  (tab, book) = (confirmed_wedding(), open_tab("/?show=recipes"))
+  wait(1s)
+  (list, first, saved) = (open_tab("/?show=orders"), sheet(tab), tab.stored_file("orders/sample"))
+  set_hold_limit(book, "Roast potatoes", 19)
+  if each(false, true) {
+    tab.reload()
+    list.reload()
+  }
+
+  for is_printing in [true, false] {
+    tab.set_printing(is_printing)
+    expect read(tab, ".reopened") == [notice("19 minutes for Roast potatoes")]
+    expect finding(tab)[0] == "It all fits" and read(tab, ".steps, .packing") == []
+  }
+
+  tab.resize(390, 800)
+  expect read(tab, "[role=tab] .badge") == ["Fits"] and read(list, "tbody .badge") == ["Reopened"]
+  tab.resize(1280, 800)
+
+  set_hold_limit(book, "Roast potatoes", 40)
+  expect finding(tab)[0] == "Confirmed" and sheet(tab) == first and read(tab, ".reopened") == []
+  expect saved is not none and tab.stored_file("orders/sample") == saved
+}
+
+test "the notice names each dish that waits too long, and no other" {
+  (tab, book) = (confirmed_wedding(), open_tab("/?show=recipes"))
+  set_hold_limit(book, "Roast potatoes", 1)
+  set_hold_limit(book, "Roast salmon", 0)
+  set_hold_limit(book, "Lemon chicken", 14)
+  expect read(tab, ".reopened")
+    == [notice("14 minutes for Lemon chicken and 1 minute for Roast potatoes")]
+}
+
+test "an order that's confirmed anew keeps its newer timetable" {
+  (tab, book) = (confirmed_wedding(), open_tab("/?show=recipes"))
+  set_hold_limit(book, "Roast potatoes", 19)
+  tab.click("Confirm order")
+  for out_at in times_out(tab, "Roast potatoes") { expect at(18, 30) - out_at <= 19 }
+
+  newer = sheet(tab)
+  set_hold_limit(book, "Roast potatoes", 40)
+  expect sheet(tab) == newer
+}
+
+test "an order that's changed during a slip in the book stays reopened" {
+  (tab, book) = (confirmed_wedding(), open_tab("/?show=recipes"))
+  set_hold_limit(book, "Roast potatoes", 19)
+  fill(tab, "Guests", "119")
+  set_hold_limit(book, "Roast potatoes", 40)
+  expect read(tab, ".reopened")[0].contains("It was confirmed for 120 guests, and is now for 119.")
+  expect sheet(tab) == []
+}
+
+test "a Confirm that crosses with a cut in the book isn't shown as confirmed past it" {
+  (tab, book) = (lasagne_supper(), open_tab("/?show=recipes"))
+  set_hold_limit(book, "Beef lasagne", 45)
+  saved = tab.stored(:unsent, "pantry") else panic("it was saved")
+  cut = saved.replace(
+    `"heating_minutes":45,"hold_limit":45`,
+    `"heating_minutes":45,"hold_limit":44`,
+  )
+  tab.store(:unsent, "pantry", cut, is_heard: false)
+  tab.click("Confirm order")
+  tab.store(:unsent, "pantry", "{cut} ")
+  wait(1s)
+  expect finding(tab) == lasagne_jam and sheet(tab) == []
+}
+
+// This is as the page saved it before the book's limits counted. Its one tray waits 70 minutes,
+// which is within its own limit of 75, and over the example book's 60.
+const earlier_order = `{"order":{"details":{"title":"Tea","venue":"Hall"},"event":{"guests":20,"arrival":930,"courses":[{"name":"Dessert","time":1170}],"dishes":[{"recipe":{"name":"Sticky toffee pudding","portions_per_tray":24,"coolest":160,"hottest":180,"heating_minutes":25,"hold_limit":75},"course":0,"quantity":100,"unit":"percent"}],"appliances":[{"name":"Oven","kind":{"oven":250},"shelves":4},{"name":"Cabinet","kind":"cabinet","shelves":6}],"allowances":{"setup":30,"changeover":10,"counter":10}},"status":{"confirmed":[{"dish":0,"oven":{"appliance":0,"shelf":0},"degrees":170,"in_at":1075,"out_at":1100,"cabinet":{"appliance":1,"shelf":0}}]}},"created":"2027-01-01T09:00:00Z"}`
+
+fn open_earlier_order() -> BrowserTab {
+  tab = open_tab("/")
+  tab.store_file("orders/earlier", earlier_order.bytes)
+  tab.visit("/?order=earlier")
+  tab
+}
+
+test "an order from an earlier version is reopened while it breaks the book's limit" {
+  tab = open_earlier_order()
+  expect read(tab, ".reopened") == [notice("60 minutes for Sticky toffee pudding")]
+  set_hold_limit(open_tab("/?show=recipes"), "Sticky toffee pudding", 70)
+  expect times_out(tab, "Sticky toffee pudding") == [at(18, 20)]
+}
+
+test "the examples that stand in for a damaged book set no limits" {
+  tab = open_earlier_order()
+  tab.store(each(:unsent, :local), "pantry", "\{")
+  tab.reload()
+  expect times_out(tab, "Sticky toffee pudding") == [at(18, 20)]
+  expect read(tab, ".what small")[0] == "160–180 °C · 25 min · holds 75 min"
 }
