@@ -80,6 +80,7 @@ These are proved for every order, in site/src/rules. promises.stet has most of t
 - **Changing the guest count reopens the check,** as does any other change that matters in the
   kitchen. A confirmed order's timetable is always sound for the order as it now stands, and is the
   one that the check gave when it was confirmed.
+- **A change of venue reopens the check,** and the name and the date don't.
 - **Removing a course leaves every other dish in its own course.**
 - **A dish that's called too hot or too soon, or has no oven, really has no timetable,** on the
   day that the page takes its course to be. No other kind of jam is certain.

@@ -6,7 +6,7 @@ import ./check { check }
 import ./event { Event, Guests }
 import ./timetable { Tray, is_sound }
 
-// These make no difference in the kitchen, so they can change without reopening the check.
+// The check doesn't depend on these, but another venue has other ovens, so a new one reopens it.
 pub data Details { title: Text = "", venue: Text = "", date: time.Date? = none }
 
 // A reopened order remembers how many guests it was last confirmed for.
@@ -17,13 +17,25 @@ type Status = draft | confirmed(trays: List<Tray>) | reopened(guests: Guests)
 pub type Standing =
   | draft
   | confirmed(trays: List<Tray>)
-  | reopened(guests: Guests)
+  | reopened(guests: Guests, has_moved: Bool)
   | overheld(dishes: List<Size>)
 
 // The status is private, so that nothing can show an order as confirmed without asking the book.
-pub type Order { pub details: Details, pub readonly event: Event, status: Status }
+// `has_moved` is whether the venue has been changed since the order was last confirmed.
+pub type Order {
+  pub readonly details: Details,
+  pub readonly event: Event,
+  status: Status,
+  has_moved: Bool = false,
+}
   // A confirmed order's timetable is sound for the guests, menu and kitchen that it has now.
   claim if @status is :confirmed(trays) { is_sound(@event, trays) }
+  claim if @has_moved { @status is :reopened(_) }
+
+  // Nothing that changes the venue leaves an order confirmed.
+  claim every method {
+    if @details.venue != old @details.venue { @status is not :confirmed(_) }
+  }
 
 pub Order is Json
 
@@ -40,7 +52,7 @@ pub fn Order.standing(self, book: BookLimits) -> Standing {
 
   match @status {
     :draft => :draft
-    :reopened(guests) => :reopened(guests)
+    :reopened(guests) => :reopened(guests, @has_moved)
     :confirmed(trays) => {
       dishes = book.overheld(@event, trays)
       if dishes.is_empty() { :confirmed(trays) } else { :overheld(dishes) }
@@ -60,12 +72,12 @@ pub fn Order.confirm(edit self, book: BookLimits) -> Bool {
 
   :fits(trays) = check(book.applied_to(@event)) else return false
   if not is_sound(@event, trays) { panic("the book loosened a limit of the order's") }
-  @status = :confirmed(trays)
+  (@status, @has_moved) = (:confirmed(trays), false)
   true
 }
 
 pub fn Order.revise(edit self, take event: Event) {
-  claim @event == event and @details == old @details
+  claim @event == event and @details == old @details and @has_moved == old @has_moved
 
   // Changing the guest count reopens the check, even if the same trays would still do.
   claim if event.guests != old @event.guests { @status is not :confirmed(_) }
@@ -78,6 +90,32 @@ pub fn Order.revise(edit self, take event: Event) {
   }
 
   if event == @event { return }
-  if @status is :confirmed(_) { @status = :reopened(@event.guests) }
+  @reopen()
   @event = event
+}
+
+pub fn Order.describe(edit self, take details: Details) {
+  spec is_new_venue = (old details).venue != old @details.venue
+  claim @details == details and @event == old @event
+
+  // The name and the date reopen nothing, and the old venue doesn't bring back a confirmation.
+  claim if old @status is :confirmed(_) and is_new_venue {
+    @status == :reopened(@event.guests)
+  } else {
+    @status == old @status
+  }
+
+  // A move is remembered even if something else had already reopened the order.
+  claim @has_moved == (old @has_moved or (is_new_venue and @status is not :draft))
+
+  if details.venue != @details.venue {
+    @reopen()
+    @has_moved = @status is :reopened(_)
+  }
+
+  @details = details
+}
+
+fn Order.reopen(edit self) {
+  if @status is :confirmed(_) { @status = :reopened(@event.guests) }
 }

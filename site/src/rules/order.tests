@@ -31,3 +31,8 @@ test "a saved order whose timetable overfills the oven isn't read" {
   expect saved.contains(`"shelves":2`)
   expect json.try_decode<Order>(saved.replace(`"shelves":2`, `"shelves":1`)) is none
 }
+
+test "a reopened order that was saved before moves were remembered is read as not having moved" {
+  saved = `{"details":{"venue":"Hall"},"event":{"guests":9,"arrival":930},"status":{"reopened":8}}`
+  expect json.decode<Order>(saved).standing(BookLimits([])) == :reopened(8, false)
+}

@@ -25,7 +25,13 @@ pub live can_undo = @has_history and @history.can_undo()
 pub live can_redo = @has_history and @history.can_redo()
 
 pub fn describe(make_change: fn(edit Details)) {
-  orders.change(@id, it => make_change(edit it.details))
+  claim never uses Order.confirm
+
+  orders.change(@id, it => {
+    var details = copy it.details
+    make_change(edit details)
+    it.describe(details)
+  })
 }
 
 pub fn revise(make_change: fn(edit Event)) {
@@ -66,7 +72,7 @@ pub fn step_forward() {
   if @has_history and @history.redo(edit event) { save(event) }
 }
 
-// Every change that matters in the kitchen comes through here.
+// Every change to the event comes through here.
 fn save(event: Event) {
   orders.change(@id, it => it.revise(copy event))
   (@last_saved, @is_sliding) = ((@id, event), false)

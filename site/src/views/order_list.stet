@@ -30,7 +30,7 @@ type Standing = draft | reopened | confirmed
 fn standing(order: Order, book: BookLimits) -> Standing {
   match order.standing(book) {
     :draft => :draft
-    :reopened(_) | :overheld(_) => :reopened
+    :reopened(_, _) | :overheld(_) => :reopened
     :confirmed(_) => :confirmed
   }
 }

@@ -58,7 +58,7 @@ pub view VerdictCard(event: Event, verdict: Verdict, is_confirmed: Bool) {
 pub view Reopened(event: Event, standing: Standing) {
   reason = match standing {
     :draft | :confirmed(_) => return
-    :reopened(guests) => changes(guests, event.guests)
+    :reopened(guests, has_moved) => changes(guests, event.guests, has_moved)
     :overheld(dishes) => broken_limits(event, dishes)
   }
 
@@ -69,9 +69,15 @@ pub view Reopened(event: Event, standing: Standing) {
   </p>
 }
 
-fn changes(guests_then: Int, guests_now: Int) -> Text {
-  if guests_then == guests_now { return "The order has been changed since it was confirmed." }
-  "It was confirmed for {words.guests(guests_then)}, and is now for {guests_now}."
+fn changes(guests_then: Int, guests_now: Int, has_moved: Bool) -> Text {
+  var sentences = List<Text>()
+  if has_moved { sentences.push("The venue has changed, so check its ovens and cabinets.") }
+  if guests_then != guests_now {
+    sentences.push("It was confirmed for {words.guests(guests_then)}, and is now for {guests_now}.")
+  }
+
+  if sentences.is_empty() { return "The order has been changed since it was confirmed." }
+  sentences.join(" ")
 }
 
 fn broken_limits(event: Event, dishes: [Size]) -> Text {

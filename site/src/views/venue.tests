@@ -1,0 +1,71 @@
+// Another venue has other ovens, so a change of venue reopens the check.
+import test_tabs { BrowserTab, open_tab, wait }
+import ../steps { confirmed_wedding, fill, finding, read, set_hold_limit, sheet }
+
+with test_tabs
+
+const moved = "The venue has changed, so check its ovens and cabinets."
+const one_fewer = "It was confirmed for 120 guests, and is now for 119."
+
+fn expect_reopened(tab: BrowserTab, reason: Str) {
+  expect read(tab, ".reopened")
+    == ["The kitchen check is open again. {reason} Don’t use the old timetable."]
+  expect finding(tab)[0] == "It all fits" and sheet(tab) == []
+}
+
+test "a new venue reopens the check, and the old one doesn't close it" {
+  tab = confirmed_wedding()
+  (first, equipment) = (sheet(tab), read(tab, ".appliance"))
+  tab.type("Name", "Okafor–Lind wedding")
+  fill(tab, "Date", "2030-06-01")
+  expect sheet(tab) == first
+
+  tab.type("Venue", each("The barn", "", "st anne’s hall", "St Anne’s Hall "))
+  expect_reopened(tab, moved)
+  expect equipment.size == 4 and read(tab, ".appliance") == equipment
+  tab.type("Venue", "St Anne’s Hall")
+  tab.reload()
+  expect_reopened(tab, moved)
+
+  tab.click("Confirm order")
+  expect sheet(tab) == first and read(tab, ".reopened") == []
+
+  // The move is forgotten once the order has been confirmed for it.
+  fill(tab, "Guests", "119")
+  expect_reopened(tab, one_fewer)
+}
+
+test "the notice has both the venue and the guests, whichever changed first" {
+  tab = confirmed_wedding()
+  changes = [("Venue", "The barn"), ("Guests", "119")]
+  first = each(0, 1)
+  for (label, text) in [changes[first], changes[1 - first]] { fill(tab, label, text) }
+  expect_reopened(tab, "{moved} {one_fewer}")
+  tab.click("Undo change")
+  expect_reopened(tab, moved)
+}
+
+test "a move shows in other tabs, in the list and on paper" {
+  (tab, list) = (confirmed_wedding(), open_tab("/?show=orders"))
+  open_tab("/").type("Venue", "The barn")
+  wait(1s)
+  tab.set_printing(true)
+  expect_reopened(tab, moved)
+  expect read(list, "tbody .badge") == ["Reopened"]
+}
+
+test "an order that moves during a slip in the book stays reopened" {
+  (tab, book) = (confirmed_wedding(), open_tab("/?show=recipes"))
+  set_hold_limit(book, "Roast potatoes", 19)
+  tab.type("Venue", "The barn")
+  set_hold_limit(book, "Roast potatoes", 40)
+  expect_reopened(tab, moved)
+}
+
+test "an order that was never confirmed isn't reopened by its venue" {
+  tab = open_tab("/")
+  tab.type("Venue", "The barn")
+  expect read(tab, ".reopened") == []
+  tab.click("Orders")
+  expect read(tab, "tbody .badge") == ["Not confirmed"]
+}
