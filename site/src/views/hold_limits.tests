@@ -16,7 +16,7 @@ fn times_out(tab: BrowserTab, dish: Str) -> List<Int> {
 }
 
 fn notice(limits: Str) -> Text {
-  "The kitchen check is open again. Its timetable holds food for longer than the recipe book allows, which is {limits}. Don’t use the old timetable."
+  "The kitchen check is open again. It was confirmed with a longer hold than the recipe book allows, which is {limits}. Don’t use the old timetable."
 }
 
 test "a copied order is confirmed within the book's shorter limit" {

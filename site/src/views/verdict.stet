@@ -71,7 +71,10 @@ pub view Reopened(event: Event, standing: Standing) {
 
 fn changes(guests_then: Int, guests_now: Int, has_moved: Bool) -> Text {
   var sentences = List<Text>()
-  if has_moved { sentences.push("The venue has changed, so check its ovens and cabinets.") }
+  if has_moved {
+    sentences.push("The venue has changed, so check its ovens and cabinets.")
+  }
+
   if guests_then != guests_now {
     sentences.push("It was confirmed for {words.guests(guests_then)}, and is now for {guests_now}.")
   }
@@ -85,7 +88,7 @@ fn broken_limits(event: Event, dishes: [Size]) -> Text {
     "{words.minutes(event.dishes[dish].recipe.hold_limit)} for {event.dish_name(dish)}"
   })
 
-  "Its timetable holds food for longer than the recipe book allows, which is {locale.list(limits)}."
+  "It was confirmed with a longer hold than the recipe book allows, which is {locale.list(limits)}."
 }
 
 fn summary(event: Event, trays: [Tray]) -> Text {
