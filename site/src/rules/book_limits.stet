@@ -38,6 +38,10 @@ pub fn BookLimits.limit_for(self, recipe: Recipe) -> HoldMinutes {
 
 // The event as the kitchen check takes it.
 pub fn BookLimits.applied_to(self, event: Event) -> Event {
+  claim every position, dish in event.dishes {
+    result.dishes[position].recipe.hold_limit == @limit_for(dish.recipe)
+  }
+
   dishes = event.dishes.map(dish => {
     Dish { ..dish, recipe: Recipe { ..dish.recipe, hold_limit: @limit_for(dish.recipe) } }
   })
