@@ -25,8 +25,8 @@ It's written in Stet. Stet's pages are experimental, and this one has been tried
 **Hold limits.** An order may be stricter than the recipe book, and never looser.
 
 - The limit that counts for a dish is the shorter of the order's own and that of the book's dish of
-  the same name. Capitals, and spaces at either end, make no difference to a name. If the book has no
-  such dish, or can't be read, the order's own counts.
+  the same name. Capitals, and spaces at either end, make no difference to a name. If the book has
+  no such dish, or can't be read, the order's own counts.
 - The check, its advice and Confirm go by that limit. The dish's line shows it, and says when it's
   the book's.
 - While a confirmed timetable breaks one of the book's limits, the order is shown as reopened, and
@@ -35,9 +35,9 @@ It's written in Stet. Stet's pages are experimental, and this one has been tried
 - An order keeps its own copy of each recipe and rental, and the book and the list never rewrite it.
 
 **Reopening.** Any change to the guest count, the menu, the times, the kitchen or the venue reopens
-a confirmed order, and changing it back doesn't confirm it. The order's name and date reopen nothing.
-After a change of venue, the equipment stays as it was entered, and the notice says to check the
-venue's ovens and cabinets until the order is confirmed again.
+a confirmed order, and changing it back doesn't confirm it. The order's name and date reopen
+nothing. After a change of venue, the equipment stays as it was entered, and the notice says to
+check the venue's ovens and cabinets until the order is confirmed again.
 
 **The kitchen.**
 
@@ -136,13 +136,18 @@ shelves.
 - A second dish or course of the same name gets a number, as in "Dinner rolls (2)". If two courses
   have the same dish, the crew's steps also say which course each tray is for.
 - A refused number leaves the order as it was, and the page says what the field takes.
+- A dish that's renamed, on the order or in the book, no longer has the book's hold limit. If the
+  book ever has two dishes of one name, the shorter limit counts.
+- A reopened order is shown and printed with its notice and the fresh check's timeline, and without
+  the heating timetable or the lists.
 - Undo never brings back a confirmation, and a copy of an order starts unconfirmed.
 - An order can have up to 2,000 guests.
 - If two tabs save one order at the same moment, the later save wins. An unfinished edit is dropped
   if another tab moves its dish, course or appliance.
 - A saved order that's damaged, or whose confirmed timetable breaks a rule, isn't opened. The list
   of orders says so. If the recipe book or the rental list is damaged, the examples stand in for
-  both, and every screen says so until one of them is next saved.
+  both, and every screen says so until one of them is next saved. The examples' hold limits count
+  only from then on.
 
 ## The code
 
