@@ -34,10 +34,28 @@ It's written in Stet. Stet's pages are experimental, and this one has been tried
   confirmed as it was, unless it has been changed or confirmed anew meanwhile.
 - An order keeps its own copy of each recipe and rental, and the book and the list never rewrite it.
 
-**Reopening.** Any change to the guest count, the menu, the times, the kitchen or the venue reopens
-a confirmed order, and changing it back doesn't confirm it. The order's name and date reopen
-nothing. After a change of venue, the equipment stays as it was entered, and the notice says to
-check the venue's ovens and cabinets until the order is confirmed again.
+**Waves.** A course has 1 to 8 waves, 5 to 60 minutes apart. The first is at the course's time, and
+the rest follow on, through midnight or another course if need be.
+
+- A dish's portions are shared evenly among the waves. Earlier waves take the odd ones, and a wave
+  may get none.
+- Trays are used up in turn, and what's left in one feeds the next wave. A dish that's set to "Fresh
+  trays for each wave" gets whole trays for each instead, and what's left is spare.
+- A tray goes out at the first wave that it feeds, which ends its time on the counter or in a
+  cabinet. Its hold runs on to the last wave that it feeds, and that's the hold that the limits judge.
+- If one tray would feed waves that are further apart than its limit, that dish is the jam. Fresh
+  trays of that dish are offered if they're enough to make the order fit.
+- A jam in a course of one wave is offered 2 to 4 waves, 10, 15, 20 or 30 minutes apart: the fewest
+  that clear it, and then the shortest gap. The last has to come before any later course.
+- The room to spare stops short of the first guest count at which a shared tray would jam, even if a
+  larger party fits again.
+- The heating timetable says which wave each tray goes out at, and has a serving step for each wave,
+  which says how many trays of each dish go out and where they are.
+
+**Reopening.** Any change to the guest count, the menu, the times, the waves, the kitchen or the
+venue reopens a confirmed order, and changing it back doesn't confirm it. The order's name and date
+reopen nothing. After a change of venue, the equipment stays as it was entered, and the notice says
+to check the venue's ovens and cabinets until the order is confirmed again.
 
 **The kitchen.**
 
@@ -131,7 +149,7 @@ shelves.
 ## Other things that you'd notice
 
 - A serving time before 5:00 is later that night, if it's five hours or more before the crew arrives.
-- All the trays of a course are ready at its serving time, and leave the cabinets then.
+- All the trays of a wave are ready at its time, and leave the cabinets then.
 - Loading an oven takes no time, and cold dishes are left off the order.
 - A second dish or course of the same name gets a number, as in "Dinner rolls (2)". If two courses
   have the same dish, the crew's steps also say which course each tray is for.
