@@ -1,11 +1,11 @@
 // A timetable while it's being built. It only counts trays and narrows ranges of temperature, and
 // leaves the choice of shelves and settings to the end, when neither can fail.
-import ./event { Dish, Event, Minute }
+import ./event { Event, Lot, Minute }
 import ./recipe { Degrees }
 import ./timetable { Spot, Tray }
 
-// Some trays of one dish that go into one oven together.
-pub data Load { dish: Size, oven: Size, trays: Size, in_at: Minute, out_at: Minute }
+// A lot, or part of one, that goes into one oven together.
+pub data Load { lot: Lot, oven: Size, in_at: Minute, out_at: Minute }
 
 // Trays that take up shelves from one minute up to another. `crowd` is how many are there in all
 // as these arrive, which `add_stay` keeps up to date.
@@ -27,21 +27,24 @@ pub fn Board.new(event: Event) -> Board {
   Board { ovens: List.filled(event.appliances.size, OvenPlan {}) }
 }
 
-// Finds the latest time at which this oven has room for the dish, and fills that room with up to
-// `wanted` trays.
-pub fn Board.latest_load(self, event: Event, position: Size, oven: Size, wanted: Size) -> Load? {
-  claim if wanted > 0 and result is some(found) { 0 < found.trays <= wanted }
+// Finds the latest time at which this oven has room for any of the `wanted` trays, and fills that
+// room with them.
+pub fn Board.latest_load(self, event: Event, wanted: Lot, oven: Size) -> Load? {
+  claim if wanted.trays > 0 and result is some(found) { 0 < found.lot.trays <= wanted.trays }
 
-  dish = event.dishes[position]
+  dish = event.dishes[wanted.dish]
   if not event.appliances[oven].reaches(dish.recipe.coolest) { return none }
 
   minutes = dish.recipe.heating_minutes
-  var out_at: Int = event.serving_time(dish)
-  earliest = max(event.ovens_ready() + minutes, out_at - dish.recipe.hold_limit)
+  var out_at: Int = wanted.serving_time(event)
+  earliest = max(event.ovens_ready() + minutes, out_at - wanted.longest_wait(event))
   while out_at >= earliest {
-    load = Load { dish: position, oven, trays: wanted, in_at: out_at - minutes, out_at }
+    load = Load { lot: wanted, oven, in_at: out_at - minutes, out_at }
     room = @room_for(event, load)
-    if room > 0 { return Load { ..load, trays: min(room, wanted) } }
+    if room > 0 {
+      return Load { ..load, lot: Lot { ..wanted, trays: min(room, wanted.trays) } }
+    }
+
     out_at = @ovens[oven].opening_before(out_at, event.allowances.changeover)
   }
 
@@ -49,21 +52,15 @@ pub fn Board.latest_load(self, event: Event, position: Size, oven: Size, wanted:
 }
 
 // The latest load in any oven, counting each as if it were its `reluctance` in minutes earlier.
-pub fn Board.best_load(
-  self,
-  event: Event,
-  position: Size,
-  wanted: Size,
-  reluctance: [Int],
-) -> Load? {
-  claim if wanted > 0 and result is some(found) { 0 < found.trays <= wanted }
+pub fn Board.best_load(self, event: Event, wanted: Lot, reluctance: [Int]) -> Load? {
+  claim if wanted.trays > 0 and result is some(found) { 0 < found.lot.trays <= wanted.trays }
 
   var loads = List<Load>()
   for oven in 0..event.appliances.size {
-    if @latest_load(event, position, oven, wanted) is some(load) { loads.push(load) }
+    if @latest_load(event, wanted, oven) is some(load) { loads.push(load) }
   }
 
-  loads.min_by(load => (reluctance[load.oven] - load.out_at, -load.trays))
+  loads.min_by(load => (reluctance[load.oven] - load.out_at, -load.lot.trays))
 }
 
 // Going back from the serving time, room only opens up where a load or a changeover begins, so
@@ -117,10 +114,10 @@ fn add_stay(edit stays: List<Stay>, added: Stay) {
 
 // This is none for a load whose wait is short enough to spend on the counter.
 fn cabinet_stay(event: Event, load: Load) -> Stay? {
-  served_at = event.serving_time(event.dishes[load.dish])
+  served_at = load.lot.serving_time(event)
   if served_at - load.out_at <= event.allowances.counter { return none }
 
-  Stay { from: load.out_at, to: served_at, trays: load.trays }
+  Stay { from: load.out_at, to: served_at, trays: load.lot.trays }
 }
 
 fn Run.is_near(self, load: Load, changeover: Int) -> Bool {
@@ -129,7 +126,7 @@ fn Run.is_near(self, load: Load, changeover: Int) -> Bool {
 
 // The run that this load would be part of. Its range is empty if no setting suits every load.
 fn OvenPlan.run_with(self, event: Event, load: Load) -> Run {
-  recipe = event.dishes[load.dish].recipe
+  recipe = event.dishes[load.lot.dish].recipe
   :oven(limit) = event.appliances[load.oven].kind else panic("a load is only offered an oven")
   hottest = min(recipe.hottest, limit)
 
@@ -150,15 +147,15 @@ pub fn Board.add(edit self, event: Event, load: Load) {
   joined = plan.run_with(event, load)
   plan.runs.retain(run => not run.is_near(load, event.allowances.changeover))
   plan.runs.push(joined)
-  add_stay(edit plan.stays, Stay { from: load.in_at, to: load.out_at, trays: load.trays })
+  add_stay(edit plan.stays, Stay { from: load.in_at, to: load.out_at, trays: load.lot.trays })
 
   if cabinet_stay(event, load) is some(wait) { add_stay(edit @in_cabinets, wait) }
   @loads.push(load)
 }
 
-// Adds up the minutes for which each tray is held.
+// Adds up the minutes for which each tray waits to go out.
 pub fn Board.waiting(self, event: Event) -> Int {
-  @loads.sum(load => load.trays * (event.serving_time(event.dishes[load.dish]) - load.out_at))
+  @loads.sum(load => load.lot.trays * (load.lot.serving_time(event) - load.out_at))
 }
 
 // The middle of the run's range, rounded down to a mark on the dial if that's still in range.
@@ -173,11 +170,11 @@ fn Board.setting_for(self, load: Load) -> Degrees {
 // always does, since the board never holds more at once than there are shelves.
 pub fn Board.trays(self, event: Event) -> List<Tray> {
   var free_at = Map<Spot, Int>(), trays = List<Tray>()
-  for load in @loads.sorted_by(load => (load.in_at, load.dish)) {
-    (dish, in_at, out_at) = (load.dish, load.in_at, load.out_at)
-    for _ in 0..load.trays {
+  for load in @loads.sorted_by(load => (load.in_at, load.lot.dish, load.lot.feeds.first)) {
+    (dish, feeds, in_at, out_at) = (load.lot.dish, load.lot.feeds, load.in_at, load.out_at)
+    for _ in 0..load.lot.trays {
       oven = take_shelf(edit free_at, event, [load.oven], in_at, out_at)
-      trays.push(Tray { dish, oven, degrees: @setting_for(load), in_at, out_at })
+      trays.push(Tray { dish, oven, degrees: @setting_for(load), in_at, out_at, feeds })
     }
   }
 

@@ -49,18 +49,18 @@ pub fn BookLimits.applied_to(self, event: Event) -> Event {
   Event { ..event, dishes }
 }
 
-// The positions of the dishes that have a tray which waits past the limit that counts.
+// The positions of the dishes that have a tray which is held past the limit that counts.
 pub fn BookLimits.overheld(self, event: Event, trays: [Tray]) -> List<Size> {
   claim every position in result { position < event.dishes.size }
   claim every position, dish in event.dishes {
     result.has(position) == any tray in trays {
-      tray.dish == position and event.serving_time(dish) - tray.out_at > @limit_for(dish.recipe)
+      tray.dish == position
+        and event.wave_time(dish, tray.feeds.last) - tray.out_at > @limit_for(dish.recipe)
     }
   }
 
   event.dish_positions().filter(position => {
-    dish = event.dishes[position]
-    earliest = event.serving_time(dish) - @limit_for(dish.recipe)
-    trays.any(tray => tray.dish == position and tray.out_at < earliest)
+    limit = @limit_for(event.dishes[position].recipe)
+    trays.any(tray => tray.dish == position and tray.hold(event) > limit)
   })
 }

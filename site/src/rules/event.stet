@@ -3,6 +3,7 @@ import json { Json }
 import unicode
 import ./names
 import ./recipe { Degrees, Name, Recipe }
+import ./waves { Feeding, Gap, Sharing, Wave, WaveCount }
 
 pub const max_guests = 2000
 pub const minutes_per_day = 24 * 60
@@ -24,14 +25,24 @@ pub type ClockTime = Int where 0 <= it < minutes_per_day
 // Minutes after the midnight that begins the event's day, so 00:30 that night is 1470.
 pub type Minute = Int where 0 <= it < 2 * minutes_per_day
 
-pub data Course { name: Text, time: ClockTime }
+// The first wave is at `time`, and each of the rest is `gap` minutes after the one before.
+pub data Course { name: Text, time: ClockTime, waves: WaveCount = 1, gap: Gap = 15 }
 
 // A dish is ordered for a share of the guests, or as a fixed number such as 12 vegan meals.
 pub type Unit = percent | portions
 
 // `course` is a position in the event's courses. The recipe is the order's own copy, so a later
 // change to the recipe book can't spoil a timetable.
-pub data Dish { recipe: Recipe, course: Size, quantity: Quantity = 100, unit: Unit = :percent }
+pub data Dish {
+  recipe: Recipe,
+  course: Size,
+  quantity: Quantity = 100,
+  unit: Unit = :percent,
+  has_fresh_trays: Bool = false,
+}
+
+// Some trays of the dish at position `dish`, which all feed the same waves.
+pub data Lot { dish: Size, feeds: Feeding, trays: Size }
 
 pub type Kind = oven(hottest: Degrees) | cabinet
 
@@ -66,20 +77,41 @@ pub fn Dish.portions(self, guests: Guests) -> Size {
   }
 }
 
-pub fn Dish.trays(self, guests: Guests) -> Size {
-  claim result * @recipe.portions_per_tray >= @portions(guests)
-  claim (result - 1) * @recipe.portions_per_tray < @portions(guests)
-
-  @recipe.trays_for(@portions(guests))
-}
-
 pub fn Appliance.is_oven(self) -> Bool { @kind is :oven(_) }
 
 pub fn Appliance.reaches(self, degrees: Int) -> Bool {
   @kind is :oven(hottest) and degrees <= hottest
 }
 
-pub fn Event.total_trays(self) -> Int { @dishes.sum(dish => dish.trays(@guests)) }
+pub fn Event.sharing(self, dish: Dish) -> Sharing {
+  Sharing {
+    portions: dish.portions(@guests),
+    per_tray: dish.recipe.portions_per_tray,
+    waves: @courses[dish.course].waves,
+    is_fresh: dish.has_fresh_trays,
+  }
+}
+
+pub fn Event.trays_of(self, dish: Dish) -> Size {
+  spec portions = dish.portions(@guests)
+  claim result * dish.recipe.portions_per_tray >= portions
+
+  // Waves alone add no trays.
+  claim if not dish.has_fresh_trays or @courses[dish.course].waves == 1 {
+    (result - 1) * dish.recipe.portions_per_tray < portions
+  }
+
+  @sharing(dish).trays()
+}
+
+pub fn Event.total_trays(self) -> Int { @dishes.sum(dish => @trays_of(dish)) }
+
+// Every tray of a dish, or of the order. A dish that isn't in waves is one lot.
+pub fn Event.lots_of(self, dish: Size) -> List<Lot> {
+  @sharing(@dishes[dish]).feedings().map(((feeds, trays)) => Lot { dish, feeds, trays })
+}
+
+pub fn Event.lots(self) -> List<Lot> { @dish_positions().flat_map(dish => @lots_of(dish)) }
 
 // The first minute at which a tray can go in.
 pub fn Event.ovens_ready(self) -> Minute { @arrival + @allowances.setup }
@@ -106,6 +138,27 @@ pub fn Event.serving_time(self, dish: Dish) -> Minute {
   claim if time < @arrival <= time + 4 * 60 { result < @arrival }
 
   @minute_of(@courses[dish.course].time)
+}
+
+pub fn Event.wave_time(self, dish: Dish, wave: Wave) -> Minute {
+  require dish.course < @courses.size
+
+  @serving_time(dish) + wave * @courses[dish.course].gap
+}
+
+pub fn Lot.serving_time(self, event: Event) -> Minute {
+  event.wave_time(event.dishes[@dish], @feeds.first)
+}
+
+// How long before they go out these trays may leave the oven. It's negative if the waves that they
+// feed are further apart than the hold limit.
+pub fn Lot.longest_wait(self, event: Event) -> Int {
+  event.dishes[@dish].recipe.hold_limit - @spread(event)
+}
+
+// The minutes from the first wave that these trays feed to the last.
+pub fn Lot.spread(self, event: Event) -> Int {
+  (@feeds.last - @feeds.first) * event.courses[event.dishes[@dish].course].gap
 }
 
 // These give positions among the appliances.

@@ -5,15 +5,19 @@ fn lasagne(quantity: Quantity, unit: Unit) -> Dish {
   Dish { recipe, course: 0, quantity, unit }
 }
 
+fn trays(ordered: Dish, guests: Guests) -> Size {
+  Event { ..dinner([], []), guests }.trays_of(ordered)
+}
+
 test "one portion past a full tray takes another tray" {
-  expect lasagne(100, :percent).trays(24) == 2
-  expect lasagne(100, :percent).trays(25) == 3
-  expect lasagne(100, :percent).trays(1) == 1
+  expect trays(lasagne(100, :percent), 24) == 2
+  expect trays(lasagne(100, :percent), 25) == 3
+  expect trays(lasagne(100, :percent), 1) == 1
 }
 
 test "a share of the guests is rounded up, and a fixed number ignores them" {
   expect lasagne(30, :percent).portions(41) == 13
-  expect lasagne(30, :percent).trays(41) == 2
+  expect trays(lasagne(30, :percent), 41) == 2
   expect lasagne(250, :percent).portions(10) == 25
   expect lasagne(30, :portions).portions(41) == 30
 }

@@ -56,7 +56,7 @@ pub fn find(event: Event, patience: Int) -> Answer {
   var search = Search { event, needs, ovens: event.ovens(), patience }
   start = Kitchen {
     now: far_off,
-    left: event.dishes.map(dish => Int(dish.trays(event.guests))),
+    left: event.dishes.map(dish => Int(event.trays_of(dish))),
     ovens: search.ovens.map(oven => Oven {
       free_until: List.filled(event.appliances[oven].shelves, far_off),
       coolest: 0,
@@ -274,9 +274,9 @@ fn spots_in(event: Event, among: [Size]) -> List<Spot> {
 // Tries each tray at every minute, setting and shelf, which only a tiny order allows.
 fn has_timetable(event: Event, placed: [Tray]) -> Bool {
   if not is_safe(event, placed) { return false }
-  position = event.dish_positions().first_where(
-    it => placed.count(tray => tray.dish == it) < event.dishes[it].trays(event.guests)
-  ) else return true
+  position = event.dish_positions()
+      .first_where(it => placed.count(tray => tray.dish == it) < event.trays_of(event.dishes[it]))
+    else return true
 
   recipe = event.dishes[position].recipe
   served_at = event.serving_time(event.dishes[position])

@@ -2,6 +2,7 @@
 import random
 import ./event { Allowances, Appliance, Course, Dish, Event, Quantity, Shelves }
 import ./recipe { Degrees, HeatingMinutes, HoldMinutes, Recipe }
+import ./waves { Gap, WaveCount }
 
 pub fn at(hour: Int, minute: Int = 0) -> Int { hour * 60 + minute }
 
@@ -45,6 +46,23 @@ pub fn dinner(take dishes: List<Dish>, take appliances: List<Appliance>) -> Even
     appliances,
     allowances: Allowances { setup: 30, changeover: 10, counter: 10 },
   }
+}
+
+pub fn in_waves(take event: Event, waves: WaveCount, gap: Gap) -> Event {
+  event.courses[0] = Course { ..event.courses[0], waves, gap }
+  event
+}
+
+// Puts most courses in waves, and gives some dishes fresh trays, in a way that a seed repeats.
+pub fn in_random_waves(take event: Event, seed: Int) -> Event {
+  var rng = random.new(seed + 1)
+  for edit course in event.courses {
+    course.waves = rng.between(1, if rng.chance(0.2) { 8 } else { 3 })
+    course.gap = rng.between(5, if rng.chance(0.2) { 60 } else { 20 })
+  }
+
+  for edit it in event.dishes { it.has_fresh_trays = rng.chance(0.25) }
+  event
 }
 
 // A busy evening that a seed repeats. About half of them fit.

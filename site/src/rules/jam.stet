@@ -20,9 +20,12 @@ pub type Cause =
 pub data Jam { dish: Size, cause: Cause, placed: List<Tray>, left_out: List<Size> }
 
 pub fn explain(event: Event, closest: Attempt) -> Jam {
-  dish = culprit(event, closest.left_out)
+  var left_out = List.filled(event.dishes.size, Size(0))
+  for lot in closest.left_out { left_out[lot.dish] += lot.trays }
+
+  dish = culprit(event, left_out)
   cause = obstacle(event, dish) else bottleneck(event, dish)
-  Jam { dish, cause, placed: closest.board.trays(event), left_out: closest.left_out }
+  Jam { dish, cause, placed: closest.board.trays(event), left_out }
 }
 
 // A dish that can't be heated at all comes first. Next is one that the rest of the menu fits

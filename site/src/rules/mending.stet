@@ -1,16 +1,16 @@
-// Tries to mend a timetable that leaves a few trays out. The scheduler's attempts place a dish's
+// Tries to mend a timetable that leaves a few trays out. The scheduler's attempts place a lot's
 // trays one after another, but a tight order may need them split around other dishes. So this makes
 // one small change at a time to the order in which loads are placed, and keeps it if it's no worse.
 import random
 import ./board { Board, Load }
-import ./event { Event }
+import ./event { Event, Lot }
 import ./scheduler { Attempt }
 
 // This is enough for a few thousand changes to a usual order that's one tray short.
 const max_effort = 1_200_000
 
-// Some trays of one dish that are placed together, in `oven` if it has room.
-data Batch { dish: Size, trays: Size, oven: Size? = none, left_out: Size = 0 }
+// A lot, or part of one, that's placed together, in `oven` if it has room.
+data Batch { lot: Lot, oven: Size? = none, left_out: Size = 0 }
 
 data Layout { batches: List<Batch>, board: Board, left_out: Int }
 
@@ -35,10 +35,9 @@ pub fn mend(event: Event, take closest: Attempt) -> Attempt {
 }
 
 fn batches_of(attempt: Attempt) -> List<Batch> {
-  var batches =
-    attempt.board.loads.map(load => Batch { dish: load.dish, trays: load.trays, oven: load.oven })
-  for dish, trays in attempt.left_out {
-    if trays > 0 { batches.push(Batch { dish, trays }) }
+  var batches = attempt.board.loads.map(load => Batch { lot: load.lot, oven: load.oven })
+  for lot in attempt.left_out {
+    if lot.trays > 0 { batches.push(Batch { lot }) }
   }
 
   batches
@@ -59,15 +58,15 @@ fn changed(event: Event, take batches: List<Batch>, edit rng: random.Rng) -> Lis
   }
 
   var moved = copy batches[from]
-  if rng.below(7) == 0 { moved.trays = rng.between(1, moved.trays) }
+  if rng.below(7) == 0 { moved.lot.trays = rng.between(1, moved.lot.trays) }
   if rng.below(4) == 0 {
     ovens = event.ovens()
     moved.oven = ovens.get(rng.below(ovens.size + 1))
   }
 
-  batches[from].trays -= moved.trays
+  batches[from].lot.trays -= moved.lot.trays
   batches.insert(to, moved)
-  batches.retain(batch => batch.trays > 0)
+  batches.retain(batch => batch.lot.trays > 0)
   batches
 }
 
@@ -76,14 +75,14 @@ fn lay_out(event: Event, take batches: List<Batch>, allowed: Int) -> Layout? {
   var board = Board(event), left_out = 0
   no_reluctance = List.filled(event.appliances.size, 0)
   for edit batch in batches {
-    batch.left_out = batch.trays
+    batch.left_out = batch.lot.trays
     while batch.left_out > 0 {
       decreases batch.left_out
 
       load = batch.in_own_oven(event, board)
-        else (board.best_load(event, batch.dish, batch.left_out, no_reluctance) else break)
+        else (board.best_load(event, batch.unplaced(), no_reluctance) else break)
       board.add(event, load)
-      batch.left_out -= load.trays
+      batch.left_out -= load.lot.trays
     }
 
     left_out += batch.left_out
@@ -93,12 +92,17 @@ fn lay_out(event: Event, take batches: List<Batch>, allowed: Int) -> Layout? {
   Layout { batches, board, left_out }
 }
 
+fn Batch.unplaced(self) -> Lot { Lot { ..@lot, trays: @left_out } }
+
 fn Batch.in_own_oven(self, event: Event, board: Board) -> Load? {
-  board.latest_load(event, @dish, try @oven, @left_out)
+  board.latest_load(event, @unplaced(), try @oven)
 }
 
 fn Layout.attempt(self, event: Event) -> Attempt {
-  var left_out = List.filled(event.dishes.size, Size(0))
-  for batch in @batches { left_out[batch.dish] += batch.left_out }
+  left_out = event.lots().map(lot => {
+    batches = @batches.filter(batch => batch.lot.dish == lot.dish and batch.lot.feeds == lot.feeds)
+    Lot { ..lot, trays: batches.sum(batch => batch.left_out) }
+  })
+
   Attempt { board: @board, left_out, waiting: @board.waiting(event) }
 }

@@ -3,11 +3,15 @@
 // have their own claims.
 import unicode
 import ./book_limits { BookLimits }
-import ./event { Event }
+import ./event { Dish, Event }
 import ./names { are_alike }
 import ./order { Order }
 import ./recipe { Recipe }
 import ./timetable { Tray, is_sound }
+
+spec fn time_of_wave(event: Event, dish: Dish, wave: Int) -> Int {
+  event.serving_time(dish) + wave * event.courses[dish.course].gap
+}
 
 spec fn is_in_oven(tray: Tray, oven: Int, minute: Int) -> Bool {
   tray.oven.appliance == oven and tray.in_at <= minute < tray.out_at
@@ -17,7 +21,7 @@ spec fn is_in_cabinet(event: Event, tray: Tray, cabinet: Int, minute: Int) -> Bo
   tray.cabinet is some(spot)
     and spot.appliance == cabinet
     and tray.dish < event.dishes.size
-    and tray.out_at <= minute < event.serving_time(event.dishes[tray.dish])
+    and tray.out_at <= minute < time_of_wave(event, event.dishes[tray.dish], tray.feeds.first)
 }
 
 pub proof fn every_portion_is_covered(event: Event, trays: [Tray], position: Size) {
@@ -30,8 +34,10 @@ pub proof fn every_portion_is_covered(event: Event, trays: [Tray], position: Siz
     :portions => heated >= dish.quantity
   }
 
-  // One tray fewer wouldn't do.
-  claim heated - dish.recipe.portions_per_tray < dish.portions(event.guests)
+  // One tray fewer wouldn't do, unless each of several waves has its own.
+  claim if not dish.has_fresh_trays or event.courses[dish.course].waves == 1 {
+    heated - dish.recipe.portions_per_tray < dish.portions(event.guests)
+  }
 }
 
 pub proof fn no_oven_is_overfilled(event: Event, trays: [Tray], oven: Size, minute: Int) {
@@ -102,13 +108,14 @@ pub proof fn every_tray_is_hot_and_on_time(event: Event, trays: [Tray], position
 
   spec tray = trays[position]
   spec recipe = event.dishes[tray.dish].recipe
-  spec served_at = event.serving_time(event.dishes[tray.dish])
+  spec served_at = time_of_wave(event, event.dishes[tray.dish], tray.feeds.first)
+  spec finished_at = time_of_wave(event, event.dishes[tray.dish], tray.feeds.last)
   claim event.appliances[tray.oven.appliance].kind is :oven(hottest) and tray.degrees <= hottest
   claim recipe.coolest <= tray.degrees <= recipe.hottest
   claim tray.oven.shelf < event.appliances[tray.oven.appliance].shelves
   claim tray.in_at >= event.arrival + event.allowances.setup
   claim tray.out_at == tray.in_at + recipe.heating_minutes
-  claim tray.out_at <= served_at <= tray.out_at + recipe.hold_limit
+  claim tray.out_at <= served_at <= finished_at <= tray.out_at + recipe.hold_limit
   claim match tray.cabinet {
     some(spot) => event.appliances[spot.appliance].kind is :cabinet
       and spot.shelf < event.appliances[spot.appliance].shelves
@@ -121,7 +128,7 @@ pub proof fn every_tray_is_hot_and_on_time(event: Event, trays: [Tray], position
 spec fn is_served_fresh(event: Event, trays: [Tray], book: [Recipe]) -> Bool {
   every tray in trays {
     dish = event.dishes[tray.dish]
-    wait = event.serving_time(dish) - tray.out_at
+    wait = time_of_wave(event, dish, tray.feeds.last) - tray.out_at
     wait <= dish.recipe.hold_limit and every recipe in book {
       if unicode.name_key(recipe.name) == unicode.name_key(dish.recipe.name) {
         wait <= recipe.hold_limit

@@ -1,4 +1,4 @@
-// What the caterer knows about a dish, and how its portions become whole trays.
+// What the caterer knows about a dish.
 import fields
 import json { Json }
 
@@ -20,13 +20,5 @@ pub data Recipe {
 } where coolest <= hottest
 
 pub Recipe is Json, fields.Fields
-
-pub fn Recipe.trays_for(self, portions: Size) -> Size {
-  // Whole trays cover every portion, and one tray fewer wouldn't.
-  claim result * @portions_per_tray >= portions
-  claim (result - 1) * @portions_per_tray < portions
-
-  portions.ceil_div(@portions_per_tray)
-}
 
 pub fn Recipe.heats_at(self, degrees: Int) -> Bool { @coolest <= degrees <= @hottest }

@@ -1,5 +1,5 @@
 import ./exhaustive
-import ./fixtures { at, cabinet, dinner, dish, oven, random_dinner }
+import ./fixtures { at, cabinet, dinner, dish, in_random_waves, in_waves, oven, random_dinner }
 import ./real_orders { real_order }
 import ./timetable { Tray, is_safe, is_sound }
 
@@ -37,13 +37,20 @@ test "the only hot oven is kept for the dish that needs it" {
   expect search(dinner([fish, roast], [oven(2), oven(2, hottest: 200)])).trays_left_out() == 0
 }
 
+test "a shelf is used again for the next wave" {
+  trays = trays_of(in_waves(dinner([dish("Pie", 3, hold: 0)], [oven(1)]), 3, 30))
+  expect trays.map(tray => (tray.feeds.first, tray.out_at))
+    == [(0, at(19)), (1, at(19, 30)), (2, at(20))]
+}
+
 test "what doesn't fit is counted" {
-  expect search(dinner([dish("Pie", 5, hold: 30)], [oven(2), cabinet(9)])).left_out == [1]
-  expect search(dinner([dish("Pie", 5)], [])).left_out == [5]
+  expect search(dinner([dish("Pie", 5, hold: 30)], [oven(2), cabinet(9)])).trays_left_out() == 1
+  expect search(dinner([dish("Pie", 5)], [])).trays_left_out() == 5
 }
 
 test "whatever is placed keeps the rules, even when some trays are left out" (seed: u32) {
-  event = each(random_dinner(seed), real_order(seed))
+  plain = each(random_dinner(seed), real_order(seed))
+  event = each(plain, in_random_waves(plain, seed))
   found = search(event)
   trays = found.board.trays(event)
 

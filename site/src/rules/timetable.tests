@@ -1,4 +1,4 @@
-import ./fixtures { at, cabinet, dinner, dish, oven }
+import ./fixtures { at, cabinet, dinner, dish, in_waves, oven }
 
 // Two pies at 180 to 200 °C for 19:00, and a tart at 160 to 180 °C for 19:30.
 fn supper() -> Event {
@@ -63,4 +63,42 @@ test "nothing goes in before the ovens are ready" {
   trays = [tray(0, 0, at(18, 30)), tray(0, 1, at(18, 30)), tray(1, 0, at(19))]
   expect is_sound(Event { ..supper(), arrival: at(18) }, trays)
   expect not is_sound(Event { ..supper(), arrival: at(18, 1) }, trays)
+}
+
+// Nine portions for 19:00, 19:20 and 19:40. Of three trays of four, the first two are shared.
+fn buffet() -> Event {
+  var pies = dish("Pie", 9, hold: 40)
+  pies.recipe.portions_per_tray = 4
+  in_waves(dinner([pies], [oven(3), cabinet(1)]), 3, 20)
+}
+
+fn feeding(first: Int, last: Int, out_at: Int) -> Tray {
+  Tray { ..tray(0, first, out_at - 30), feeds: Feeding { first, last } }
+}
+
+fn feeds_buffet(first: Tray, second: Tray, third: Tray = feeding(2, 2, at(19, 40))) -> Bool {
+  is_sound(buffet(), [first, second, third])
+}
+
+test "a shared tray is out by its first wave, and within its limit at its last" {
+  second = feeding(1, 2, at(19, 20))
+  expect feeds_buffet(feeding(0, 1, at(19)), second)
+  expect not feeds_buffet(feeding(0, 1, at(19, 1)), second)
+  expect feeds_buffet(warmed(feeding(0, 1, at(18, 40))), second)
+  expect not feeds_buffet(warmed(feeding(0, 1, at(18, 39))), second)
+}
+
+test "a tray's time on the counter or in a cabinet ends at its first wave" {
+  first = warmed(feeding(0, 1, at(18, 40)))
+  expect feeds_buffet(first, feeding(1, 2, at(19, 10)))
+  expect not feeds_buffet(first, feeding(1, 2, at(19, 9)))
+  expect feeds_buffet(first, warmed(feeding(1, 2, at(19))))
+}
+
+test "a tray can't be put down for other waves than it would feed in its turn" {
+  (first, second) = (feeding(0, 1, at(19)), feeding(1, 2, at(19, 20)))
+  expect not feeds_buffet(feeding(0, 0, at(19)), second)
+  expect not feeds_buffet(first, Tray { ..second, feeds: Feeding { first: 1, last: 1 } })
+  expect not feeds_buffet(feeding(0, 2, at(19)), feeding(1, 1, at(19, 20)))
+  expect not is_sound(buffet(), [first, second, feeding(2, 2, at(19, 40)), feeding(3, 3, at(20))])
 }

@@ -1,6 +1,7 @@
 // One dish on the menu, and how its portions come out in trays.
-import ../rules/event { Dish, Guests }
+import ../rules/event { Dish, Event }
 import ../rules/recipe { HoldMinutes, Recipe }
+import ../rules/waves { Sharing }
 import ../state/desk
 import ../state/pantry
 import ./colors
@@ -12,7 +13,7 @@ import ./words
 // Past this many, the little trays are too small to count.
 const max_trays_drawn = 40
 
-pub view DishRow(dish: Dish, name: Str, position: Size, guests: Guests, is_blamed: Bool) {
+pub view DishRow(event: Event, dish: Dish, name: Str, position: Size, is_blamed: Bool) {
   var is_editing = false
 
   <div class="dish" class.blamed={is_blamed} style.--hue={colors.hue(position)}>
@@ -39,7 +40,7 @@ pub view DishRow(dish: Dish, name: Str, position: Size, guests: Guests, is_blame
         <option value="percent">"% of guests"</option>
         <option value="portions">"portions"</option>
       </select>
-      <TrayCount dish={dish} guests={guests}/>
+      <TrayCount sharing={event.sharing(dish)}/>
     </div>
   </div>
   if @is_editing {
@@ -57,9 +58,8 @@ fn heating(recipe: Recipe, limit: HoldMinutes) -> Text {
   if limit < recipe.hold_limit { "{line}, the recipe book’s limit" } else { line }
 }
 
-view TrayCount(dish: Dish, guests: Guests) {
-  (portions, trays) = (dish.portions(guests), dish.trays(guests))
-  per_tray = dish.recipe.portions_per_tray
+view TrayCount(sharing: Sharing) {
+  (portions, trays, per_tray) = (sharing.portions, sharing.trays(), sharing.per_tray)
 
   <div class="count">
     <span class="sum">

@@ -69,10 +69,10 @@ view CourseForm(event: Event, position: Size, blamed: Size?, on.create) {
     }
     for place, dish in event.dishes if dish.course == position key (place, dish.recipe.name) {
       <DishRow
+        event={event}
         dish={dish}
         name={event.dish_name(place)}
         position={place}
-        guests={event.guests}
         is_blamed={blamed == place}
       />
     }

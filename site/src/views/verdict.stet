@@ -93,7 +93,7 @@ fn broken_limits(event: Event, dishes: [Size]) -> Text {
 
 fn summary(event: Event, trays: [Tray]) -> Text {
   first_in = trays.map(tray => tray.in_at).min() else panic("every dish has a tray")
-  longest = trays.map(tray => tray.serving_time(event) - tray.out_at).max() else 0
+  longest = trays.map(tray => tray.hold(event)).max() else 0
   holding = if longest == 0 {
     "nothing has to wait"
   } else {
