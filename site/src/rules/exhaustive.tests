@@ -3,13 +3,14 @@
 //
 // Any timetable stays sound if each tray is put off for as long as the trays after it allow. So
 // this works back from the last serving, and tries every choice of the tray that comes out before:
-// its dish, its oven, and whether the dial is turned after it.
+// its dish and waves, its oven, and whether the dial is turned after it.
 import random
 import ./event { Allowances, Appliance, Course, Event }
-import ./fixtures { at, cabinet, dinner, dish, oven, random_dinner }
+import ./fixtures { at, cabinet, dinner, dish, in_random_waves, oven, random_dinner }
 import ./real_orders { real_order }
 import ./scheduler
 import ./timetable { Spot, Tray, is_safe, is_sound }
+import ./waves { Feeding, served_by_hand }
 
 // This is later than any minute of an event.
 const far_off = 10_000
@@ -21,48 +22,76 @@ pub type Answer = found(List<Tray>) | impossible | gave_up
 data Oven { free_until: List<Int>, coolest: Int, hottest: Int }
 
 // No other tray may come out after `now`. `warm` has how many trays are in the cabinets just before
-// each course is served.
+// each serving.
 data Kitchen { now: Int, left: List<Int>, ovens: List<Oven>, warm: List<Int> }
 
-data Move { dish: Size, oven: Size, turns_dial: Bool, out_at: Int }
+data Move { need: Size, oven: Size, turns_dial: Bool, out_at: Int }
 
-data Need { served_at: Int, minutes: Int, first_in: Int, coolest: Int, hottest: Int }
+// The trays of a dish that feed the same waves.
+data Need {
+  dish: Size,
+  feeds: Feeding,
+  trays: Int,
+  served_at: Int,
+  minutes: Int,
+  first_in: Int,
+  coolest: Int,
+  hottest: Int,
+}
 
 type Search {
   event: Event,
   needs: List<Need>,
+  servings: List<Int>,
   ovens: List<Size>,
   tried: Set<Kitchen> = Set(),
   moves: List<Move> = [],
   patience: Int,
 }
 
+fn needs_of(event: Event) -> List<Need> {
+  var needs = List<Need>()
+  for position, dish in event.dishes {
+    (recipe, course) = (dish.recipe, event.courses[dish.course])
+    (start, minutes) = (Int(event.serving_time(dish)), Int(recipe.heating_minutes))
+    portions = dish.portions(event.guests)
+    trays = served_by_hand(portions, recipe.portions_per_tray, course.waves, dish.has_fresh_trays)
+    for (first, last) in Set.of(trays) {
+      first_out = start + last * course.gap - recipe.hold_limit
+      needs.push(Need {
+        dish: position,
+        feeds: Feeding { first, last },
+        trays: trays.count(tray => tray == (first, last)),
+        served_at: start + first * course.gap,
+        minutes,
+        first_in: max(event.arrival + event.allowances.setup, first_out - minutes),
+        coolest: recipe.coolest,
+        hottest: recipe.hottest,
+      })
+    }
+  }
+
+  needs
+}
+
 // It gives up once it has tried `patience` kitchens.
 pub fn find(event: Event, patience: Int) -> Answer {
-  needs = event.dishes.map(dish => {
-    served_at = Int(event.serving_time(dish))
-    minutes = Int(dish.recipe.heating_minutes)
-    first_in =
-      max(event.arrival + event.allowances.setup, served_at - dish.recipe.hold_limit - minutes)
-    Need {
-      served_at,
-      minutes,
-      first_in,
-      coolest: dish.recipe.coolest,
-      hottest: dish.recipe.hottest,
-    }
-  })
+  needs = needs_of(event)
+  var servings = List<Int>()
+  for need in needs {
+    if not servings.has(need.served_at) { servings.push(need.served_at) }
+  }
 
-  var search = Search { event, needs, ovens: event.ovens(), patience }
+  var search = Search { event, needs, servings, ovens: event.ovens(), patience }
   start = Kitchen {
     now: far_off,
-    left: event.dishes.map(dish => Int(event.trays_of(dish))),
+    left: needs.map(need => need.trays),
     ovens: search.ovens.map(oven => Oven {
       free_until: List.filled(event.appliances[oven].shelves, far_off),
       coolest: 0,
       hottest: 0,
     }),
-    warm: List.filled(event.courses.size, 0),
+    warm: List.filled(search.servings.size, 0),
   }
 
   if search.can_finish(start) { return :found(search.timetable()) }
@@ -88,8 +117,8 @@ fn Search.can_finish(edit self, take kitchen: Kitchen) -> Bool {
 // Kitchens that only differ after the last serving that's left are the same kitchen.
 fn Search.forget_what_is_over(self, edit kitchen: Kitchen) {
   var last = 0
-  for dish, need in @needs {
-    if kitchen.left[dish] > 0 { last = max(last, need.served_at) }
+  for which, need in @needs {
+    if kitchen.left[which] > 0 { last = max(last, need.served_at) }
   }
 
   kitchen.now = min(kitchen.now, last)
@@ -99,36 +128,36 @@ fn Search.forget_what_is_over(self, edit kitchen: Kitchen) {
     if oven.free_until[0] == far { (oven.coolest, oven.hottest) = (0, 0) }
   }
 
-  for position, course in @event.courses {
-    if @event.minute_of(course.time) > last { kitchen.warm[position] = 0 }
+  for position, minute in @servings {
+    if minute > last { kitchen.warm[position] = 0 }
   }
 }
 
 fn Search.choices(self, kitchen: Kitchen) -> List<Move> {
   var moves = List<Move>()
-  for dish, need in @needs {
-    if kitchen.left[dish] == 0 { continue }
+  for which, need in @needs {
+    if kitchen.left[which] == 0 { continue }
     for position, oven in kitchen.ovens {
       if not @event.appliances[@ovens[position]].reaches(need.coolest) { continue }
       turned = min(need.served_at, oven.free_until[0] - @event.allowances.changeover)
       joined = min(need.served_at, oven.free_until[oven.free_until.size - 1])
-      moves.push(Move { dish, oven: position, turns_dial: true, out_at: turned })
+      moves.push(Move { need: which, oven: position, turns_dial: true, out_at: turned })
       if joined > turned and need.coolest <= oven.hottest and oven.coolest <= need.hottest {
-        moves.push(Move { dish, oven: position, turns_dial: false, out_at: joined })
+        moves.push(Move { need: which, oven: position, turns_dial: false, out_at: joined })
       }
     }
   }
 
   moves.retain(
-    move => @needs[move.dish].first_in + @needs[move.dish].minutes <= move.out_at <= kitchen.now
+    move => @needs[move.need].first_in + @needs[move.need].minutes <= move.out_at <= kitchen.now
   )
-  moves.sorted_by(move => (-move.out_at, -@needs[move.dish].first_in - @needs[move.dish].minutes))
+  moves.sorted_by(move => (-move.out_at, -@needs[move.need].first_in - @needs[move.need].minutes))
 }
 
 fn Search.after(self, take kitchen: Kitchen, move: Move) -> Kitchen? {
-  need = @needs[move.dish]
+  need = @needs[move.need]
   kitchen.now = move.out_at
-  kitchen.left[move.dish] -= 1
+  kitchen.left[move.need] -= 1
 
   edit oven = kitchen.ovens[move.oven]
   if move.turns_dial {
@@ -144,10 +173,8 @@ fn Search.after(self, take kitchen: Kitchen, move: Move) -> Kitchen? {
   oven.free_until.sort()
 
   if need.served_at - move.out_at > @event.allowances.counter {
-    for position, course in @event.courses {
-      if move.out_at < @event.minute_of(course.time) <= need.served_at {
-        kitchen.warm[position] += 1
-      }
+    for position, minute in @servings {
+      if move.out_at < minute <= need.served_at { kitchen.warm[position] += 1 }
     }
   }
 
@@ -156,11 +183,11 @@ fn Search.after(self, take kitchen: Kitchen, move: Move) -> Kitchen? {
 
 // These only save time. Each counts what some of the trays need, as if the rest needed nothing.
 fn Search.is_hopeless(self, kitchen: Kitchen) -> Bool {
-  for dish, need in @needs {
-    if kitchen.left[dish] == 0 { continue }
-    if kitchen.left[dish] > @rounds_for(kitchen, need) { return true }
+  for which, need in @needs {
+    if kitchen.left[which] == 0 { continue }
+    if kitchen.left[which] > @rounds_for(kitchen, need) { return true }
     if @lacks_minutes(kitchen, need.first_in) { return true }
-    if @lacks_warmth(kitchen, @event.dishes[dish].course) { return true }
+    if @lacks_warmth(kitchen, need.served_at) { return true }
   }
 
   false
@@ -181,9 +208,9 @@ fn Search.rounds_for(self, kitchen: Kitchen, need: Need) -> Int {
 // The trays that can't go in before `from` need more minutes on a shelf than there are after it.
 fn Search.lacks_minutes(self, kitchen: Kitchen, from: Int) -> Bool {
   var wanted = 0, to = 0, shortest = far_off
-  for dish, need in @needs {
-    if kitchen.left[dish] == 0 or need.first_in < from { continue }
-    wanted += kitchen.left[dish] * need.minutes
+  for which, need in @needs {
+    if kitchen.left[which] == 0 or need.first_in < from { continue }
+    wanted += kitchen.left[which] * need.minutes
     (to, shortest) = (max(to, need.served_at), min(shortest, need.minutes))
   }
 
@@ -191,15 +218,15 @@ fn Search.lacks_minutes(self, kitchen: Kitchen, from: Int) -> Bool {
     > kitchen.over_shelves(to, until => if until - from >= shortest { until - from } else { 0 })
 }
 
-// A course has more trays than the cabinets hold and the ovens can finish just before it.
-fn Search.lacks_warmth(self, kitchen: Kitchen, course: Size) -> Bool {
+// A serving has more trays than the cabinets hold and the ovens can finish just before it.
+fn Search.lacks_warmth(self, kitchen: Kitchen, served_at: Int) -> Bool {
   var trays = 0, shortest = far_off
-  for dish, need in @needs {
-    if kitchen.left[dish] == 0 or @event.dishes[dish].course != course { continue }
-    (trays, shortest) = (trays + kitchen.left[dish], min(shortest, need.minutes))
+  for which, need in @needs {
+    if kitchen.left[which] == 0 or need.served_at != served_at { continue }
+    (trays, shortest) = (trays + kitchen.left[which], min(shortest, need.minutes))
   }
 
-  served_at = @event.minute_of(@event.courses[course].time)
+  serving = @servings.find(served_at) else panic("it's a serving")
   from = served_at - @event.allowances.counter
   fresh = kitchen.over_shelves(served_at, until => if until >= from {
     1 + (until - from) / shortest
@@ -207,7 +234,7 @@ fn Search.lacks_warmth(self, kitchen: Kitchen, course: Size) -> Bool {
     0
   })
 
-  trays > fresh + @event.cabinet_shelves() - kitchen.warm[course]
+  trays > fresh + @event.cabinet_shelves() - kitchen.warm[serving]
 }
 
 // Adds up `worth` of the last minute, up to `to`, at which a tray could leave each oven shelf.
@@ -219,13 +246,14 @@ fn Kitchen.over_shelves(self, to: Int, worth: fn(Int) -> Int) -> Int {
 fn Search.timetable(self) -> List<Tray> {
   var trays = List<Tray>()
   for position, move in @moves {
-    in_at = move.out_at - @needs[move.dish].minutes
+    in_at = move.out_at - @needs[move.need].minutes
     oven = @free_spot(
       [@ovens[move.oven]],
       spot => trays.any(it => it.oven == spot and it.in_at < move.out_at),
     )
     trays.push(Tray {
-      dish: move.dish,
+      dish: @needs[move.need].dish,
+      feeds: @needs[move.need].feeds,
       oven,
       degrees: @setting_of(position),
       in_at,
@@ -235,10 +263,10 @@ fn Search.timetable(self) -> List<Tray> {
 
   for position in reverse 0..trays.size {
     out_at = trays[position].out_at
-    if @needs[trays[position].dish].served_at - out_at <= @event.allowances.counter { continue }
+    if @needs[@moves[position].need].served_at - out_at <= @event.allowances.counter { continue }
     trays[position].cabinet = @free_spot(
       @event.cabinets(),
-      spot => trays.any(it => it.cabinet == spot and @needs[it.dish].served_at > out_at),
+      spot => trays.any(it => it.cabinet == spot and it.serving_time(@event) > out_at),
     )
   }
 
@@ -251,10 +279,10 @@ fn Search.setting_of(self, position: Size) -> Int {
   first = @moves[..position + 1].find_last_where(it => it.oven == oven and it.turns_dial)
     else panic("the dial was set")
 
-  var degrees = @needs[@moves[first].dish].coolest
+  var degrees = @needs[@moves[first].need].coolest
   for move in @moves[first + 1..].filter(it => it.oven == oven) {
     if move.turns_dial { break }
-    degrees = max(degrees, @needs[move.dish].coolest)
+    degrees = max(degrees, @needs[move.need].coolest)
   }
 
   degrees
@@ -274,12 +302,11 @@ fn spots_in(event: Event, among: [Size]) -> List<Spot> {
 // Tries each tray at every minute, setting and shelf, which only a tiny order allows.
 fn has_timetable(event: Event, placed: [Tray]) -> Bool {
   if not is_safe(event, placed) { return false }
-  position = event.dish_positions()
-      .first_where(it => placed.count(tray => tray.dish == it) < event.trays_of(event.dishes[it]))
-    else return true
+  need = needs_of(event).first_where(need => {
+    placed.count(tray => tray.dish == need.dish and tray.feeds == need.feeds) < need.trays
+  }) else return true
 
-  recipe = event.dishes[position].recipe
-  served_at = event.serving_time(event.dishes[position])
+  (recipe, served_at) = (event.dishes[need.dish].recipe, need.served_at)
   for out_at in served_at - recipe.hold_limit..=served_at {
     var places = spots_in(event, event.cabinets()).map(spot => some(spot))
     if served_at - out_at <= event.allowances.counter { places = [none] }
@@ -287,7 +314,8 @@ fn has_timetable(event: Event, placed: [Tray]) -> Bool {
       for degrees in recipe.coolest..=recipe.hottest {
         for waits_in in places {
           tray = Tray {
-            dish: position,
+            dish: need.dish,
+            feeds: need.feeds,
             oven,
             degrees,
             in_at: out_at - recipe.heating_minutes,
@@ -336,10 +364,22 @@ fn tiny_order(seed: Int) -> Event {
   }
 }
 
+// The courses may be in two waves, and then the first dish often has a tray that feeds both.
+fn tiny_order_in_waves(seed: Int) -> Event {
+  var rng = random.new(seed + 1), event = tiny_order(seed)
+  for edit course in event.courses { (course.waves, course.gap) = (rng.between(1, 2), 5) }
+
+  edit first = event.dishes[0]
+  (first.quantity, first.has_fresh_trays) = (rng.between(2, 4), rng.chance(0.3))
+  (first.recipe.portions_per_tray, first.recipe.hold_limit) = (rng.between(2, 3), rng.below(9))
+  event
+}
+
 test "the slow search agrees with trying every minute, setting and shelf" {
+  has_waves = each(false, true)
   var found = 0
   for seed in 0..3000 {
-    event = tiny_order(seed)
+    event = if has_waves { tiny_order_in_waves(seed) } else { tiny_order(seed) }
     answer = find(event, 100_000)
     expect (seed, answer is :impossible) == (seed, not has_timetable(event, []))
     if answer is :found(trays) {
@@ -352,7 +392,8 @@ test "the slow search agrees with trying every minute, setting and shelf" {
 }
 
 test "the slow search never rules out an order that the quick one has a timetable for" (seed: u32) {
-  event = each(real_order(seed), random_dinner(seed))
+  plain = each(real_order(seed), random_dinner(seed))
+  event = each(plain, in_random_waves(plain, seed))
   match find(event, 2000) {
     :found(trays) => expect is_sound(event, trays)
     :impossible => expect not scheduler.fits(event)

@@ -11,8 +11,8 @@ const max_attempts = 100
 // The first few attempts leave nothing to chance, since they give the tidiest timetables.
 const plain_attempts = 4
 
-// `reluctance[lot][oven]` is how many minutes earlier the lot would go into another oven, sooner
-// than use this one. It lets a lot keep to one oven, where the latest slots alone would have it
+// `reluctance[dish][oven]` is how many minutes earlier the dish would go into another oven, sooner
+// than use this one. It lets a dish keep to one oven, where the latest slots alone would have it
 // tie up them all.
 type Strategy { order: List<Size>, reluctance: List<List<Int>> }
 
@@ -62,7 +62,10 @@ fn fussiest_first(event: Event, lots: [Lot]) -> Strategy {
   order = List
     .filled_by(lots.size, position => Size(position))
     .sorted_by(position => (lots[position].longest_wait(event), -lots[position].feeds.first))
-  Strategy { order, reluctance: List.filled(order.size, List.filled(event.appliances.size, 0)) }
+  Strategy {
+    order,
+    reluctance: List.filled(event.dishes.size, List.filled(event.appliances.size, 0)),
+  }
 }
 
 fn Strategy.shake(edit self, round: Int, edit rng: random.Rng) {
@@ -77,7 +80,7 @@ fn attempt(event: Event, lots: [Lot], strategy: Strategy) -> Attempt {
   var left_out: List<Lot> = lots
 
   for position in strategy.order {
-    reluctance = strategy.reluctance[position]
+    reluctance = strategy.reluctance[lots[position].dish]
     while left_out[position].trays > 0 {
       decreases left_out[position].trays
 

@@ -102,13 +102,11 @@ test "the search finds a timetable in tight kitchens that are known to have one"
   expect missed == []
 }
 
-// README.md's trial counted the same way, for seeds 100,000 to 109,999 with a patience of
-// 1,000,000.
-test "of 1,000 real orders, the slow search finds a timetable for only one jam" {
-  set_time_limit(120s)
+// How many of 1,000 orders fit, how many have no timetable, and the seeds of the false jams.
+fn judge(order_for: fn(Int) -> Event) -> (Int, Int, List<Int>) {
   var fitting = 0, ruled_out = 0, missed = List<Int>()
   for seed in 0..1000 {
-    event = real_order(seed)
+    event = order_for(seed)
     if fits(event) {
       fitting += 1
       continue
@@ -121,7 +119,23 @@ test "of 1,000 real orders, the slow search finds a timetable for only one jam" 
     }
   }
 
+  (fitting, ruled_out, missed)
+}
+
+// README.md's trial counted the same way, for seeds 100,000 to 109,999 with a patience of
+// 1,000,000.
+test "of 1,000 real orders, the slow search finds a timetable for only one jam" {
+  set_time_limit(120s)
+  (fitting, ruled_out, missed) = judge(seed => real_order(seed))
+
   // Order 156 is mended with ten times the effort, but the page would then lag on every near miss.
   expect missed == [156]
   expect fitting >= 450 and ruled_out >= 450
+}
+
+test "of those orders in waves, the slow search finds a timetable for only three jams" {
+  set_time_limit(240s)
+  (fitting, ruled_out, missed) = judge(seed => in_random_waves(real_order(seed), seed))
+  expect missed == [295, 463, 864]
+  expect fitting >= 350 and ruled_out >= 550
 }
