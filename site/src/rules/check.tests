@@ -1,5 +1,5 @@
 import ./event { Allowances, Course, Dish }
-import ./fixtures { at, cabinet, dinner, dish, oven, random_dinner }
+import ./fixtures { at, cabinet, dinner, dish, in_random_waves, in_waves, oven, random_dinner }
 import ./jam { Cause }
 
 fn blame(event: Event) -> (Text, Cause) {
@@ -18,6 +18,14 @@ test "a dish that can't be heated at all is blamed, however small" {
   expect blame(dinner([dish("Pie", 9), dish("Ham", 1, minutes: 151)], [oven(2)]))
     == ("Ham", :too_soon)
   expect check(dinner([dish("Ham", 1, minutes: 150)], [oven(2)])) is :fits(_)
+}
+
+test "a tray that can't last through its waves is blamed before anything else" {
+  var fish = dish("Fish", 2, hold: 15)
+  fish.recipe.portions_per_tray = 2
+  menu = [dish("Pie", 9), dish("Pizza", 1, coolest: 260, hottest: 280), fish]
+  expect blame(in_waves(dinner(menu, [oven(2)]), 2, 16)) == ("Fish", :shared_tray)
+  expect blame(in_waves(dinner(menu, [oven(2)]), 2, 15)) == ("Pizza", :too_hot)
 }
 
 test "a course that's served before the crew arrives is too soon" {
@@ -45,10 +53,11 @@ test "a late snack is heated after midnight" {
 }
 
 test "the check accounts for every tray on a busy evening" (seed: u32) {
-  event = random_dinner(seed)
+  event = each(random_dinner(seed), in_random_waves(random_dinner(seed), seed))
   match check(event) {
     :fits(trays) => expect trays.size == event.total_trays()
-    :jammed(found) => expect found.placed.size + found.left_out.sum() == event.total_trays()
+    :jammed(found) =>
+      expect found.placed.size + found.left_out.sum(it => it.trays) == event.total_trays()
     :no_dishes => panic("there's always a dish")
   }
 }

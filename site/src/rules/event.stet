@@ -111,6 +111,11 @@ pub fn Event.lots_of(self, dish: Size) -> List<Lot> {
   @sharing(@dishes[dish]).feedings().map(((feeds, trays)) => Lot { dish, feeds, trays })
 }
 
+// The tray of this dish that would feed waves furthest apart, if that's more than its hold limit.
+pub fn Event.overstretched(self, dish: Size) -> Lot? {
+  @lots_of(dish).filter(lot => lot.longest_wait(self) < 0).min_by(lot => lot.longest_wait(self))
+}
+
 pub fn Event.lots(self) -> List<Lot> { @dish_positions().flat_map(dish => @lots_of(dish)) }
 
 // The first minute at which a tray can go in.

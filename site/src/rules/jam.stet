@@ -1,5 +1,5 @@
 // Works out which dish is causing a jam, and why, by asking what would happen without it.
-import ./event { Appliance, Event, Minute }
+import ./event { Appliance, Event, Lot, Minute }
 import ./scheduler { Attempt, fits_easily, shortfall }
 import ./timetable { Tray, is_sound }
 
@@ -8,6 +8,7 @@ import ./timetable { Tray, is_sound }
 const max_dishes_searched = 40 * 40
 
 pub type Cause =
+  | shared_tray              // One tray would feed waves that are further apart than its limit.
   | no_oven
   | too_hot                  // No oven reaches the dish's temperature.
   | too_soon                 // It's served before even one tray could be hot.
@@ -16,31 +17,51 @@ pub type Cause =
   | late_start               // There isn't time for all the rounds.
   | no_shelves               // The ovens are full for as long as it can be held.
 
-// `placed` and `left_out` are from the attempt that came closest.
-pub data Jam { dish: Size, cause: Cause, placed: List<Tray>, left_out: List<Size> }
+// `lot` is the blamed dish's trays for the wave that's in trouble. `placed` and `left_out` are from
+// the attempt that came closest.
+pub data Jam { dish: Size, lot: Lot, cause: Cause, placed: List<Tray>, left_out: List<Lot> }
 
 pub fn explain(event: Event, closest: Attempt) -> Jam {
-  var left_out = List.filled(event.dishes.size, Size(0))
-  for lot in closest.left_out { left_out[lot.dish] += lot.trays }
-
+  left_out = closest.left_out.filter(lot => lot.trays > 0)
   dish = culprit(event, left_out)
-  cause = obstacle(event, dish) else bottleneck(event, dish)
-  Jam { dish, cause, placed: closest.board.trays(event), left_out }
+  lot = event.overstretched(dish) else troubled_lot(event, dish, left_out)
+  cause = obstacle(event, dish) else bottleneck(event, lot)
+  Jam { dish, lot, cause, placed: closest.board.trays(event), left_out }
 }
 
-// A dish that can't be heated at all comes first. Next is one that the rest of the menu fits
-// without, even if it's others that it has crowded out. Failing that, it's the worst affected.
-fn culprit(event: Event, left_out: [Size]) -> Size {
-  suspects = event.dish_positions().sorted_by(position => -left_out[position])
+pub fn trays_of(lots: [Lot], dish: Size) -> Int {
+  lots.sum(lot => if lot.dish == dish { lot.trays } else { 0 })
+}
+
+// A dish whose shared tray can't last comes first, and then one that can't be heated at all. Next is
+// one that the rest of the menu fits without, even if it's others that it has crowded out. Failing
+// that, it's the worst affected.
+fn culprit(event: Event, left_out: [Lot]) -> Size {
+  suspects = event.dish_positions().sorted_by(position => -trays_of(left_out, position))
+  if suspects.first_where(dish => event.overstretched(dish) is not none) is some(dish) {
+    return dish
+  }
+
   if suspects.first_where(dish => obstacle(event, dish) is not none) is some(dish) { return dish }
 
   tried = suspects[..min(suspects.size, max_dishes_searched / suspects.size)]
   tried.first_where(dish => fits_easily((copy event).without_dish(dish))) else suspects[0]
 }
 
+// The dish's first lot to be left out. If it has only crowded others out, it's the one that's most
+// in their way.
+fn troubled_lot(event: Event, dish: Size, left_out: [Lot]) -> Lot {
+  if left_out.first_where(lot => lot.dish == dish) is some(lot) { return lot }
+
+  stuck = heating_window(event, left_out[0])
+  event.lots_of(dish).min_by(lot => minutes_between(heating_window(event, lot), stuck))
+    else panic("every dish has a tray")
+}
+
 // What would stop this dish even if it were the only one.
 fn obstacle(event: Event, position: Size) -> Cause? {
   dish = event.dishes[position]
+  if event.overstretched(position) is not none { return :shared_tray }
   if not event.appliances.any(appliance => appliance.is_oven()) { return :no_oven }
   if not event.appliances.any(appliance => appliance.reaches(dish.recipe.coolest)) {
     return :too_hot
@@ -53,27 +74,27 @@ fn obstacle(event: Event, position: Size) -> Cause? {
   none
 }
 
-// Those three causes are certain: no timetable exists, however long one were to search.
+// Those four causes are certain: no timetable exists, however long one were to search.
 pub proof fn an_obstacle_rules_out_every_timetable(event: Event, position: Size, trays: [Tray]) {
   require position < event.dishes.size, obstacle(event, position) is not none
   claim not is_sound(event, trays)
 }
 
 // Lifts one limit at a time, and blames the one that lets the most trays in.
-fn bottleneck(event: Event, dish: Size) -> Cause {
-  require dish < event.dishes.size
-  spec recipe = event.dishes[dish].recipe
-  spec minutes_on = event.serving_time(event.dishes[dish]) - event.ovens_ready()
+fn bottleneck(event: Event, lot: Lot) -> Cause {
+  require lot.dish < event.dishes.size
+  spec recipe = event.dishes[lot.dish].recipe
+  spec minutes_on = event.wave_time(event.dishes[lot.dish], lot.feeds.last) - event.ovens_ready()
 
   // A hold limit is only blamed if it keeps the dish out of ovens that are already on.
   claim if result is :no_shelves { recipe.heating_minutes + recipe.hold_limit < minutes_on }
 
   // The first trial lifts nothing, and wins if no one limit is in the way.
-  uses_all_the_time = heating_window(event, dish).0 == event.ovens_ready()
-  involved = contenders(event, dish)
+  uses_all_the_time = heating_window(event, lot).0 == event.ovens_ready()
+  involved = contenders(event, lot.dish)
   trials: List<(Cause, Int)> = [
     (if uses_all_the_time { :late_start } else { :no_shelves }, shortfall_of(involved, event)),
-    (:temperature(rivals(event, dish)), shortfall_of(involved, at_any_temperature(event, dish))),
+    (:temperature(rivals(event, lot)), shortfall_of(involved, at_any_temperature(event, lot.dish))),
     (:nowhere_warm, shortfall_of(involved, with_ample_cabinets(event))),
     (:late_start, shortfall_of(involved, with_early_start(event))),
   ]
@@ -85,20 +106,23 @@ fn bottleneck(event: Event, dish: Size) -> Cause {
 // The dishes that want the kitchen in one unbroken stretch with this one. A jam among the others
 // says nothing about it.
 fn contenders(event: Event, position: Size) -> List<Size> {
+  windows = event.dish_positions().map(dish => whole_window(event, event.lots_of(dish)))
+
   var found: List<Size> = [position]
   for turn in 0..event.dishes.size {
     next = copy (found.get(turn) else break)
     for other in event.dish_positions() {
-      if are_close(event, next, other) and not found.has(other) { found.push(other) }
+      is_close = minutes_between(windows[next], windows[other]) < event.allowances.changeover
+      if is_close and not found.has(other) { found.push(other) }
     }
   }
 
   found.sorted()
 }
 
-fn are_close(event: Event, a: Size, b: Size) -> Bool {
-  (first, second) = (heating_window(event, a), heating_window(event, b))
-  max(first.0, second.0) - min(first.1, second.1) < event.allowances.changeover
+// This is negative if the two windows overlap.
+fn minutes_between(a: (Minute, Minute), b: (Minute, Minute)) -> Int {
+  max(a.0, b.0) - min(a.1, b.1)
 }
 
 fn shortfall_of(positions: [Size], event: Event) -> Int {
@@ -122,22 +146,28 @@ fn with_early_start(take event: Event) -> Event {
   event
 }
 
-// The dishes that might want an oven when this one does, and have no setting in common with it.
-fn rivals(event: Event, position: Size) -> List<Size> {
-  recipe = event.dishes[position].recipe
-  (from, to) = heating_window(event, position)
+// The dishes that might want an oven when this lot does, and have no setting in common with it.
+fn rivals(event: Event, lot: Lot) -> List<Size> {
+  recipe = event.dishes[lot.dish].recipe
+  (from, to) = heating_window(event, lot)
   event.dish_positions().filter(other => {
     theirs = event.dishes[other].recipe
-    (other_from, other_to) = heating_window(event, other)
     are_apart = theirs.hottest < recipe.coolest or recipe.hottest < theirs.coolest
-    are_apart and other_from < to and from < other_to
+    are_apart and event.lots_of(other).any(their_lot => {
+      (other_from, other_to) = heating_window(event, their_lot)
+      other_from < to and from < other_to
+    })
   })
 }
 
-// From the earliest that a tray of this dish could go in, to when it's served.
-pub fn heating_window(event: Event, position: Size) -> (Minute, Minute) {
-  dish = event.dishes[position]
-  served_at = event.serving_time(dish)
-  earliest = served_at - dish.recipe.hold_limit - dish.recipe.heating_minutes
+// From the earliest that a tray of this lot could go in, to when it goes out.
+fn heating_window(event: Event, lot: Lot) -> (Minute, Minute) {
+  served_at = lot.serving_time(event)
+  earliest = served_at - lot.longest_wait(event) - event.dishes[lot.dish].recipe.heating_minutes
   (max(event.ovens_ready(), earliest), served_at)
+}
+
+// The same for some lots of one dish, in their turn.
+pub fn whole_window(event: Event, lots: [Lot]) -> (Minute, Minute) {
+  (heating_window(event, lots[0]).0, heating_window(event, lots[lots.size - 1]).1)
 }

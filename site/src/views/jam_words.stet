@@ -1,19 +1,32 @@
 // Explains a jam in a cook's words.
 import locale
 import ../rules/event { Event }
-import ../rules/jam { Jam }
+import ../rules/jam { Jam, trays_of }
 import ./words
 
 // The timeline lists them all.
 const max_dishes_named = 3
 
 pub fn cause(event: Event, jam: Jam) -> Text {
+  waves = event.courses[event.dishes[jam.dish].course].waves
+  if waves == 1 or jam.cause is :shared_tray | :no_oven | :too_hot { return reason(event, jam) }
+
+  served = words.clock(jam.lot.serving_time(event))
+  "{reason(event, jam)} The trouble is with wave {jam.lot.feeds.first + 1} of {waves}, at {served}."
+}
+
+fn reason(event: Event, jam: Jam) -> Text {
   dish = event.dishes[jam.dish]
   recipe = dish.recipe
-  served = words.clock(event.serving_time(dish))
+  served = words.clock(jam.lot.serving_time(event))
   ready = words.clock(event.ovens_ready())
 
   match jam.cause {
+    :shared_tray => {
+      last = words.clock(event.wave_time(dish, jam.lot.feeds.last))
+      (apart, limit) = (words.minutes(jam.lot.spread(event)), words.minutes(recipe.hold_limit))
+      "One tray would feed the waves at {served} and {last}, which are {apart} apart, and it can be held for only {limit}."
+    }
     :no_oven => "This kitchen has no oven to heat it in."
     :too_hot => "It needs at least {recipe.coolest} °C, and no oven here gets that hot."
     :too_soon => {
@@ -33,11 +46,13 @@ pub fn cause(event: Event, jam: Jam) -> Text {
 }
 
 pub fn left_out(event: Event, jam: Jam) -> Text {
-  stuck = event.dish_positions().filter(dish => jam.left_out[dish] > 0)
+  stuck = event.dish_positions().filter(dish => trays_of(jam.left_out, dish) > 0)
   what = if stuck.size > max_dishes_named {
-    "{words.trays(jam.left_out.sum())}, from {stuck.size} dishes"
+    "{words.trays(jam.left_out.sum(lot => lot.trays))}, from {stuck.size} dishes"
   } else {
-    locale.list(stuck.map(dish => "{words.trays(jam.left_out[dish])} of {event.dish_name(dish)}"))
+    locale.list(
+      stuck.map(dish => "{words.trays(trays_of(jam.left_out, dish))} of {event.dish_name(dish)}")
+    )
   }
 
   "The closest timetable found leaves out {what}."

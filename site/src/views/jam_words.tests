@@ -1,6 +1,6 @@
 import messages
 import ../rules/check { check }
-import ../rules/fixtures { at, cabinet, dinner, dish, oven }
+import ../rules/fixtures { at, cabinet, dinner, dish, in_waves, oven }
 
 with Intl = messages.English {}
 
@@ -44,4 +44,45 @@ test "a long list of what's left out is summed up" {
   menu = [dish("A", 1), dish("B", 2), dish("C", 3), dish("D", 4)]
   expect told(dinner(menu, [])).1
     == "The closest timetable found leaves out 10 trays, from 4 dishes."
+}
+
+// The first tray feeds two waves, and the second feeds three.
+test "a shared tray's reason gives the widest stretch, and the limit" {
+  var fish = dish("Fish", 7, hold: 15)
+  fish.recipe.portions_per_tray = 4
+  expect told(in_waves(dinner([fish], [oven(4)]), 5, 20))
+    == (
+      "One tray would feed the waves at 7:40 PM and 8:20 PM, which are 40 minutes apart, and it can be held for only 15 minutes.",
+      "The closest timetable found leaves out 2 trays of Fish.",
+    )
+}
+
+test "a reason gives the time of the wave that runs into the next course" {
+  menu = [dish("Pie", 6, minutes: 15, hold: 0), dish("Tart", 1, minutes: 15, hold: 0, course: 1)]
+  event = in_waves(dinner(if each(true, false) { menu } else { menu.reversed() }, [oven(2)]), 3, 15)
+  expect told(event).0.starts_with(
+    "It can be held for only 0 minutes, and there aren’t enough oven shelves that close to 7:30 PM."
+  )
+}
+
+test "a dish that crowds others out is blamed at the wave that does it" {
+  roast = dish("Roast", 9, coolest: 220, hottest: 230, minutes: 15, hold: 0)
+  (tart, bake) = (
+    dish("Tart", 1, minutes: 9, hold: 5, course: 1),
+    dish("Bake", 1, minutes: 9, hold: 5, course: 1),
+  )
+  expect told(in_waves(dinner([tart, roast, bake], [oven(6)]), 3, 30))
+    == (
+      "It needs 220–230 °C, so it can’t share an oven with Tart or Bake. The trouble is with wave 2 of 3, at 7:30 PM.",
+      "The closest timetable found leaves out 1 tray of Tart and 1 tray of Bake.",
+    )
+}
+
+test "only the first wave is too soon" {
+  late = Event { ..in_waves(dinner([dish("Pie", 2)], [oven(2)]), 2, 30), arrival: at(18, 15) }
+  expect told(late)
+    == (
+      "It takes 30 minutes and is served at 7:00 PM, but the ovens aren’t ready until 6:45 PM. The trouble is with wave 1 of 2, at 7:00 PM.",
+      "The closest timetable found leaves out 1 tray of Pie.",
+    )
 }

@@ -1,6 +1,6 @@
 // The timeline, and under it a picture of the ovens and cabinets at any minute of it.
 import icons { Icon }
-import ../rules/event { Event }
+import ../rules/event { Event, Lot }
 import ../rules/timetable { Tray }
 import ./chart
 import ./colors
@@ -9,7 +9,7 @@ import ./words
 
 const playback_minute = 90ms
 
-pub view KitchenView(event: Event, trays: [Tray], left_out: [Size] = []) {
+pub view KitchenView(event: Event, trays: [Tray], left_out: [Lot] = []) {
   // Until someone picks a minute, the picture follows the busiest one.
   var picked: Int? = none
   var is_playing = false

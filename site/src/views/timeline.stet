@@ -1,20 +1,25 @@
 // The timetable as a chart, with a row for each shelf and a block for each load of trays.
-import ../rules/event { Event }
-import ../rules/jam { heating_window }
+import ../rules/event { Event, Lot }
+import ../rules/jam { trays_of, whole_window }
 import ../rules/timetable { Tray }
 import ./chart { Block, Span }
 import ./colors
 import ./words
 
-// `left_out` has a count for each dish, or is empty if everything fits. A line marks `minute`.
-pub view Timeline(event: Event, trays: [Tray], left_out: [Size], minute: Int) {
+// `left_out` is empty if everything fits. A line marks `minute`.
+pub view Timeline(event: Event, trays: [Tray], left_out: [Lot], minute: Int) {
   live span = chart.span(event, trays)
 
   <div class="scroller" tabindex="0" role="group" aria-label="Timeline of the shelves">
     <div class="timeline">
       <Backdrop event={event} span={@span} minute={minute}/>
-      for dish, count in left_out if count > 0 key dish {
-        <LeftOut event={event} dish={dish} count={count} span={@span}/>
+      for dish in event.dish_positions() if trays_of(left_out, dish) > 0 {
+        <LeftOut
+          event={event}
+          dish={dish}
+          lots={left_out.filter(lot => lot.dish == dish)}
+          span={@span}
+        />
       }
       for position in event.ovens() + event.cabinets() {
         <Lane event={event} trays={trays} position={position} span={@span}/>
@@ -90,11 +95,11 @@ view TrayBlock(name: Str, block: Block, span: Span) {
 }
 
 // The block covers all the time in which these trays could have been heated.
-view LeftOut(event: Event, dish: Size, count: Size, span: Span) {
+view LeftOut(event: Event, dish: Size, lots: [Lot], span: Span) {
   if dish >= event.dishes.size { return }
 
   name = event.dish_name(dish)
-  (from, to) = heating_window(event, dish)
+  (from, to) = whole_window(event, lots)
 
   <div class="lane left-out">
     <div class="name"><strong>"No room"</strong></div>
@@ -104,7 +109,7 @@ view LeftOut(event: Event, dish: Size, count: Size, span: Span) {
         style.right="{100.0 - span.percent(to)}%"
         style.min-width="{span.percent(to) - span.percent(min(from, to))}%"
       >
-        <b>"{words.trays(count)} of {name}"</b>
+        <b>"{words.trays(trays_of(lots, dish))} of {name}"</b>
       </div>
     </div>
   </div>
