@@ -38,6 +38,22 @@ pub fn confirmed_wedding() -> BrowserTab {
   tab
 }
 
+// A new order has Mains at 6:30 PM, and the crew arrives at 4:00 PM.
+pub fn supper(dish: Str, guests: Int, shelves: Int) -> BrowserTab {
+  tab = open_tab("/")
+  tab.click("New order")
+  fill(tab, "Guests", "{guests}")
+  fill(tab, "Add a dish to Mains", dish)
+  tab.click("Add an oven")
+  save(tab, [("Shelves", "{shelves}"), ("Hottest, °C", "250")])
+  tab
+}
+
+pub fn set_waves(tab: BrowserTab, waves: Int, gap: Int) {
+  fill(tab, "Waves of Mains", "{waves}")
+  fill(tab, "Minutes apart for Mains", "{gap}")
+}
+
 // This works in the recipe book, and on an order.
 pub fn set_hold_limit(tab: BrowserTab, dish: Str, minutes: Int) {
   tab.click("Edit {dish}")

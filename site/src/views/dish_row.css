@@ -28,3 +28,7 @@
   border-radius: 2px 2px 4px 4px;
   background: linear-gradient(90deg, oklch(0.76 0.13 var(--hue)) var(--full), transparent 0);
 }
+
+.by-wave { display: grid; grid-template-columns: repeat(auto-fill, minmax(4.6rem, 1fr)); gap: 0.35rem; margin: 0; padding: 0; font-size: 0.75rem; line-height: 1.3; list-style: none }
+.by-wave li { display: grid; align-content: start; margin: 0; padding-left: 0.4rem; border-left: 1px solid var(--border) }
+.fresh { display: flex; align-items: center; gap: 0.4rem; font-size: 0.8rem; font-weight: 400 }

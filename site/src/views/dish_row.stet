@@ -42,6 +42,18 @@ pub view DishRow(event: Event, dish: Dish, name: Str, position: Size, is_blamed:
       </select>
       <TrayCount sharing={event.sharing(dish)}/>
     </div>
+    if event.courses[dish.course].waves > 1 {
+      <ByWave event={event} dish={dish}/>
+      <label class="fresh">
+        <input
+          type="checkbox"
+          aria-label="Fresh trays for each wave of {name}"
+          checked={dish.has_fresh_trays}
+          on.change={desk.revise(it => it.dishes[position].has_fresh_trays = checked)}
+        />
+        "Fresh trays for each wave"
+      </label>
+    }
   </div>
   if @is_editing {
     <RecipeDialog
@@ -68,10 +80,36 @@ view TrayCount(sharing: Sharing) {
     </span>
     if trays <= max_trays_drawn {
       <span class="trays" aria-hidden="true">
-        for tray in 0..trays {
-          <i style.--full="{min(per_tray, portions - tray * per_tray) * 100 / per_tray}%"></i>
+        for tray, used in portions_by_tray(sharing) key tray {
+          <i style.--full="{used * 100 / per_tray}%"></i>
         }
       </span>
     }
   </div>
+}
+
+// With fresh trays, each wave has its own tray that's only partly used.
+fn portions_by_tray(sharing: Sharing) -> List<Int> {
+  shares: List<Size> = if sharing.is_fresh {
+    List.filled_by(sharing.waves, wave => sharing.portions_at(wave))
+  } else {
+    [sharing.portions]
+  }
+
+  per_tray = sharing.per_tray
+  shares.flat_map(share => List.filled_by(share.ceil_div(per_tray), tray => min(per_tray, share - tray * per_tray)))
+}
+
+view ByWave(event: Event, dish: Dish) {
+  sharing = event.sharing(dish)
+
+  <ol class="by-wave" aria-label="What goes out at each wave">
+    for wave in 0..sharing.waves {
+      <li>
+        <span class="muted">"{words.clock(event.wave_time(dish, wave))} "</span>
+        <strong>"{words.trays(sharing.trays_at(wave))} "</strong>
+        <span class="muted">{sharing.portions_at(wave).with_noun("portion", "portions")}</span>
+      </li>
+    }
+  </ol>
 }

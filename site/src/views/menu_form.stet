@@ -8,6 +8,7 @@ import ../rules/recipe { Recipe }
 import ../state/desk
 import ../state/pantry
 import ./dish_row { DishRow }
+import ./number_field { NumberField }
 import ./recipe_dialog { RecipeDialog }
 import ./words
 
@@ -67,6 +68,7 @@ view CourseForm(event: Event, position: Size, blamed: Size?, on.create) {
     if event.minute_of(course.time) != course.time {
       <small class="muted">"That’s after midnight."</small>
     }
+    <WaveFields course={course} name={name} position={position}/>
     for place, dish in event.dishes if dish.course == position key (place, dish.recipe.name) {
       <DishRow
         event={event}
@@ -77,6 +79,29 @@ view CourseForm(event: Event, position: Size, blamed: Size?, on.create) {
       />
     }
     <DishPicker course={position} course_name={name} on.create={on.create()}/>
+  </div>
+}
+
+view WaveFields(course: Course, name: Str, position: Size) {
+  <div class="waves">
+    <label>
+      "Waves"
+      <NumberField
+        label="Waves of {name}"
+        number={course.waves}
+        on.change={desk.revise(it => it.courses[position].waves = value)}
+      />
+    </label>
+    if course.waves > 1 {
+      <label>
+        "Minutes apart"
+        <NumberField
+          label="Minutes apart for {name}"
+          number={course.gap}
+          on.change={desk.revise(it => it.courses[position].gap = value)}
+        />
+      </label>
+    }
   </div>
 }
 

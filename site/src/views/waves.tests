@@ -1,0 +1,91 @@
+// Serving a course in waves, from the form to the paper.
+import test_tabs { BrowserTab, css, open_tab, wait }
+import ../steps { fill, finding, read, set_hold_limit, set_waves, sheet, supper }
+
+with test_tabs
+
+const gap = "Minutes apart for Mains"
+
+test "a course starts with one wave, and only shows its gap and fresh trays with more" {
+  tab = supper("Roast potatoes", 100, 4)
+  fresh = "Fresh trays for each wave of Roast potatoes"
+  expect tab.value("Waves of Mains") == "1" and read(tab, ".by-wave") == []
+  expect not tab.is_visible(gap) and not tab.is_visible(fresh)
+  fill(tab, "Waves of Mains", "2")
+  expect tab.value(gap) == "15" and not tab.is_checked(fresh)
+}
+
+test "waves add no trays, unless each has fresh ones" {
+  tab = supper("Roast potatoes", 100, 4)
+  set_waves(tab, 3, 20)
+  expect read(tab, ".by-wave li")
+    == ["6:30 PM 2 trays 34 portions", "6:50 PM 1 tray 33 portions", "7:10 PM 1 tray 33 portions"]
+  tab.click("Confirm order")
+  expect read(tab, ".packing li") == ["Roast potatoes 100 portions, 20 spare 4 trays"]
+
+  tab.click("Fresh trays for each wave of Roast potatoes")
+  expect read(tab, ".by-wave strong") == ["2 trays", "2 trays", "2 trays"]
+  expect read(tab, ".reopened").size == 1 and read(tab, ".tray-total") == ["6 trays"]
+  expect tab.attribute(css(".trays i:nth-child(2)"), "style") is some(style)
+    and style.contains("13%")
+  tab.click("Confirm order")
+  expect read(tab, ".packing li") == ["Roast potatoes 100 portions, 80 spare 6 trays"]
+  tab.click("Orders")
+  expect read(tab, "tbody tr").any(row => row.contains("100 6 Confirmed"))
+}
+
+test "waves and gaps that are out of range are refused" {
+  (label, typed, message) = each(
+    ("Waves of Mains", "0", "Enter 1 to 8 waves."),
+    ("Waves of Mains", "9", "Enter 1 to 8 waves."),
+    (gap, "4", "Enter 5 to 60 minutes."),
+    (gap, "61", "Enter 5 to 60 minutes."),
+  )
+
+  tab = supper("Roast potatoes", 100, 4)
+  set_waves(tab, 3, 20)
+  tab.click("Confirm order")
+  fill(tab, label, typed)
+  expect tab.is_visible("{label}: {message}") and finding(tab)[0] == "Confirmed"
+  expect tab.value("Waves of Mains") == "3" and tab.value(gap) == "20"
+}
+
+test "each change to the waves reopens the order, and is undone and copied" {
+  (tab, fresh) = (supper("Roast potatoes", 100, 4), "Fresh trays for each wave of Roast potatoes")
+  set_waves(tab, 3, 20)
+  tab.click("Confirm order")
+  before = read(tab, ".by-wave li")
+  match each(0..3) {
+    0 => fill(tab, "Waves of Mains", "4")
+    1 => fill(tab, gap, "25")
+    else => tab.click(fresh)
+  }
+
+  after = read(tab, ".by-wave li")
+  expect after != before and read(tab, ".reopened").size == 1
+  tab.click("Undo change")
+  expect read(tab, ".by-wave li") == before and not tab.is_checked(fresh)
+  expect finding(tab)[0] == "It all fits"
+
+  tab.click("Redo change")
+  tab.click("Orders")
+  tab.click("Copy Untitled order")
+  expect read(tab, "h1") == ["Copy of Untitled order"] and read(tab, ".by-wave li") == after
+}
+
+fn salmon_in_two_waves(minutes: Int) -> BrowserTab {
+  tab = supper("Roast salmon", 40, 4)
+  set_waves(tab, 2, minutes)
+  tab
+}
+
+test "the book's limit judges a shared tray at its last wave" {
+  (tab, book) = (salmon_in_two_waves(15), open_tab("/?show=recipes"))
+  tab.click("Confirm order")
+  first = sheet(tab)
+  set_hold_limit(book, "Roast salmon", 14)
+  expect read(tab, ".reopened")[0].contains("14 minutes for Roast salmon")
+  expect finding(tab)[0] == "The jam: Roast salmon" and sheet(tab) == []
+  set_hold_limit(book, "Roast salmon", 15)
+  expect finding(tab)[0] == "Confirmed" and sheet(tab) == first
+}
