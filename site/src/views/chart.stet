@@ -1,6 +1,7 @@
 // Turns a timetable into the rows and blocks of the timeline.
 import ../rules/event { Event }
 import ../rules/timetable { Tray }
+import ../rules/waves { Wave }
 
 // The stretch of the day that's drawn.
 pub data Span { from: Int, to: Int } where from < to
@@ -16,7 +17,10 @@ pub data Block {
   degrees: Int? = none,
 }
 
-pub data Serving { minute: Int, names: List<Text> }
+pub data CourseWave { course: Size, wave: Wave }
+
+// This is either one wave of a course, or all the courses without waves that share a minute.
+pub data Serving { minute: Int, names: List<Text>, part: CourseWave? = none }
 
 const margin_minutes = 10
 
@@ -81,14 +85,16 @@ fn Block.is_continued_by(self, next: Block) -> Bool {
 
 // The times at which hot food is served, in order, with the courses that are served then.
 pub fn servings(event: Event) -> List<Serving> {
-  var names = Map<Int, List<Text>>()
+  var found = Map<(Int, CourseWave?), List<Text>>()
   for position, course in event.courses {
-    if event.dishes.any(dish => dish.course == position) {
-      names.get_or_insert(event.minute_of(course.time), []).push(event.course_name(position))
+    dish = event.dishes.first_where(dish => dish.course == position) else continue
+    for wave in 0..course.waves {
+      part = if course.waves > 1 { some(CourseWave { course: position, wave }) } else { none }
+      found.get_or_insert((event.wave_time(dish, wave), part), []).push(event.course_name(position))
     }
   }
 
-  names.map((minute, together) => Serving { minute, names: together }).sorted_by(it => it.minute)
+  found.map(((minute, part), names) => Serving { minute, names, part }).sorted_by(it => it.minute)
 }
 
 // What's on each of an appliance's shelves at this minute.

@@ -7,6 +7,8 @@ li { display: flex; align-items: baseline; gap: 0.5rem; margin: 0 }
 .time { font-variant-numeric: tabular-nums; white-space: nowrap }
 .task { display: flex; align-items: baseline; gap: 0.5rem }
 .serving-step { font-weight: 700 }
+.line { display: block }
+.line + .line { margin-top: 0.25rem }
 .steps :global(td) { height: auto; padding-block: 0.35rem }
 .steps :global(tr:has(.serving-step)) { --row-background: var(--good-wash) }
 

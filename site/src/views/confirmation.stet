@@ -91,12 +91,16 @@ view HeatingTimetable(event: Event, trays: [Tray]) {
               if step.dish is some(dish) {
                 <span class="swatch" style.--hue={colors.hue(dish)}></span>
               }
-              <span>{step.task}<small class="muted place">{step.place}</small></span>
+              <span>{step.task}<small class="muted place"><Place step={step}/></small></span>
             </span>
           }
-          else => "{step.place}"
+          else => <Place step={step}/>
         }
       }
     </data_table.Table>
   </section>
+}
+
+view Place(step: run_sheet.Step) {
+  for position, line in step.place.lines() key position { <span class="line">"{line} "</span> }
 }

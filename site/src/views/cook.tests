@@ -5,12 +5,14 @@ import ../rules/event { Appliance, Dish, Event }
 // One line of the sheet: when, what to do, and where.
 pub type Line = (Int, Text, Text)
 
-// `dish` is a position on the order's menu.
-data Pan { dish: Size, since: Int }
+// `dish` is a position on the order's menu. The cook labels a pan with the first and last wave that
+// the sheet gives for it, counting from 1.
+data Pan { dish: Size, waves: (Int, Int), since: Int }
 data Dial { degrees: Int, ready_at: Int }
 
 // `shelves` is keyed by an appliance's name and a shelf's number. A pan's `since` is when it last
-// went into an oven or came out of one.
+// went into an oven or came out of one. `table` has each pan with the shelf that it came from, and
+// `left_over` has, for a dish, the pan that's still out with the guests and the portions in it.
 type Cook {
   order: Event,
   now: Int = 0,
@@ -18,8 +20,9 @@ type Cook {
   warm_from: Map<Text, Int> = Map(),
   shelves: Map<(Text, Int), Pan> = Map(),
   counter: List<Pan> = [],
-  table: List<Pan> = [],
-  courses_served: List<Size> = [],
+  table: Map<(Text, Int), Pan> = Map(),
+  left_over: Map<Size, (Pan, Int)> = Map(),
+  waves_served: Map<Size, Int> = Map(),
 }
 
 pub fn follow(order: Event, sheet: [Line]) {
@@ -33,7 +36,9 @@ pub fn follow(order: Event, sheet: [Line]) {
   }
 
   expect cook.shelves.is_empty() and cook.counter.is_empty() and cook.table.is_empty()
-  expect order.dishes.all(dish => cook.courses_served.has(dish.course))
+  expect order.dishes.all(
+    dish => cook.waves_served.get(dish.course) == order.courses[dish.course].waves
+  )
 }
 
 fn Cook.carry_out(edit self, task: Str, place: Str) {
@@ -55,7 +60,11 @@ fn Cook.carry_out(edit self, task: Str, place: Str) {
     @take_out(load, from, to)
   } else {
     courses = task.strip_prefix("Serve ") else panic("the cook can't read “{task}”")
-    for course in courses.split_text(" & ") { @serve(course) }
+    if courses.cut_text(", wave ") is (course, some(count)) {
+      @serve_wave(@course(course), count, place)
+    } else {
+      for course in courses.split_text(" & ") { @serve(course) }
+    }
   }
 }
 
@@ -66,24 +75,27 @@ fn Cook.set_dial(edit self, oven: Str, degrees: Int, minutes_to_reach: Int) {
 }
 
 fn Cook.heat(edit self, load: Str, degrees: Int, place: Str) {
-  (count, dish) = @contents(load)
+  (count, dish, waves) = @contents(load)
   (oven, numbers) = shelf_numbers(place)
   recipe = @order.dishes[dish].recipe
   expect @dials.get(oven) is some(dial) and dial.degrees == degrees and dial.ready_at <= @now
   expect recipe.coolest <= degrees <= recipe.hottest
-  @put(oven, numbers, List.filled(count, Pan { dish, since: @now }))
+  @put(oven, numbers, List.filled(count, Pan { dish, waves, since: @now }))
 }
 
 fn Cook.take_out(edit self, load: Str, from: Str, to: Str) {
-  (count, dish) = @contents(load)
+  (count, dish, waves) = @contents(load)
   (oven, numbers) = shelf_numbers(from)
-  heated = Pan { dish, since: @now - @order.dishes[dish].recipe.heating_minutes }
+  heated = Pan { dish, waves, since: @now - @order.dishes[dish].recipe.heating_minutes }
   expect @appliance(oven).kind is :oven(_) and numbers.size == count
   for shelf in numbers { expect @shelves.swap_remove((oven, shelf)) == heated }
 
-  pans = List.filled(count, Pan { dish, since: @now })
+  pans = List.filled(count, Pan { dish, waves, since: @now })
   match to {
-    "the table" => @table += pans
+    "the table" => for shelf in numbers {
+      expect not @table.has((oven, shelf))
+      @table[(oven, shelf)] = pans[0]
+    }
     "the counter, covered" => @counter += pans
     else => {
       (cabinet, free) = shelf_numbers(to)
@@ -103,10 +115,17 @@ fn Cook.put(edit self, appliance: Str, numbers: [Int], pans: [Pan]) {
   }
 }
 
+// Returns which wave of the course is due now.
+fn Cook.start_wave(edit self, course: Size) -> Int {
+  (ordered, earlier) = (copy @order.courses[course], @waves_served.get(course) else 0)
+  expect @now % (24 * 60) == (ordered.time + earlier * ordered.gap) % (24 * 60)
+  @waves_served[course] = earlier + 1
+  earlier + 1
+}
+
 fn Cook.serve(edit self, name: Str) {
   course = @course(name)
-  expect @now % (24 * 60) == @order.courses[course].time and not @courses_served.has(course)
-  @courses_served.push(course)
+  expect @order.courses[course].waves == 1 and @start_wave(course) == 1
 
   for position, dish in copy @order.dishes {
     if dish.course != course { continue }
@@ -122,11 +141,11 @@ fn Cook.serve(edit self, name: Str) {
 
 // Collects a dish from the table, the counter and the cabinets.
 fn Cook.gather(edit self, dish: Size) -> List<Pan> {
-  var pans = @table.filter(pan => pan.dish == dish)
+  var pans = @table.values().filter(pan => pan.dish == dish)
   expect pans.all(pan => pan.since == @now)
   pans += @counter.filter(pan => pan.dish == dish)
   expect pans.all(pan => @now - pan.since <= @order.allowances.counter)
-  @table.retain(pan => pan.dish != dish)
+  @table.retain((_, pan) => pan.dish != dish)
   @counter.retain(pan => pan.dish != dish)
 
   for shelf, pan in copy @shelves {
@@ -136,6 +155,115 @@ fn Cook.gather(edit self, dish: Size) -> List<Pan> {
   }
 
   pans
+}
+
+// The step has to speak of each of the course's dishes, in the menu's order.
+fn Cook.serve_wave(edit self, course: Size, count: Str, place: Str) {
+  wave = @start_wave(course)
+  expect count == "{wave} of {@order.courses[course].waves}"
+
+  var said = List<(Text, List<Text>)>()
+  for sentence in "{place.replace("\n", " ")} ".split_text(". ") {
+    if sentence.starts_with("First") or sentence.starts_with("Clear") {
+      said[said.size - 1].1.push(sentence)
+    } else if sentence.contains(" tray") {
+      said.push((sentence, []))
+    } else if not sentence.is_empty() {
+      // That period was part of a name.
+      said[said.size - 1].0 += ". {sentence}"
+    }
+  }
+
+  dishes = @order.dish_positions().filter(dish => @order.dishes[dish].course == course)
+  expect said.size == dishes.size
+  for position, (line, notes) in said {
+    dish = dishes[position]
+    var pans =
+      @fetch(dish, wave, line).map(pan => (pan, Int(@order.dishes[dish].recipe.portions_per_tray)))
+    if @left_over.swap_remove(dish) is some(old_pan)
+        and not notes.any(it => it.starts_with("Clear")) {
+      expect not @order.dishes[dish].has_fresh_trays
+
+      // Unless told otherwise, the cook reaches for the new pans.
+      pans.insert(if notes.any(it => it.starts_with("First")) { 0 } else { pans.size }, old_pan)
+    }
+
+    @feed(dish, wave, pans)
+  }
+}
+
+// Returns the pans in the worst order that the line allows, which leaves the stalest for later.
+fn Cook.fetch(edit self, dish: Size, wave: Int, line: Str) -> List<Pan> {
+  (trays, rest) = halves(line, " of ")
+  (label, places) = with_counts(trays, rest).cut_text(": ")
+
+  var pans = List<Pan>(), last = List<Pan>()
+  for place in (places else "").split_text("; ") {
+    if place.is_empty() { continue }
+    (from, note) = place.cut_text(", to use last")
+    taken = @take_from(from, dish, (wave, last_wave(note else "") else wave))
+    if note is none { pans += taken } else { last += taken }
+  }
+
+  expect @dish(label) == dish
+  expect pans.size + last.size == if trays == "No new tray" { 0 } else { number(trays) }
+  pans.sorted_by(pan => -pan.since) + last
+}
+
+// A line with one place doesn't repeat its count, so "Pie from Cabinet" means "Pie: 2 from Cabinet".
+fn with_counts(trays: Str, rest: Str) -> Text {
+  if rest.contains(": ") or trays == "No new tray" { return rest }
+  how = if rest.contains(" straight from ") { " straight from " } else { " from " }
+  rest.replace(how, ": {number(trays)}{how}")
+}
+
+// Reads "2 from the counter", "1 from Cabinet, shelf 3" or "1 straight from Oven, shelf 1".
+fn Cook.take_from(edit self, from: Str, dish: Size, waves: (Int, Int)) -> List<Pan> {
+  (how, place) = halves(from, " from ")
+
+  var pans = List<Pan>()
+  if place == "the counter" {
+    pans = @counter.filter(pan => pan.dish == dish and pan.waves == waves)
+    @counter.retain(pan => pan.dish != dish or pan.waves != waves)
+    expect pans.all(pan => @now - pan.since <= @order.allowances.counter)
+  } else {
+    (appliance, numbers) = shelf_numbers(place)
+    is_straight = how.ends_with("straight")
+    expect @appliance(appliance).is_oven() == is_straight
+    edit holder = if is_straight { @table } else { @shelves }
+    for shelf in numbers {
+      pans.push(holder.swap_remove((appliance, shelf)) else panic("{from}: it's empty"))
+    }
+
+    expect pans.all(
+      pan => pan.dish == dish and pan.waves == waves and (pan.since == @now or not is_straight)
+    )
+  }
+
+  expect pans.size == number(how)
+  pans
+}
+
+// Serves the wave's share a portion at a time. Every pan that went out has to be needed.
+fn Cook.feed(edit self, position: Size, wave: Int, take pans: List<(Pan, Int)>) {
+  dish = copy @order.dishes[position]
+  var turn = 0
+  for portion in 0..dish.portions(@order.guests) {
+    if portion % @order.courses[dish.course].waves + 1 != wave { continue }
+    expect turn < pans.size
+    expect @now - pans[turn].0.since <= dish.recipe.hold_limit and wave <= pans[turn].0.waves.1
+    pans[turn].1 -= 1
+    if pans[turn].1 == 0 { turn += 1 }
+  }
+
+  expect pans.size - turn <= 1 and pans.all(((_, left)) => left < dish.recipe.portions_per_tray)
+  if pans.get(turn) is some(pan) { @left_over[position] = pan }
+}
+
+// Reads " (also feeds wave 2)" or " (also feeds waves 2–4)".
+fn last_wave(note: Str) -> Int? {
+  _ = try note.strip_prefix(" (also feeds ")
+  note.replace("–", " ").replace(")", "").cut_last(' ').1?.to_int()
 }
 
 // Names get called across a kitchen, so capitals don't tell two things apart.
@@ -161,20 +289,28 @@ fn position_of(label: Str, names: [Text]) -> Size {
 
 fn Cook.course(self, label: Str) -> Size { position_of(label, @order.courses.map(it => it.name)) }
 
-// Reads "2 trays of Roast". If two courses have that dish, it has to go on "for Mains".
-fn Cook.contents(self, load: Str) -> (Size, Size) {
+fn Cook.dish(self, label: Str) -> Size {
+  position_of(label, @order.dishes.map(it => "{it.recipe.name}"))
+}
+
+// Reads "2 trays of Roast". If two courses have that dish, it has to go on "for Mains", and if it's
+// in waves, "for wave 2" or "for Mains, wave 2".
+fn Cook.contents(self, load: Str) -> (Size, Size, (Int, Int)) {
   (trays, rest) = halves(load, " of ")
-  (label, course) = rest.cut_text(" for ")
-  position = position_of(label, @order.dishes.map(it => "{it.recipe.name}"))
+  (named, wave) = rest.replace(" for wave ", ", wave ").cut_text(", wave ")
+  (label, course) = named.cut_text(" for ")
+  position = @dish(label)
   dish = @order.dishes[position]
-  if course is some(named) {
-    expect @course(named) == dish.course
+  if course is some(name) {
+    expect @course(name) == dish.course
   } else {
     namesakes = @order.dishes.filter(it => sounds_like(it.recipe.name, dish.recipe.name))
     expect namesakes.all(it => it.course == dish.course)
   }
 
-  (number(trays), position)
+  expect (wave is none) == (@order.courses[dish.course].waves == 1)
+  digits = wave else "1"
+  (number(trays), position, (number(digits), last_wave(digits[1..]) else number(digits)))
 }
 
 // Reads "Oven, shelf 1", "Oven, shelves 1–3" or "Oven, shelves 1, 3, 4".

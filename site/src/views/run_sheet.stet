@@ -3,7 +3,8 @@ import fields
 import ../rules/event { Event }
 import ../rules/names { are_alike }
 import ../rules/timetable { Spot, Tray }
-import ./chart
+import ../rules/waves { Feeding, Wave }
+import ./chart { Serving }
 import ./words
 
 // Steps at the same minute come in this order, so that a cabinet is on before it's used, and a
@@ -22,34 +23,30 @@ pub fn steps(event: Event, trays: [Tray]) -> List<Step> {
 
   for load in grouped(trays, _ => none) { all.push(putting_in(event, load)) }
   for load in grouped(trays, tray => tray.cabinet?.appliance) { all.push(taking_out(event, load)) }
-  for serving in chart.servings(event) {
-    all.push(Step {
-      minute: serving.minute,
-      act: :serve,
-      task: "Serve {serving.names.join(" & ")}",
-    })
-  }
-
+  for serving in chart.servings(event) { all.push(serving_step(event, trays, serving)) }
   all.sorted_by(step => (step.minute, Int(step.act)))
 }
 
-// Gathers the trays of a dish that share an oven and a time, and are alike in `destination`.
+// Gathers the trays of a dish that share an oven, a time and their waves, and are alike in
+// `destination`.
 fn grouped(trays: [Tray], destination: fn(Tray) -> Size?) -> List<List<Tray>> {
   claim result.sum(load => load.size) == trays.size
   claim every load in result {
     is_one_load(load) and every tray in load { destination(tray) == destination(load[0]) }
   }
 
-  var groups = Map<(Size, Size, Int, Size?), List<Tray>>()
+  var groups = Map<(Size, Feeding, Size, Int, Size?), List<Tray>>()
   for tray in trays {
     invariant every key, load in groups {
       load.size > 0 and every it in load {
-        (it.dish, it.oven.appliance, it.in_at, destination(it)) == key
+        (it.dish, it.feeds, it.oven.appliance, it.in_at, destination(it)) == key
       }
     }
 
-    groups.get_or_insert((tray.dish, tray.oven.appliance, tray.in_at, destination(tray)), [])
-      .push(tray)
+    groups.get_or_insert(
+      (tray.dish, tray.feeds, tray.oven.appliance, tray.in_at, destination(tray)),
+      [],
+    ).push(tray)
   }
 
   groups.values()
@@ -58,6 +55,7 @@ fn grouped(trays: [Tray], destination: fn(Tray) -> Size?) -> List<List<Tray>> {
 spec fn is_one_load(load: [Tray]) -> Bool {
   load.size > 0 and every tray in load {
     tray.dish == load[0].dish
+      and tray.feeds == load[0].feeds
       and tray.oven.appliance == load[0].oven.appliance
       and tray.in_at == load[0].in_at
   }
@@ -126,13 +124,95 @@ fn taking_out(event: Event, load: [Tray]) -> Step {
   }
 }
 
-// If two courses have the same dish, serving the wrong trays first could hold the others too long.
+// If two courses or waves have the same dish, serving the wrong trays first could hold the others
+// too long.
 fn contents(event: Event, load: [Tray]) -> Text {
   dish = event.dishes[load[0].dish]
   what = "{words.trays(load.size)} of {event.dish_name(load[0].dish)}"
   is_repeated =
     event.dishes.any(it => are_alike(it.recipe.name, dish.recipe.name) and it.course != dish.course)
-  if is_repeated { "{what} for {event.course_name(dish.course)}" } else { what }
+
+  var purposes = List<Text>()
+  if is_repeated { purposes.push(event.course_name(dish.course)) }
+  if event.courses[dish.course].waves > 1 {
+    purposes.push("wave {load[0].feeds.first + 1}{also_feeds(load[0].feeds)}")
+  }
+
+  if purposes.is_empty() { what } else { "{what} for {purposes.join(", ")}" }
+}
+
+fn also_feeds(feeds: Feeding) -> Text {
+  match feeds.last - feeds.first {
+    0 => ""
+    1 => " (also feeds wave {feeds.last + 1})"
+    else => " (also feeds waves {feeds.first + 2}–{feeds.last + 1})"
+  }
+}
+
+// A wave's step has a line for each dish.
+fn serving_step(event: Event, trays: [Tray], serving: Serving) -> Step {
+  step = Step { minute: serving.minute, act: :serve, task: "Serve {serving.names.join(" & ")}" }
+  part = serving.part else return step
+  lines = event.dish_positions()
+    .filter(dish => event.dishes[dish].course == part.course)
+    .map(dish => going_out(event, dish, trays.filter(tray => tray.dish == dish), part.wave))
+
+  task = "{step.task}, wave {part.wave + 1} of {event.courses[part.course].waves}"
+  Step { ..step, task, place: lines.join("\n") }
+}
+
+// `trays` is all of the dish's. Only one of them is fresh enough to be left for the next wave, and
+// the one that was left for this wave may not last any longer, so the line says which goes when.
+fn going_out(event: Event, dish: Size, trays: [Tray], wave: Wave) -> Text {
+  new = trays.filter(tray => tray.feeds.first == wave)
+  var places = sources(event, new.filter(tray => tray.feeds.last == wave))
+  for shared in new.filter(tray => tray.feeds.last > wave) {
+    for (count, place) in sources(event, [shared]) {
+      places.push((count, "{place}, to use last{also_feeds(shared.feeds)}"))
+    }
+  }
+
+  name = event.dish_name(dish)
+  line = match places {
+    [] => "No new tray of {name}."
+    [(count, place)] => "{words.trays(count)} of {name} {place}."
+    else => {
+      parts = places.map(((count, place)) => "{count} {place}")
+      "{words.trays(new.size)} of {name}: {parts.join("; ")}."
+    }
+  }
+
+  if trays.any(tray => tray.feeds.first < wave <= tray.feeds.last) {
+    "{line} First use the one that’s already out."
+  } else if wave > 0 and event.dishes[dish].has_fresh_trays {
+    "{line} Clear away any that’s left from the last wave."
+  } else {
+    line
+  }
+}
+
+// Where these trays are as they go out, and how many are in each place.
+fn sources(event: Event, trays: [Tray]) -> List<(Size, Text)> {
+  var found = List<(Size, Text)>()
+  for cabinet in event.cabinets() {
+    spots = trays.filter_map(tray => tray.cabinet).filter(spot => spot.appliance == cabinet)
+    if not spots.is_empty() { found.push((spots.size, "from {shelves(event, spots)}")) }
+  }
+
+  others = trays.filter(tray => tray.cabinet is none)
+  just_out = others.filter(tray => tray.out_at == tray.serving_time(event))
+  if others.size > just_out.size {
+    found.push((others.size - just_out.size, "from the counter"))
+  }
+
+  for oven in event.ovens() {
+    spots = just_out.map(tray => tray.oven).filter(spot => spot.appliance == oven)
+    if not spots.is_empty() {
+      found.push((spots.size, "straight from {shelves(event, spots)}"))
+    }
+  }
+
+  found
 }
 
 // Names some shelves of one appliance, as in "Range oven, shelves 1–3".

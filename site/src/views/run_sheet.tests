@@ -3,7 +3,9 @@ import random
 import time
 import ../rules/check { check }
 import ../rules/event { Appliance }
-import ../rules/fixtures { at, cabinet, dinner, dish, oven, random_dinner }
+import ../rules/fixtures {
+  at, cabinet, dinner, dish, in_random_waves, in_waves, oven, random_dinner,
+}
 import ../rules/real_orders { real_order }
 import ../rules/scheduler
 import ../state/samples
@@ -53,7 +55,8 @@ fn cooked(take event: Event) -> List<Line> {
 }
 
 test "a cook who follows the sheet keeps every rule" (seed: u32) {
-  _ = cooked(each(random_dinner(seed), real_order(seed)))
+  plain = each(random_dinner(seed), real_order(seed))
+  _ = cooked(each(plain, in_random_waves(plain, seed)))
 }
 
 test "the cook is given evenings with every kind of step" {
@@ -132,6 +135,7 @@ test "two courses of one name are told apart" {
 
 test "the cook can follow the sheet, however many things were given the same name" (seed: u32) {
   var rng = random.new(seed), event = random_dinner(seed)
+  if each(false, true) { event = in_random_waves(event, seed) }
   for edit it in event.dishes { it.recipe.name = ["Pie", "pie", "Tart"][rng.below(3)] }
   for edit it in event.courses { it.name = ["Mains", "MAINS", "Supper"][rng.below(3)] }
   for it in replace(edit event.appliances, []) {
@@ -139,4 +143,50 @@ test "the cook can follow the sheet, however many things were given the same nam
   }
 
   if check(event) is :fits(_) { cook.follow(event, sheet_for(event)) }
+}
+
+// Each wave has five portions, from trays of three.
+test "the sheet says which wave each tray is for, where it is then, and which to use first" {
+  var pies = dish("Pie", 10, minutes: 20)
+  pies.recipe.portions_per_tray = 3
+  expect sheet_for(in_waves(dinner([pies], [oven(2)]), 2, 20))[2..] == [
+    (at(18, 40), "Heat 1 tray of Pie for wave 1 (also feeds wave 2) at 180 °C", "Oven, shelf 1"),
+    (at(18, 40), "Heat 1 tray of Pie for wave 1 at 180 °C", "Oven, shelf 2"),
+    (at(19), "Take out 1 tray of Pie for wave 1 (also feeds wave 2)", "Oven, shelf 1 → the table"),
+    (at(19), "Take out 1 tray of Pie for wave 1", "Oven, shelf 2 → the table"),
+    (
+      at(19),
+      "Serve Mains, wave 1 of 2",
+      "2 trays of Pie: 1 straight from Oven, shelf 2; 1 straight from Oven, shelf 1, to use last (also feeds wave 2).",
+    ),
+    (at(19), "Heat 2 trays of Pie for wave 2 at 180 °C", "Oven, shelves 1–2"),
+    (at(19, 20), "Take out 2 trays of Pie for wave 2", "Oven, shelves 1–2 → the table"),
+    (
+      at(19, 20),
+      "Serve Mains, wave 2 of 2",
+      "2 trays of Pie straight from Oven, shelves 1–2. First use the one that’s already out.",
+    ),
+  ]
+}
+
+test "the cook is given waves with every kind of step" {
+  set_time_limit(120s)
+  var lines = List<Line>()
+  for seed in 0..300 {
+    event = Event { ..real_order(seed), guests: 5 + seed % 100 }
+    lines += cooked(in_random_waves(event, seed)).filter(line => line.1.starts_with("Serve"))
+  }
+
+  for wording in [
+    "from No.",
+    "from the counter",
+    "straight from",
+    "No new tray",
+    "to use last (also feeds wave ",
+    "(also feeds waves",
+    "First use",
+    "Clear away",
+  ] {
+    expect (wording, lines.count(line => line.2.contains(wording)) >= 10) == (wording, true)
+  }
 }

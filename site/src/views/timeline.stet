@@ -47,7 +47,7 @@ view Backdrop(event: Event, span: Span, minute: Int) {
       <div class="tick" style.left="{span.percent(tick)}%"><span>{words.clock(tick)}</span></div>
     }
     <div class="playhead screen-only" style.left="{span.percent(minute)}%"></div>
-    for serving in chart.servings(event) key serving.minute {
+    for position, serving in chart.servings(event) key position {
       <div class="serving" style.left="{span.percent(serving.minute)}%">
         <span title={words.clock(serving.minute)}>{serving.names.join(" & ")}</span>
       </div>
