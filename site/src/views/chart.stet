@@ -22,12 +22,21 @@ pub data CourseWave { course: Size, wave: Wave }
 // This is either one wave of a course, or all the courses without waves that share a minute.
 pub data Serving { minute: Int, names: List<Text>, part: CourseWave? = none }
 
+// A serving's label, which lies beside its line in a `row` that counts up from 0. It may take up to
+// `width` percent of the chart. `count` is as in "2/3", or empty for a course without waves.
+pub data Flag { minute: Int, name: Text, count: Text, row: Int, width: F64, points_right: Bool }
+
 const margin_minutes = 10
+
+// These are percentages of the chart's width on a small phone, where labels have the least room.
+const character_width = 2.7
+const label_padding = 7.5
+const left_margin = 8.5
 
 // It starts a little before the first tray or course, since an early crew would otherwise squeeze
 // the part that matters into a corner.
 pub fn span(event: Event, trays: [Tray]) -> Span {
-  served = event.dishes.map(dish => Int(event.serving_time(dish)))
+  served = servings(event).map(serving => serving.minute)
   first = (served + trays.map(tray => Int(tray.in_at))).min() else event.ovens_ready()
   last = served.max() else first
   Span { from: first - 2 * margin_minutes, to: last + margin_minutes }
@@ -80,7 +89,7 @@ fn stay_in(event: Event, tray: Tray, appliance: Size) -> Block? {
 }
 
 fn Block.is_continued_by(self, next: Block) -> Bool {
-  next.dish == @dish and next.from == @from and next.shelf == @shelf + @trays
+  next.dish == @dish and next.from == @from and next.to == @to and next.shelf == @shelf + @trays
 }
 
 // The times at which hot food is served, in order, with the courses that are served then.
@@ -95,6 +104,34 @@ pub fn servings(event: Event) -> List<Serving> {
   }
 
   found.map(((minute, part), names) => Serving { minute, names, part }).sorted_by(it => it.minute)
+}
+
+// Each label takes the lowest row in which it's clear of the others. A wave's is never below the
+// one before it, so that they're read in order.
+pub fn flags(event: Event, span: Span) -> List<Flag> {
+  var placed = List<Flag>(), row_ends = List<F64>()
+  for serving in servings(event) {
+    name = serving.names.join(" & ")
+    count = serving.part.map(it => "{it.wave + 1}/{event.courses[it.course].waves}") else ""
+    at = span.percent(serving.minute)
+    (width, points_right) = room_for_label(name.char_count() + count.size, at)
+    from = if points_right { at } else { at - width }
+
+    var row = placed.last_where(flag => flag.name == name)?.row else 0
+    while row_ends.get(row) is some(end) and end > from { row += 1 }
+    if row == row_ends.size { row_ends.push(0.0) }
+    row_ends[row] = from + width
+    placed.push(Flag { minute: serving.minute, name, count, row, width, points_right })
+  }
+
+  placed
+}
+
+// A label is on the left of its line, unless it's too long for that and the right has more room.
+fn room_for_label(characters: Int, at: F64) -> (F64, Bool) {
+  wanted = F64(characters) * character_width + label_padding
+  if wanted <= at + left_margin { return (wanted, false) }
+  if at < 50.0 { (min(wanted, 100.0 - at), true) } else { (at, false) }
 }
 
 // What's on each of an appliance's shelves at this minute.

@@ -1,5 +1,5 @@
 import test_tabs { open_tab, wait }
-import ../steps { fill, read }
+import ../steps { fill, read, set_waves, supper }
 
 with test_tabs
 
@@ -40,4 +40,17 @@ test "playback runs through the evening, and survives the menu shrinking under i
   tab.click("Remove Dessert")
   wait(5s)
   expect read(tab, ".now") == ["6:40 PM"] and tab.is_visible("Play")
+}
+
+test "playback goes on to the last wave, and each takes its own trays" {
+  tab = supper("Beef lasagne", 64, 2)
+  set_waves(tab, 2, 35)
+  for (minute, waiting, heating) in [(29, 2, 2), (30, 0, 2), (64, 0, 2), (65, 0, 0)] {
+    tab.type("Time of day", "{18 * 60 + minute}")
+    expect (read(tab, ".counter .tray").size, read(tab, ".window .tray").size) == (waiting, heating)
+  }
+
+  tab.click("Play")
+  wait(20s)
+  expect read(tab, ".now") == ["7:15 PM"] and tab.is_visible("Play")
 }

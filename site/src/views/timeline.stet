@@ -2,17 +2,19 @@
 import ../rules/event { Event, Lot }
 import ../rules/jam { trays_of, whole_window }
 import ../rules/timetable { Tray }
-import ./chart { Block, Span }
+import ./chart { Block, Flag, Span }
 import ./colors
 import ./words
 
 // `left_out` is empty if everything fits. A line marks `minute`.
 pub view Timeline(event: Event, trays: [Tray], left_out: [Lot], minute: Int) {
   live span = chart.span(event, trays)
+  live flags = chart.flags(event, @span)
 
   <div class="scroller" tabindex="0" role="group" aria-label="Timeline of the shelves">
-    <div class="timeline">
+    <div class="timeline" style.--top-row={@flags.map(flag => flag.row).max() else 0}>
       <Backdrop event={event} span={@span} minute={minute}/>
+      <Servings flags={@flags} span={@span}/>
       for dish in event.dish_positions() if trays_of(left_out, dish) > 0 {
         <LeftOut
           event={event}
@@ -35,7 +37,7 @@ pub view Timeline(event: Event, trays: [Tray], left_out: [Lot], minute: Int) {
   </ul>
 }
 
-// The clock, the time before the ovens are ready, and a line for each serving.
+// The clock, and the time before the ovens are ready.
 view Backdrop(event: Event, span: Span, minute: Int) {
   <div class="backdrop">
     <div
@@ -47,9 +49,25 @@ view Backdrop(event: Event, span: Span, minute: Int) {
       <div class="tick" style.left="{span.percent(tick)}%"><span>{words.clock(tick)}</span></div>
     }
     <div class="playhead screen-only" style.left="{span.percent(minute)}%"></div>
-    for position, serving in chart.servings(event) key position {
-      <div class="serving" style.left="{span.percent(serving.minute)}%">
-        <span title={words.clock(serving.minute)}>{serving.names.join(" & ")}</span>
+  </div>
+}
+
+// A line and a label for each course, or each wave of one.
+view Servings(flags: [Flag], span: Span) {
+  <div class="backdrop servings">
+    for position, flag in flags key position {
+      <div
+        class="serving"
+        class.wave={not flag.count.is_empty()}
+        class.points-right={flag.points_right}
+        style.left="{span.percent(flag.minute)}%"
+        style.--flag-row={flag.row}
+        style.--flag-width={flag.width}
+      >
+        <span title={words.clock(flag.minute)}>
+          <b class="course-name">{flag.name}</b>
+          if not flag.count.is_empty() { <b>" {flag.count}"</b> }
+        </span>
       </div>
     }
   </div>
@@ -103,12 +121,8 @@ view LeftOut(event: Event, dish: Size, lots: [Lot], span: Span) {
 
   <div class="lane left-out">
     <div class="name"><strong>"No room"</strong></div>
-    <div class="shelves">
-      <div
-        class="block single"
-        style.right="{100.0 - span.percent(to)}%"
-        style.min-width="{span.percent(to) - span.percent(min(from, to))}%"
-      >
+    <div class="shelves" style.--after="{100.0 - span.percent(to)}%">
+      <div class="block single" style.min-width="{span.percent(to) - span.percent(min(from, to))}%">
         <b>"{words.trays(trays_of(lots, dish))} of {name}"</b>
       </div>
     </div>

@@ -1,5 +1,5 @@
-import test_tabs { css, open_tab }
-import ../steps { fill, labels, read }
+import test_tabs { BrowserTab, css, open_tab }
+import ../steps { fill, labels, read, set_waves }
 
 with test_tabs
 
@@ -41,4 +41,51 @@ test "a block is drawn over its own minutes and shelves" {
   stuck = tab.bounding_box(css(".left-out .block"))
   expect (stuck.x + stuck.width - mains.x).abs() < 2.0
   expect (stuck.width - (dessert.x - mains.x) * 70.0 / 60.0).abs() < 2.0
+}
+
+test "each wave is marked, and a tray's time in a cabinet ends at its own" {
+  tab = open_tab("/")
+  set_waves(tab, 2, 10)
+  expect read(tab, ".serving") == ["Canapés", "Mains 1/2", "Mains 2/2", "Dessert"]
+  waits = labels(tab, `[aria-label="Warming cabinet"] .block`)
+  expect waits.count(it => it.ends_with("to 6:30 PM")) == 3
+  expect waits[3..] == ["1 tray of Lemon chicken kept warm, 6:25 PM to 6:40 PM"]
+}
+
+fn expect_clear_labels(tab: BrowserTab) {
+  frame = tab.bounding_box(css(".scroller:has(.timeline)"))
+  for flag in tab.bounding_boxes(css(".serving span")) {
+    expect flag.x >= frame.x and flag.y >= frame.y and flag.height >= 12.0
+  }
+
+  boxes = tab.bounding_boxes(css(".serving span, .tick span, .lane .name strong, .timeline .block"))
+  for later, a in boxes {
+    for b in boxes[..later] {
+      across = min(a.x + a.width, b.x + b.width) - max(a.x, b.x)
+      down = min(a.y + a.height, b.y + b.height) - max(a.y, b.y)
+      expect across < 0.5 or down < 0.5
+    }
+  }
+}
+
+test "no label covers another, however close or far apart the waves are" {
+  set_time_limit(240s)
+  tab = open_tab("/")
+  fill(tab, "Guests", "2000")
+  set_waves(tab, 8, each(5, 60))
+  for width in [320, 390, 720, 1000, 1360] {
+    tab.resize(width, 800)
+    expect read(tab, ".serving").size == 10
+    expect_clear_labels(tab)
+    expect not tab.overflows_horizontally(css(".serving:nth-child(2) .course-name"))
+  }
+}
+
+test "a long name is cut short, and its wave's number isn't" {
+  tab = open_tab("/")
+  fill(tab, "Waves of Canapés", "4")
+  fill(tab, "Name of course 1", "WARM MORSELS WITH MEAD ON THE MEADOW LAWN")
+  tab.resize(390, 800)
+  expect_clear_labels(tab)
+  expect not tab.overflows_horizontally(css(".serving:first-child span"))
 }
