@@ -2,14 +2,19 @@
 import ./event { Appliance, ClockTime, Event, Guests, max_guests, minutes_per_day }
 import ./renting
 import ./scheduler { fits, fits_easily }
+import ./waves { Gap, WaveCount }
 
 const earlier_steps: List<Int> = [5, 10, 15, 30, 45, 60, 90] + List.filled_by(23, i => (i + 2) * 60)
 const later_steps = [5, 10, 15, 20, 30, 45, 60]
+const offered_waves = [2, 3, 4]
+const offered_gaps = [10, 15, 20, 30]
 
 pub type Fix =
   | rent(List<Appliance>)
   | arrive(ClockTime)
   | delay(course: Size, minutes: Int)  // The courses that follow move with it.
+  | stagger(course: Size, waves: WaveCount, gap: Gap)
+  | fresh_trays(dish: Size)
   | drop(dish: Size)
   | seat(Guests)
 
@@ -18,12 +23,25 @@ pub fn Fix.applied_to(self, take event: Event) -> Event {
     :rent(items) => renting.with_rented(event, items)
     :arrive(arrival) => Event { ..event, arrival }
     :delay(course, minutes) => delayed(event, course, minutes)
+    :stagger(course, waves, gap) => {
+      (event.courses[course].waves, event.courses[course].gap) = (waves, gap)
+      event
+    }
+    :fresh_trays(dish) => {
+      event.dishes[dish].has_fresh_trays = true
+      event
+    }
     :drop(dish) => event.without_dish(dish)
     :seat(guests) => Event { ..event, guests }
   }
 }
 
-fn Fix.clears(self, event: Event) -> Bool { fits(@applied_to(copy event)) }
+// An overstretched tray is a certain jam, so it saves a search.
+fn Fix.clears(self, event: Event) -> Bool {
+  fixed = @applied_to(copy event)
+  not fixed.is_overstretched() and fits(fixed)
+}
+
 fn Fix.clears_easily(self, event: Event) -> Bool { fits_easily(@applied_to(copy event)) }
 
 fn delayed(take event: Event, course: Size, minutes: Int) -> Event {
@@ -41,9 +59,11 @@ fn delayed(take event: Event, course: Size, minutes: Int) -> Event {
 // Every fix has been tried, and is enough by itself. Those that spare the client come first.
 pub fn fixes(event: Event, blamed: Size, catalog: [Appliance]) -> List<Fix> {
   ideas: List<Fix?> = [
+    event.overstretched(blamed).map(_ => Fix.fresh_trays(blamed)),
     earlier_arrival(event),
     renting.choose(event, catalog).map(items => Fix.rent(copy items)),
     later_course(event, event.dishes[blamed].course),
+    fewest_waves(event, event.dishes[blamed].course),
     fewer_guests(event),
     if event.dishes.size > 1 { Fix.drop(blamed) } else { none },
   ]
@@ -76,6 +96,22 @@ fn later_course(event: Event, course: Size) -> Fix? {
 
 fn shortest_delay(event: Event, course: Size) -> Fix? {
   mildest(event, later_steps.map(minutes => Fix.delay(course, minutes)))
+}
+
+// More waves or a longer gap can make things worse, so each is tried in turn.
+fn fewest_waves(event: Event, course: Size) -> Fix? {
+  if event.courses[course].waves > 1 { return none }
+
+  starts = event.courses.map(it => event.minute_of(it.time))
+  next = starts.filter(minute => minute > starts[course]).min()
+  for waves in offered_waves {
+    for gap in offered_gaps {
+      if next is some(minute) and starts[course] + (waves - 1) * gap >= minute { break }
+      if Fix.stagger(course, waves, gap).clears(event) { return :stagger(course, waves, gap) }
+    }
+  }
+
+  none
 }
 
 fn fewer_guests(event: Event) -> Fix? {

@@ -1,6 +1,6 @@
 import ../state/samples
 import ./check { check }
-import ./fixtures { at, cabinet, dinner, dish, oven, random_dinner }
+import ./fixtures { at, cabinet, dinner, dish, in_random_waves, in_waves, oven, random_dinner }
 import ./real_orders { real_order }
 
 const hot_box = Appliance { name: "Hot box", kind: :cabinet, shelves: 2, rent: 30 }
@@ -27,7 +27,7 @@ test "a field with no kitchen gets as many ovens as it takes" {
 
 test "a late start is mended by the least change of either time" {
   late = Event { ..dinner([dish("Pie", 4)], [oven(2), cabinet(2)]), arrival: at(17, 45) }
-  expect fixes(late, 0, []) == [:arrive(at(17, 30)), :delay(0, 15)]
+  expect fixes(late, 0, []) == [:arrive(at(17, 30)), :delay(0, 15), :stagger(0, 2, 15)]
   expect Fix.delay(0, 15).applied_to(late).courses.map(it => it.time) == [at(19, 15), at(19, 45)]
 }
 
@@ -52,8 +52,10 @@ test "a rental is needless only if the menu fits without it" {
 }
 
 test "every fix that's offered passes the kitchen check" {
+  set_time_limit(120s)
+  has_waves = each(false, true)
   for seed in 0..60 {
-    event = random_dinner(seed)
+    event = if has_waves { in_random_waves(random_dinner(seed), seed) } else { random_dinner(seed) }
     :jammed(jam) = check(event) else continue
     for fix in fixes(event, jam.dish, catalog) {
       expect check(fix.applied_to(copy event)) is :fits(_)
@@ -115,4 +117,36 @@ test "an earlier arrival is offered whenever coming at the start of the day woul
   if fits_easily(Event { ..event, arrival: 0 }) {
     expect fixes(event, jam.dish, []).any(fix => fix is :arrive(_))
   }
+}
+
+// One shelf turns out a tray every 20 minutes, and none can wait.
+test "the fewest waves are offered, at the shortest gap, and end before the next course" {
+  var event = dinner([dish("Pie", 3, minutes: 20, hold: 0)], [oven(1)])
+  event.courses[1].time = at(19, 41)
+  expect fixes(event, 0, []) == [:stagger(0, 3, 20)]
+  expect fixes(in_waves(event, 2, 20), 0, []) == []
+  event.courses[1].time = at(19, 40)
+  expect fixes(event, 0, []) == []
+}
+
+test "waves end before a course that's after midnight, and ignore one at the same time" {
+  var party = dinner([dish("Pie", 3, minutes: 20, hold: 0)], [oven(1)])
+  (party.courses[0].time, party.courses[1].time) = (at(23, 45), at(0, 25))
+  expect fixes(party, 0, []) == []
+  party.courses[1].time = each(at(0, 26), at(23, 45))
+  expect fixes(party, 0, []) == [:stagger(0, 3, 20)]
+}
+
+test "fresh trays are offered only if they clear the jam" {
+  var fish = dish("Fish", 6, minutes: 15, hold: 5)
+  fish.recipe.portions_per_tray = 2
+  expect fixes(in_waves(dinner([fish], [oven(2)]), 2, 20), 0, []) == [:fresh_trays(0)]
+  expect fixes(in_waves(dinner([fish], [oven(1)]), 2, 20), 0, []) == []
+}
+
+test "serving a course later moves all its waves" {
+  late = Event { ..in_waves(dinner([dish("Pie", 2)], [oven(2)]), 2, 20), arrival: at(18, 5) }
+  expect fixes(late, 0, []) == [:arrive(at(18)), :delay(0, 5)]
+  later = Fix.delay(0, 5).applied_to(late)
+  expect later.lots().map(lot => lot.serving_time(later)) == [at(19, 5), at(19, 25)]
 }

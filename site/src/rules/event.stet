@@ -116,6 +116,8 @@ pub fn Event.overstretched(self, dish: Size) -> Lot? {
   @lots_of(dish).filter(lot => lot.longest_wait(self) < 0).min_by(lot => lot.longest_wait(self))
 }
 
+pub fn Event.is_overstretched(self) -> Bool { @lots().any(lot => lot.longest_wait(self) < 0) }
+
 pub fn Event.lots(self) -> List<Lot> { @dish_positions().flat_map(dish => @lots_of(dish)) }
 
 // The first minute at which a tray can go in.

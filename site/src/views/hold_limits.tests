@@ -109,10 +109,20 @@ test "each way out keeps to the book's limit, and leaves the order's own as it w
   (tab, book) = (lasagne_supper(), open_tab("/?show=recipes"))
   set_hold_limit(book, "Beef lasagne", 44)
   offered = read(tab, ".fix strong")
-  expect offered == ["Rent 1 × Countertop oven", "Cater for 32 guests"]
-  tab.click(offered[each(0..2)])
+  expect offered == [
+    "Rent 1 × Countertop oven",
+    "Serve Mains in 2 waves, 10 minutes apart",
+    "Cater for 32 guests",
+  ]
+  choice = each(0..3)
+  tab.click(offered[choice])
   tab.click("Confirm order")
-  for out_at in times_out(tab, "Beef lasagne") { expect at(18, 30) - out_at <= 44 }
+  if choice == 1 {
+    expect times_out(tab, "Beef lasagne for wave 1") == [at(17, 55)]
+    expect times_out(tab, "Beef lasagne for wave 2") == [at(18, 40)]
+  } else {
+    for out_at in times_out(tab, "Beef lasagne") { expect at(18, 30) - out_at <= 44 }
+  }
 
   set_hold_limit(book, "Beef lasagne", 240)
   expect read(tab, ".what small")[0] == "170–190 °C · 45 min · holds 90 min"

@@ -1,5 +1,6 @@
 // Serving a course in waves, from the form to the paper.
 import test_tabs { BrowserTab, css, open_tab, wait }
+import ../rules/fixtures { at }
 import ../steps { fill, finding, read, set_hold_limit, set_waves, sheet, supper }
 
 with test_tabs
@@ -88,4 +89,51 @@ test "the book's limit judges a shared tray at its last wave" {
   expect finding(tab)[0] == "The jam: Roast salmon" and sheet(tab) == []
   set_hold_limit(book, "Roast salmon", 15)
   expect finding(tab)[0] == "Confirmed" and sheet(tab) == first
+}
+
+fn fixes(tab: BrowserTab) -> List<Text> {
+  wait(1s)
+  read(tab, ".fix")
+}
+
+// The tasks that start with `verb`, each with its minute.
+fn tasks(tab: BrowserTab, verb: Str) -> List<(Int, Text)> {
+  sheet(tab).filter(line => line.1.starts_with(verb)).map(line => (line.0, line.1))
+}
+
+test "two shelves of lasagne need four waves, or two that are 35 minutes apart" {
+  tab = supper("Beef lasagne", 64, 2)
+  expect fixes(tab).has("Serve Mains in 4 waves, 20 minutes apart The last is at 7:30 PM")
+  tab.click("Serve Mains in 4 waves, 20 minutes apart")
+  expect finding(tab)[0] == "It all fits"
+
+  set_waves(tab, 2, 34)
+  expect finding(tab)[0] == "The jam: Beef lasagne"
+  expect finding(tab)[1].ends_with("The trouble is with wave 1 of 2, at 6:30 PM.")
+  fill(tab, gap, "35")
+  tab.click("Confirm order")
+  expect tasks(tab, "Take out") == [
+    (at(18, 20), "Take out 2 trays of Beef lasagne for wave 1"),
+    (at(19, 5), "Take out 2 trays of Beef lasagne for wave 2"),
+  ]
+}
+
+test "a tray of salmon lasts for waves 15 minutes apart, and at 16 it takes fresh trays" {
+  tab = salmon_in_two_waves(15)
+  tab.click("Confirm order")
+  expect finding(tab)[1]
+    == "3 trays for 40 guests. Heating starts at 6:15 PM, and the longest hold is 15 minutes."
+  expect read(tab, ".by-wave li") == ["6:30 PM 2 trays 20 portions", "6:45 PM 1 tray 20 portions"]
+  expect tasks(tab, "Take out")
+    .has((at(18, 30), "Take out 1 tray of Roast salmon for wave 1 (also feeds wave 2)"))
+
+  fill(tab, gap, "16")
+  expect finding(tab)[..2] == [
+    "The jam: Roast salmon",
+    "One tray would feed the waves at 6:30 PM and 6:46 PM, which are 16 minutes apart, and it can be held for only 15 minutes.",
+  ]
+  expect not tab.is_visible("Confirm order")
+  expect fixes(tab)[0] == "Fresh trays of Roast salmon for each wave 1 more tray"
+  tab.click("Fresh trays of Roast salmon for each wave")
+  expect finding(tab)[0] == "It all fits" and finding(tab)[1].starts_with("4 trays")
 }

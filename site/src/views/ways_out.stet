@@ -48,6 +48,8 @@ view FixButton(event: Event, fix: Fix) {
       :rent(_) => <Icon name={icons.truck}/>
       :arrive(_) => <Icon name={icons.alarm_clock}/>
       :delay(_, _) => <Icon name={icons.clock}/>
+      :stagger(_, _, _) => <Icon name={icons.layers}/>
+      :fresh_trays(_) => <Icon name={icons.sparkles}/>
       :drop(_) => <Icon name={icons.utensils_crossed}/>
       :seat(_) => <Icon name={icons.users}/>
     }
@@ -70,6 +72,20 @@ fn describe(event: Event, fix: Fix) -> (Text, Text) {
       (
         "Serve {event.course_name(course)} at {time}",
         "{words.minutes(minutes)} later, as is any course after it",
+      )
+    }
+    :stagger(course, waves, gap) => {
+      last = words.clock(event.courses[course].time + (waves - 1) * gap)
+      (
+        "Serve {event.course_name(course)} in {waves} waves, {words.minutes(gap)} apart",
+        "The last is at {last}",
+      )
+    }
+    :fresh_trays(dish) => {
+      extra = fix.applied_to(copy event).total_trays() - event.total_trays()
+      (
+        "Fresh trays of {event.dish_name(dish)} for each wave",
+        extra.with_noun("more tray", "more trays"),
       )
     }
     :drop(dish) => ("Drop {event.dish_name(dish)}", "Everything else fits without it")

@@ -5,11 +5,20 @@ with test_tabs
 
 // At 105 guests the mains are 4, 3, 4 and 3 trays, which is the 14 shelves that the hall has.
 test "each way out of the wedding's jam clears it" {
-  choice = each("Rent 1 × Hot box", "Cater for 105 guests", "Drop Roast potatoes")
+  choice = each(
+    "Rent 1 × Hot box",
+    "Serve Mains in 2 waves, 10 minutes apart",
+    "Cater for 105 guests",
+    "Drop Roast potatoes",
+  )
   tab = open_tab("/")
   wait(1s)
-  expect read(tab, ".fix small")
-    == ["$35, with the same menu", "15 fewer", "Everything else fits without it"]
+  expect read(tab, ".fix small") == [
+    "$35, with the same menu",
+    "The last is at 6:40 PM",
+    "15 fewer",
+    "Everything else fits without it",
+  ]
   tab.click(choice)
   expect finding(tab)[0] == "It all fits"
 }
@@ -27,7 +36,7 @@ test "a late crew can come sooner, or serve later" {
 test "advice for an earlier guest count is never offered" {
   tab = open_tab("/")
   wait(1s)
-  expect read(tab, ".fix").size == 3
+  expect read(tab, ".fix").size == 4
   tab.type("Slide the guest count", "280")
   expect read(tab, ".fix") == []
 }
