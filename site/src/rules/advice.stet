@@ -114,28 +114,52 @@ fn fewest_waves(event: Event, course: Size) -> Fix? {
   none
 }
 
+// The counts at which a shared tray jams are passed over, since a larger party may fit again.
 fn fewer_guests(event: Event) -> Fix? {
-  if not Fix.seat(1).clears(event) { return none }
-  :seat(most_guests_between(event, 1, event.guests))
+  var party = copy event, counts = List<Guests>()
+  for guests in 1..event.guests {
+    party.guests = guests
+    if not party.is_overstretched() { counts.push(guests) }
+  }
+
+  if not Fix.seat(try counts.first()).clears(event) { return none }
+  :seat(most_guests_among(event, counts))
 }
 
 // For an event that fits, this is a guest count that also fits, where one more doesn't.
 pub fn most_guests(event: Event) -> Guests {
-  most_guests_between(event, event.guests, max_guests + 1)
+  if event.dishes.all(dish => event.courses[dish.course].waves == 1) {
+    counts = List.filled_by(max_guests - event.guests + 1, more => Guests(event.guests + more))
+    return most_guests_among(event, counts)
+  }
+
+  // In waves, a jam can come and go as the party grows, so every count that changes a tray is
+  // tried.
+  var party = copy event, lots = event.lots()
+  for guests in event.guests + 1..=max_guests {
+    party.guests = guests
+    if replace(edit lots, party.lots()) != lots and not Fix.seat(guests).clears(event) {
+      return guests - 1
+    }
+  }
+
+  max_guests
 }
 
-// Mending is slow, so it's only tried where the easy fits end, and beyond that if it helps there.
-fn most_guests_between(event: Event, fitting: Guests, too_many: Int) -> Guests {
-  easy = bisect(fitting, too_many, guests => Fix.seat(guests).clears_easily(event))
-  if easy + 1 == too_many or not Fix.seat(easy + 1).clears(event) { return easy }
-  bisect(easy + 1, too_many, guests => Fix.seat(guests).clears(event))
+// The first of `counts` fits. Mending is slow, so it's only tried where the easy fits end, and
+// beyond that if it helps there.
+fn most_guests_among(event: Event, counts: [Guests]) -> Guests {
+  easy = bisect(counts, guests => Fix.seat(guests).clears_easily(event))
+  rest = counts[easy + 1..]
+  if rest.is_empty() or not Fix.seat(rest[0]).clears(event) { return counts[easy] }
+  rest[bisect(rest, guests => Fix.seat(guests).clears(event))]
 }
 
-fn bisect(fitting: Guests, too_many: Int, is_fitting: fn(Guests) -> Bool) -> Guests {
-  var low: Guests = fitting, high = too_many
+fn bisect(counts: [Guests], is_fitting: fn(Guests) -> Bool) -> Size {
+  var low: Size = 0, high = counts.size
   while high - low > 1 {
     middle = (low + high) / 2
-    if is_fitting(middle) { low = middle } else { high = middle }
+    if is_fitting(counts[middle]) { low = middle } else { high = middle }
   }
 
   low

@@ -1,7 +1,7 @@
 import ../state/samples
 import ./check { check }
 import ./fixtures { at, cabinet, dinner, dish, in_random_waves, in_waves, oven, random_dinner }
-import ./real_orders { real_order }
+import ./real_orders { from_book, real_order }
 
 const hot_box = Appliance { name: "Hot box", kind: :cabinet, shelves: 2, rent: 30 }
 const small_oven = Appliance { name: "Small oven", kind: :oven(200), shelves: 2, rent: 50 }
@@ -149,4 +149,29 @@ test "serving a course later moves all its waves" {
   expect fixes(late, 0, []) == [:arrive(at(18)), :delay(0, 5)]
   later = Fix.delay(0, 5).applied_to(late)
   expect later.lots().map(lot => lot.serving_time(later)) == [at(19, 5), at(19, 25)]
+}
+
+test "in waves, the room to spare ends just before the first count that jams" {
+  set_time_limit(120s)
+  var compared = 0
+  for seed in 0..60 {
+    event = in_random_waves(real_order(seed), seed)
+    if not fits(event) { continue }
+    most = most_guests(event)
+    for guests in event.guests..=most + 1 {
+      expect (seed, guests, fits(Event { ..event, guests })) == (seed, guests, guests <= most)
+    }
+
+    compared += 1
+  }
+
+  expect compared >= 15
+}
+
+// Two waves only have trays of their own for 1 guest, 27 or 28, 55 or 56, and so on.
+test "fewer guests are offered at the nearest count whose trays aren't shared" {
+  event = in_waves(dinner([from_book("Roast salmon", 0)], [oven(4)]), 2, 20)
+  for (guests, fewer) in [(26, 1), (29, 28), (54, 28), (57, 56), (2000, 112)] {
+    expect fewer_guests(Event { ..event, guests }) == Fix.seat(fewer)
+  }
 }

@@ -137,3 +137,15 @@ test "a tray of salmon lasts for waves 15 minutes apart, and at 16 it takes fres
   tab.click("Fresh trays of Roast salmon for each wave")
   expect finding(tab)[0] == "It all fits" and finding(tab)[1].starts_with("4 trays")
 }
+
+test "the room to spare stops at a shared tray, though a larger party fits again" {
+  tab = supper("Roast salmon", 28, 4)
+  set_waves(tab, 2, 20)
+  wait(1s)
+  expect finding(tab)[1].starts_with("2 trays")
+  expect read(tab, ".spare") == ["It’s tight: one more guest would jam it."]
+  fill(tab, "Guests", "29")
+  expect finding(tab)[0] == "The jam: Roast salmon"
+  fill(tab, "Guests", "56")
+  expect finding(tab)[0] == "It all fits" and finding(tab)[1].starts_with("4 trays")
+}
