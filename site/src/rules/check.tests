@@ -119,3 +119,9 @@ test "a long menu of unlike dishes gets its verdict in time" {
   menu = List.filled_by(each(80, 134, 200), i => dish("Bite", 1, minutes: 2 + i % 23, hold: 99))
   expect check(long_menu(menu)) is :jammed(_)
 }
+
+test "a long menu in eight waves gets its verdict in time" {
+  set_time_limit(120s)
+  menu = List.filled_by(25, i => dish("Bite", 8, minutes: 2 + i % 23, hold: 99))
+  expect check(in_waves(long_menu(menu), 8, 5)) is :jammed(_)
+}

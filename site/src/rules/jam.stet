@@ -4,8 +4,8 @@ import ./scheduler { Attempt, fits_easily, shortfall }
 import ./timetable { Tray, is_sound }
 
 // Trying the menu without a dish takes a whole search. This is enough for every dish of 40, and a
-// longer menu tries fewer.
-const max_dishes_searched = 40 * 40
+// menu of more lots tries fewer.
+const max_lots_searched = 40 * 40
 
 pub type Cause =
   | shared_tray              // One tray would feed waves that are further apart than its limit.
@@ -44,7 +44,7 @@ fn culprit(event: Event, left_out: [Lot]) -> Size {
 
   if suspects.first_where(dish => obstacle(event, dish) is not none) is some(dish) { return dish }
 
-  tried = suspects[..min(suspects.size, max_dishes_searched / suspects.size)]
+  tried = suspects[..min(suspects.size, max_lots_searched / event.lots().size)]
   tried.first_where(dish => fits_easily((copy event).without_dish(dish))) else suspects[0]
 }
 
