@@ -1,4 +1,4 @@
-import ./fixtures { dinner, dish, oven }
+import ./fixtures { dinner, dish, in_waves, oven }
 
 fn confirmed_order() -> Order {
   var order = Order(Details {}, dinner([dish("Pie", 2)], [oven(2)]))
@@ -35,4 +35,20 @@ test "a saved order whose timetable overfills the oven isn't read" {
 test "a reopened order that was saved before moves were remembered is read as not having moved" {
   saved = `{"details":{"venue":"Hall"},"event":{"guests":9,"arrival":930},"status":{"reopened":8}}`
   expect json.decode<Order>(saved).standing(BookLimits([])) == :reopened(8, false)
+}
+
+test "a saved order isn't read if its trays don't suit its waves" {
+  var order = Order(Details {}, in_waves(dinner([dish("Pie", 2, hold: 0)], [oven(2)]), 2, 15))
+  expect order.confirm(BookLimits([]))
+  saved = json.encode(order)
+  expect json.try_decode<Order>(saved) == order
+
+  (before, after) = each(
+    (`"waves":2`, `"waves":1`),
+    (`"gap":15`, `"gap":16`),
+    (`"first":1,"last":1`, `"first":0,"last":1`),
+    (`"first":1,"last":1`, `"first":1,"last":7`),
+  )
+
+  expect saved.contains(before) and json.try_decode<Order>(saved.replace(before, after)) is none
 }

@@ -1,11 +1,23 @@
 // Serving a course in waves, from the form to the paper.
 import test_tabs { BrowserTab, css, open_tab, wait }
+import time
 import ../rules/fixtures { at }
+import ../state/samples
 import ../steps { fill, finding, read, set_hold_limit, set_waves, sheet, supper }
+import ./cook
 
 with test_tabs
 
 const gap = "Minutes apart for Mains"
+
+// The minute of each serving step for the mains, and how many trays of this dish it sends out.
+fn sent_out(tab: BrowserTab, dish: Str) -> List<(Int, Int)> {
+  sheet(tab).filter(line => line.1.starts_with("Serve Mains, wave")).map(((minute, _, place)) => {
+    if place.contains("No new tray of {dish}.") { return (minute, 0) }
+    count = [1, 2].first_where(it => place.contains("{it.with_noun("tray", "trays")} of {dish}"))
+    (minute, count else panic("“{place}” doesn't count the {dish}"))
+  })
+}
 
 test "a course starts with one wave, and only shows its gap and fresh trays with more" {
   tab = supper("Roast potatoes", 100, 4)
@@ -23,6 +35,7 @@ test "waves add no trays, unless each has fresh ones" {
     == ["6:30 PM 2 trays 34 portions", "6:50 PM 1 tray 33 portions", "7:10 PM 1 tray 33 portions"]
   tab.click("Confirm order")
   expect read(tab, ".packing li") == ["Roast potatoes 100 portions, 20 spare 4 trays"]
+  expect sent_out(tab, "Roast potatoes") == [(at(18, 30), 2), (at(18, 50), 1), (at(19, 10), 1)]
 
   tab.click("Fresh trays for each wave of Roast potatoes")
   expect read(tab, ".by-wave strong") == ["2 trays", "2 trays", "2 trays"]
@@ -31,6 +44,7 @@ test "waves add no trays, unless each has fresh ones" {
     and style.contains("13%")
   tab.click("Confirm order")
   expect read(tab, ".packing li") == ["Roast potatoes 100 portions, 80 spare 6 trays"]
+  expect sent_out(tab, "Roast potatoes") == [(at(18, 30), 2), (at(18, 50), 2), (at(19, 10), 2)]
   tab.click("Orders")
   expect read(tab, "tbody tr").any(row => row.contains("100 6 Confirmed"))
 }
@@ -148,4 +162,88 @@ test "the room to spare stops at a shared tray, though a larger party fits again
   expect finding(tab)[0] == "The jam: Roast salmon"
   fill(tab, "Guests", "56")
   expect finding(tab)[0] == "It all fits" and finding(tab)[1].starts_with("4 trays")
+}
+
+test "the wedding fits in two waves with nothing rented, and a cook can follow its paper" {
+  tab = open_tab("/")
+  wait(1s)
+  tab.click("Serve Mains in 2 waves, 10 minutes apart")
+  tab.click("Confirm order")
+  tab.resize(each(480, 1047), 700)
+  tab.set_printing(true)
+  expect read(tab, ".total") == ["26 trays", "$0"]
+  expect tasks(tab, "Serve") == [
+    (at(17), "Serve Canapés"),
+    (at(18, 30), "Serve Mains, wave 1 of 2"),
+    (at(18, 40), "Serve Mains, wave 2 of 2"),
+    (at(19, 30), "Serve Dessert"),
+  ]
+
+  for dish in ["Lemon chicken", "Roast salmon", "Roast potatoes", "Roast vegetables"] {
+    expect sent_out(tab, dish) == [(at(18, 30), 2), (at(18, 40), 2)]
+  }
+
+  var event = samples.wedding(time.date(Clock.now())).event
+  (event.courses[1].waves, event.courses[1].gap) = (2, 10)
+  cook.follow(event, sheet(tab))
+  expect not tab.overflows_horizontally(css("html"))
+}
+
+test "the wedding's gap is undone without its confirmation, and its waves are copied" {
+  tab = open_tab("/")
+  set_waves(tab, 2, 10)
+  tab.click("Confirm order")
+  tab.reload()
+  expect finding(tab)[0] == "Confirmed"
+  fill(tab, gap, "15")
+  expect read(tab, ".reopened").size == 1
+  tab.click("Undo change")
+  expect tab.value(gap) == "10" and read(tab, ".reopened").size == 1 and sheet(tab) == []
+  tab.click("Orders")
+  tab.click("Copy Okafor wedding")
+  expect tab.value("Waves of Mains") == "2" and tab.value(gap) == "10"
+}
+
+test "waves run on through midnight, and one may get none of a dish" {
+  tab = supper("Spanakopita", 144, 4)
+  fill(tab, "Crew arrives", "21:00")
+  fill(tab, "Serve Mains at", "23:45")
+  fill(tab, "Add a dish to Mains", "Wellington")
+  fill(tab, "Amount of Mushroom Wellington", "2")
+  tab.type("Unit of Mushroom Wellington", "portions")
+  set_waves(tab, 3, 20)
+  tab.click("Confirm order")
+
+  expect sent_out(tab, "Spanakopita") == [(at(23, 45), 1), (at(0, 5), 1), (at(0, 25), 1)]
+  expect sent_out(tab, "Mushroom Wellington") == [(at(23, 45), 1), (at(0, 5), 0), (at(0, 25), 0)]
+  expect read(tab, ".by-wave li")[3..]
+    == ["11:45 PM 1 tray 1 portion", "12:05 AM 0 trays 1 portion", "12:25 AM 0 trays 0 portions"]
+  [(out_at, task)] = tasks(tab, "Take out 1 tray of Mushroom") else panic("it has one tray")
+  expect at(23, 40) <= out_at <= at(23, 45) and task.ends_with("for wave 1 (also feeds wave 2)")
+}
+
+test "the largest wedding in the most waves gets its verdict in time" {
+  tab = open_tab("/")
+  set_waves(tab, 8, 5)
+  fill(tab, "Guests", "2000")
+  expect finding(tab)[0].starts_with("The jam") and read(tab, ".tray-total") == ["409 trays"]
+}
+
+test "one tab's Confirm never stands for the waves that another has just changed" {
+  (tab, other) = (open_tab("/"), open_tab("/"))
+  set_waves(tab, 2, 10)
+  wait(1s)
+  other.type(gap, "16")
+  if each(true, false) {
+    tab.click("Confirm order")
+    other.press("enter")
+  } else {
+    other.press("enter")
+    if tab.is_visible("Confirm order") { tab.click("Confirm order") }
+  }
+
+  wait(1s)
+  for each_tab in [tab, other] {
+    expect finding(each_tab)[0] == "The jam: Roast salmon" and sheet(each_tab) == []
+  }
 }
