@@ -113,6 +113,12 @@ pub fn Event.lots_of(self, dish: Size) -> List<Lot> {
 
 // The tray of this dish that would feed waves furthest apart, if that's more than its hold limit.
 pub fn Event.overstretched(self, dish: Size) -> Lot? {
+  claim if result is some(lot) {
+    lot.dish == dish
+      and lot.longest_wait(self) < 0
+      and @sharing(@dishes[dish]).has_tray_spanning(lot.feeds)
+  }
+
   @lots_of(dish).filter(lot => lot.longest_wait(self) < 0).min_by(lot => lot.longest_wait(self))
 }
 

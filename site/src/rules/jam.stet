@@ -8,7 +8,7 @@ import ./timetable { Tray, is_sound }
 const max_lots_searched = 40 * 40
 
 pub type Cause =
-  | shared_tray              // One tray would feed waves that are further apart than its limit.
+  | shared_tray  // One tray would feed waves that are further apart than its limit.
   | no_oven
   | too_hot                  // No oven reaches the dish's temperature.
   | too_soon                 // It's served before even one tray could be hot.
@@ -33,9 +33,9 @@ pub fn trays_of(lots: [Lot], dish: Size) -> Int {
   lots.sum(lot => if lot.dish == dish { lot.trays } else { 0 })
 }
 
-// A dish whose shared tray can't last comes first, and then one that can't be heated at all. Next is
-// one that the rest of the menu fits without, even if it's others that it has crowded out. Failing
-// that, it's the worst affected.
+// A dish whose shared tray can't last comes first, and then one that can't be heated at all. Next
+// is one that the rest of the menu fits without, even if it's others that it has crowded out.
+// Failing that, it's the worst affected.
 fn culprit(event: Event, left_out: [Lot]) -> Size {
   suspects = event.dish_positions().sorted_by(position => -trays_of(left_out, position))
   if suspects.first_where(dish => event.overstretched(dish) is not none) is some(dish) {
@@ -78,6 +78,20 @@ fn obstacle(event: Event, position: Size) -> Cause? {
 pub proof fn an_obstacle_rules_out_every_timetable(event: Event, position: Size, trays: [Tray]) {
   require position < event.dishes.size, obstacle(event, position) is not none
   claim not is_sound(event, trays)
+
+  if event.overstretched(position) is some(lot) and is_sound(event, trays) {
+    prove trays.count(tray => tray.dish == position and tray.feeds.last < lot.feeds.last)
+      < trays.count(tray => tray.dish == position and tray.feeds.first < lot.feeds.first + 1)
+    prove any tray in trays {
+      tray.dish == position
+        and tray.feeds.first <= lot.feeds.first
+        and tray.feeds.last >= lot.feeds.last
+    }
+  } else if is_sound(event, trays) {
+    prove event.sharing(event.dishes[position]).opened_before(1) > 0
+    prove trays.count(tray => tray.dish == position and tray.feeds.first < 1) > 0
+    prove any tray in trays { tray.dish == position and tray.feeds.first == 0 }
+  }
 }
 
 // Lifts one limit at a time, and blames the one that lets the most trays in.

@@ -8,6 +8,7 @@ import ./names { are_alike }
 import ./order { Order }
 import ./recipe { Recipe }
 import ./timetable { Tray, is_sound }
+import ./waves
 
 spec fn time_of_wave(event: Event, dish: Dish, wave: Int) -> Int {
   event.serving_time(dish) + wave * event.courses[dish.course].gap
@@ -38,6 +39,88 @@ pub proof fn every_portion_is_covered(event: Event, trays: [Tray], position: Siz
   claim if not dish.has_fresh_trays or event.courses[dish.course].waves == 1 {
     heated - dish.recipe.portions_per_tray < dish.portions(event.guests)
   }
+
+  spec count = event.courses[dish.course].waves
+  trays_are_counted(event, trays, position, count)
+  prove every tray in trays {
+    if tray.dish == position { tray.feeds.first < count }
+  }
+
+  prove trays.count(tray => tray.dish == position) == event.trays_of(dish)
+}
+
+// A wave's even share of a dish. Earlier waves take the odd portions.
+spec fn share(event: Event, dish: Dish, wave: Int) -> Int {
+  (portions, count) = (dish.portions(event.guests), event.courses[dish.course].waves)
+  portions / count + (if wave < portions % count { 1 } else { 0 })
+}
+
+// For any run of waves, the trays that feed them hold all their portions. So no wave is fed by
+// counting a portion that another has eaten.
+pub proof fn every_wave_gets_its_portions(
+  event: Event,
+  trays: [Tray],
+  position: Size,
+  from: Size,
+  to: Size,
+) {
+  require is_sound(event, trays), position < event.dishes.size
+
+  spec dish = event.dishes[position]
+
+  require from <= to < event.courses[dish.course].waves
+
+  spec feeding = trays.count(
+    tray => tray.dish == position and tray.feeds.first <= to and tray.feeds.last >= from
+  )
+  claim feeding * dish.recipe.portions_per_tray
+    >= range_list(from, to + 1).sum(wave => share(event, dish, wave))
+
+  spec sharing = event.sharing(dish)
+  trays_are_counted(event, trays, position, from)
+  trays_are_counted(event, trays, position, to + 1)
+  prove feeding == sharing.opened_before(to + 1) - sharing.finished_before(from)
+  shares_add_up(event, dish, from, to + 1)
+  waves.trays_hold_what_is_eaten(sharing, from, to + 1)
+}
+
+// Each wave that a tray feeds finds it out of the oven, and within its hold limit.
+pub proof fn no_wave_waits_or_eats_stale_food(
+  event: Event,
+  trays: [Tray],
+  position: Size,
+  wave: Int,
+) {
+  require is_sound(event, trays), position < trays.size
+
+  spec tray = trays[position]
+
+  require tray.feeds.first <= wave <= tray.feeds.last
+
+  spec dish = event.dishes[tray.dish]
+  claim wave < event.courses[dish.course].waves
+  claim tray.out_at <= time_of_wave(event, dish, wave) <= tray.out_at + dish.recipe.hold_limit
+}
+
+// Each wave has just enough whole trays, and none is left over from the wave before.
+pub proof fn fresh_trays_are_never_shared(event: Event, trays: [Tray], position: Size, wave: Size) {
+  require is_sound(event, trays), position < event.dishes.size
+
+  spec dish = event.dishes[position]
+
+  require dish.has_fresh_trays, wave < event.courses[dish.course].waves
+
+  spec per_tray = dish.recipe.portions_per_tray
+  spec sent = trays.count(tray => tray.dish == position and tray.feeds.first == wave)
+  claim (sent - 1) * per_tray < share(event, dish, wave) <= sent * per_tray
+  claim trays.count(tray => tray.dish == position and tray.feeds.first < wave <= tray.feeds.last)
+    == 0
+
+  spec sharing = event.sharing(dish)
+  trays_are_counted(event, trays, position, wave)
+  trays_are_counted(event, trays, position, wave + 1)
+  prove sent == sharing.opened_before(wave + 1) - sharing.opened_before(wave)
+  waves.fresh_trays_suit_one_wave(sharing, wave)
 }
 
 pub proof fn no_oven_is_overfilled(event: Event, trays: [Tray], oven: Size, minute: Int) {
@@ -180,6 +263,29 @@ pub proof fn no_two_are_called_the_same(event: Event, a: Size, b: Size) {
   claim if event.course_name(a) returns first and event.course_name(b) returns second {
     not are_alike(first, second)
   }
+}
+
+proof fn trays_are_counted(event: Event, trays: [Tray], position: Size, wave: Size) {
+  require is_sound(event, trays), position < event.dishes.size
+
+  spec sharing = event.sharing(event.dishes[position])
+
+  require wave <= sharing.waves
+
+  claim trays.count(tray => tray.dish == position and tray.feeds.first < wave)
+    == sharing.opened_before(wave)
+  claim trays.count(tray => tray.dish == position and tray.feeds.last < wave)
+    == sharing.finished_before(wave)
+}
+
+proof fn shares_add_up(event: Event, dish: Dish, from: Size, to: Size) {
+  require dish.course < event.courses.size, from <= to <= event.courses[dish.course].waves
+
+  spec sharing = event.sharing(dish)
+  claim range_list(from, to).sum(wave => share(event, dish, wave))
+    == sharing.portions_before(to) - sharing.portions_before(from)
+
+  if from < to { shares_add_up(event, dish, from, to - 1) }
 }
 
 // The pigeonhole principle: the lowest `shelves` shelves hold at most that many trays, if no two

@@ -6,6 +6,9 @@ const max_waves = 8
 pub type WaveCount = Int where 1 <= it <= max_waves, "Enter 1 to 8 waves."
 pub type Gap = Int where 5 <= it <= 60, "Enter 5 to 60 minutes."
 
+// The most that an order can ask for is 5,000% of 2,000 guests.
+pub type Portions = Int where 0 <= it <= 100_000
+
 // Waves count from 0.
 pub type Wave = Int where 0 <= it < max_waves
 
@@ -13,9 +16,13 @@ pub type Wave = Int where 0 <= it < max_waves
 pub data Feeding { first: Wave = 0, last: Wave = 0 } where first <= last
 
 // With `is_fresh`, each wave has whole trays of its own. Otherwise trays are used up in turn.
-pub data Sharing { portions: Size, per_tray: TrayPortions, waves: WaveCount, is_fresh: Bool }
+pub data Sharing { portions: Portions, per_tray: TrayPortions, waves: WaveCount, is_fresh: Bool }
 
 pub fn Sharing.portions_at(self, wave: Wave) -> Size {
+  claim if wave < @waves {
+    result == @portions / @waves + (if wave < @portions % @waves { 1 } else { 0 })
+  }
+
   @portions_before(wave + 1) - @portions_before(wave)
 }
 
@@ -52,8 +59,15 @@ fn Sharing.trays_for(self, portions: Size) -> Size {
   portions.ceil_div(@per_tray)
 }
 
+// Whether some tray goes out by the first of these waves, and is still needed at the last.
+pub spec fn Sharing.has_tray_spanning(self, feeds: Feeding) -> Bool {
+  feeds.last < @waves and @finished_before(feeds.last) < @opened_before(feeds.first + 1)
+}
+
 // Every tray in turn, as how many feed each run of waves.
 pub fn Sharing.feedings(self) -> List<(Feeding, Size)> {
+  claim every (feeds, _) in result { @has_tray_spanning(feeds) }
+
   var found = List<(Feeding, Size)>()
   for first in 0..@waves {
     for last in first..@waves {
@@ -64,4 +78,24 @@ pub fn Sharing.feedings(self) -> List<(Feeding, Size)> {
   }
 
   found
+}
+
+pub proof fn fresh_trays_suit_one_wave(sharing: Sharing, wave: Wave) {
+  require sharing.is_fresh, wave < sharing.waves
+
+  spec trays = sharing.trays_at(wave)
+  claim (trays - 1) * sharing.per_tray < sharing.portions_at(wave) <= trays * sharing.per_tray
+
+  prove trays == sharing.trays_for(sharing.portions_at(wave))
+}
+
+pub proof fn trays_hold_what_is_eaten(sharing: Sharing, from: Size, to: Size) {
+  require from <= to <= sharing.waves
+  claim (sharing.opened_before(to) - sharing.finished_before(from)) * sharing.per_tray
+    >= sharing.portions_before(to) - sharing.portions_before(from)
+
+  if sharing.is_fresh and from < to {
+    trays_hold_what_is_eaten(sharing, from, to - 1)
+    fresh_trays_suit_one_wave(sharing, to - 1)
+  }
 }

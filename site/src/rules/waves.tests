@@ -1,4 +1,4 @@
-type Portions = Int where 1 <= it <= 400
+type FewPortions = Int where 1 <= it <= 400
 
 fn potatoes(is_fresh: Bool) -> Sharing {
   Sharing { portions: 100, per_tray: 30, waves: 3, is_fresh }
@@ -52,7 +52,7 @@ test "a wave that gets no portions has no tray, and keeps none waiting" {
 }
 
 test "the trays are those that serving each portion by hand would use" (
-  portions: Portions,
+  portions: FewPortions,
   per_tray: TrayPortions,
   waves: WaveCount,
   is_fresh: Bool,

@@ -210,7 +210,8 @@ fn Cook.fetch(edit self, dish: Size, wave: Int, line: Str) -> List<Pan> {
   pans.sorted_by(pan => -pan.since) + last
 }
 
-// A line with one place doesn't repeat its count, so "Pie from Cabinet" means "Pie: 2 from Cabinet".
+// A line with one place doesn't repeat its count, so "Pie from Cabinet" means "Pie: 2 from
+// Cabinet".
 fn with_counts(trays: Str, rest: Str) -> Text {
   if rest.contains(": ") or trays == "No new tray" { return rest }
   how = if rest.contains(" straight from ") { " straight from " } else { " from " }

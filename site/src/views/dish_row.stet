@@ -97,7 +97,12 @@ fn portions_by_tray(sharing: Sharing) -> List<Int> {
   }
 
   per_tray = sharing.per_tray
-  shares.flat_map(share => List.filled_by(share.ceil_div(per_tray), tray => min(per_tray, share - tray * per_tray)))
+  shares.flat_map(
+    share => List.filled_by(
+      share.ceil_div(per_tray),
+      tray => min(per_tray, share - tray * per_tray),
+    )
+  )
 }
 
 view ByWave(event: Event, dish: Dish) {
