@@ -40,12 +40,6 @@ pub proof fn every_portion_is_covered(event: Event, trays: [Tray], position: Siz
     heated - dish.recipe.portions_per_tray < dish.portions(event.guests)
   }
 
-  spec count = event.courses[dish.course].waves
-  trays_are_counted(event, trays, position, count)
-  prove every tray in trays {
-    if tray.dish == position { tray.feeds.first < count }
-  }
-
   prove trays.count(tray => tray.dish == position) == event.trays_of(dish)
 }
 

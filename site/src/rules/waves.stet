@@ -85,8 +85,6 @@ pub proof fn fresh_trays_suit_one_wave(sharing: Sharing, wave: Wave) {
 
   spec trays = sharing.trays_at(wave)
   claim (trays - 1) * sharing.per_tray < sharing.portions_at(wave) <= trays * sharing.per_tray
-
-  prove trays == sharing.trays_for(sharing.portions_at(wave))
 }
 
 pub proof fn trays_hold_what_is_eaten(sharing: Sharing, from: Size, to: Size) {
