@@ -1,5 +1,5 @@
 import test_tabs { BrowserTab, css, open_tab }
-import ../steps { fill, labels, read, set_waves }
+import ../steps { confirmed_wedding, fill, labels, read, set_waves }
 
 with test_tabs
 
@@ -70,7 +70,7 @@ fn expect_clear_labels(tab: BrowserTab) {
 
 test "no label covers another, however close or far apart the waves are" {
   set_time_limit(240s)
-  tab = open_tab("/")
+  tab = confirmed_wedding()
   fill(tab, "Guests", "2000")
   set_waves(tab, 8, each(5, 60))
   for width in [320, 390, 720, 1000, 1360] {

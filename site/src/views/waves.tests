@@ -247,3 +247,14 @@ test "one tab's Confirm never stands for the waves that another has just changed
     expect finding(each_tab)[0] == "The jam: Roast salmon" and sheet(each_tab) == []
   }
 }
+
+test "a course keeps its waves when another is removed, and loses them all when set back to one" {
+  tab = open_tab("/")
+  set_waves(tab, 8, 60)
+  tab.click("Fresh trays for each wave of Roast salmon")
+  tab.click("Remove Canapés")
+  expect read(tab, ".serving").size == 9 and read(tab, ".by-wave li").size == 32
+  expect read(tab, ".tray-total") == ["25 trays"]
+  fill(tab, "Waves of Mains", "1")
+  expect read(tab, ".serving") == ["Mains", "Dessert"] and read(tab, ".tray-total") == ["21 trays"]
+}
