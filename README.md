@@ -3,10 +3,11 @@
 An order form for a caterer who works in borrowed kitchens. It turns portions into trays, fits them
 onto the shelves that the venue really has, and names the dish that causes a jam.
 
-1. Enter the guests, the crew's arrival, the courses and their dishes, and the venue's ovens and
-   warming cabinets. A first visit opens a sample wedding that doesn't quite fit.
+1. Enter the guests, the crew's arrival, the courses with their waves and dishes, and the venue's
+   ovens and warming cabinets. A first visit opens a sample wedding that doesn't quite fit.
 2. Read the check, which follows each change. A jam comes with any ways out that it found, such as
-   renting a hot box or arriving earlier. The timeline shows each shelf, and Play runs the evening.
+   renting a hot box, arriving earlier or serving in waves. The timeline shows each shelf, and Play
+   runs the evening.
 3. Confirm the order, and print its heating timetable with the lists of what to pack and to rent.
 
 The recipe book and the rental list start with examples. Replace them with your own, since their
@@ -42,15 +43,18 @@ the rest follow on, through midnight or another course if need be.
 - Trays are used up in turn, and what's left in one feeds the next wave. A dish that's set to "Fresh
   trays for each wave" gets whole trays for each instead, and what's left is spare.
 - A tray goes out at the first wave that it feeds, which ends its time on the counter or in a
-  cabinet. Its hold runs on to the last wave that it feeds, and that's the hold that the limits judge.
-- If one tray would feed waves that are further apart than its limit, that dish is the jam. Fresh
-  trays of that dish are offered if they're enough to make the order fit.
+  cabinet. Its hold runs on to the last wave that it feeds, and that's what the limits judge.
+- If one tray would feed waves that are further apart than its limit, that dish is the jam, whatever
+  else is wrong. Fresh trays of that one dish are offered if they're enough to make the order fit.
 - A jam in a course of one wave is offered 2 to 4 waves, 10, 15, 20 or 30 minutes apart: the fewest
-  that clear it, and then the shortest gap. The last has to come before any later course.
-- The room to spare stops short of the first guest count at which a shared tray would jam, even if a
-  larger party fits again.
+  that clear it, and then the shortest gap. The last has to come before any later course, even one
+  with no dishes.
+- The room to spare stops short of the first guest count that would jam, by a shared tray or
+  otherwise, even if a larger party fits again. An offer of fewer guests passes over the counts at
+  which a shared tray jams.
 - The heating timetable says which wave each tray goes out at, and has a serving step for each wave,
-  which says how many trays of each dish go out and where they are.
+  which says how many trays of each dish go out and where they are. It also says which tray to use
+  last, because it feeds a later wave, and to use that one first when its wave comes.
 
 **Reopening.** Any change to the guest count, the menu, the times, the waves, the kitchen or the
 venue reopens a confirmed order, and changing it back doesn't confirm it. The order's name and date
@@ -73,6 +77,8 @@ to check the venue's ovens and cabinets until the order is confirmed again.
   cheaper, by up to $70.
 - The rental list has to be short. Every pair of its items is tried, and the page waits meanwhile.
   With 24 items, that took about a second for 400 guests and 8 seconds for 2,000.
+- A long menu is slower in waves. A jam among 40 dishes took about 8 seconds for its verdict, and 16
+  in eight waves. The sample wedding for 2,000 in eight waves took a second or two.
 - Everything is in one browser. There's no backup, so clearing its data loses everything.
 - Temperatures are in °C, and prices are in whole dollars.
 
@@ -84,15 +90,18 @@ saves winning, and that page breaks, colors and the Print button are only tried 
 These are proved for every order, in site/src/rules. promises.stet has most of the statements.
 
 - **Whole trays cover every portion ordered,** with no tray too many. A share of the guests is
-  rounded up.
-- **A confirmed timetable never overfills an oven or a cabinet,** at any minute. Each tray is on a
-  shelf that exists, and has it to itself.
+  rounded up. With fresh trays, each wave has just enough of its own, and none feeds two waves.
+- **Every wave gets all its portions on time, and none from a tray that's past its limit.** For any
+  run of waves, the trays that feed them hold all their portions. Each tray is out of the oven, and
+  within its limit, at every wave that it feeds.
+- **A confirmed timetable never overfills an oven or a cabinet,** at any minute and in any waves.
+  Each tray is on a shelf that exists, and has it to itself.
 - **It never mixes temperatures.** Trays that are in an oven together have one setting, which suits
   each of them and which the oven reaches. The oven stands empty while its setting changes.
 - **It never holds a dish beyond its limit,** or serves it late. Each tray goes in after the ovens
   are ready, gets its full time, and waits in a cabinet if the wait is too long for the counter.
-- **No order counts as confirmed while a tray waits past its own limit or the book's,** whenever it
-  was saved. The limit that counts is the shorter of the two.
+- **No order counts as confirmed while a tray is held past its own limit or the book's,** whenever
+  it was saved. The limit that counts is the shorter of the two.
 - **The book never alters a confirmed timetable.** The order stands as confirmed, with that same
   timetable, under any book that allows it.
 - **Changing the guest count reopens the check,** as does any other change that matters in the
@@ -101,15 +110,16 @@ These are proved for every order, in site/src/rules. promises.stet has most of t
 - **A change of venue reopens the check,** and the name and the date don't.
 - **Removing a course leaves every other dish in its own course.**
 - **A dish that's called too hot or too soon, or has no oven, really has no timetable,** on the
-  day that the page takes its course to be. No other kind of jam is certain.
+  day that the page takes its course to be. Nor has one whose shared tray is said not to last. No
+  other kind of jam is certain.
 - **No two dishes or courses are called the same,** and an added appliance gets a name of its own.
   That the screens and the paper use those names is only tested.
 - **The check always comes to an end.** How soon isn't proved.
 
 Two more are about the page. The compiler checks that no edit, Undo or Redo runs the code that
 confirms an order. And it's proved that the trays in one of the crew's steps have one dish, one
-oven, one starting time and at most one cabinet, so a step never names one cabinet for another's
-shelves.
+oven, one starting time, the same waves and at most one cabinet, so a step never names one cabinet
+for another's shelves. That's for heating and taking out, and a wave's serving step is only tested.
 
 ### Where the proofs stop
 
@@ -133,14 +143,18 @@ shelves.
     fits for more guests.
   - Of 300 orders for 201 to 400 guests, with twice the equipment, 134 fitted, 130 had no timetable
     and 36 were left undecided. Larger orders haven't been judged.
+  - The tests also put the 1,000 orders in waves. Then 382 fit, 557 have no timetable, 58 are left
+    undecided, and 3 are known misses. So a false jam is a little likelier in waves.
 - **Which dish is blamed, and why.** When several dishes compete equally, one of them is named. In
   about half of the drawn jams, dropping one dish isn't enough, and the worst affected is named. On
-  a menu of over 40 dishes, only some are tried as the cause.
+  a menu of over 40 dishes, or a shorter one in many waves, only some are tried as the cause. The
+  wave that a reason names is the dish's first to lose a tray, or else the one most in the way.
 - **The ways out, and the room to spare.** Each is tried before it's offered. Rentals and times are
   chosen without the mending, so a cheaper or milder one may exist. A suggestion has at most 12
   items.
 - **The crew's steps.** A test follows their words as a cook would, and watches every shelf, dial,
-  cabinet, heating time, hold limit and portion.
+  cabinet, heating time, hold limit and portion. It serves each wave a portion at a time, from the
+  trays that its step names.
 - **What's printed.** The same cook follows the timetable under Chromium's print styles, at three
   widths of paper, and the tests look for the lists and for lines that are cut off. Page breaks,
   colors and the Print button itself have only been tried by hand.
@@ -150,6 +164,8 @@ shelves.
 
 - A serving time before 5:00 is later that night, if it's five hours or more before the crew arrives.
 - All the trays of a wave are ready at its time, and leave the cabinets then.
+- A course that's set back to one wave keeps its gap and its dishes' fresh trays, which do nothing
+  until it has more waves again.
 - Loading an oven takes no time, and cold dishes are left off the order.
 - A second dish or course of the same name gets a number, as in "Dinner rolls (2)". If two courses
   have the same dish, the crew's steps also say which course each tray is for.
@@ -172,9 +188,10 @@ shelves.
 - site/src/rules has no vars or views. timetable.stet says what's acceptable. board.stet,
   scheduler.stet and mending.stet search, jam.stet and advice.stet explain, and order.stet confirms
   and reopens. names.stet keeps names apart, and book_limits.stet has the limits that count.
+  waves.stet shares portions and trays among waves.
 - site/src/state has what's saved, and site/src/views has the screens. Tests are beside their code.
-- exhaustive.tests has the slow search, and cook.tests has the cook. Keep both apart from the code
-  that they judge.
+- exhaustive.tests has the slow search, waves.tests serves portions by hand, and cook.tests has the
+  cook. Keep them apart from the code that they judge.
 
 The page uses Stet's look, data tables, dialogs, toasts, tabs, menus, tooltips, combobox, icons and
 undo. The timeline and the ovens are drawn by hand, since there's no part for charts. The menu on an
