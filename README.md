@@ -41,7 +41,8 @@ the rest follow on, through midnight or another course if need be.
 - A dish's portions are shared evenly among the waves. Earlier waves take the odd ones, and a wave
   may get none.
 - Trays are used up in turn, and what's left in one feeds the next wave. A dish that's set to "Fresh
-  trays for each wave" gets whole trays for each instead, and what's left is spare.
+  trays for each wave" gets trays of its own for each instead, and what's left is spare unless the
+  trays are part-filled.
 - A tray goes out at the first wave that it feeds, which ends its time on the counter or in a
   cabinet. Its hold runs on to the last wave that it feeds, and that's what the limits judge.
 - If one tray would feed waves that are further apart than its limit, that dish is the jam, whatever
@@ -55,6 +56,20 @@ the rest follow on, through midnight or another course if need be.
 - The heating timetable says which wave each tray goes out at, and has a serving step for each wave,
   which says how many trays of each dish go out and where they are. It also says which tray to use
   last, because it feeds a later wave, and to use that one first when its wave comes.
+
+**Part-filled trays.** Trays are filled to the top, unless the menu's "Part-fill trays" is ticked.
+It starts unticked, on orders that were saved without it too.
+
+- With it ticked, no spare portion is packed. A dish's trays are filled in turn, and the last gets
+  only the portions that are left. With fresh trays, that goes for each wave's last tray.
+- The packing list then says how to fill each dish's trays, as in "48 portions, in 3 full trays and
+  1 tray of 6", and how many portions that saves in all, if any.
+- A part-filled tray that went out at the wrong wave could leave guests short. So for a dish in
+  waves, the packing list also says which wave each part-filled tray is for.
+- A part-filled tray is heated, held and counted like any other. The box never changes whether an
+  order fits, its ways out or its heating timetable.
+- The box is part of the menu, so it's saved, undone and copied with it, and it reopens a confirmed
+  order, even one whose trays all come out even.
 
 **Reopening.** Any change to the guest count, the menu, the times, the waves, the kitchen or the
 venue reopens a confirmed order, and changing it back doesn't confirm it. The order's name and date
