@@ -1,5 +1,6 @@
 // One dish on the menu, and how its portions come out in trays.
 import ../rules/event { Dish, Event }
+import ../rules/packing
 import ../rules/recipe { HoldMinutes, Recipe }
 import ../rules/waves { Sharing }
 import ../state/desk
@@ -90,12 +91,7 @@ view TrayCount(sharing: Sharing) {
 
 // With fresh trays, each wave has its own tray that's only partly used.
 fn portions_by_tray(sharing: Sharing) -> List<Int> {
-  shares: List<Size> = if sharing.is_fresh {
-    List.filled_by(sharing.waves, wave => sharing.portions_at(wave))
-  } else {
-    [sharing.portions]
-  }
-
+  shares = List.filled_by(sharing.waves, wave => packing.going_out(sharing, wave))
   per_tray = sharing.per_tray
   shares.flat_map(
     share => List.filled_by(
