@@ -1,4 +1,4 @@
-// Everything that the kitchen check depends on: the guests, the menu, the times and the equipment.
+// What an order is confirmed for: the guests, the menu, the times and the equipment.
 import json { Json }
 import unicode
 import ./names
@@ -60,6 +60,7 @@ pub data Event {
   dishes: List<Dish> = [],
   appliances: List<Appliance> = [],
   allowances: Allowances = Allowances {},
+  has_part_filled_trays: Bool = false,
 } where every dish in dishes { dish.course < courses.size }
 
 pub Appliance is Json

@@ -42,3 +42,29 @@ test "an order from before waves opens as confirmed, with the same timetable" wi
   tab.visit("/?order=earlier")
   expect finding(tab)[0] == "Confirmed" and read(tab, ".steps tbody tr:has(.time)") == timetable
 }
+
+test "an earlier order opens unticked, and part-filling it keeps its timetable" with test_tabs {
+  (tab, box) = (open_tab("/"), "Part-fill trays")
+  tab.store_file("orders/earlier", saved.bytes)
+  tab.visit("/?order=earlier")
+  expect finding(tab)[0] == "Confirmed" and not tab.is_checked(box)
+  expect read(tab, ".packing li")[2] == "Roast salmon 48 portions, 8 spare 4 trays"
+
+  tab.click(box)
+  expect tab.is_checked(box) and read(tab, ".reopened").size == 1
+  tab.click("Undo change")
+  expect not tab.is_checked(box) and read(tab, ".reopened").size == 1
+  expect finding(tab)[0] == "It all fits"
+
+  tab.click("Redo change")
+  tab.click("Confirm order")
+  expect read(tab, ".steps tbody tr:has(.time)") == timetable
+  tab.reload()
+  expect finding(tab)[0] == "Confirmed" and tab.is_checked(box)
+
+  // The sample has the same name.
+  tab.type("Name", "Lind wedding")
+  tab.click("Orders")
+  tab.click("Copy Lind wedding")
+  expect read(tab, "h1") == ["Copy of Lind wedding"] and tab.is_checked(box)
+}

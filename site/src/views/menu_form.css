@@ -1,3 +1,5 @@
+.part-fill { display: flex; align-items: center; gap: 0.5rem; font-weight: 400 }
+
 .course { display: grid; grid-template-columns: minmax(0, 1fr); gap: 0.5rem; padding-top: 0.9rem; border-top: 1px solid var(--border) }
 .heading { display: grid; grid-template-columns: minmax(0, 1fr) auto auto; gap: 0.4rem }
 .heading input:first-child { width: 100%; border-color: transparent; background: none; box-shadow: none; padding-left: 0.3rem; font-size: 1.05rem; font-weight: 650 }

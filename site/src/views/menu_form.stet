@@ -21,6 +21,14 @@ pub view MenuForm(event: Event, blamed: Size?) {
       <h2>"The menu"</h2>
       <span class="muted tray-total">{words.trays(event.total_trays())}</span>
     </header>
+    <label class="part-fill">
+      <input
+        type="checkbox"
+        checked={event.has_part_filled_trays}
+        on.change={desk.revise(it => it.has_part_filled_trays = checked)}
+      />
+      "Part-fill trays"
+    </label>
     // These start over when courses may have moved, so a half-typed name can't reach another.
     for position in 0..event.courses.size key (position, event.courses.size) {
       <CourseForm

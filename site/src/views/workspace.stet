@@ -77,7 +77,7 @@ view Signal(verdict: Verdict, is_confirmed: Bool) {
   }
 }
 
-// `event` is the order's, with the hold limits that count.
+// `event` is the order's as the check takes it, with the hold limits that count.
 view Findings(order: Order, event: Event, standing: Standing, verdict: Verdict) {
   <div class="result">
     <header>
