@@ -1,4 +1,5 @@
 // How a dish's trays are filled when only the portions that were ordered are packed.
+import ./event { Event }
 import ./waves { Sharing, Wave }
 
 // A tray that isn't filled to the top, and the wave at which it goes out.
@@ -32,3 +33,9 @@ fn gone_out_before(sharing: Sharing, wave: Size) -> Size {
 
 // The portions that nobody eats if every tray is filled to the top.
 pub fn spare(sharing: Sharing) -> Size { sharing.trays() * sharing.per_tray - sharing.portions }
+
+pub fn portions_saved(event: Event) -> Int {
+  if not event.has_part_filled_trays { return 0 }
+
+  event.dishes.sum(dish => spare(event.sharing(dish)))
+}

@@ -1,9 +1,12 @@
 // What a confirmed order gives the crew: what to rent, what to pack and when to heat it.
 import extra/data_table
 import ../rules/event { Event }
+import ../rules/packing
 import ../rules/renting
 import ../rules/timetable { Tray }
+import ../rules/waves { Sharing }
 import ./colors
+import ./packing_words
 import ./run_sheet
 import ./words
 
@@ -16,26 +19,39 @@ pub view Confirmation(event: Event, trays: [Tray]) {
 }
 
 view PackingList(event: Event, trays: [Tray]) {
+  saved = packing.portions_saved(event)
+
   <section class="panel packing">
     <header><h2>"To pack"</h2><strong class="total">{words.trays(trays.size)}</strong></header>
     <ul>
       for position, dish in event.dishes key position {
         count = trays.count(tray => tray.dish == position)
-        portions = dish.portions(event.guests)
-        spare = count * dish.recipe.portions_per_tray - portions
         <li>
           <span class="swatch" style.--hue={colors.hue(position)}></span>
           <span class="item">
             "{event.dish_name(position)} "
-            <small class="muted">
-              "{portions.with_noun("portion", "portions")}, {spare} spare"
-            </small>
+            <Contents sharing={event.sharing(dish)} is_part_filled={event.has_part_filled_trays}/>
           </span>
           <span>{words.trays(count)}</span>
         </li>
       }
     </ul>
+    if saved > 0 {
+      <p>"Part-filling saves {saved.with_noun("portion", "portions")}."</p>
+    }
   </section>
+}
+
+view Contents(sharing: Sharing, is_part_filled: Bool) {
+  portions = sharing.portions.with_noun("portion", "portions")
+
+  if is_part_filled {
+    <small class="muted filling">
+      "{portions}, in {packing_words.filling(packing.part_filled(sharing))}"
+    </small>
+  } else {
+    <small class="muted">"{portions}, {packing.spare(sharing)} spare"</small>
+  }
 }
 
 view RentalList(event: Event) {

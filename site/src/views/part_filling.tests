@@ -1,6 +1,7 @@
 // Part-filling trays, from the tick box to the paper.
-import test_tabs { BrowserTab, open_tab, wait }
-import ../steps { fill, finding, read, set_waves, sheet, supper }
+import test_tabs { BrowserTab, css, open_tab, wait }
+import ../rules/fixtures { at }
+import ../steps { confirmed_wedding, fill, finding, read, set_waves, sheet, supper }
 
 with test_tabs
 
@@ -60,4 +61,101 @@ test "a tick in one tab reopens the order in another, and both tabs' edits are k
   for each_tab in [tab, other] {
     expect each_tab.is_checked(box) and each_tab.value("Guests") == "99"
   }
+}
+
+fn part_fill(tab: BrowserTab) {
+  tab.click(box)
+  tab.click("Confirm order")
+}
+
+// Each line of the packing list, and then anything that's under it.
+fn packed(tab: BrowserTab) -> List<Text> { read(tab, ".packing :is(li, p)") }
+
+test "the wedding's list says how to fill each dish's trays, on the screen and on paper" {
+  tab = confirmed_wedding()
+  expect read(tab, ".packing p") == []
+  part_fill(tab)
+  tab.set_printing(each(false, true))
+  expect read(tab, ".total") == ["26 trays", "$35"]
+  expect packed(tab) == [
+    "Arancini 180 portions, in 4 full trays and 1 tray of 20 5 trays",
+    "Lemon chicken 72 portions, in 4 full trays 4 trays",
+    "Roast salmon 48 portions, in 3 full trays and 1 tray of 6 4 trays",
+    "Roast potatoes 120 portions, in 4 full trays 4 trays",
+    "Roast vegetables 120 portions, in 3 full trays and 1 tray of 15 4 trays",
+    "Sticky toffee pudding 120 portions, in 5 full trays 5 trays",
+    "Part-filling saves 48 portions.",
+  ]
+}
+
+test "a smaller wedding has the same trays, with less in the last of each dish" {
+  tab = confirmed_wedding()
+  part_fill(tab)
+  fill(tab, "Guests", "111")
+  expect read(tab, ".reopened").size == 1 and packed(tab) == []
+  tab.click("Confirm order")
+  expect read(tab, ".total")[0] == "26 trays"
+  expect packed(tab) == [
+    "Arancini 167 portions, in 4 full trays and 1 tray of 7 5 trays",
+    "Lemon chicken 67 portions, in 3 full trays and 1 tray of 13 4 trays",
+    "Roast salmon 45 portions, in 3 full trays and 1 tray of 3 4 trays",
+    "Roast potatoes 111 portions, in 3 full trays and 1 tray of 21 4 trays",
+    "Roast vegetables 111 portions, in 3 full trays and 1 tray of 6 4 trays",
+    "Sticky toffee pudding 111 portions, in 4 full trays and 1 tray of 15 5 trays",
+    "Part-filling saves 96 portions.",
+  ]
+}
+
+test "a dish that comes out even saves nothing, and one more portion takes a tray" {
+  tab = supper("Beef lasagne", 32, 2)
+  part_fill(tab)
+  expect packed(tab) == ["Beef lasagne 32 portions, in 2 full trays 2 trays"]
+  fill(tab, "Guests", "33")
+  wait(1s)
+  tab.click("Rent 1 × Hot box")
+  tab.click("Confirm order")
+  expect packed(tab) == [
+    "Beef lasagne 33 portions, in 2 full trays and 1 tray of 1 3 trays",
+    "Part-filling saves 15 portions.",
+  ]
+}
+
+test "a tray of two heats for its full time, and single trays and portions are singular" {
+  tab = supper("Mushroom Wellington", 2, 2)
+  part_fill(tab)
+  expect packed(tab)
+    == ["Mushroom Wellington 2 portions, in 1 tray of 2 1 tray", "Part-filling saves 6 portions."]
+  expect sheet(tab)[2..4].map(line => (line.0, line.1)) == [
+    (at(18), "Heat 1 tray of Mushroom Wellington at 190 °C"),
+    (at(18, 30), "Take out 1 tray of Mushroom Wellington"),
+  ]
+
+  fill(tab, "Guests", "15")
+  tab.click("Confirm order")
+  expect packed(tab) == [
+    "Mushroom Wellington 15 portions, in 1 full tray and 1 tray of 7 2 trays",
+    "Part-filling saves 1 portion.",
+  ]
+}
+
+fn expect_list_fits(tab: BrowserTab) {
+  expect not tab.overflows_horizontally(css("html"))
+  expect not tab.overflows_horizontally(css(".packing"))
+  panel = tab.bounding_box(css(".packing"))
+  for part in tab.bounding_boxes(css(".packing li *")) {
+    expect panel.x <= part.x and part.x + part.width <= panel.x + panel.width
+    expect part.y + part.height <= panel.y + panel.height
+  }
+}
+
+test "a long line isn't cut off on a phone" {
+  tab = supper("Dinner rolls", 2000, 40)
+  part_fill(tab)
+  tab.resize(390, 800)
+  tab.click(css("[role=tab]:last-child"))
+  expect packed(tab) == [
+    "Dinner rolls 2,000 portions, in 41 full trays and 1 tray of 32 42 trays",
+    "Part-filling saves 16 portions.",
+  ]
+  expect_list_fits(tab)
 }

@@ -89,7 +89,7 @@ view Findings(order: Order, event: Event, standing: Standing, verdict: Verdict) 
     </header>
     <Reopened event={event} standing={standing}/>
     <VerdictCard event={event} verdict={verdict} is_confirmed={standing is :confirmed(_)}/>
-    if standing is :confirmed(trays) { <Confirmation event={event} trays={trays}/> }
+    if standing is :confirmed(trays) { <Confirmation event={order.event} trays={trays}/> }
     match verdict {
       :no_dishes => {}
       :fits(trays) => <KitchenView event={event} trays={trays}/>
