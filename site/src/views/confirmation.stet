@@ -46,9 +46,11 @@ view Contents(sharing: Sharing, is_part_filled: Bool) {
   portions = sharing.portions.with_noun("portion", "portions")
 
   if is_part_filled {
-    <small class="muted filling">
-      "{portions}, in {packing_words.filling(packing.part_filled(sharing))}"
-    </small>
+    packed = packing.part_filled(sharing)
+    <small class="muted filling">"{portions}, in {packing_words.filling(packed)} "</small>
+    if sharing.waves > 1 and not packed.part_trays.is_empty() {
+      <small class="filling">{packing_words.timing(packed)}</small>
+    }
   } else {
     <small class="muted">"{portions}, {packing.spare(sharing)} spare"</small>
   }

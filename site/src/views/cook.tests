@@ -13,6 +13,7 @@ data Dial { degrees: Int, ready_at: Int }
 // `shelves` is keyed by an appliance's name and a shelf's number. A pan's `since` is when it last
 // went into an oven or came out of one. `table` has each pan with the shelf that it came from, and
 // `left_over` has, for a dish, the pan that's still out with the guests and the portions in it.
+// If the order's trays are part-filled, `packed` has those of each dish that are still to go out.
 type Cook {
   order: Event,
   now: Int = 0,
@@ -23,12 +24,20 @@ type Cook {
   table: Map<(Text, Int), Pan> = Map(),
   left_over: Map<Size, (Pan, Int)> = Map(),
   waves_served: Map<Size, Int> = Map(),
+  packed: List<Stock> = [],
 }
 
-pub fn follow(order: Event, sheet: [Line]) {
+// `short` has the portions in each pan that isn't full, by the wave that it's labelled for.
+data Stock { full: Int = 0, short: Map<Int, Int> = Map() }
+
+// For part-filled trays, `packing` has what the packing list says of each dish: how to fill its
+// trays, and when the short ones go out.
+pub fn follow(order: Event, sheet: [Line], packing: [(Text, Text)] = []) {
   expect sheet[0] == (Int(order.arrival), "Arrive and unload", "")
 
-  var cook = Cook { order, now: order.arrival }
+  expect packing.size == if order.has_part_filled_trays { order.dishes.size } else { 0 }
+
+  var cook = Cook { order, now: order.arrival, packed: packing.map(it => pack(it.0, it.1)) }
   for (minute, task, place) in sheet[1..] {
     expect minute >= cook.now
     cook.now = minute
@@ -39,6 +48,49 @@ pub fn follow(order: Event, sheet: [Line]) {
   expect order.dishes.all(
     dish => cook.waves_served.get(dish.course) == order.courses[dish.course].waves
   )
+
+  if order.has_part_filled_trays {
+    expect cook.left_over.is_empty() and cook.packed.all(stock => stock == Stock {})
+  }
+}
+
+// Reads "3 full trays and 2 trays of 3", and "The trays of 3 go out at waves 2 and 3."
+fn pack(filling: Str, timing: Str) -> Stock {
+  var stock = Stock {}
+  for part in items(filling) {
+    (trays, some(portions)) = part.cut_text(" of ") else {
+      expect part.contains(" full tray") and number(part) > 0
+      stock.full += number(part)
+      continue
+    }
+
+    said = timing.split_text(".").list().first_where(it => it.contains(" of {portions} go"))
+    waves = items(halves((said else " at wave 1").replace("waves", "wave"), " at wave ").1)
+    expect waves.size == number(trays)
+    for wave in waves { stock.short[number(wave)] = number(portions) }
+  }
+
+  stock
+}
+
+fn items(list: Str) -> List<Text> {
+  list.replace(", and ", ", ").replace(" and ", ", ").split_text(", ").list().map(it => "{it}")
+}
+
+// The portions in each of the pans that go out at a wave. Nothing says which shelf a short pan is
+// on, so the cook happens on it first.
+fn Cook.unpack(edit self, dish: Size, wave: Int, pans: Size) -> List<Int> {
+  var portions = List.filled(pans, Int(@order.dishes[dish].recipe.portions_per_tray))
+  if not @order.has_part_filled_trays { return portions }
+
+  @packed[dish].full -= pans
+  if @packed[dish].short.swap_remove(wave) is some(short) {
+    expect pans > 0 and 0 < short < portions[0]
+    portions[0] = short
+    @packed[dish].full += 1
+  }
+
+  portions
 }
 
 fn Cook.carry_out(edit self, task: Str, place: Str) {
@@ -136,6 +188,9 @@ fn Cook.serve(edit self, name: Str) {
     wanted = dish.quantity * (if dish.unit is :percent { @order.guests } else { 100 })
     in_a_tray = dish.recipe.portions_per_tray * 100
     expect (pans.size - 1) * in_a_tray < wanted <= pans.size * in_a_tray
+
+    served = @unpack(position, 1, pans.size).sum() * 100
+    if @order.has_part_filled_trays { expect served - 100 < wanted <= served }
   }
 }
 
@@ -178,8 +233,9 @@ fn Cook.serve_wave(edit self, course: Size, count: Str, place: Str) {
   expect said.size == dishes.size
   for position, (line, notes) in said {
     dish = dishes[position]
-    var pans =
-      @fetch(dish, wave, line).map(pan => (pan, Int(@order.dishes[dish].recipe.portions_per_tray)))
+    fetched = @fetch(dish, wave, line)
+    portions = @unpack(dish, wave, fetched.size)
+    var pans = List.filled_by(fetched.size, turn => (fetched[turn], portions[turn]))
     if @left_over.swap_remove(dish) is some(old_pan)
         and not notes.any(it => it.starts_with("Clear")) {
       expect not @order.dishes[dish].has_fresh_trays
@@ -258,6 +314,7 @@ fn Cook.feed(edit self, position: Size, wave: Int, take pans: List<(Pan, Int)>) 
   }
 
   expect pans.size - turn <= 1 and pans.all(((_, left)) => left < dish.recipe.portions_per_tray)
+  expect turn == pans.size or not (@order.has_part_filled_trays and dish.has_fresh_trays)
   if pans.get(turn) is some(pan) { @left_over[position] = pan }
 }
 

@@ -12,6 +12,20 @@ pub fn filling(packing: Packing) -> Text {
   locale.list(parts)
 }
 
+// A short tray at the wrong wave could leave guests without, so the crew is told when each goes out.
+pub fn timing(packing: Packing) -> Text {
+  sentences = by_size(packing).map((portions, waves) => {
+    numbers = locale.list(waves.map(wave => "{wave + 1}"))
+    if waves.size == 1 {
+      "The tray of {portions} goes out at wave {numbers}."
+    } else {
+      "The trays of {portions} go out at waves {numbers}."
+    }
+  })
+
+  sentences.join(" ")
+}
+
 // For each size of part-filled tray, the waves at which one goes out.
 fn by_size(packing: Packing) -> Map<Size, List<Wave>> {
   var sizes = Map<Size, List<Wave>>()

@@ -159,3 +159,54 @@ test "a long line isn't cut off on a phone" {
   ]
   expect_list_fits(tab)
 }
+
+// The first wave has 25 portions and two trays, so it would be 7 short if it took the tray of 2.
+test "in waves, the list says when the short tray goes out" {
+  tab = supper("Beef lasagne", 50, 4)
+  set_waves(tab, 2, 20)
+  part_fill(tab)
+  expect packed(tab) == [
+    "Beef lasagne 50 portions, in 3 full trays and 1 tray of 2 The tray of 2 goes out at wave 2. 4 trays",
+    "Part-filling saves 14 portions.",
+  ]
+
+  fill(tab, "Guests", "48")
+  tab.click("Confirm order")
+  expect packed(tab) == ["Beef lasagne 48 portions, in 3 full trays 3 trays"]
+}
+
+// Roast potatoes for 100 in three waves with fresh trays, as the page saved it before the box.
+const earlier_supper = `{"order":{"details":{"title":"","venue":""},"event":{"guests":100,"arrival":960,"courses":[{"name":"Mains","time":1110,"waves":3,"gap":20}],"dishes":[{"recipe":{"name":"Roast potatoes","portions_per_tray":30,"coolest":210,"hottest":230,"heating_minutes":30,"hold_limit":40},"course":0,"quantity":100,"unit":"percent","has_fresh_trays":true}],"appliances":[{"name":"Oven","kind":{"oven":250},"shelves":4}],"allowances":{"setup":30,"changeover":10,"counter":10}},"status":{"confirmed":[{"dish":0,"oven":{"appliance":0,"shelf":0},"degrees":220,"in_at":1080,"out_at":1110,"feeds":{"first":0,"last":0}},{"dish":0,"oven":{"appliance":0,"shelf":1},"degrees":220,"in_at":1080,"out_at":1110,"feeds":{"first":0,"last":0}},{"dish":0,"oven":{"appliance":0,"shelf":2},"degrees":220,"in_at":1100,"out_at":1130,"feeds":{"first":1,"last":1}},{"dish":0,"oven":{"appliance":0,"shelf":3},"degrees":220,"in_at":1100,"out_at":1130,"feeds":{"first":1,"last":1}},{"dish":0,"oven":{"appliance":0,"shelf":0},"degrees":220,"in_at":1120,"out_at":1150,"feeds":{"first":2,"last":2}},{"dish":0,"oven":{"appliance":0,"shelf":1},"degrees":220,"in_at":1120,"out_at":1150,"feeds":{"first":2,"last":2}}]},"has_moved":false},"created":"2027-03-01T09:00:00.000252Z"}`
+
+test "with fresh trays, each wave's last tray is part-filled, and it all prints and fits a phone" {
+  tab = open_tab("/")
+  tab.store_file("orders/earlier", earlier_supper.bytes)
+  tab.visit("/?order=earlier")
+  expect packed(tab) == ["Roast potatoes 100 portions, 80 spare 6 trays"]
+  first = sheet(tab)
+  part_fill(tab)
+  expect sheet(tab) == first
+
+  tab.resize(390, 800)
+  tab.set_printing(each(false, true))
+  expect packed(tab) == [
+    "Roast potatoes 100 portions, in 3 full trays, 1 tray of 4, and 2 trays of 3 The tray of 4 goes out at wave 1. The trays of 3 go out at waves 2 and 3. 6 trays",
+    "Part-filling saves 80 portions.",
+  ]
+  expect_list_fits(tab)
+}
+
+test "a wave with no portions gets no fresh tray, and one wave has no need of them" {
+  tab = supper("Mushroom Wellington", 2, 2)
+  set_waves(tab, 3, 20)
+  tab.click("Fresh trays for each wave of Mushroom Wellington")
+  part_fill(tab)
+  expect packed(tab) == [
+    "Mushroom Wellington 2 portions, in 2 trays of 1 The trays of 1 go out at waves 1 and 2. 2 trays",
+    "Part-filling saves 14 portions.",
+  ]
+
+  fill(tab, "Waves of Mains", "1")
+  tab.click("Confirm order")
+  expect packed(tab)[0] == "Mushroom Wellington 2 portions, in 1 tray of 2 1 tray"
+}

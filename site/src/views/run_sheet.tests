@@ -6,10 +6,12 @@ import ../rules/event { Appliance }
 import ../rules/fixtures {
   at, cabinet, dinner, dish, in_random_waves, in_waves, oven, random_dinner,
 }
+import ../rules/packing
 import ../rules/real_orders { real_order }
 import ../rules/scheduler
 import ../state/samples
 import ./cook { Line }
+import ./packing_words
 
 with Intl = messages.English {}
 
@@ -50,13 +52,34 @@ fn cooked(take event: Event) -> List<Line> {
   if check(event) is not :fits(_) { return [] }
   for position, edit appliance in event.appliances { appliance.name = "No. {position}" }
   sheet = sheet_for(event)
-  cook.follow(event, sheet)
+  cook.follow(event, sheet, packing: packing_for(event))
   sheet
+}
+
+fn packing_for(event: Event) -> List<(Text, Text)> {
+  if not event.has_part_filled_trays { return [] }
+
+  event.dishes.map(dish => {
+    packed = packing.part_filled(event.sharing(dish))
+    (packing_words.filling(packed), packing_words.timing(packed))
+  })
 }
 
 test "a cook who follows the sheet keeps every rule" (seed: u32) {
   plain = each(random_dinner(seed), real_order(seed))
   _ = cooked(each(plain, in_random_waves(plain, seed)))
+}
+
+test "with part-filled trays, the cook feeds every wave from the same sheet, and has none left" {
+  var followed = 0
+  for seed in 0..200 {
+    event = if seed % 4 == 0 { real_order(seed) } else { in_random_waves(real_order(seed), seed) }
+    sheet = cooked(Event { ..event, has_part_filled_trays: true })
+    expect sheet == cooked(event)
+    if not sheet.is_empty() { followed += 1 }
+  }
+
+  expect followed >= 50
 }
 
 test "the cook is given evenings with every kind of step" {
