@@ -9,8 +9,44 @@ pub data Packing { full_trays: Size, part_trays: List<PartTray> }
 
 // Trays are filled in turn, so only the last is short, or with fresh trays the last of each wave.
 pub fn part_filled(sharing: Sharing) -> Packing {
+  // Just what was ordered is packed, in as many trays as it would take if they were all full.
+  claim result.full_trays * sharing.per_tray + result.part_trays.sum(tray => tray.portions)
+    == sharing.portions
+  claim result.full_trays + result.part_trays.size == sharing.trays()
+  claim every tray in result.part_trays {
+    0 < tray.portions < sharing.per_tray
+      and tray.wave < sharing.waves
+      and sharing.trays_at(tray.wave) > 0
+  }
+
+  claim if not sharing.is_fresh { result.part_trays.size <= 1 }
+
+  // The trays that are short are at the right waves.
+  claim every wave in 0..=sharing.waves {
+    sharing.opened_before(wave) * sharing.per_tray
+        - unfilled_before(result.part_trays, sharing.per_tray, wave)
+      == gone_out_before(sharing, wave)
+  }
+
   var full_trays: Size = 0, part_trays = List<PartTray>()
   for wave in 0..sharing.waves {
+    spec so_far = gone_out_before(sharing, wave)
+
+    invariant full_trays * sharing.per_tray + part_trays.sum(tray => tray.portions) == so_far
+    invariant full_trays + part_trays.size == sharing.opened_before(wave)
+    invariant if not sharing.is_fresh {
+      part_trays.is_empty() or (part_trays.size == 1 and so_far == sharing.portions)
+    }
+
+    invariant every tray in part_trays { tray.wave < wave }
+    invariant every cut in 0..=sharing.waves {
+      spec done = min(cut, wave)
+      sharing.opened_before(done) * sharing.per_tray
+          - unfilled_before(part_trays, sharing.per_tray, cut)
+        == gone_out_before(sharing, done)
+    }
+
+    proof only_one_tray_is_short(sharing, wave)
     portions = going_out(sharing, wave)
     full_trays += portions / sharing.per_tray
     left = portions % sharing.per_tray
@@ -18,6 +54,24 @@ pub fn part_filled(sharing: Sharing) -> Packing {
   }
 
   Packing { full_trays, part_trays }
+}
+
+// The room that's left in the part-filled trays of the first so many waves.
+pub spec fn unfilled_before(trays: [PartTray], per_tray: Int, wave: Int) -> Int {
+  trays.sum(tray => if tray.wave < wave { per_tray - tray.portions } else { 0 })
+}
+
+proof fn only_one_tray_is_short(sharing: Sharing, wave: Wave) {
+  require wave < sharing.waves
+
+  spec portions = going_out(sharing, wave)
+  claim sharing.trays_at(wave)
+    == portions / sharing.per_tray + (if portions % sharing.per_tray > 0 { 1 } else { 0 })
+
+  if sharing.is_fresh { waves.fresh_trays_suit_one_wave(sharing, wave) }
+  prove (sharing.trays_at(wave) - 1) * sharing.per_tray
+    < portions
+    <= sharing.trays_at(wave) * sharing.per_tray
 }
 
 // The ordered portions in the trays that go out at this wave. Later waves may eat some of them.
@@ -35,6 +89,15 @@ fn gone_out_before(sharing: Sharing, wave: Size) -> Size {
 pub fn spare(sharing: Sharing) -> Size { sharing.trays() * sharing.per_tray - sharing.portions }
 
 pub fn portions_saved(event: Event) -> Int {
+  claim result
+    == if event.has_part_filled_trays {
+      event.dishes.sum(
+        dish => event.trays_of(dish) * dish.recipe.portions_per_tray - dish.portions(event.guests)
+      )
+    } else {
+      0
+    }
+
   if not event.has_part_filled_trays { return 0 }
 
   event.dishes.sum(dish => spare(event.sharing(dish)))

@@ -3,9 +3,11 @@
 // have their own claims.
 import unicode
 import ./book_limits { BookLimits }
+import ./check { check }
 import ./event { Dish, Event }
 import ./names { are_alike }
 import ./order { Order }
+import ./packing
 import ./recipe { Recipe }
 import ./timetable { Tray, is_sound }
 import ./waves
@@ -115,6 +117,39 @@ pub proof fn fresh_trays_are_never_shared(event: Event, trays: [Tray], position:
   trays_are_counted(event, trays, position, wave + 1)
   prove sent == sharing.opened_before(wave + 1) - sharing.opened_before(wave)
   waves.fresh_trays_suit_one_wave(sharing, wave)
+}
+
+// By each wave, the trays that have gone out hold all that's been served, though some are
+// part-filled. With fresh trays they hold no more than that, so each wave has just its own share.
+pub proof fn part_filling_leaves_no_wave_short(
+  event: Event,
+  trays: [Tray],
+  position: Size,
+  wave: Size,
+) {
+  require is_sound(event, trays), position < event.dishes.size
+
+  spec dish = event.dishes[position]
+
+  require wave < event.courses[dish.course].waves
+
+  spec per_tray = dish.recipe.portions_per_tray
+  spec unfilled =
+    packing.unfilled_before(packing.part_filled(event.sharing(dish)).part_trays, per_tray, wave + 1)
+  spec gone_out =
+    trays.count(tray => tray.dish == position and tray.feeds.first <= wave) * per_tray - unfilled
+  spec served = range_list(0, wave + 1).sum(earlier => share(event, dish, earlier))
+  claim if dish.has_fresh_trays { gone_out == served } else { gone_out >= served }
+
+  trays_are_counted(event, trays, position, wave + 1)
+  shares_add_up(event, dish, 0, wave + 1)
+}
+
+// The check and all of its advice are worked out from the event that this gives them.
+pub proof fn part_filling_never_changes_the_check(event: Event, book: BookLimits) {
+  spec ticked = book.applied_to(Event { ..event, has_part_filled_trays: true })
+  spec unticked = book.applied_to(Event { ..event, has_part_filled_trays: false })
+  claim identical(ticked, unticked) and check(ticked) == check(unticked)
 }
 
 pub proof fn no_oven_is_overfilled(event: Event, trays: [Tray], oven: Size, minute: Int) {

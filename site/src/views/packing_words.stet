@@ -7,12 +7,16 @@ import ./words
 // As in "3 full trays and 1 tray of 6". Fresh trays can have part-filled ones of two sizes.
 pub fn filling(packing: Packing) -> Text {
   var parts = List<Text>()
-  if packing.full_trays > 0 { parts.push(packing.full_trays.with_noun("full tray", "full trays")) }
+  if packing.full_trays > 0 {
+    parts.push(packing.full_trays.with_noun("full tray", "full trays"))
+  }
+
   for portions, waves in by_size(packing) { parts.push("{words.trays(waves.size)} of {portions}") }
   locale.list(parts)
 }
 
-// A short tray at the wrong wave could leave guests without, so the crew is told when each goes out.
+// A short tray at the wrong wave could leave guests without, so the crew is told when each goes
+// out.
 pub fn timing(packing: Packing) -> Text {
   sentences = by_size(packing).map((portions, waves) => {
     numbers = locale.list(waves.map(wave => "{wave + 1}"))
