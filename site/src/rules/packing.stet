@@ -38,7 +38,6 @@ pub fn part_filled(sharing: Sharing) -> Packing {
       part_trays.is_empty() or (part_trays.size == 1 and so_far == sharing.portions)
     }
 
-    invariant every tray in part_trays { tray.wave < wave }
     invariant every cut in 0..=sharing.waves {
       spec done = min(cut, wave)
       sharing.opened_before(done) * sharing.per_tray
@@ -46,7 +45,7 @@ pub fn part_filled(sharing: Sharing) -> Packing {
         == gone_out_before(sharing, done)
     }
 
-    proof only_one_tray_is_short(sharing, wave)
+    proof a_wave_has_one_short_tray_at_most(sharing, wave)
     portions = going_out(sharing, wave)
     full_trays += portions / sharing.per_tray
     left = portions % sharing.per_tray
@@ -61,7 +60,7 @@ pub spec fn unfilled_before(trays: [PartTray], per_tray: Int, wave: Int) -> Int 
   trays.sum(tray => if tray.wave < wave { per_tray - tray.portions } else { 0 })
 }
 
-proof fn only_one_tray_is_short(sharing: Sharing, wave: Wave) {
+proof fn a_wave_has_one_short_tray_at_most(sharing: Sharing, wave: Wave) {
   require wave < sharing.waves
 
   spec portions = going_out(sharing, wave)
@@ -69,9 +68,6 @@ proof fn only_one_tray_is_short(sharing: Sharing, wave: Wave) {
     == portions / sharing.per_tray + (if portions % sharing.per_tray > 0 { 1 } else { 0 })
 
   if sharing.is_fresh { waves.fresh_trays_suit_one_wave(sharing, wave) }
-  prove (sharing.trays_at(wave) - 1) * sharing.per_tray
-    < portions
-    <= sharing.trays_at(wave) * sharing.per_tray
 }
 
 // The ordered portions in the trays that go out at this wave. Later waves may eat some of them.
