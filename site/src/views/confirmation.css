@@ -3,7 +3,7 @@
 ul { display: grid; gap: 0.35rem; margin: 0; padding: 0; list-style: none }
 li { display: flex; align-items: baseline; gap: 0.5rem; margin: 0 }
 .item { flex: 1; min-width: 0; overflow-wrap: anywhere }
-.filling { display: block }
+.filling { display: block; text-wrap: balance }
 
 .time { font-variant-numeric: tabular-nums; white-space: nowrap }
 .task { display: flex; align-items: baseline; gap: 0.5rem }
