@@ -65,7 +65,7 @@ It starts unticked, on orders that were saved without it too.
 - The packing list then says how to fill each dish's trays, as in "48 portions, in 3 full trays and
   1 tray of 6", and how many portions that saves in all, if any.
 - A part-filled tray that went out at the wrong wave could leave guests short. So for a dish in
-  waves, the packing list also says which wave each part-filled tray is for.
+  waves, the packing list also says at which wave each part-filled tray goes out.
 - A part-filled tray is heated, held and counted like any other. The box never changes whether an
   order fits, its ways out or its heating timetable.
 - The box is part of the menu, so it's saved, undone and copied with it, and it reopens a confirmed
@@ -109,6 +109,12 @@ These are proved for every order, in site/src/rules. promises.stet has most of t
 - **Every wave gets all its portions on time, and none from a tray that's past its limit.** For any
   run of waves, the trays that feed them hold all their portions. Each tray is out of the oven, and
   within its limit, at every wave that it feeds.
+- **Part-filled trays hold just the portions ordered, and leave no wave short.** There are as many
+  trays as before, and none is empty. If each goes out at the wave that's given for it, the trays
+  that are out by any wave hold all that's been served, and with fresh trays exactly that. The
+  saving is what would have been spare. That the packing list says so in words is only tested.
+- **Part-filling never changes the check.** It's given the same order with the box ticked or not.
+  That the ways out and the room to spare are worked out from that same order is only tested.
 - **A confirmed timetable never overfills an oven or a cabinet,** at any minute and in any waves.
   Each tray is on a shelf that exists, and has it to itself.
 - **It never mixes temperatures.** Trays that are in an oven together have one setting, which suits
@@ -169,7 +175,8 @@ for another's shelves. That's for heating and taking out, and a wave's serving s
   items.
 - **The crew's steps.** A test follows their words as a cook would, and watches every shelf, dial,
   cabinet, heating time, hold limit and portion. It serves each wave a portion at a time, from the
-  trays that its step names.
+  trays that its step names. With part-filled trays, it packs by the packing list's words, and has
+  to end with nothing left.
 - **What's printed.** The same cook follows the timetable under Chromium's print styles, at three
   widths of paper, and the tests look for the lists and for lines that are cut off. Page breaks,
   colors and the Print button itself have only been tried by hand.
@@ -181,6 +188,8 @@ for another's shelves. That's for heating and taking out, and a wave's serving s
 - All the trays of a wave are ready at its time, and leave the cabinets then.
 - A course that's set back to one wave keeps its gap and its dishes' fresh trays, which do nothing
   until it has more waves again.
+- A dish's line on the menu gives the size of a full tray, as in "4 trays of 14 for 48 portions",
+  whether or not the trays are part-filled.
 - Loading an oven takes no time, and cold dishes are left off the order.
 - A second dish or course of the same name gets a number, as in "Dinner rolls (2)". If two courses
   have the same dish, the crew's steps also say which course each tray is for.
@@ -203,7 +212,7 @@ for another's shelves. That's for heating and taking out, and a wave's serving s
 - site/src/rules has no vars or views. timetable.stet says what's acceptable. board.stet,
   scheduler.stet and mending.stet search, jam.stet and advice.stet explain, and order.stet confirms
   and reopens. names.stet keeps names apart, and book_limits.stet has the limits that count.
-  waves.stet shares portions and trays among waves.
+  waves.stet shares portions and trays among waves, and packing.stet part-fills them.
 - site/src/state has what's saved, and site/src/views has the screens. Tests are beside their code.
 - exhaustive.tests has the slow search, waves.tests serves portions by hand, and cook.tests has the
   cook. Keep them apart from the code that they judge.
