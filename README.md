@@ -102,17 +102,19 @@ saves winning, and that page breaks, colors and the Print button are only tried 
 
 ## The rules, and what's proved
 
-These are proved for every order, in site/src/rules. promises.stet has most of the statements.
+These are proved for every order, in site/src/rules. promises.stet has most of the statements. The
+search for a timetable isn't proved, so its answer is checked on every call. It's proved that any
+timetable which passes that check keeps the rules below.
 
 - **Whole trays cover every portion ordered,** with no tray too many. A share of the guests is
   rounded up. With fresh trays, each wave has just enough of its own, and none feeds two waves.
-- **Every wave gets all its portions on time, and none from a tray that's past its limit.** For any
-  run of waves, the trays that feed them hold all their portions. Each tray is out of the oven, and
-  within its limit, at every wave that it feeds.
+- **Every wave gets all its portions on time, and none from a tray that's past its limit.** No
+  portion is counted for two waves. Each tray is out of the oven, and within its limit, at every
+  wave that it feeds.
 - **Part-filled trays hold just the portions ordered, and leave no wave short.** There are as many
-  trays as before, and none is empty. If each goes out at the wave that's given for it, the trays
-  that are out by any wave hold all that's been served, and with fresh trays exactly that. The
-  saving is what would have been spare. That the packing list says so in words is only tested.
+  trays as before, and none is empty. Every wave gets its share, as long as each part-filled tray
+  goes out at the wave that's given for it. The saving is what would have been spare. The packing
+  list's words are only tested.
 - **Part-filling never changes the check.** It's given the same order with the box ticked or not.
   That the ways out and the room to spare are worked out from that same order is only tested.
 - **A confirmed timetable never overfills an oven or a cabinet,** at any minute and in any waves.
@@ -122,7 +124,8 @@ These are proved for every order, in site/src/rules. promises.stet has most of t
 - **It never holds a dish beyond its limit,** or serves it late. Each tray goes in after the ovens
   are ready, gets its full time, and waits in a cabinet if the wait is too long for the counter.
 - **No order counts as confirmed while a tray is held past its own limit or the book's,** whenever
-  it was saved. The limit that counts is the shorter of the two.
+  it was saved. The limit that counts is the shorter of the two. The book's counts only while the
+  book can be read and has a dish of that name.
 - **The book never alters a confirmed timetable.** The order stands as confirmed, with that same
   timetable, under any book that allows it.
 - **Changing the guest count reopens the check,** as does any other change that matters in the
@@ -130,23 +133,30 @@ These are proved for every order, in site/src/rules. promises.stet has most of t
   one that the check gave when it was confirmed.
 - **A change of venue reopens the check,** and the name and the date don't.
 - **Removing a course leaves every other dish in its own course.**
-- **A dish that's called too hot or too soon, or has no oven, really has no timetable,** on the
-  day that the page takes its course to be. Nor has one whose shared tray is said not to last. No
-  other kind of jam is certain.
-- **No two dishes or courses are called the same,** and an added appliance gets a name of its own.
-  That the screens and the paper use those names is only tested.
-- **The check always comes to an end.** How soon isn't proved.
-
-Two more are about the page. The compiler checks that no edit, Undo or Redo runs the code that
-confirms an order. And it's proved that the trays in one of the crew's steps have one dish, one
-oven, one starting time, the same waves and at most one cabinet, so a step never names one cabinet
-for another's shelves. That's for heating and taking out, and a wave's serving step is only tested.
+- **Four kinds of jam are certain.** No timetable exists if there's no oven, if no oven gets hot
+  enough for a dish, if a dish is served before one tray could be hot, or if a shared tray can't
+  last through its waves. This goes by the day that the page takes a course to be on, so the next
+  morning's breakfast counts as too soon. For every kind of jam, that the page names the right dish
+  and gives the right reason is only tested.
+- **No two dishes or courses on an order are called the same.** The number that's added to a name,
+  an appliance's too, is proved to set it apart. That every new or renamed appliance gets a name of
+  its own, and that the screens and the paper use these names, is only tested.
+- **The check always comes to an end.** How soon isn't proved. The search for ways out and for the
+  room to spare is only tested.
+- **Saving an edit, an Undo or a Redo never confirms an order.** That no button but Confirm does so
+  is only tested.
+- **A step that heats or takes out trays never mixes two loads.** Its trays have one dish, one oven,
+  one starting time and the same waves, and those taken out together go to at most one cabinet. A
+  wave's serving step is only tested.
 
 ### Where the proofs stop
 
-- The search that proposes a timetable isn't proved. Its answer is checked against the rules on
-  every call, and one that broke them would be an error and never a confirmation. Confirm checks it
-  again by the order's own limits, and a saved timetable gets that check as it's read.
+- If the search proposed a timetable that broke a rule, that would be an error and never a
+  confirmation. Confirm checks it again against the order itself, and a saved timetable gets that
+  check as it's read.
+- "It all fits" and a jam are worked out from a copy of the order that has the book's hold limits.
+  That the copy has the same guests, menu, times and kitchen is only tested. A confirmed timetable
+  keeps the rules either way.
 - A check that refused every order would keep these rules too. That good orders pass is tested.
 - The proofs begin at the order and end at its timetable. Getting what's typed into the order, and
   the timetable into words and onto paper, is only tested. So is that every screen and tab, and the
