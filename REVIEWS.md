@@ -76,3 +76,75 @@ None of these breaks a rule in README.md, but each could hurt. I saw each happen
   with 280 guests", and jams at 251. That happened in 7 of 1,500 drawn orders.
 - **A long menu freezes the page after each change.** For 400 guests with every course in 8 waves,
   that was 10 seconds with 24 dishes, and 18 with 40.
+
+## 2027-01-09, a second look, at a3d5baa
+
+I looked where the review above didn't, and didn't try its bugs again. The code is the same.
+
+In Chromium, with real keys and clicks, I tried what each way out does when it's pressed, searching
+the lists, deleting six orders and bringing them back, Back with a half-typed field, a frozen tab, a
+page restored by Back, a killed browser, four locales and time zones, odd numbers and text in the
+forms, printing in dark mode, and the room to spare in a very large kitchen in waves.
+
+The tests' cook followed all 1,297 timetables from 6,000 drawn orders with extreme times, holds and
+allowances. I scaled 205 orders that fit, with their kitchens, by 2, 3, 5 and 10, up to 2,000
+guests. False jams stayed rare: none as drawn, and 1 to 3 of the 205 with the guests raised to what
+the kitchen takes. I also compared 320 jams' rental offers with a search of combinations.
+
+I found no confirmed timetable that breaks a rule, no wrong packing list and no panic. The three
+bugs are small. The cases start from the same new order as those above.
+
+### Bugs, worst first
+
+**1. "Serve Mains at…" also moves a course that's at the same time, and doesn't say so.**
+
+- Input: 48 guests, 4 shelves, and arrival at 5:30 PM. The first course is Kids, with Dinner rolls,
+  and the second is Mains, with Beef lasagne. Both are at 6:30 PM. Press "Serve Mains at 6:45 PM",
+  which says "15 minutes later, as is any course after it".
+- Right: Kids stays at 6:30 PM, or the offer says that it moves. It isn't after Mains, by the clock
+  or on the menu, and it needn't move: type 6:45 PM for Mains alone, and "It all fits".
+- Seen: Kids moves too, with no notice. Confirmed, the timetable has "Serve Kids & Mains" at 6:45
+  PM, so a time that was agreed with the client has changed. Kids at 6:29 PM is left alone.
+
+**2. An unfinished edit lands on another dish of the same name.**
+
+- Input: on 4 shelves, add Roast salmon twice. Make "Roast salmon (2)" 20% of the guests, with 7
+  portions a tray and 25 minutes to heat. Press Edit on the first salmon, and type 12 minutes. In
+  another tab, remove the first salmon. Go back and press Save.
+- Right: the other salmon still takes 25 minutes. README.md says "An unfinished edit is dropped if
+  another tab moves its dish".
+- Seen: the dialog stays open, and the 12 minutes are saved on the other salmon, with no notice. The
+  order can be confirmed with those trays in the oven from 6:18 PM.
+
+**3. Searching the orders for "Not confirmed" finds none.**
+
+- Input: press New order, and then Orders, where its status is "Not confirmed". Search for that.
+- Right: that order is listed, as "Confirmed" and "Reopened" find theirs.
+- Seen: "No results", which reads as if nothing were left to confirm. The word that finds it is
+  "draft", which the page never shows.
+- Likewise, the recipe book shows Arancini at "190–210 °C", and a search for "190–210" finds
+  nothing. "210" finds only Roast potatoes.
+
+### For the owner to decide
+
+None of these clearly breaks a rule in README.md, but each could hurt. I saw each happen.
+
+- **A copy that's given a new venue has no warning.** Copy the confirmed wedding, as for a new
+  client, and type another venue. It says "It all fits" for the old hall's ovens. Only an order that
+  has itself been confirmed gets the notice to check them.
+- **A copy keeps a rental's old size and price.** Correct the list's Hot box to 1 shelf and $60, and
+  then copy the wedding that rents one. It's confirmed with "4 shelves" and $35, and nothing says
+  that the list differs.
+- **Undo skips the venue, and takes back something older.** Rent the Hot box for the wedding,
+  confirm it, change the venue and press Undo. The new venue stays, the Hot box goes, and it jams.
+- **Undo can leave a time that nobody chose.** Type 0715 over the wedding's Mains at 6:30 PM, and
+  press Undo. Mains is at 7:01 PM, and "It all fits". It takes three presses to get 6:30 PM back.
+- **A deleted order can be gone after one click.** Nothing asks first, even for a confirmed order,
+  and its Undo is lost on a reload.
+- **A large jam can be offered no rental, though one would do.** There are 549 guests, the crew
+  comes at 3:30 PM, and the ovens have 4 shelves at 250 °C and 3 at 230 °C. Spanakopita is at 6:00
+  PM. At 7:00 PM come brisket for 60%, chicken for 40%, 17 Wellingtons, potatoes, rolls and
+  vegetables. It says "No single change was found", but it fits with 2 Hot boxes, 3 Banquet cabinets
+  and 3 Convection ovens, for $715. That was 1 of the 320 jams.
+- **A cheaper rental exists more often than README.md's trial suggests.** With up to 600 guests or
+  an empty kitchen among the 320, it did for 107, by up to $80. That trial had 10 of 146.
