@@ -69,3 +69,67 @@ test "an order that was never confirmed isn't reopened by its venue" {
   tab.click("Orders")
   expect read(tab, "tbody .badge") == ["Not confirmed"]
 }
+
+fn open_copy(tab: BrowserTab, title: Str) {
+  tab.click("Orders")
+  tab.click("Copy {title}")
+  expect read(tab, "h1") == ["Copy of {title}"]
+}
+
+fn expect_moved_copy(tab: BrowserTab) {
+  expect read(tab, ".result > .alert") == [moved] and finding(tab)[0] == "It all fits"
+  expect not tab.screen().contains("open again") and not tab.screen().contains("old timetable")
+}
+
+test "a copy that's given another venue says so until it's confirmed" {
+  tab = confirmed_wedding()
+  open_copy(tab, "Okafor wedding")
+  for (label, text) in [("Name", "Lind wedding"), ("Date", "2030-06-01"), ("Guests", "119")] {
+    fill(tab, label, text)
+    expect read(tab, ".result > .alert") == []
+  }
+
+  tab.type("Venue", "The barn")
+  expect_moved_copy(tab)
+  tab.reload()
+  expect_moved_copy(tab)
+  tab.set_printing(true)
+  expect_moved_copy(tab)
+  tab.set_printing(false)
+  tab.type("Venue", "St Anne’s Hall")
+  expect_moved_copy(tab)
+
+  tab.click("Orders")
+  expect read(tab, "tbody .row-link") == ["Okafor wedding", "Lind wedding"]
+  expect read(tab, "tbody .badge") == ["Confirmed", "Not confirmed"]
+  tab.click("Lind wedding")
+  tab.click("Confirm order")
+  expect finding(tab)[0] == "Confirmed" and read(tab, ".result > .alert") == []
+}
+
+test "a copy of an order that has moved starts with the notice, and so does a copy of that" {
+  tab = confirmed_wedding()
+  tab.type("Venue", "The barn")
+  for title in ["Okafor wedding", "Copy of Okafor wedding"] {
+    open_copy(tab, title)
+    expect_moved_copy(tab)
+  }
+}
+
+test "a new order gets no notice, whatever venues it's given" {
+  tab = open_tab("/")
+  tab.click("New order")
+  for venue in ["The barn", "St Anne’s Hall"] {
+    tab.type("Venue", venue)
+    expect read(tab, ".result > .alert") == []
+  }
+}
+
+test "a copy that was saved before copies were marked gets no notice" {
+  saved = `{"order":{"details":{"title":"Copy of Supper","venue":"Hall"},"event":{"guests":9,"arrival":930},"status":"draft","has_moved":false},"created":"2027-03-01T09:00:00Z"}`
+  tab = open_tab("/")
+  tab.store_file("orders/earlier", saved.bytes)
+  tab.visit("/?order=earlier")
+  tab.type("Venue", "The barn")
+  expect read(tab, "h1") == ["Copy of Supper"] and read(tab, ".result > .alert") == []
+}
