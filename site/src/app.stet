@@ -8,6 +8,7 @@ import ./rules/order { Order }
 import ./state/desk
 import ./state/orders
 import ./state/pantry
+import ./state/samples
 import ./views/order_list { OrderList, start_order }
 import ./views/recipe_book { RecipeBook }
 import ./views/rental_catalog { RentalCatalog }
@@ -15,6 +16,9 @@ import ./views/workspace { Workspace }
 
 // There's one way to confirm an order, and the desk claims that no edit or Undo takes it.
 claim never uses Order.confirm except [desk.confirm]
+
+// An order that's built from another's parts would forget which venue its kitchen was entered for.
+claim never uses Order.new except [samples.wedding, samples.blank_order]
 
 const config = site.Config { base: "./" }
 

@@ -133,3 +133,36 @@ test "a copy that was saved before copies were marked gets no notice" {
   tab.type("Venue", "The barn")
   expect read(tab, "h1") == ["Copy of Supper"] and read(tab, ".result > .alert") == []
 }
+
+type Step = copy_it | move | confirm | change_guests | undo | reload
+type Steps = List<Step> where it.size <= 8
+
+// A kitchen is in doubt if it was confirmed or copied for one venue, and is now at another.
+test "whatever is done to an order, it warns just while its kitchen is in doubt" (steps: Steps) {
+  set_time_limit(120s)
+  tab = open_tab("/")
+  fill(tab, "Guests", "20")
+  var is_settled = false, is_in_doubt = false
+  for turn, step in steps {
+    match step {
+      :copy_it => {
+        tab.type("Name", "Order {turn}")
+        open_copy(tab, "Order {turn}")
+        is_settled = true
+      }
+      :move => {
+        tab.type("Venue", "Hall {turn}")
+        is_in_doubt = is_settled
+      }
+      :confirm => {
+        if tab.is_visible("Confirm order") { tab.click("Confirm order") }
+        (is_settled, is_in_doubt) = (true, false)
+      }
+      :change_guests => fill(tab, "Guests", "{21 + turn}")
+      :undo => if tab.is_enabled("Undo change") { tab.click("Undo change") }
+      :reload => tab.reload()
+    }
+
+    expect tab.screen().contains(moved) == is_in_doubt
+  }
+}
