@@ -76,6 +76,11 @@ venue reopens a confirmed order, and changing it back doesn't confirm it. The or
 reopen nothing. After a change of venue, the equipment stays as it was entered, and the notice says
 to check the venue's ovens and cabinets until the order is confirmed again.
 
+**Copies.** A copy starts as "Not confirmed". After any change to its venue, it says to check the
+venue's ovens and cabinets until it's confirmed, and a copy of an order that says so starts that way.
+No other order that has never been confirmed gets the notice, and nor does a copy that was saved
+before there was this rule.
+
 **The kitchen.**
 
 - Every tray is the same size. A shelf takes one tray, so count a wide shelf as two.
@@ -132,6 +137,8 @@ timetable which passes that check keeps the rules below.
   kitchen. A confirmed order's timetable is always sound for the order as it now stands, and is the
   one that the check gave when it was confirmed.
 - **A change of venue reopens the check,** and the name and the date don't.
+- **A copy whose venue has changed is marked as moved until it's confirmed,** and so is a copy of a
+  moved order. That the page and the paper show the notice for that mark is only tested.
 - **Removing a course leaves every other dish in its own course.**
 - **Four kinds of jam are certain.** No timetable exists if there's no oven, if no oven gets hot
   enough for a dish, if a dish is served before one tray could be hot, or if a shared tray can't
@@ -208,7 +215,7 @@ timetable which passes that check keeps the rules below.
   book ever has two dishes of one name, the shorter limit counts.
 - A reopened order is shown and printed with its notice and the fresh check's timeline, and without
   the heating timetable or the lists.
-- Undo never brings back a confirmation, and a copy of an order starts unconfirmed.
+- Undo never brings back a confirmation.
 - An order can have up to 2,000 guests.
 - If two tabs save one order at the same moment, the later save wins. An unfinished edit is dropped
   if another tab moves its dish, course or appliance.

@@ -15,34 +15,52 @@ type Status = draft | confirmed(trays: List<Tray>) | reopened(guests: Guests)
 // What an order is shown as. It's `overheld` while its confirmed timetable holds these dishes for
 // longer than the book allows. That's never saved, so putting the book right brings it back.
 pub type Standing =
-  | draft
+  | draft(has_moved: Bool)
   | confirmed(trays: List<Tray>)
   | reopened(guests: Guests, has_moved: Bool)
   | overheld(dishes: List<Size>)
 
 // The status is private, so that nothing can show an order as confirmed without asking the book.
-// `has_moved` is whether the venue has been changed since the order was last confirmed.
+// `has_moved` is whether the venue has been changed since the order was last confirmed, or since it
+// was copied. A copy inherits it.
 pub type Order {
   pub readonly details: Details,
   pub readonly event: Event,
   status: Status,
   has_moved: Bool = false,
+  is_copy: Bool = false,
 }
   // A confirmed order's timetable is sound for the guests, menu and kitchen that it has now.
   claim if @status is :confirmed(trays) { is_sound(@event, trays) }
-  claim if @has_moved { @status is :reopened(_) }
+  claim if @has_moved { @status is :reopened(_) or (@is_copy and @status is :draft) }
 
   // Nothing that changes the venue leaves an order confirmed.
   claim every method {
     if @details.venue != old @details.venue { @status is not :confirmed(_) }
   }
 
+  // A copy stays a copy and notes any change of venue, and only confirming forgets one.
+  claim every method {
+    @is_copy == old @is_copy
+      and (if @is_copy and @details.venue != old @details.venue { @has_moved })
+      and (if old @has_moved { @has_moved or @status is :confirmed(_) })
+  }
+
 pub Order is Json
 
 pub fn Order.new(take details: Details, take event: Event) -> Order {
   claim result.status is :draft and result.event == event
+  claim not result.is_copy and not result.has_moved
 
   Order { details, event, status: :draft }
+}
+
+// A copy keeps the venue, the menu and the kitchen, and has to be confirmed by itself.
+pub fn Order.copied_as(self, take title: Text) -> Order {
+  claim result.is_copy and result.status is :draft and result.has_moved == @has_moved
+  claim result.event == @event and result.details.venue == @details.venue
+
+  Order { ..self, details: Details { title, venue: @details.venue }, status: :draft, is_copy: true }
 }
 
 pub fn Order.standing(self, book: BookLimits) -> Standing {
@@ -50,8 +68,11 @@ pub fn Order.standing(self, book: BookLimits) -> Standing {
   claim if result is :confirmed(shown) { @status == :confirmed(shown) }
   claim (result is :confirmed(_) | :overheld(_)) == (@status is :confirmed(_))
 
+  // A move is never hidden.
+  claim (result is :draft(true) | :reopened(_, true)) == @has_moved
+
   match @status {
-    :draft => :draft
+    :draft => :draft(@has_moved)
     :reopened(guests) => :reopened(guests, @has_moved)
     :confirmed(trays) => {
       dishes = book.overheld(@event, trays)
@@ -106,11 +127,11 @@ pub fn Order.describe(edit self, take details: Details) {
   }
 
   // A move is remembered even if something else had already reopened the order.
-  claim @has_moved == (old @has_moved or (is_new_venue and @status is not :draft))
+  claim @has_moved == (old @has_moved or (is_new_venue and (@is_copy or @status is not :draft)))
 
   if details.venue != @details.venue {
     @reopen()
-    @has_moved = @status is :reopened(_)
+    @has_moved = @is_copy or @status is :reopened(_)
   }
 
   @details = details

@@ -6,7 +6,7 @@ import router
 import time
 import extra/data_table
 import ../rules/book_limits { BookLimits }
-import ../rules/order { Details, Order }
+import ../rules/order { Order }
 import ../state/orders
 import ../state/pantry
 import ../state/samples
@@ -29,7 +29,7 @@ type Standing = draft | reopened | confirmed
 
 fn standing(order: Order, book: BookLimits) -> Standing {
   match order.standing(book) {
-    :draft => :draft
+    :draft(_) => :draft
     :reopened(_, _) | :overheld(_) => :reopened
     :confirmed(_) => :confirmed
   }
@@ -59,11 +59,10 @@ const columns = [
 
 pub fn start_order() { router.push("?order={orders.add(samples.blank_order())}") }
 
-// A copy keeps the menu and the kitchen, and has to be confirmed by itself.
 fn duplicate(id: Str) {
   order = (orders.all.get(id) else return).order
-  details = Details { title: "Copy of {words.title(order.details)}", venue: order.details.venue }
-  router.push("?order={orders.add(Order(details, order.event))}")
+  id_of_copy = orders.add(order.copied_as("Copy of {words.title(order.details)}"))
+  router.push("?order={id_of_copy}")
 }
 
 pub view OrderList() {

@@ -142,6 +142,7 @@ test "whatever is done to an order, it warns just while its kitchen is in doubt"
   set_time_limit(120s)
   tab = open_tab("/")
   fill(tab, "Guests", "20")
+  tab.reload()  // So that Undo can't go back to a party that jams.
   var is_settled = false, is_in_doubt = false
   for turn, step in steps {
     match step {

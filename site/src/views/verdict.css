@@ -30,7 +30,7 @@ h2 { font-size: 1.5rem; color: var(--tone); overflow-wrap: anywhere }
 .advice { grid-column: 2 / -1 }
 
 .next { align-self: start }
-.reopened { margin: 0 }
+.moved, .reopened { margin: 0 }
 
 @media screen and (max-width: 600px) {
   .verdict { grid-template-columns: auto minmax(0, 1fr) }

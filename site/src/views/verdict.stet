@@ -10,6 +10,8 @@ import ./jam_words
 import ./ways_out { RoomToSpare, WaysOut }
 import ./words
 
+const moved = "The venue has changed, so check its ovens and cabinets."
+
 pub view VerdictCard(event: Event, verdict: Verdict, is_confirmed: Bool) {
   <section class="verdict" class.good={verdict is :fits(_)} class.bad={verdict is :jammed(_)}>
     <span class="mark">
@@ -55,13 +57,16 @@ pub view VerdictCard(event: Event, verdict: Verdict, is_confirmed: Bool) {
   </section>
 }
 
-pub view Reopened(event: Event, standing: Standing) {
-  reason = match standing {
-    :draft | :confirmed(_) => return
-    :reopened(guests, has_moved) => changes(guests, event.guests, has_moved)
-    :overheld(dishes) => broken_limits(event, dishes)
+pub view Notice(event: Event, standing: Standing) {
+  match standing {
+    :draft(false) | :confirmed(_) => {}
+    :draft(true) => <p class="alert warning moved" role="status">{moved}</p>
+    :reopened(guests, has_moved) => <Reopened reason={changes(guests, event.guests, has_moved)}/>
+    :overheld(dishes) => <Reopened reason={broken_limits(event, dishes)}/>
   }
+}
 
+view Reopened(reason: Str) {
   <p class="alert warning reopened" role="status">
     <span>
       <strong>"The kitchen check is open again. "</strong>"{reason} Don’t use the old timetable."
@@ -71,10 +76,7 @@ pub view Reopened(event: Event, standing: Standing) {
 
 fn changes(guests_then: Int, guests_now: Int, has_moved: Bool) -> Text {
   var sentences = List<Text>()
-  if has_moved {
-    sentences.push("The venue has changed, so check its ovens and cabinets.")
-  }
-
+  if has_moved { sentences.push(moved) }
   if guests_then != guests_now {
     sentences.push("It was confirmed for {words.guests(guests_then)}, and is now for {guests_now}.")
   }

@@ -12,7 +12,7 @@ import ./event_form { EventForm }
 import ./kitchen_form { KitchenForm }
 import ./kitchen_view { KitchenView }
 import ./menu_form { MenuForm }
-import ./verdict { Reopened, VerdictCard }
+import ./verdict { Notice, VerdictCard }
 import ./words
 
 // A narrow screen shows one side at a time.
@@ -87,7 +87,7 @@ view Findings(order: Order, event: Event, standing: Standing, verdict: Verdict) 
       </hgroup>
       <UndoButtons/>
     </header>
-    <Reopened event={event} standing={standing}/>
+    <Notice event={event} standing={standing}/>
     <VerdictCard event={event} verdict={verdict} is_confirmed={standing is :confirmed(_)}/>
     if standing is :confirmed(trays) { <Confirmation event={order.event} trays={trays}/> }
     match verdict {
