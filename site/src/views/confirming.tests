@@ -1,5 +1,5 @@
 // Confirm is often pressed straight from a field, and the one press then ends the entry too.
-import test_tabs { BrowserTab, open_tab, wait }
+import test_tabs { BrowserTab, css, open_blank_tab, open_tab, wait }
 import ../steps { finding, set_waves }
 
 with test_tabs
@@ -59,5 +59,49 @@ test "an entry that was refused before the press doesn't stop it" {
     tab.press_in("Confirm order", "enter")
   }
 
+  expect finding(tab)[0] == "Confirmed"
+}
+
+// Every field of the order form that can refuse an entry, as the Tab key finds them.
+fn choosy_fields(tab: BrowserTab) -> List<Text> {
+  choosy = ".form input:is([inputmode], [type=number], [type=time], [type=date])"
+  var labels = List<Text>()
+  tab.focus("Name")
+  while tab.count(css(".form:focus-within")) > 0 {
+    if tab.count(css("{choosy}:focus-within")) > 0 {
+      label = tab.name_of(css("{choosy}:focus-within"))
+      if not labels.has(label) { labels.push(label) }
+    }
+
+    tab.press("tab")
+  }
+
+  expect labels.size == tab.count(css(choosy))
+  labels
+}
+
+test "whichever field goes back at a click or a tap of Confirm, nothing is confirmed" {
+  set_time_limit(120s)
+  (tab, is_touch) = (open_blank_tab(), each(false, true))
+  if is_touch { tab.add_touch_screen() }
+  tab.resize(1360, 860)
+  tab.visit("/")
+  set_waves(tab, 2, 10)
+  expect not tab.overflows_horizontally(css("html"))  // Only a real browser has half-typed times.
+
+  for label in choosy_fields(tab) {
+    before = tab.value(label)
+    if tab.attribute(label, "inputmode") is none {
+      tab.press_in(label, "backspace")
+    } else {
+      tab.type(label, "15O")
+    }
+
+    if is_touch { tab.tap("Confirm order") } else { tab.click("Confirm order") }
+    expect (label, tab.value(label), finding(tab)[0]) == (label, before, "It all fits")
+    expect tab.screen().contains("{label}: ")
+  }
+
+  if is_touch { tab.tap("Confirm order") } else { tab.click("Confirm order") }
   expect finding(tab)[0] == "Confirmed"
 }
