@@ -210,7 +210,9 @@ timetable which passes that check keeps the rules below.
 - Loading an oven takes no time, and cold dishes are left off the order.
 - A second dish or course of the same name gets a number, as in "Dinner rolls (2)". If two courses
   have the same dish, the crew's steps also say which course each tray is for.
-- A refused number leaves the order as it was, and the page says what the field takes.
+- A refused number leaves the order as it was, and the page says what the field takes. If it
+  was a press of Confirm that ended the entry, that press confirms nothing, and the next one works.
+  The same goes for a half-typed time or date.
 - A dish that's renamed, on the order or in the book, no longer has the book's hold limit. If the
   book ever has two dishes of one name, the shorter limit counts.
 - A reopened order is shown and printed with its notice and the fresh check's timeline, and without

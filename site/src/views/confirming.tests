@@ -37,6 +37,25 @@ test "one press of Confirm takes a good number and confirms it" {
   expect finding(tab)[0] == "Confirmed" and finding(tab)[1].contains("for 119 guests")
 }
 
+test "the press isn't lost when its entry lengthens the notice above the button" {
+  tab = wedding_that_fits()
+  tab.resize(1280, 800)
+  tab.click("Confirm order")
+  tab.type("Venue", "The barn")
+  tab.type("Guests", "119")
+  tab.point_at("Confirm order", 20.0, 2.0)
+  tab.pointer_down()
+  tab.pointer_up()
+  expect finding(tab)[0] == "Confirmed" and finding(tab)[1].contains("for 119 guests")
+}
+
+test "a time that's wholly cleared goes back too, and isn't confirmed" {
+  tab = wedding_that_fits()
+  tab.type("Serve Mains at", "")
+  tab.click("Confirm order")
+  expect tab.value("Serve Mains at") == "18:30" and finding(tab)[0] == "It all fits"
+}
+
 test "one press of Confirm on a number that jams confirms nothing" {
   tab = wedding_that_fits()
   tab.type("Guests", "150")
@@ -100,6 +119,7 @@ test "whichever field goes back at a click or a tap of Confirm, nothing is confi
     if is_touch { tab.tap("Confirm order") } else { tab.click("Confirm order") }
     expect (label, tab.value(label), finding(tab)[0]) == (label, before, "It all fits")
     expect tab.screen().contains("{label}: ")
+    wait(10s)  // The messages would pile up over the button.
   }
 
   if is_touch { tab.tap("Confirm order") } else { tab.click("Confirm order") }

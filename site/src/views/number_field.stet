@@ -3,11 +3,15 @@
 import fields
 import widgets/toasts
 
+// How many entries have been refused, in all such fields.
+pub var refusals = 0
+
 pub view NumberField<T: fields.Fields + Owned + Copy + Shown>(label: Str, number: T, on.change: T) {
   fn enter(typed: Str) {
     if number_in<T>(typed) is some(entered) {
       on.change(entered)
     } else {
+      @refusals += 1
       toasts.show("{label}: {limits<T>()}", kind: :error)
     }
   }

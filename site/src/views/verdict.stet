@@ -5,7 +5,7 @@ import ../rules/check { Verdict }
 import ../rules/event { Event }
 import ../rules/order { Standing }
 import ../rules/timetable { Tray }
-import ../state/desk
+import ./confirm_button { ConfirmButton }
 import ./jam_words
 import ./ways_out { RoomToSpare, WaysOut }
 import ./words
@@ -45,7 +45,7 @@ pub view VerdictCard(event: Event, verdict: Verdict, is_confirmed: Bool) {
         <Icon name={icons.printer}/>"Print"
       </button>
     } else if verdict is :fits(_) {
-      <button class="next primary screen-only" on.click={desk.confirm()}>"Confirm order"</button>
+      <ConfirmButton class="next primary screen-only"/>
     }
     <div class="advice">
       match verdict {
