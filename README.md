@@ -219,8 +219,10 @@ timetable which passes that check keeps the rules below.
   the heating timetable or the lists.
 - Undo never brings back a confirmation.
 - An order can have up to 2,000 guests.
-- If two tabs save one order at the same moment, the later save wins. An unfinished edit is dropped
-  if another tab moves its dish, course or appliance.
+- If two tabs save one order at the same moment, the later save wins.
+- What's entered on an order reaches only the dish, course or appliance that it was begun on, even
+  beside another that's just like it. An unfinished edit is dropped if another tab removes or moves
+  that one.
 - A saved order that's damaged, or whose confirmed timetable breaks a rule, isn't opened. The list
   of orders says so. If the recipe book or the rental list is damaged, the examples stand in for
   both, and every screen says so until one of them is next saved. The examples' hold limits count

@@ -25,8 +25,12 @@ pub type ClockTime = Int where 0 <= it < minutes_per_day
 // Minutes after the midnight that begins the event's day, so 00:30 that night is 1470.
 pub type Minute = Int where 0 <= it < 2 * minutes_per_day
 
+// Tells a course, a dish or an appliance from the others that its order has had, however alike they
+// are. See `with_ids`.
+type Id = Int
+
 // The first wave is at `time`, and each of the rest is `gap` minutes after the one before.
-pub data Course { name: Text, time: ClockTime, waves: WaveCount = 1, gap: Gap = 15 }
+pub data Course { name: Text, time: ClockTime, waves: WaveCount = 1, gap: Gap = 15, id: Id? = none }
 
 // A dish is ordered for a share of the guests, or as a fixed number such as 12 vegan meals.
 pub type Unit = percent | portions
@@ -39,6 +43,7 @@ pub data Dish {
   quantity: Quantity = 100,
   unit: Unit = :percent,
   has_fresh_trays: Bool = false,
+  id: Id? = none,
 }
 
 // Some trays of the dish at position `dish`, which all feed the same waves.
@@ -47,7 +52,7 @@ pub data Lot { dish: Size, feeds: Feeding, trays: Size }
 pub type Kind = oven(hottest: Degrees) | cabinet
 
 // A shelf takes one tray. The venue's own equipment has no `rent`.
-pub data Appliance { name: Name, kind: Kind, shelves: Shelves, rent: Price? = none }
+pub data Appliance { name: Name, kind: Kind, shelves: Shelves, rent: Price? = none, id: Id? = none }
 
 // `setup` is for unloading and preheating, `changeover` is for an oven to reach another
 // temperature, and `counter` is how long a tray may wait without a warming cabinet.
@@ -197,6 +202,15 @@ pub fn Event.earliest_arrival(self) -> ClockTime {
 }
 
 pub fn Event.dish_positions(self) -> List<Size> { positions(@dishes.size) }
+
+// Gives an id to whatever has none, counting from `first`. A new order, or one from an earlier
+// version, has none at all, and every tab agrees on the ids that it gets from 0.
+pub fn Event.with_ids(take self, first: Id = 0) -> Event {
+  for position, edit course in @courses { course.id = course.id else (first + position) }
+  for position, edit dish in @dishes { dish.id = dish.id else (first + position) }
+  for position, edit appliance in @appliances { appliance.id = appliance.id else (first + position) }
+  self
+}
 
 pub fn Event.without_dish(take self, position: Size) -> Event {
   _ = @dishes.remove(position)

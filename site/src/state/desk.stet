@@ -8,6 +8,7 @@ import ./pantry
 
 pub live id = router.query("order") else ""
 pub live order: Order? = orders.all.get(@id)?.order
+live current: Event? = @order?.event.with_ids()
 
 // Undo goes back through events and not orders, so it can never bring back a confirmation.
 var history = undo.History<Event>.new()
@@ -17,7 +18,7 @@ var history = undo.History<Event>.new()
 var last_saved: (Text, Event)? = none
 
 live has_history =
-  @last_saved is some((saved_id, saved)) and saved_id == @id and @order?.event == saved
+  @last_saved is some((saved_id, saved)) and saved_id == @id and @current == saved
 
 var is_sliding = false
 
@@ -37,9 +38,16 @@ pub fn describe(make_change: fn(edit Details)) {
 pub fn revise(make_change: fn(edit Event)) {
   claim never uses Order.confirm
 
-  var event = copy (@order else return).event
+  var event = copy (@current else return)
   if not @has_history { @history.clear() }
-  @history.change(edit event, make_change)
+
+  // What's added gets a random id, since Undo or another tab could take a counter back.
+  first_id = Random.below(1 << 50)
+  @history.change(edit event, it => {
+    make_change(edit it)
+    it = it.with_ids(first: first_id)
+  })
+
   save(event)
 }
 
@@ -48,7 +56,7 @@ pub fn slide_guests(guests: Guests) {
   claim never uses Order.confirm
 
   if @is_sliding and @has_history {
-    save(Event { ..(@order else return).event, guests })
+    save(Event { ..(@current else return), guests })
   } else {
     revise(it => it.guests = guests)
   }
@@ -61,20 +69,20 @@ pub fn end_slide() { @is_sliding = false }
 pub fn step_back() {
   claim never uses Order.confirm
 
-  var event = copy (@order else return).event
+  var event = copy (@current else return)
   if @has_history and @history.undo(edit event) { save(event) }
 }
 
 pub fn step_forward() {
   claim never uses Order.confirm
 
-  var event = copy (@order else return).event
+  var event = copy (@current else return)
   if @has_history and @history.redo(edit event) { save(event) }
 }
 
-// Every change to the event comes through here.
+// Every change to the event comes through here. Getting ids isn't one, so it reopens nothing.
 fn save(event: Event) {
-  orders.change(@id, it => it.revise(copy event))
+  orders.change(@id, it => if it.event.with_ids() != event { it.revise(copy event) })
   (@last_saved, @is_sliding) = ((@id, event), false)
 }
 

@@ -22,7 +22,7 @@ pub view ApplianceDialog(
     if @problem is not none { return }
 
     kind: Kind = if appliance.is_oven() { :oven(hottest else return) } else { :cabinet }
-    on.save(Appliance { name: unicode.trim(name), kind, shelves, rent })
+    on.save(Appliance { ..appliance, name: unicode.trim(name), kind, shelves, rent })
     on.close()
   }
 

@@ -2,7 +2,7 @@
 import test_tabs { open_tab }
 import ../steps { finding, read }
 
-const saved = `{"order":{"details":{"title":"Okafor wedding","venue":"St Anne’s Hall","date":"2027-04-13"},"event":{"guests":120,"arrival":930,"courses":[{"name":"Canapés","time":1020},{"name":"Mains","time":1110},{"name":"Dessert","time":1170}],"dishes":[{"recipe":{"name":"Arancini","portions_per_tray":40,"coolest":190,"hottest":210,"heating_minutes":15,"hold_limit":20},"course":0,"quantity":150,"unit":"percent"},{"recipe":{"name":"Lemon chicken","portions_per_tray":18,"coolest":180,"hottest":200,"heating_minutes":35,"hold_limit":60},"course":1,"quantity":60,"unit":"percent"},{"recipe":{"name":"Roast salmon","portions_per_tray":14,"coolest":160,"hottest":180,"heating_minutes":15,"hold_limit":15},"course":1,"quantity":40,"unit":"percent"},{"recipe":{"name":"Roast potatoes","portions_per_tray":30,"coolest":210,"hottest":230,"heating_minutes":30,"hold_limit":40},"course":1,"quantity":100,"unit":"percent"},{"recipe":{"name":"Roast vegetables","portions_per_tray":35,"coolest":190,"hottest":220,"heating_minutes":20,"hold_limit":45},"course":1,"quantity":100,"unit":"percent"},{"recipe":{"name":"Sticky toffee pudding","portions_per_tray":24,"coolest":160,"hottest":180,"heating_minutes":25,"hold_limit":60},"course":2,"quantity":100,"unit":"percent"}],"appliances":[{"name":"Range oven","kind":{"oven":250},"shelves":4},{"name":"Wall oven","kind":{"oven":200},"shelves":4},{"name":"Warming cabinet","kind":"cabinet","shelves":6},{"name":"Hot box","kind":"cabinet","shelves":4,"rent":35}],"allowances":{"setup":30,"changeover":10,"counter":10}},"status":{"confirmed":[{"dish":0,"oven":{"appliance":1,"shelf":0},"degrees":190,"in_at":1005,"out_at":1020},{"dish":0,"oven":{"appliance":1,"shelf":1},"degrees":190,"in_at":1005,"out_at":1020},{"dish":0,"oven":{"appliance":1,"shelf":2},"degrees":190,"in_at":1005,"out_at":1020},{"dish":0,"oven":{"appliance":1,"shelf":3},"degrees":190,"in_at":1005,"out_at":1020},{"dish":0,"oven":{"appliance":0,"shelf":0},"degrees":200,"in_at":1005,"out_at":1020},{"dish":3,"oven":{"appliance":0,"shelf":0},"degrees":210,"in_at":1060,"out_at":1090,"cabinet":{"appliance":2,"shelf":0}},{"dish":3,"oven":{"appliance":0,"shelf":1},"degrees":210,"in_at":1060,"out_at":1090,"cabinet":{"appliance":2,"shelf":1}},{"dish":3,"oven":{"appliance":0,"shelf":2},"degrees":210,"in_at":1060,"out_at":1090,"cabinet":{"appliance":2,"shelf":2}},{"dish":3,"oven":{"appliance":0,"shelf":3},"degrees":210,"in_at":1060,"out_at":1090,"cabinet":{"appliance":2,"shelf":3}},{"dish":1,"oven":{"appliance":1,"shelf":0},"degrees":180,"in_at":1060,"out_at":1095,"cabinet":{"appliance":2,"shelf":4}},{"dish":1,"oven":{"appliance":1,"shelf":1},"degrees":180,"in_at":1060,"out_at":1095,"cabinet":{"appliance":2,"shelf":5}},{"dish":1,"oven":{"appliance":1,"shelf":2},"degrees":180,"in_at":1060,"out_at":1095,"cabinet":{"appliance":3,"shelf":0}},{"dish":1,"oven":{"appliance":1,"shelf":3},"degrees":180,"in_at":1060,"out_at":1095,"cabinet":{"appliance":3,"shelf":1}},{"dish":4,"oven":{"appliance":0,"shelf":0},"degrees":210,"in_at":1090,"out_at":1110},{"dish":4,"oven":{"appliance":0,"shelf":1},"degrees":210,"in_at":1090,"out_at":1110},{"dish":4,"oven":{"appliance":0,"shelf":2},"degrees":210,"in_at":1090,"out_at":1110},{"dish":4,"oven":{"appliance":0,"shelf":3},"degrees":210,"in_at":1090,"out_at":1110},{"dish":2,"oven":{"appliance":1,"shelf":0},"degrees":180,"in_at":1095,"out_at":1110},{"dish":2,"oven":{"appliance":1,"shelf":1},"degrees":180,"in_at":1095,"out_at":1110},{"dish":2,"oven":{"appliance":1,"shelf":2},"degrees":180,"in_at":1095,"out_at":1110},{"dish":2,"oven":{"appliance":1,"shelf":3},"degrees":180,"in_at":1095,"out_at":1110},{"dish":5,"oven":{"appliance":0,"shelf":0},"degrees":170,"in_at":1145,"out_at":1170},{"dish":5,"oven":{"appliance":0,"shelf":1},"degrees":170,"in_at":1145,"out_at":1170},{"dish":5,"oven":{"appliance":0,"shelf":2},"degrees":170,"in_at":1145,"out_at":1170},{"dish":5,"oven":{"appliance":0,"shelf":3},"degrees":170,"in_at":1145,"out_at":1170},{"dish":5,"oven":{"appliance":1,"shelf":0},"degrees":170,"in_at":1145,"out_at":1170}]},"has_moved":false},"created":"2027-03-01T09:00:00.000252Z"}`
+pub const saved = `{"order":{"details":{"title":"Okafor wedding","venue":"St Anne’s Hall","date":"2027-04-13"},"event":{"guests":120,"arrival":930,"courses":[{"name":"Canapés","time":1020},{"name":"Mains","time":1110},{"name":"Dessert","time":1170}],"dishes":[{"recipe":{"name":"Arancini","portions_per_tray":40,"coolest":190,"hottest":210,"heating_minutes":15,"hold_limit":20},"course":0,"quantity":150,"unit":"percent"},{"recipe":{"name":"Lemon chicken","portions_per_tray":18,"coolest":180,"hottest":200,"heating_minutes":35,"hold_limit":60},"course":1,"quantity":60,"unit":"percent"},{"recipe":{"name":"Roast salmon","portions_per_tray":14,"coolest":160,"hottest":180,"heating_minutes":15,"hold_limit":15},"course":1,"quantity":40,"unit":"percent"},{"recipe":{"name":"Roast potatoes","portions_per_tray":30,"coolest":210,"hottest":230,"heating_minutes":30,"hold_limit":40},"course":1,"quantity":100,"unit":"percent"},{"recipe":{"name":"Roast vegetables","portions_per_tray":35,"coolest":190,"hottest":220,"heating_minutes":20,"hold_limit":45},"course":1,"quantity":100,"unit":"percent"},{"recipe":{"name":"Sticky toffee pudding","portions_per_tray":24,"coolest":160,"hottest":180,"heating_minutes":25,"hold_limit":60},"course":2,"quantity":100,"unit":"percent"}],"appliances":[{"name":"Range oven","kind":{"oven":250},"shelves":4},{"name":"Wall oven","kind":{"oven":200},"shelves":4},{"name":"Warming cabinet","kind":"cabinet","shelves":6},{"name":"Hot box","kind":"cabinet","shelves":4,"rent":35}],"allowances":{"setup":30,"changeover":10,"counter":10}},"status":{"confirmed":[{"dish":0,"oven":{"appliance":1,"shelf":0},"degrees":190,"in_at":1005,"out_at":1020},{"dish":0,"oven":{"appliance":1,"shelf":1},"degrees":190,"in_at":1005,"out_at":1020},{"dish":0,"oven":{"appliance":1,"shelf":2},"degrees":190,"in_at":1005,"out_at":1020},{"dish":0,"oven":{"appliance":1,"shelf":3},"degrees":190,"in_at":1005,"out_at":1020},{"dish":0,"oven":{"appliance":0,"shelf":0},"degrees":200,"in_at":1005,"out_at":1020},{"dish":3,"oven":{"appliance":0,"shelf":0},"degrees":210,"in_at":1060,"out_at":1090,"cabinet":{"appliance":2,"shelf":0}},{"dish":3,"oven":{"appliance":0,"shelf":1},"degrees":210,"in_at":1060,"out_at":1090,"cabinet":{"appliance":2,"shelf":1}},{"dish":3,"oven":{"appliance":0,"shelf":2},"degrees":210,"in_at":1060,"out_at":1090,"cabinet":{"appliance":2,"shelf":2}},{"dish":3,"oven":{"appliance":0,"shelf":3},"degrees":210,"in_at":1060,"out_at":1090,"cabinet":{"appliance":2,"shelf":3}},{"dish":1,"oven":{"appliance":1,"shelf":0},"degrees":180,"in_at":1060,"out_at":1095,"cabinet":{"appliance":2,"shelf":4}},{"dish":1,"oven":{"appliance":1,"shelf":1},"degrees":180,"in_at":1060,"out_at":1095,"cabinet":{"appliance":2,"shelf":5}},{"dish":1,"oven":{"appliance":1,"shelf":2},"degrees":180,"in_at":1060,"out_at":1095,"cabinet":{"appliance":3,"shelf":0}},{"dish":1,"oven":{"appliance":1,"shelf":3},"degrees":180,"in_at":1060,"out_at":1095,"cabinet":{"appliance":3,"shelf":1}},{"dish":4,"oven":{"appliance":0,"shelf":0},"degrees":210,"in_at":1090,"out_at":1110},{"dish":4,"oven":{"appliance":0,"shelf":1},"degrees":210,"in_at":1090,"out_at":1110},{"dish":4,"oven":{"appliance":0,"shelf":2},"degrees":210,"in_at":1090,"out_at":1110},{"dish":4,"oven":{"appliance":0,"shelf":3},"degrees":210,"in_at":1090,"out_at":1110},{"dish":2,"oven":{"appliance":1,"shelf":0},"degrees":180,"in_at":1095,"out_at":1110},{"dish":2,"oven":{"appliance":1,"shelf":1},"degrees":180,"in_at":1095,"out_at":1110},{"dish":2,"oven":{"appliance":1,"shelf":2},"degrees":180,"in_at":1095,"out_at":1110},{"dish":2,"oven":{"appliance":1,"shelf":3},"degrees":180,"in_at":1095,"out_at":1110},{"dish":5,"oven":{"appliance":0,"shelf":0},"degrees":170,"in_at":1145,"out_at":1170},{"dish":5,"oven":{"appliance":0,"shelf":1},"degrees":170,"in_at":1145,"out_at":1170},{"dish":5,"oven":{"appliance":0,"shelf":2},"degrees":170,"in_at":1145,"out_at":1170},{"dish":5,"oven":{"appliance":0,"shelf":3},"degrees":170,"in_at":1145,"out_at":1170},{"dish":5,"oven":{"appliance":1,"shelf":0},"degrees":170,"in_at":1145,"out_at":1170}]},"has_moved":false},"created":"2027-03-01T09:00:00.000252Z"}`
 
 const timetable: List<Text> = [
   "3:30 PM Arrive and unload",

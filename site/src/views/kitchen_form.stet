@@ -19,7 +19,7 @@ pub view KitchenForm(event: Event) {
     if event.appliances.is_empty() {
       <p class="muted">"Add the ovens and cabinets that the venue really has."</p>
     }
-    for position, appliance in event.appliances key (position, appliance.name) {
+    for position, appliance in event.appliances key (position, appliance.id) {
       <ApplianceRow event={event} appliance={appliance} position={position}/>
     }
     <div class="row">

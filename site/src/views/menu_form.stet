@@ -29,13 +29,13 @@ pub view MenuForm(event: Event, blamed: Size?) {
       />
       "Part-fill trays"
     </label>
-    // These start over when courses may have moved, so a half-typed name can't reach another.
-    for position in 0..event.courses.size key (position, event.courses.size) {
+    // A course or a dish that has moved starts over, so an unfinished entry can't reach another.
+    for position, course in event.courses key (position, course.id) {
       <CourseForm
         event={event}
         position={position}
         blamed={blamed}
-        on.create={@creating_for = event.courses[position]}
+        on.create={@creating_for = course}
       />
     }
     <button on.click={desk.revise(it => it.add_course())}>
@@ -77,7 +77,7 @@ view CourseForm(event: Event, position: Size, blamed: Size?, on.create) {
       <small class="muted">"That’s after midnight."</small>
     }
     <WaveFields course={course} name={name} position={position}/>
-    for place, dish in event.dishes if dish.course == position key (place, dish.recipe.name) {
+    for place, dish in event.dishes if dish.course == position key (place, dish.id) {
       <DishRow
         event={event}
         dish={dish}

@@ -8,6 +8,7 @@ import ../rules/real_orders { from_book }
 import ../state/orders { Entry }
 import ../state/samples
 import ../steps { fill, finding, read, save, supper }
+import ./earlier_wedding
 
 with test_tabs
 
@@ -181,6 +182,15 @@ test "whatever another tab does to things that are alike, an entry reaches only 
   // It's saved if its own thing has kept its place. If that has moved up, it may be dropped.
   (landed, place) = (entry.landed_on(saved_event(tab)), serials.find(mine))
   expect landed == place or (landed is none and place != mine)
+}
+
+test "saving an earlier version's dish or oven unchanged doesn't reopen its order" {
+  tab = open_tab("/")
+  tab.store_file("orders/earlier", earlier_wedding.saved.bytes)
+  tab.visit("/?order=earlier")
+  tab.click(each("Edit Roast salmon", "Edit Wall oven"))
+  tab.click("Save")
+  expect finding(tab)[0] == "Confirmed" and tab.is_disabled("Undo change")
 }
 
 test "an entry in the book or the list doesn't reach something else that has taken its name" {

@@ -22,7 +22,7 @@ pub view Workspace(order: Order) {
   var side: Side = if order.event.dishes.is_empty() { :form } else { :result }
 
   // These keep a change to the order's name from running the check again.
-  live event = order.event
+  live event = order.event.with_ids()
   live limited = pantry.limits.applied_to(@event)
   live standing = order.standing(pantry.limits)
 
