@@ -223,6 +223,9 @@ timetable which passes that check keeps the rules below.
 - What's entered on an order reaches only the dish, course or appliance that it was begun on, even
   beside another that's just like it. An unfinished edit is dropped if another tab removes or moves
   that one.
+- The recipe book and the rental list know things only by name. If another tab deletes or renames
+  the one that's being edited, Save adds it anew, and is refused if something else has taken its
+  name. A tab that was frozen through both changes takes the newcomer for the same thing.
 - A saved order that's damaged, or whose confirmed timetable breaks a rule, isn't opened. The list
   of orders says so. If the recipe book or the rental list is damaged, the examples stand in for
   both, and every screen says so until one of them is next saved. The examples' hold limits count

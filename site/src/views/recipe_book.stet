@@ -52,16 +52,31 @@ pub view RecipeBook() {
     </data_table.Table>
     <data_table.Footer table={@table}/>
     if @is_open {
-      former = @chosen?.name else ""
-
-      // The form follows the book, so that saving it keeps what another tab has changed.
-      <RecipeDialog
-        recipe={pantry.recipes.first_where(recipe => recipe.name == former) else @chosen}
-        note="An order that already has a dish keeps its own copy, but goes by this hold limit if it’s shorter."
-        taken={pantry.recipes.map(recipe => recipe.name).filter(name => name != former)}
-        on.save={pantry.save_recipe(value, former: former)}
-        on.close={@is_open = false}
-      />
+      <BookDialog chosen={@chosen} on.close={@is_open = false}/>
     }
   </main>
+}
+
+// The form follows the book, so that saving it keeps what another tab has changed. Once `chosen`
+// has left the book, it's saved as a new dish, and not over another that has taken its name.
+view BookDialog(chosen: Recipe?, on.close) {
+  var has_left = false
+  live saved =
+    pantry.recipes.first_where(it => if @has_left { it == chosen } else { it.name == chosen?.name })
+
+  task notice_leaving {
+    run while @saved is none
+
+    @has_left = true
+  }
+
+  former = @saved?.name else ""
+
+  <RecipeDialog
+    recipe={@saved else chosen}
+    note="An order that already has a dish keeps its own copy, but goes by this hold limit if it’s shorter."
+    taken={pantry.recipes.map(recipe => recipe.name).filter(name => name != former)}
+    on.save={pantry.save_recipe(value, former: former)}
+    on.close={on.close()}
+  />
 }

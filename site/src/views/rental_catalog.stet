@@ -63,16 +63,32 @@ pub view RentalCatalog() {
     </data_table.Table>
     <data_table.Footer table={@table}/>
     if @chosen is some(rental) {
-      former: Text = if @is_new { "" } else { rental.name }
-
-      // The form follows the list, so that saving it keeps what another tab has changed.
-      <ApplianceDialog
-        title="{if @is_new { "New" } else { "Edit" }} {words.kind(rental)}"
-        appliance={pantry.rentals.first_where(other => other.name == former) else rental}
-        taken={pantry.rentals.map(other => other.name).filter(name => name != former)}
-        on.save={pantry.save_rental(value, former: former)}
-        on.close={@chosen = none}
-      />
+      <RentalDialog chosen={rental} is_new={@is_new} on.close={@chosen = none}/>
     }
   </main>
+}
+
+// The form follows the list, so that saving it keeps what another tab has changed. Once `chosen`
+// has left the list, it's saved as a new item, and not over another that has taken its name.
+view RentalDialog(chosen: Appliance, is_new: Bool, on.close) {
+  var has_left = false
+  live saved = pantry.rentals.first_where(it => {
+    not is_new and (if @has_left { it == chosen } else { it.name == chosen.name })
+  })
+
+  task notice_leaving {
+    run while @saved is none
+
+    @has_left = true
+  }
+
+  former = @saved?.name else ""
+
+  <ApplianceDialog
+    title="{if is_new { "New" } else { "Edit" }} {words.kind(chosen)}"
+    appliance={@saved else chosen}
+    taken={pantry.rentals.map(other => other.name).filter(name => name != former)}
+    on.save={pantry.save_rental(value, former: former)}
+    on.close={on.close()}
+  />
 }

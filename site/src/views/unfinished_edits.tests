@@ -217,4 +217,24 @@ test "an entry in the book or the list doesn't reach something else that has tak
   tab.press("enter")
   wait(1s)
   expect read(other, "tbody tr") == before
+  expect read(tab, "dialog [role=alert]") == ["There’s already one with that name."]
+}
+
+test "an entry in the book or the list is saved, though another tab has deleted its row" {
+  (address, mine, field) = each(
+    ("/?show=recipes", "Arancini", "Minutes to heat"),
+    ("/?show=rentals", "Hot box", "Shelves"),
+  )
+
+  (tab, other) = (open_tab(address), open_tab(address))
+  tab.click("Edit {mine}")
+  tab.type(field, "7")
+  other.click("Delete {mine}")
+  wait(1s)
+  if each(true, false) { other.click("Undo") }
+  wait(1s)
+  tab.click("Save")
+  wait(1s)
+  other.click("Edit {mine}")
+  expect other.value(field) == "7"
 }
