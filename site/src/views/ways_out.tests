@@ -1,5 +1,5 @@
 import test_tabs { open_tab, wait }
-import ../steps { fill, finding, read }
+import ../steps { fill, finding, read, save, set_waves, supper }
 
 with test_tabs
 
@@ -78,4 +78,28 @@ test "a crew that's four hours late is told when to come" {
   fill(tab, "Crew arrives", "20:15")
   wait(1s)
   expect read(tab, ".ways-out") == ["Arrive at 4:15 PM 240 minutes earlier"]
+}
+
+test "salmon in three waves is offered the most guests that fit, past counts that jam" {
+  (guests, offered) = each((85, 84), (90, 84), (100, 84), (80, 70))
+  tab = supper("Roast salmon", guests, 2)
+  set_waves(tab, 3, 10)
+  wait(1s)
+  tab.click("Cater for {offered} guests")
+  expect finding(tab)[0] == "It all fits"
+}
+
+test "a supper that fits for one guest fewer is offered just that" {
+  tab = supper("Macaroni cheese", 49, 5)
+  for dish in ["Dinner rolls", "Roast potatoes", "Roast vegetables"] {
+    fill(tab, "Add a dish to Mains", dish)
+  }
+
+  set_waves(tab, 2, 20)
+  tab.click("Add a cabinet")
+  save(tab, [("Shelves", "10")])
+  wait(1s)
+  expect read(tab, ".fix").has("Cater for 48 guests 1 fewer")
+  tab.click("Cater for 48 guests")
+  expect finding(tab)[0] == "It all fits" and finding(tab)[1].starts_with("7 trays for 48 guests")
 }
