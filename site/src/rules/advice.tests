@@ -1,7 +1,7 @@
 import ../state/samples
 import ./check { check }
 import ./fixtures { at, cabinet, dinner, dish, in_random_waves, in_waves, oven, random_dinner }
-import ./real_orders { from_book, real_order }
+import ./real_orders { from_book, real_order, small_supper }
 
 const hot_box = Appliance { name: "Hot box", kind: :cabinet, shelves: 2, rent: 30 }
 const small_oven = Appliance { name: "Small oven", kind: :oven(200), shelves: 2, rent: 50 }
@@ -174,4 +174,21 @@ test "fewer guests are offered at the nearest count whose trays aren't shared" {
   for (guests, fewer) in [(26, 1), (29, 28), (54, 28), (57, 56), (2000, 112)] {
     expect fewer_guests(Event { ..event, guests }) == Fix.seat(fewer)
   }
+}
+
+// What the caterer would find by typing each smaller count in turn.
+fn most_that_fit_by_hand(event: Event) -> Fix? {
+  for guests in reverse 1..event.guests {
+    if fits(Event { ..event, guests }) { return :seat(guests) }
+  }
+
+  none
+}
+
+test "the offer of fewer guests is the first count that fits on the way down" {
+  set_time_limit(120s)
+  seed = each(0..150)
+  event = each(small_supper(seed), in_random_waves(real_order(seed), seed), real_order(seed))
+  if fits(event) { return }
+  expect fewer_guests(event) == most_that_fit_by_hand(event)
 }

@@ -57,3 +57,19 @@ pub fn real_order(seed: Int) -> Event {
   for _ in 0..rng.below(3) { event.add_appliance(cabinet(2 * rng.between(2, 6))) }
   event
 }
+
+// One course of a few dishes in a small kitchen, mostly in waves. Its jams come and go as the party
+// grows.
+pub fn small_supper(seed: Int) -> Event {
+  var rng = random.new(seed)
+  recipes = rng.sample(samples.recipes(), rng.between(1, 4))
+  course = Course { name: "Mains", time: at(18, 30), waves: rng.between(1, 4), gap: 5 * rng.between(1, 4) }
+  cabinets = List.filled_by(rng.below(2), _ => cabinet(rng.between(1, 12)))
+  Event {
+    guests: rng.between(20, 130),
+    arrival: at(15) + 30 * rng.below(6),
+    courses: [course],
+    dishes: recipes.map(recipe => Dish { recipe, course: 0, has_fresh_trays: rng.chance(0.15) }),
+    appliances: [oven(rng.between(1, 5))] + cabinets,
+  }
+}
