@@ -51,8 +51,7 @@ the rest follow on, through midnight or another course if need be.
   that clear it, and then the shortest gap. The last has to come before any later course, even one
   with no dishes.
 - The room to spare stops short of the first guest count that would jam, by a shared tray or
-  otherwise, even if a larger party fits again. An offer of fewer guests passes over the counts at
-  which a shared tray jams.
+  otherwise, even if a larger party fits again.
 - The heating timetable says which wave each tray goes out at, and has a serving step for each wave,
   which says how many trays of each dish go out and where they are. It also says which tray to use
   last, because it feeds a later wave, and to use that one first when its wave comes.
@@ -81,6 +80,10 @@ venue's ovens and cabinets until it's confirmed, and a copy of an order that say
 No other order that has never been confirmed gets the notice, and nor does a copy that was saved
 before there was this rule.
 
+**Fewer guests.** "Cater for N guests" is the largest count below the order's for which the page
+would say "It all fits", on any order of up to 300 guests and 12 dishes. Beyond those it's a count
+that fits, and a larger one may too. With up to 12 dishes, no count of 300 or fewer is missed.
+
 **The kitchen.**
 
 - Every tray is the same size. A shelf takes one tray, so count a wide shelf as two.
@@ -99,6 +102,9 @@ before there was this rule.
   With 24 items, that took about a second for 400 guests and 8 seconds for 2,000.
 - A long menu is slower in waves. A jam among 40 dishes took about 8 seconds for its verdict, and 16
   in eight waves. The sample wedding for 2,000 in eight waves took a second or two.
+- The page waits while it looks for the most guests that fit. For 300 guests, that took up to a
+  third of a second for a usual menu, 4 seconds for 12 dishes in eight waves, and 9 with thousands
+  of trays.
 - Everything is in one browser. There's no backup, so clearing its data loses everything.
 - Temperatures are in °C, and prices are in whole dollars.
 
@@ -189,7 +195,7 @@ timetable which passes that check keeps the rules below.
   wave that a reason names is the dish's first to lose a tray, or else the one most in the way.
 - **The ways out, and the room to spare.** Each is tried before it's offered. Rentals and times are
   chosen without the mending, so a cheaper or milder one may exist. A suggestion has at most 12
-  items.
+  items. The offer of fewer guests is compared with trying every smaller count, on drawn orders.
 - **The crew's steps.** A test follows their words as a cook would, and watches every shelf, dial,
   cabinet, heating time, hold limit and portion. It serves each wave a portion at a time, from the
   trays that its step names. With part-filled trays, it packs by the packing list's words, and has

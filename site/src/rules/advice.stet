@@ -1,5 +1,6 @@
 // Ways out of a jam, and how much room there is when there's no jam.
 import ./event { Appliance, ClockTime, Event, Guests, max_guests, minutes_per_day }
+import ./jam { has_obstacle }
 import ./renting
 import ./scheduler { fits, fits_easily }
 import ./waves { Gap, WaveCount }
@@ -8,6 +9,10 @@ const earlier_steps: List<Int> = [5, 10, 15, 30, 45, 60, 90] + List.filled_by(23
 const later_steps = [5, 10, 15, 20, 30, 45, 60]
 const offered_waves = [2, 3, 4]
 const offered_gaps = [10, 15, 20, 30]
+
+// Trying every smaller party takes a search for each, which would be a long wait beyond these.
+const max_guests_scanned = 300
+const max_dishes_scanned = 12
 
 pub type Fix =
   | rent(List<Appliance>)
@@ -36,10 +41,10 @@ pub fn Fix.applied_to(self, take event: Event) -> Event {
   }
 }
 
-// An overstretched tray is a certain jam, so it saves a search.
+// An obstacle is a certain jam, so it saves a search.
 fn Fix.clears(self, event: Event) -> Bool {
   fixed = @applied_to(copy event)
-  not fixed.is_overstretched() and fits(fixed)
+  not has_obstacle(fixed) and fits(fixed)
 }
 
 fn Fix.clears_easily(self, event: Event) -> Bool { fits_easily(@applied_to(copy event)) }
@@ -114,8 +119,26 @@ fn fewest_waves(event: Event, course: Size) -> Fix? {
   none
 }
 
-// The counts at which a shared tray jams are passed over, since a larger party may fit again.
+// A jam can come and go as the party shrinks, so each count above the estimate is tried, from the
+// top. One that has the same trays as the count before it jams too.
 fn fewer_guests(event: Event) -> Fix? {
+  estimate = estimated_guests(event)
+  if event.dishes.size <= max_dishes_scanned {
+    var party = copy event, lots = event.lots()
+    for guests in reverse (estimate else 0) + 1..min(event.guests, max_guests_scanned + 1) {
+      party.guests = guests
+      if replace(edit lots, party.lots()) != lots and Fix.seat(guests).clears(event) {
+        return :seat(guests)
+      }
+    }
+  }
+
+  :seat(try estimate)
+}
+
+// A smaller party that fits, found by halving. The counts at which a shared tray jams are passed
+// over, since a larger party may fit again.
+fn estimated_guests(event: Event) -> Guests? {
   var party = copy event, counts = List<Guests>()
   for guests in 1..event.guests {
     party.guests = guests
@@ -123,7 +146,7 @@ fn fewer_guests(event: Event) -> Fix? {
   }
 
   if not Fix.seat(try counts.first()).clears(event) { return none }
-  :seat(most_guests_among(event, counts))
+  most_guests_among(event, counts)
 }
 
 // For an event that fits, this is a guest count that also fits, where one more doesn't.

@@ -1,5 +1,6 @@
 import ../state/samples
 import ./check { check }
+import ./event { Course }
 import ./fixtures { at, cabinet, dinner, dish, in_random_waves, in_waves, oven, random_dinner }
 import ./real_orders { from_book, real_order, small_supper }
 
@@ -191,4 +192,17 @@ test "the offer of fewer guests is the first count that fits on the way down" {
   event = each(small_supper(seed), in_random_waves(real_order(seed), seed), real_order(seed))
   if fits(event) { return }
   expect fewer_guests(event) == most_that_fit_by_hand(event)
+}
+
+// Up to 84 fit, but for 71 to 81. The other dishes are heated hours later.
+test "the offer is exact for 12 dishes and any party, and still fits for 13" {
+  var event = in_waves(dinner([from_book("Roast salmon", 0)], [oven(2)]), 3, 10)
+  for i in 0..12 {
+    event.courses.push(Course { name: "Snack", time: at(21) + 10 * i })
+    event.dishes.push(dish("Bite", 1, minutes: 5, course: 2 + i))
+  }
+
+  event.guests = each(85, 300, 301, 2000)
+  expect fewer_guests((copy event).without_dish(12)) == Fix.seat(84)
+  expect fewer_guests(event) is some(fix) and check(fix.applied_to(event)) is :fits(_)
 }

@@ -208,7 +208,10 @@ pub fn Event.dish_positions(self) -> List<Size> { positions(@dishes.size) }
 pub fn Event.with_ids(take self, first: Id = 0) -> Event {
   for position, edit course in @courses { course.id = course.id else (first + position) }
   for position, edit dish in @dishes { dish.id = dish.id else (first + position) }
-  for position, edit appliance in @appliances { appliance.id = appliance.id else (first + position) }
+  for position, edit appliance in @appliances {
+    appliance.id = appliance.id else (first + position)
+  }
+
   self
 }
 

@@ -74,6 +74,10 @@ fn obstacle(event: Event, position: Size) -> Cause? {
   none
 }
 
+pub fn has_obstacle(event: Event) -> Bool {
+  event.dish_positions().any(dish => obstacle(event, dish) is not none)
+}
+
 // Those four causes are certain: no timetable exists, however long one were to search.
 pub proof fn an_obstacle_rules_out_every_timetable(event: Event, position: Size, trays: [Tray]) {
   require position < event.dishes.size, obstacle(event, position) is not none

@@ -63,7 +63,13 @@ pub fn real_order(seed: Int) -> Event {
 pub fn small_supper(seed: Int) -> Event {
   var rng = random.new(seed)
   recipes = rng.sample(samples.recipes(), rng.between(1, 4))
-  course = Course { name: "Mains", time: at(18, 30), waves: rng.between(1, 4), gap: 5 * rng.between(1, 4) }
+  course = Course {
+    name: "Mains",
+    time: at(18, 30),
+    waves: rng.between(1, 4),
+    gap: 5 * rng.between(1, 4),
+  }
+
   cabinets = List.filled_by(rng.below(2), _ => cabinet(rng.between(1, 12)))
   Event {
     guests: rng.between(20, 130),

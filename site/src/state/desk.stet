@@ -17,8 +17,7 @@ var history = undo.History<Event>.new()
 // has changed this one.
 var last_saved: (Text, Event)? = none
 
-live has_history =
-  @last_saved is some((saved_id, saved)) and saved_id == @id and @current == saved
+live has_history = @last_saved is some((saved_id, saved)) and saved_id == @id and @current == saved
 
 var is_sliding = false
 

@@ -15,12 +15,7 @@ pub view ConfirmButton(...button) {
   }
 
   // The field keeps the focus until the click, which can then tell what became of its entry.
-  <button
-    id="confirm"
-    ...
-    on.mousedown={event.prevent_default()}
-    on.click={await press()}
-  >
+  <button id="confirm" ... on.mousedown={event.prevent_default()} on.click={await press()}>
     "Confirm order"
   </button>
 }
