@@ -1,6 +1,7 @@
 import ./event { Allowances, Course, Dish }
 import ./fixtures { at, cabinet, dinner, dish, in_random_waves, in_waves, oven, random_dinner }
 import ./jam { Cause }
+import ./real_orders { real_order, small_supper }
 
 fn blame(event: Event) -> (Text, Cause) {
   :jammed(found) = check(event) else panic("it should jam")
@@ -124,4 +125,22 @@ test "a long menu in eight waves gets its verdict in time" {
   set_time_limit(120s)
   menu = List.filled_by(25, i => dish("Bite", 8, minutes: 2 + i % 23, hold: 99))
   expect check(in_waves(long_menu(menu), 8, 5)) is :jammed(_)
+}
+
+fn trays_left_out(event: Event) -> Int {
+  if check(event) is :jammed(found) { found.left_out.sum(lot => lot.trays) } else { 0 }
+}
+
+test "a caterer who brings more of what a jam blames gets more trays in" {
+  set_time_limit(120s)
+  seed = each(0..200)
+  event = each(small_supper(seed), real_order(seed), in_random_waves(real_order(seed), seed))
+  :jammed(found) = check(event) else return
+  eased = match found.cause {
+    :nowhere_warm => Event { ..event, appliances: event.appliances + List.filled(5, cabinet(40)) }
+    :late_start => Event { ..event, arrival: at(9) }
+    else => return
+  }
+
+  expect trays_left_out(eased) < trays_left_out(event)
 }

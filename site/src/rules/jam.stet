@@ -1,6 +1,6 @@
 // Works out which dish is causing a jam, and why, by asking what would happen without it.
 import ./event { Appliance, Event, Lot, Minute }
-import ./scheduler { Attempt, fits_easily, shortfall }
+import ./scheduler { Attempt, fits_easily, search, shortfall }
 import ./timetable { Tray, is_sound }
 
 // Trying the menu without a dish takes a whole search. This is enough for every dish of 40, and a
@@ -22,6 +22,15 @@ pub type Cause =
 pub data Jam { dish: Size, lot: Lot, cause: Cause, placed: List<Tray>, left_out: List<Lot> }
 
 pub fn explain(event: Event, closest: Attempt) -> Jam {
+  // Cabinets, or time for the rounds, are blamed only when more would help.
+  claim if result.cause is :nowhere_warm {
+    search(with_ample_cabinets(event)).trays_left_out() < closest.trays_left_out()
+  }
+
+  claim if result.cause is :late_start {
+    search(with_early_start(event)).trays_left_out() < closest.trays_left_out()
+  }
+
   left_out = closest.left_out.filter(lot => lot.trays > 0)
   dish = culprit(event, left_out)
   lot = event.overstretched(dish) else troubled_lot(event, dish, left_out)
