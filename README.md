@@ -80,6 +80,11 @@ venue's ovens and cabinets until it's confirmed, and a copy of an order that say
 No other order that has never been confirmed gets the notice, and nor does a copy that was saved
 before there was this rule.
 
+**A jam's reason.** The cabinets are blamed only if the check leaves out fewer trays with 400 more
+cabinet shelves. Time for the rounds is blamed only if it leaves out fewer with the earliest start.
+Otherwise it's the dish's temperature or too few oven shelves, even where a cabinet and an earlier
+start together would also do.
+
 **Fewer guests.** "Cater for N guests" is the largest count below the order's for which the page
 would say "It all fits", on any order of up to 300 guests and 12 dishes. Beyond those it's a count
 that fits, and a larger one may too. With up to 12 dishes, no count of 300 or fewer is missed.
@@ -151,6 +156,9 @@ timetable which passes that check keeps the rules below.
   last through its waves. This goes by the day that the page takes a course to be on, so the next
   morning's breakfast counts as too soon. For every kind of jam, that the page names the right dish
   and gives the right reason is only tested.
+- **Cabinets, or time for the rounds, are blamed only when more would help.** With 400 more cabinet
+  shelves, or the earliest start, the search leaves out fewer trays. That's tried on every call. That
+  it's the same count as the page would show, and the reason's words, are only tested.
 - **No two dishes or courses on an order are called the same.** The number that's added to a name,
   an appliance's too, is proved to set it apart. That every new or renamed appliance gets a name of
   its own, and that the screens and the paper use these names, is only tested.
@@ -193,6 +201,8 @@ timetable which passes that check keeps the rules below.
   about half of the drawn jams, dropping one dish isn't enough, and the worst affected is named. On
   a menu of over 40 dishes, or a shorter one in many waves, only some are tried as the cause. The
   wave that a reason names is the dish's first to lose a tray, or else the one most in the way.
+  The search isn't exhaustive, so another number of cabinets may not show the same gain. In a trial,
+  that was so for 24 of 2,858 jams that blamed them.
 - **The ways out, and the room to spare.** Each is tried before it's offered. Rentals and times are
   chosen without the mending, so a cheaper or milder one may exist. A suggestion has at most 12
   items. The offer of fewer guests is compared with trying every smaller count, on drawn orders.

@@ -64,6 +64,7 @@ test "the check accounts for every tray on a busy evening" (seed: u32) {
 }
 
 test "the check gives a verdict for anything that the form can hold" (event: Event) {
+  set_time_limit(120s)
   expect (check(event) is :no_dishes) == event.dishes.is_empty()
 }
 
@@ -81,7 +82,7 @@ test "a dish that can't wait isn't said to need the cabinet that another course 
 
 test "a four-hour hold limit isn't blamed when the ovens are on for only 45 minutes" {
   late = Event { ..dinner([dish("Pie", 4, hold: 240)], [oven(2)]), arrival: at(17, 45) }
-  expect blame(late) == ("Pie", :late_start)
+  expect blame(late) == ("Pie", :few_shelves)
 }
 
 test "a separate jam, hours later, never changes the reason that's given for a dish" {

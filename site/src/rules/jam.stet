@@ -1,6 +1,6 @@
 // Works out which dish is causing a jam, and why, by asking what would happen without it.
 import ./event { Appliance, Event, Lot, Minute }
-import ./scheduler { Attempt, fits_easily, search, shortfall }
+import ./scheduler { Attempt, fewest_left_out, fits_easily, shortfall }
 import ./timetable { Tray, is_sound }
 
 // Trying the menu without a dish takes a whole search. This is enough for every dish of 40, and a
@@ -16,6 +16,7 @@ pub type Cause =
   | nowhere_warm             // Earlier rounds would fit the ovens, but not the cabinets.
   | late_start               // There isn't time for all the rounds.
   | no_shelves               // The ovens are full for as long as it can be held.
+  | few_shelves              // They're full from when they're ready, and starting sooner won't do.
 
 // `lot` is the blamed dish's trays for the wave that's in trouble. `placed` and `left_out` are from
 // the attempt that came closest.
@@ -24,17 +25,17 @@ pub data Jam { dish: Size, lot: Lot, cause: Cause, placed: List<Tray>, left_out:
 pub fn explain(event: Event, closest: Attempt) -> Jam {
   // Cabinets, or time for the rounds, are blamed only when more would help.
   claim if result.cause is :nowhere_warm {
-    search(with_ample_cabinets(event)).trays_left_out() < closest.trays_left_out()
+    fewest_left_out(with_ample_cabinets(event)) < closest.trays_left_out()
   }
 
   claim if result.cause is :late_start {
-    search(with_early_start(event)).trays_left_out() < closest.trays_left_out()
+    fewest_left_out(with_early_start(event)) < closest.trays_left_out()
   }
 
   left_out = closest.left_out.filter(lot => lot.trays > 0)
   dish = culprit(event, left_out)
   lot = event.overstretched(dish) else troubled_lot(event, dish, left_out)
-  cause = obstacle(event, dish) else bottleneck(event, lot)
+  cause = obstacle(event, dish) else bottleneck(event, lot, closest.trays_left_out())
   Jam { dish, lot, cause, placed: closest.board.trays(event), left_out }
 }
 
@@ -107,8 +108,9 @@ pub proof fn an_obstacle_rules_out_every_timetable(event: Event, position: Size,
   }
 }
 
-// Lifts one limit at a time, and blames the one that lets the most trays in.
-fn bottleneck(event: Event, lot: Lot) -> Cause {
+// Lifts one limit at a time, and blames the one that lets the most trays in. The trials are quick,
+// and can win by luck, so the full search has to agree before it's the cabinets or the start.
+fn bottleneck(event: Event, lot: Lot, left_out: Int) -> Cause {
   require lot.dish < event.dishes.size
   spec recipe = event.dishes[lot.dish].recipe
   spec minutes_on = event.wave_time(event.dishes[lot.dish], lot.feeds.last) - event.ovens_ready()
@@ -116,18 +118,26 @@ fn bottleneck(event: Event, lot: Lot) -> Cause {
   // A hold limit is only blamed if it keeps the dish out of ovens that are already on.
   claim if result is :no_shelves { recipe.heating_minutes + recipe.hold_limit < minutes_on }
 
-  // The first trial lifts nothing, and wins if no one limit is in the way.
+  // The first two trials lift nothing, and one of them wins if no one limit is in the way.
   uses_all_the_time = heating_window(event, lot).0 == event.ovens_ready()
   involved = contenders(event, lot.dish)
+  as_it_is = shortfall_of(involved, event)
+  (warmer, earlier) = (with_ample_cabinets(event), with_early_start(event))
   trials: List<(Cause, Int)> = [
-    (if uses_all_the_time { :late_start } else { :no_shelves }, shortfall_of(involved, event)),
+    (if uses_all_the_time { :late_start } else { :no_shelves }, as_it_is),
+    (:few_shelves, as_it_is),
     (:temperature(rivals(event, lot)), shortfall_of(involved, at_any_temperature(event, lot.dish))),
-    (:nowhere_warm, shortfall_of(involved, with_ample_cabinets(event))),
-    (:late_start, shortfall_of(involved, with_early_start(event))),
+    (:nowhere_warm, shortfall_of(involved, warmer)),
+    (:late_start, shortfall_of(involved, earlier)),
   ]
 
-  best = trials.min_by(trial => trial.1) else panic("there are trials")
-  best.0
+  for (cause, _) in trials.sorted_by(trial => trial.1) {
+    if cause is :nowhere_warm and fewest_left_out(warmer) >= left_out { continue }
+    if cause is :late_start and fewest_left_out(earlier) >= left_out { continue }
+    return cause
+  }
+
+  panic("too few shelves is never passed over")
 }
 
 // The dishes that want the kitchen in one unbroken stretch with this one. A jam among the others

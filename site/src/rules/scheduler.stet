@@ -29,8 +29,9 @@ pub fn search(event: Event) -> Attempt {
   mend(event, search_until(event, best => best.rank() == (0, 0)))
 }
 
-// This agrees with `search`, but saves time by stopping at the first attempt that fits.
-pub fn fits(event: Event) -> Bool { mend(event, first_to_fit(event)).trays_left_out() == 0 }
+// These agree with `search`, but save time by stopping at the first attempt that fits.
+pub fn fewest_left_out(event: Event) -> Int { mend(event, first_to_fit(event)).trays_left_out() }
+pub fn fits(event: Event) -> Bool { fewest_left_out(event) == 0 }
 
 // These leave out the mending, for advice that compares many kitchens. What fits easily also fits.
 pub fn shortfall(event: Event) -> Int { first_to_fit(event).trays_left_out() }

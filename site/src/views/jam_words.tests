@@ -112,7 +112,7 @@ test "brisket that's short of oven shelves isn't said to be short of time" {
   event.courses.push(Course { name: "Canapés", time: at(18, 15) })
   event.dishes += [from_book("Dinner rolls", 0), from_book("Spanakopita", 1, quantity: 150)]
   expect blamed(event) == "Braised brisket"
-  expect told(event).0.contains("oven shelves") and not told(event).0.contains("time")
+  expect told(event).0 == "There aren’t enough oven shelves to have every tray hot by 7:00 PM."
 }
 
 test "lasagne that an earlier start would help is still short of time" {
