@@ -76,14 +76,14 @@ reopen nothing. After a change of venue, the equipment stays as it was entered, 
 to check the venue's ovens and cabinets until the order is confirmed again.
 
 **Copies.** A copy starts as "Not confirmed". After any change to its venue, it says to check the
-venue's ovens and cabinets until it's confirmed, and a copy of an order that says so starts that way.
-No other order that has never been confirmed gets the notice, and nor does a copy that was saved
-before there was this rule.
+venue's ovens and cabinets until it's confirmed, and a copy of an order that says so starts that
+way. No other order that has never been confirmed gets the notice, and nor does a copy that was
+saved before there was this rule.
 
 **A jam's reason.** The cabinets are blamed only if the check leaves out fewer trays with 400 more
 cabinet shelves. Time for the rounds is blamed only if it leaves out fewer with the earliest start.
-Otherwise it's the dish's temperature or too few oven shelves, even where a cabinet and an earlier
-start together would also do.
+Otherwise a dish that could be heated is short of oven shelves, or of shelves at its temperature.
+That's the reason even where a cabinet and an earlier start together would also do.
 
 **Fewer guests.** "Cater for N guests" is the largest count below the order's for which the page
 would say "It all fits", on any order of up to 300 guests and 12 dishes. Beyond those it's a count
@@ -105,8 +105,9 @@ that fits, and a larger one may too. With up to 12 dishes, no count of 300 or fe
   cheaper, by up to $70.
 - The rental list has to be short. Every pair of its items is tried, and the page waits meanwhile.
   With 24 items, that took about a second for 400 guests and 8 seconds for 2,000.
-- A long menu is slower in waves. A jam among 40 dishes took about 8 seconds for its verdict, and 16
-  in eight waves. The sample wedding for 2,000 in eight waves took a second or two.
+- A long menu holds up the page after each change, and more so in waves. A jam among 40 dishes took
+  about 8 seconds for its verdict, and 16 in eight waves. The sample wedding for 2,000 in eight
+  waves took a second or two.
 - The page waits while it looks for the most guests that fit. For 300 guests, that took up to a
   third of a second for a usual menu, 4 seconds for 12 dishes in eight waves, and 9 with thousands
   of trays.
@@ -115,6 +116,23 @@ that fits, and a larger one may too. With up to 12 dishes, no count of 300 or fe
 
 The owner has accepted three things that are described below: the rare false jam, the later of two
 saves winning, and that page breaks, colors and the Print button are only tried by hand.
+
+**Known limits.** The owner has accepted these for now. REVIEWS.md has an example of each.
+
+- "Serve Mains at…" also moves another course that's at the same time, and doesn't say so.
+- A large jam may be offered no rental, though one would do. On larger or emptier kitchens, a
+  cheaper rental existed for about a third of the jams, by up to $80.
+- Without waves, the room to spare can pass over a count that's a false jam.
+- Of a recipe, only the hold limit follows the book. An order or a copy keeps its old tray size and
+  heating time, and a rental's old shelves and price, and nothing says that they differ.
+- If the book has reopened an order, renaming the book's dish confirms it again. So does a damaged
+  book, and the warning about that isn't printed.
+- Undo skips the venue, and takes back the change before it. It takes back a typed time a key at a
+  time, so it can stop at one that nobody chose.
+- After an Undo to a much larger party, the guest slider runs away when it's dragged down.
+- An order is deleted at one click, and its Undo is lost on a reload.
+- Searching the orders for "Not confirmed" finds none, though "draft" does. The recipe book finds an
+  oven setting only by its coolest figure.
 
 ## The rules, and what's proved
 
@@ -157,8 +175,8 @@ timetable which passes that check keeps the rules below.
   morning's breakfast counts as too soon. For every kind of jam, that the page names the right dish
   and gives the right reason is only tested.
 - **Cabinets, or time for the rounds, are blamed only when more would help.** With 400 more cabinet
-  shelves, or the earliest start, the search leaves out fewer trays. That's tried on every call. That
-  it's the same count as the page would show, and the reason's words, are only tested.
+  shelves, or the earliest start, the search leaves out fewer trays. That's tried on every call.
+  That it's the same count as the page would show, and the reason's words, are only tested.
 - **No two dishes or courses on an order are called the same.** The number that's added to a name,
   an appliance's too, is proved to set it apart. That every new or renamed appliance gets a name of
   its own, and that the screens and the paper use these names, is only tested.
@@ -213,6 +231,10 @@ timetable which passes that check keeps the rules below.
 - **What's printed.** The same cook follows the timetable under Chromium's print styles, at three
   widths of paper, and the tests look for the lists and for lines that are cut off. Page breaks,
   colors and the Print button itself have only been tried by hand.
+- **That a press of Confirm which gets an entry refused confirms nothing.** A test tries every
+  number, time and date on the order form in Chromium, by mouse and by finger.
+- **That an entry reaches only its own dish, course or appliance.** A test draws unfinished entries
+  and another tab's changes, on an order that has two of everything alike.
 - **What's drawn, the forms and what they say of a refused entry, Undo, saving, and several tabs.**
 
 ## Other things that you'd notice
