@@ -117,6 +117,8 @@ fn bottleneck(event: Event, lot: Lot, left_out: Int) -> Cause {
 
   // A hold limit is only blamed if it keeps the dish out of ovens that are already on.
   claim if result is :no_shelves { recipe.heating_minutes + recipe.hold_limit < minutes_on }
+  claim if result is :nowhere_warm { fewest_left_out(with_ample_cabinets(event)) < left_out }
+  claim if result is :late_start { fewest_left_out(with_early_start(event)) < left_out }
 
   // The first two trials lift nothing, and one of them wins if no one limit is in the way.
   uses_all_the_time = heating_window(event, lot).0 == event.ovens_ready()
