@@ -145,6 +145,18 @@ test "a new dish goes to the course that it was begun in, though another tab has
   expect read(tab, `[aria-label="Mains"] .what strong`).last() == "Pie"
 }
 
+test "a new dish goes only into the book if another tab has changed its course's time" {
+  tab = open_tab("/")
+  tab.click("New dish for Mains")
+  fill(open_tab("/"), "Serve Mains at", "18:45")
+  wait(1s)
+  save(tab, pie)
+  expect tab.is_visible("That course has changed, so “Pie” is only in the recipe book.")
+  expect read(tab, ".dish").size == 6
+  tab.click("Recipe book")
+  expect tab.is_visible("Edit Pie")
+}
+
 test "whichever course another tab removes, what's being entered reaches no other course" {
   set_time_limit(120s)
   courses = ["Canapés", "Mains", "Dessert"]

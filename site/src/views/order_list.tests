@@ -36,6 +36,15 @@ test "a copy is unconfirmed, and changing it leaves the original alone" {
   expect tab.value("Guests") == "50"
 }
 
+test "a copy keeps the venue and the guests, and has no date" {
+  tab = open_tab("/")
+  expect tab.value("Date") == "2027-04-13"
+  tab.click("Orders")
+  tab.click("Copy Okafor wedding")
+  expect read(tab, "hgroup > *") == ["Copy of Okafor wedding", "St Anne’s Hall · 120 guests"]
+  expect tab.value("Date") == ""
+}
+
 test "a deleted order can be brought back, and the sample doesn't return by itself" {
   tab = open_tab("/?show=orders")
   tab.click("Delete Okafor wedding")

@@ -90,3 +90,16 @@ test "bringing back a deleted recipe keeps one that has taken its name" {
   expect read(tab, "tbody tr")[..2]
     == ["Arancini 48 180–200 °C 20 30", "Arancini (2) 40 190–210 °C 15 20"]
 }
+
+test "a dish that another tab renames during an edit is saved anew, beside the renamed one" {
+  (tab, other) = (open_tab("/?show=recipes"), open_tab("/?show=recipes"))
+  tab.click("Edit Arancini")
+  tab.type("Minutes to heat", "7")
+  other.click("Edit Arancini")
+  save(other, [("Dish", "Rice balls")])
+  wait(1s)
+  tab.click("Save")
+  rows = read(tab, "tbody tr")
+  expect rows.size == 13
+  expect rows.has("Arancini 40 190–210 °C 7 20") and rows.has("Rice balls 40 190–210 °C 15 20")
+}

@@ -103,3 +103,42 @@ test "a supper that fits for one guest fewer is offered just that" {
   tab.click("Cater for 48 guests")
   expect finding(tab)[0] == "It all fits" and finding(tab)[1].starts_with("7 trays for 48 guests")
 }
+
+test "a party of over 300 is offered fewer guests, and then has no room to spare" {
+  tab = supper("Beef lasagne", 500, 20)
+  wait(1s)
+  expect read(tab, ".fix").has("Cater for 320 guests 180 fewer")
+  tab.click("Cater for 320 guests")
+  wait(1s)
+  expect finding(tab)[0] == "It all fits" and finding(tab)[1].starts_with("20 trays")
+  expect read(tab, ".spare") == ["It’s tight: one more guest would jam it."]
+}
+
+test "a menu of fixed portions has room for the largest party" {
+  tab = supper("Beef lasagne", 60, 2)
+  tab.type("Unit of Beef lasagne", "portions")
+  fill(tab, "Amount of Beef lasagne", "32")
+  wait(1s)
+  expect finding(tab)[0] == "It all fits" and finding(tab)[1].starts_with("2 trays")
+  expect read(tab, ".spare") == ["This kitchen would cope with 2,000 guests."]
+}
+
+test "the ways out that spare the client come first" {
+  tab = supper("Beef lasagne", 64, 2)
+  tab.click("Add a cabinet")
+  save(tab, [("Shelves", "6")])
+  fill(tab, "Crew arrives", "17:00")
+  wait(1s)
+  expect read(tab, ".fix strong, .fix small") == [
+    "Arrive at 4:30 PM",
+    "30 minutes earlier",
+    "Rent 1 × Countertop oven",
+    "$70, with the same menu",
+    "Serve Mains at 7:00 PM",
+    "30 minutes later, as is any course after it",
+    "Serve Mains in 2 waves, 30 minutes apart",
+    "The last is at 7:00 PM",
+    "Cater for 32 guests",
+    "32 fewer",
+  ]
+}
