@@ -14,6 +14,12 @@ pub fn read(tab: BrowserTab, selector: Str) -> List<Text> {
 
 pub fn finding(tab: BrowserTab) -> List<Text> { read(tab, ".finding > *") }
 
+// Each way out of a jam, once they've been found.
+pub fn ways_out(tab: BrowserTab) -> List<Text> {
+  wait(1s)
+  read(tab, ".fix")
+}
+
 // The names that screen readers are given for the matching elements, which are siblings.
 pub fn labels(tab: BrowserTab, selector: Str) -> List<Text> {
   List.filled_by(tab.count(css(selector)), position => {
@@ -28,24 +34,36 @@ pub fn save(tab: BrowserTab, entries: [(Str, Str)]) {
   tab.click("Save")
 }
 
-pub fn confirmed_wedding() -> BrowserTab {
+// The sample wedding, with the Hot box that clears its jam.
+pub fn wedding_that_fits() -> BrowserTab {
   tab = open_tab("/")
   expect not tab.is_visible("Confirm order")
   wait(1s)
   tab.click("Rent 1 × Hot box")
+  tab
+}
+
+pub fn confirmed_wedding() -> BrowserTab {
+  tab = wedding_that_fits()
   tab.click("Confirm order")
   expect finding(tab)[0] == "Confirmed"
   tab
 }
 
-// A new order has Mains at 6:30 PM, and the crew arrives at 4:00 PM.
-pub fn supper(dish: Str, guests: Int, shelves: Int) -> BrowserTab {
+// A new order has Mains at 6:30 PM, and the crew arrives at 4:00 PM. This gives it one dish, one
+// oven and perhaps a cabinet.
+pub fn supper(dish: Str, guests: Int, shelves: Int, cabinet_shelves: Int? = none) -> BrowserTab {
   tab = open_tab("/")
   tab.click("New order")
   fill(tab, "Guests", "{guests}")
   fill(tab, "Add a dish to Mains", dish)
   tab.click("Add an oven")
   save(tab, [("Shelves", "{shelves}"), ("Hottest, °C", "250")])
+  if cabinet_shelves is some(count) {
+    tab.click("Add a cabinet")
+    save(tab, [("Shelves", "{count}")])
+  }
+
   tab
 }
 

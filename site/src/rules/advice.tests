@@ -2,7 +2,7 @@ import ../state/samples
 import ./check { check }
 import ./event { Course }
 import ./fixtures { at, cabinet, dinner, dish, in_random_waves, in_waves, oven, random_dinner }
-import ./real_orders { from_book, real_order, small_supper }
+import ./real_orders { from_book, real_order, small_order }
 
 const hot_box = Appliance { name: "Hot box", kind: :cabinet, shelves: 2, rent: 30 }
 const small_oven = Appliance { name: "Small oven", kind: :oven(200), shelves: 2, rent: 50 }
@@ -189,7 +189,7 @@ fn most_that_fit_by_hand(event: Event) -> Fix? {
 test "the offer of fewer guests is the first count that fits on the way down" {
   set_time_limit(120s)
   seed = each(0..150)
-  event = each(small_supper(seed), in_random_waves(real_order(seed), seed), real_order(seed))
+  event = each(small_order(seed), in_random_waves(real_order(seed), seed), real_order(seed))
   if fits(event) { return }
   expect fewer_guests(event) == most_that_fit_by_hand(event)
 }

@@ -1,4 +1,4 @@
-import ./fixtures { cabinet, dinner, dish, oven, random_dinner }
+import ./fixtures { cabinet, confirmed, dinner, dish, oven, random_dinner }
 import ./order { Details, Order }
 
 fn recipe(name: Str, hold: HoldMinutes) -> Recipe { dish(name, 1, hold: hold).recipe }
@@ -12,8 +12,7 @@ test "a name is matched whatever its capitals, and of two such dishes the strict
 
 test "a dish that's on the menu twice has the book's limit both times" {
   menu = [dish("Pie", 2), dish("Pie", 2, minutes: 10, course: 1)]
-  var order = Order(Details {}, dinner(menu, [oven(1), cabinet(4)]))
-  expect order.confirm(BookLimits([]))
+  order = confirmed(dinner(menu, [oven(1), cabinet(4)]))
   expect order.standing(BookLimits([recipe("Pie", 10)])) == :overheld([0])
   expect order.standing(BookLimits([recipe("Pie", 9)])) == :overheld([0, 1])
 }

@@ -1,10 +1,12 @@
 import ./event { Allowances, Course, Dish }
-import ./fixtures { at, cabinet, dinner, dish, in_random_waves, in_waves, oven, random_dinner }
+import ./fixtures {
+  at, cabinet, dinner, dish, in_random_waves, in_waves, jam_of, oven, random_dinner,
+}
 import ./jam { Cause }
-import ./real_orders { real_order, small_supper }
+import ./real_orders { real_order, small_order }
 
 fn blame(event: Event) -> (Text, Cause) {
-  :jammed(found) = check(event) else panic("it should jam")
+  found = jam_of(event)
   (event.dishes[found.dish].recipe.name, found.cause)
 }
 
@@ -135,7 +137,7 @@ fn trays_left_out(event: Event) -> Int {
 test "a caterer who brings more of what a jam blames gets more trays in" {
   set_time_limit(120s)
   seed = each(0..200)
-  event = each(small_supper(seed), real_order(seed), in_random_waves(real_order(seed), seed))
+  event = each(small_order(seed), real_order(seed), in_random_waves(real_order(seed), seed))
   :jammed(found) = check(event) else return
   eased = match found.cause {
     :nowhere_warm => Event { ..event, appliances: event.appliances + List.filled(5, cabinet(40)) }

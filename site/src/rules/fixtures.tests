@@ -1,6 +1,10 @@
 // Small menus and kitchens for the tests of the rules.
 import random
+import ./book_limits { BookLimits }
+import ./check { check }
 import ./event { Allowances, Appliance, Course, Dish, Event, Quantity, Shelves }
+import ./jam { Jam }
+import ./order { Details, Order }
 import ./recipe { Degrees, HeatingMinutes, HoldMinutes, Recipe }
 import ./waves { Gap, WaveCount }
 
@@ -90,4 +94,16 @@ pub fn random_dinner(seed: Int) -> Event {
   }
 
   Event { ..dinner(dishes, cabinets + ovens), allowances }
+}
+
+pub fn jam_of(event: Event) -> Jam {
+  :jammed(found) = check(event) else panic("it should jam")
+  found
+}
+
+// An order that's confirmed by its own hold limits.
+pub fn confirmed(take event: Event) -> Order {
+  var order = Order(Details {}, event)
+  expect order.confirm(BookLimits([]))
+  order
 }

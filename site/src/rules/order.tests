@@ -1,10 +1,6 @@
-import ./fixtures { dinner, dish, in_waves, oven }
+import ./fixtures { confirmed, dinner, dish, in_waves, oven }
 
-fn confirmed_order() -> Order {
-  var order = Order(Details {}, dinner([dish("Pie", 2)], [oven(2)]))
-  expect order.confirm(BookLimits([]))
-  order
-}
+fn confirmed_order() -> Order { confirmed(dinner([dish("Pie", 2)], [oven(2)])) }
 
 test "a jammed order or an empty one can't be confirmed" {
   var jammed = Order(Details {}, dinner([dish("Pie", 3)], [oven(2)]))
@@ -38,8 +34,7 @@ test "a reopened order that was saved before moves were remembered is read as no
 }
 
 test "a saved order isn't read if its trays don't suit its waves" {
-  var order = Order(Details {}, in_waves(dinner([dish("Pie", 2, hold: 0)], [oven(2)]), 2, 15))
-  expect order.confirm(BookLimits([]))
+  order = confirmed(in_waves(dinner([dish("Pie", 2, hold: 0)], [oven(2)]), 2, 15))
   saved = json.encode(order)
   expect json.try_decode<Order>(saved) == order
 

@@ -1,5 +1,6 @@
 // Orders like those that the business takes, made from the sample recipe book.
 import random
+import time
 import ../state/samples
 import ./event { Appliance, Course, Dish, Event, Quantity, Unit }
 import ./fixtures { at, cabinet, oven }
@@ -8,6 +9,22 @@ pub fn from_book(name: Str, course: Size, quantity: Quantity = 100, unit: Unit =
   recipe =
     samples.recipes().first_where(it => it.name == name) else panic("{name} isn't in the book")
   Dish { recipe, course, quantity, unit }
+}
+
+// The sample wedding, which is two trays too much for its hall.
+pub fn wedding() -> Event { samples.wedding(time.date(Clock.now())).event }
+
+pub fn wedding_with_hot_box() -> Event {
+  var event = wedding()
+  event.add_appliance(samples.rentals()[0])
+  event
+}
+
+// A supper has one course, Mains at 6:30 PM, and the crew arrives at 4:00 PM. `steps.supper` enters
+// one on the page.
+pub fn supper_event(dish: Str, guests: Int, take appliances: List<Appliance>) -> Event {
+  courses: List<Course> = [Course { name: "Mains", time: at(18, 30) }]
+  Event { guests, arrival: at(16), courses, dishes: [from_book(dish, 0)], appliances }
 }
 
 const mains = [
@@ -60,7 +77,7 @@ pub fn real_order(seed: Int) -> Event {
 
 // One course of a few dishes in a small kitchen, mostly in waves. Its jams come and go as the party
 // grows.
-pub fn small_supper(seed: Int) -> Event {
+pub fn small_order(seed: Int) -> Event {
   var rng = random.new(seed)
   recipes = rng.sample(samples.recipes(), rng.between(1, 4))
   course = Course {

@@ -1,7 +1,7 @@
 import ./fixtures { at, cabinet, dinner, dish, in_waves, oven }
 
 // Two pies at 180 to 200 °C for 19:00, and a tart at 160 to 180 °C for 19:30.
-fn supper() -> Event {
+fn pies_and_tart() -> Event {
   pies = dish("Pie", 2, coolest: 180, hottest: 200, hold: 40)
   tart = dish("Tart", 1, coolest: 160, hottest: 180, course: 1)
   dinner([pies, tart], [oven(2, hottest: 190), cabinet(1)])
@@ -17,7 +17,7 @@ fn warmed(take waiting: Tray, appliance: Size = 1, shelf: Size = 0) -> Tray {
 
 // Varies the second pie and the tart, around a first pie that heats from 18:30 to 19:00.
 fn accepts(pie: Tray, tart: Tray = tray(1, 0, at(19))) -> Bool {
-  is_sound(supper(), [tray(0, 0, at(18, 30)), pie, tart])
+  is_sound(pies_and_tart(), [tray(0, 0, at(18, 30)), pie, tart])
 }
 
 test "a shelf can be refilled the minute that it's emptied, and no sooner" {
@@ -28,7 +28,7 @@ test "a shelf can be refilled the minute that it's emptied, and no sooner" {
 }
 
 test "a missing tray or a spare one is refused" {
-  expect not is_sound(supper(), [tray(0, 0, at(18, 30)), tray(1, 0, at(19))])
+  expect not is_sound(pies_and_tart(), [tray(0, 0, at(18, 30)), tray(1, 0, at(19))])
   expect not accepts(tray(1, 1, at(19)))
   expect not accepts(tray(7, 1, at(18, 30)))
 }
@@ -61,8 +61,8 @@ test "a wait of over ten minutes needs a cabinet shelf of its own" {
 
 test "nothing goes in before the ovens are ready" {
   trays = [tray(0, 0, at(18, 30)), tray(0, 1, at(18, 30)), tray(1, 0, at(19))]
-  expect is_sound(Event { ..supper(), arrival: at(18) }, trays)
-  expect not is_sound(Event { ..supper(), arrival: at(18, 1) }, trays)
+  expect is_sound(Event { ..pies_and_tart(), arrival: at(18) }, trays)
+  expect not is_sound(Event { ..pies_and_tart(), arrival: at(18, 1) }, trays)
 }
 
 // Nine portions for 19:00, 19:20 and 19:40. Of three trays of four, the first two are shared.

@@ -1,15 +1,8 @@
 // Confirm is often pressed straight from a field, and the one press then ends the entry too.
-import test_tabs { BrowserTab, css, open_blank_tab, open_tab, wait }
-import ../steps { finding, set_waves }
+import test_tabs { BrowserTab, css, open_blank_tab, wait }
+import ../steps { finding, set_waves, wedding_that_fits }
 
 with test_tabs
-
-fn wedding_that_fits() -> BrowserTab {
-  tab = open_tab("/")
-  wait(1s)
-  tab.click("Rent 1 × Hot box")
-  tab
-}
 
 test "a press of Confirm that gets a number refused confirms nothing, and the next one works" {
   (label, typed, before, message) = each(

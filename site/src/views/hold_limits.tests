@@ -1,9 +1,8 @@
 // An order may be stricter than the recipe book, and never looser.
 import test_tabs { BrowserTab, open_tab, wait }
-import time
 import ../rules/fixtures { at }
-import ../state/samples
-import ../steps { confirmed_wedding, fill, finding, read, save, set_hold_limit, sheet }
+import ../rules/real_orders { wedding_with_hot_box }
+import ../steps { confirmed_wedding, fill, finding, read, save, set_hold_limit, sheet, supper }
 import ./cook
 
 with test_tabs
@@ -54,8 +53,7 @@ test "a confirmed order keeps its sheet just while each longest wait is within t
 
 test "whichever limit the book cuts, a cook can follow the confirmed sheet within it" {
   set_time_limit(120s)
-  var event = samples.wedding(time.date(Clock.now())).event
-  event.add_appliance(samples.rentals()[0])
+  var event = wedding_with_hot_box()
   (position, limit) = (each(0..event.dishes.size), each(0, 12))
   event.dishes[position].recipe.hold_limit = limit
 
@@ -67,17 +65,7 @@ test "whichever limit the book cuts, a cook can follow the confirmed sheet withi
 }
 
 // Its 4 trays need two rounds, so two of them wait 45 minutes. The order's own limit is 90.
-fn lasagne_supper() -> BrowserTab {
-  tab = open_tab("/")
-  tab.click("New order")
-  fill(tab, "Guests", "64")
-  fill(tab, "Add a dish to Mains", "lasagne")
-  tab.click("Add an oven")
-  save(tab, [("Shelves", "2")])
-  tab.click("Add a cabinet")
-  save(tab, [("Shelves", "6")])
-  tab
-}
+fn two_rounds_of_lasagne() -> BrowserTab { supper("Beef lasagne", 64, 2, cabinet_shelves: 6) }
 
 const lasagne_jam: List<Text> = [
   "The jam: Beef lasagne",
@@ -86,7 +74,7 @@ const lasagne_jam: List<Text> = [
 ]
 
 test "the book's limit jams an order, until the dish is deleted from the book" {
-  (tab, book) = (lasagne_supper(), open_tab("/?show=recipes"))
+  (tab, book) = (two_rounds_of_lasagne(), open_tab("/?show=recipes"))
   set_hold_limit(book, "Beef lasagne", 45)
   expect finding(tab)[0] == "It all fits" and tab.is_visible("Confirm order")
   set_hold_limit(book, "Beef lasagne", 44)
@@ -99,14 +87,14 @@ test "the book's limit jams an order, until the dish is deleted from the book" {
 }
 
 test "an order may be stricter than the book" {
-  tab = lasagne_supper()
+  tab = two_rounds_of_lasagne()
   set_hold_limit(tab, "Beef lasagne", 44)
   expect finding(tab) == lasagne_jam
   expect read(tab, ".what small")[0] == "170–190 °C · 45 min · holds 44 min"
 }
 
 test "each way out keeps to the book's limit, and leaves the order's own as it was" {
-  (tab, book) = (lasagne_supper(), open_tab("/?show=recipes"))
+  (tab, book) = (two_rounds_of_lasagne(), open_tab("/?show=recipes"))
   set_hold_limit(book, "Beef lasagne", 44)
   offered = read(tab, ".fix strong")
   expect offered == [
@@ -129,7 +117,7 @@ test "each way out keeps to the book's limit, and leaves the order's own as it w
 }
 
 test "the room to spare goes by the book's limit" {
-  tab = lasagne_supper()
+  tab = two_rounds_of_lasagne()
   fill(tab, "Guests", "30")
   wait(1s)
   expect read(tab, ".spare") == ["This kitchen would cope with 64 guests, but not 65."]
@@ -213,7 +201,7 @@ test "an order that's changed during a slip in the book stays reopened" {
 }
 
 test "a Confirm that crosses with a cut in the book isn't shown as confirmed past it" {
-  (tab, book) = (lasagne_supper(), open_tab("/?show=recipes"))
+  (tab, book) = (two_rounds_of_lasagne(), open_tab("/?show=recipes"))
   set_hold_limit(book, "Beef lasagne", 45)
   saved = tab.stored(:unsent, "pantry") else panic("it was saved")
   cut = saved.replace(

@@ -1,13 +1,12 @@
 import messages
-import ../rules/check { check }
 import ../rules/event { Appliance, Course }
-import ../rules/fixtures { at, cabinet, dinner, dish, in_waves, oven }
-import ../rules/real_orders { from_book }
+import ../rules/fixtures { at, cabinet, dinner, dish, in_waves, jam_of, oven }
+import ../rules/real_orders { from_book, supper_event }
 
 with Intl = messages.English {}
 
 fn told(event: Event) -> (Text, Text) {
-  :jammed(found) = check(event) else panic("it should jam")
+  found = jam_of(event)
   (cause(event, found).replace("\u{202f}", " "), left_out(event, found))
 }
 
@@ -89,34 +88,24 @@ test "only the first wave is too soon" {
     )
 }
 
-fn supper(dish: Str, guests: Int, take appliances: List<Appliance>) -> Event {
-  courses: List<Course> = [Course { name: "Mains", time: at(18, 30) }]
-  Event { guests, arrival: at(16), courses, dishes: [from_book(dish, 0)], appliances }
-}
-
-fn blamed(event: Event) -> Text {
-  :jammed(found) = check(event) else panic("it should jam")
-  event.dish_name(found.dish)
-}
-
 test "salmon that's short of oven shelves isn't sent for a cabinet" {
   kitchen: List<Appliance> = if each(false, true) { [oven(2), cabinet(12)] } else { [oven(2)] }
-  event = in_waves(supper("Roast salmon", 90, kitchen), 3, 10)
-  expect blamed(event) == "Roast salmon"
+  event = in_waves(supper_event("Roast salmon", 90, kitchen), 3, 10)
+  expect event.dish_name(jam_of(event).dish) == "Roast salmon"
   expect told(event).0.contains("oven shelves") and not told(event).0.contains("cabinet")
 }
 
 test "brisket that's short of oven shelves isn't said to be short of time" {
-  var event = supper("Braised brisket", 114, [oven(4), cabinet(8)])
+  var event = supper_event("Braised brisket", 114, [oven(4), cabinet(8)])
   (event.arrival, event.courses[0].time) = (at(15, 30), at(19))
   event.courses.push(Course { name: "Canapés", time: at(18, 15) })
   event.dishes += [from_book("Dinner rolls", 0), from_book("Spanakopita", 1, quantity: 150)]
-  expect blamed(event) == "Braised brisket"
+  expect event.dish_name(jam_of(event).dish) == "Braised brisket"
   expect told(event).0 == "There aren’t enough oven shelves to have every tray hot by 7:00 PM."
 }
 
 test "lasagne that an earlier start would help is still short of time" {
-  event = Event { ..supper("Beef lasagne", 64, [oven(2), cabinet(6)]), arrival: at(17) }
+  event = Event { ..supper_event("Beef lasagne", 64, [oven(2), cabinet(6)]), arrival: at(17) }
   expect told(event).0
     == "There isn’t time for every round of trays between 5:30 PM, when the ovens are ready, and 6:30 PM."
 }

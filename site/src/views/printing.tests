@@ -1,23 +1,15 @@
 // What's on the paper. These tests switch Chromium to the page's print styles.
 import json
 import test_tabs { BrowserTab, css, open_tab, role }
-import time
 import ../rules/book_limits { BookLimits }
-import ../rules/event { Event }
 import ../rules/fixtures { cabinet, dinner, dish, oven }
 import ../rules/order { Details, Order }
+import ../rules/real_orders { wedding_with_hot_box }
 import ../state/orders { Entry }
-import ../state/samples
 import ../steps { confirmed_wedding, fill, finding, read, sheet }
 import ./cook
 
 with test_tabs
-
-fn wedding_with_hot_box() -> Event {
-  var event = samples.wedding(time.date(Clock.now())).event
-  event.add_appliance(samples.rentals()[0])
-  event
-}
 
 // Nothing can be scrolled to on paper, so the last line has to lie inside each box that holds it.
 fn expect_nothing_cut_off(tab: BrowserTab) {

@@ -1,5 +1,5 @@
 import test_tabs { BrowserTab, open_tab, wait }
-import ../steps { read, save }
+import ../steps { read, save, ways_out }
 
 with test_tabs
 
@@ -18,8 +18,7 @@ test "the check suggests what's cheapest in the caterer's own list" {
   ]
 
   tab.click("Kitchen Check")
-  wait(1s)
-  expect read(tab, ".fix")[0] == "Rent 2 × Chafing dish $18, with the same menu"
+  expect ways_out(tab)[0] == "Rent 2 × Chafing dish $18, with the same menu"
   tab.click("Rent 2 × Chafing dish")
   tab.click("Confirm order")
   expect read(tab, ".renting .total") == ["$18"]

@@ -1,15 +1,13 @@
 import messages
 import random
-import time
 import ../rules/check { check }
 import ../rules/event { Appliance }
 import ../rules/fixtures {
   at, cabinet, dinner, dish, in_random_waves, in_waves, oven, random_dinner,
 }
 import ../rules/packing
-import ../rules/real_orders { real_order }
+import ../rules/real_orders { real_order, wedding_with_hot_box }
 import ../rules/scheduler
-import ../state/samples
 import ./cook { Line }
 import ./packing_words
 
@@ -91,8 +89,7 @@ test "the cook is given evenings with every kind of step" {
 }
 
 test "a load that's split between two cabinets gets a step for each" {
-  var event = samples.wedding(time.date(Clock.now())).event
-  event.add_appliance(samples.rentals()[0])
+  event = wedding_with_hot_box()
   sheet = sheet_for(event)
   cook.follow(event, sheet)
   expect sheet

@@ -1,9 +1,8 @@
 // Serving a course in waves, from the form to the paper.
 import test_tabs { BrowserTab, css, open_tab, wait }
-import time
 import ../rules/fixtures { at }
-import ../state/samples
-import ../steps { fill, finding, read, set_hold_limit, set_waves, sheet, supper }
+import ../rules/real_orders { wedding }
+import ../steps { fill, finding, read, set_hold_limit, set_waves, sheet, supper, ways_out }
 import ./cook
 
 with test_tabs
@@ -105,11 +104,6 @@ test "the book's limit judges a shared tray at its last wave" {
   expect finding(tab)[0] == "Confirmed" and sheet(tab) == first
 }
 
-fn fixes(tab: BrowserTab) -> List<Text> {
-  wait(1s)
-  read(tab, ".fix")
-}
-
 // The tasks that start with `verb`, each with its minute.
 fn tasks(tab: BrowserTab, verb: Str) -> List<(Int, Text)> {
   sheet(tab).filter(line => line.1.starts_with(verb)).map(line => (line.0, line.1))
@@ -117,7 +111,7 @@ fn tasks(tab: BrowserTab, verb: Str) -> List<(Int, Text)> {
 
 test "two shelves of lasagne need four waves, or two that are 35 minutes apart" {
   tab = supper("Beef lasagne", 64, 2)
-  expect fixes(tab).has("Serve Mains in 4 waves, 20 minutes apart The last is at 7:30 PM")
+  expect ways_out(tab).has("Serve Mains in 4 waves, 20 minutes apart The last is at 7:30 PM")
   tab.click("Serve Mains in 4 waves, 20 minutes apart")
   expect finding(tab)[0] == "It all fits"
 
@@ -147,7 +141,7 @@ test "a tray of salmon lasts for waves 15 minutes apart, and at 16 it takes fres
     "One tray would feed the waves at 6:30 PM and 6:46 PM, which are 16 minutes apart, and it can be held for only 15 minutes.",
   ]
   expect not tab.is_visible("Confirm order")
-  expect fixes(tab)[0] == "Fresh trays of Roast salmon for each wave 1 more tray"
+  expect ways_out(tab)[0] == "Fresh trays of Roast salmon for each wave 1 more tray"
   tab.click("Fresh trays of Roast salmon for each wave")
   expect finding(tab)[0] == "It all fits" and finding(tab)[1].starts_with("4 trays")
 }
@@ -183,7 +177,7 @@ test "the wedding fits in two waves with nothing rented, and a cook can follow i
     expect sent_out(tab, dish) == [(at(18, 30), 2), (at(18, 40), 2)]
   }
 
-  var event = samples.wedding(time.date(Clock.now())).event
+  var event = wedding()
   (event.courses[1].waves, event.courses[1].gap) = (2, 10)
   cook.follow(event, sheet(tab))
   expect not tab.overflows_horizontally(css("html"))

@@ -1,5 +1,5 @@
 import test_tabs { open_tab, wait }
-import ../steps { fill, finding, read, save, set_waves, supper }
+import ../steps { fill, finding, read, set_waves, supper, ways_out, wedding_that_fits }
 
 with test_tabs
 
@@ -35,16 +35,13 @@ test "a late crew can come sooner, or serve later" {
 
 test "advice for an earlier guest count is never offered" {
   tab = open_tab("/")
-  wait(1s)
-  expect read(tab, ".fix").size == 4
+  expect ways_out(tab).size == 4
   tab.type("Slide the guest count", "280")
   expect read(tab, ".fix") == []
 }
 
 test "a menu that fits says how much room is left, and what needn't be rented" {
-  tab = open_tab("/")
-  wait(1s)
-  tab.click("Rent 1 × Hot box")
+  tab = wedding_that_fits()
   fill(tab, "Guests", "100")
   wait(1s)
   tab.click("It also fits without renting Hot box. Take it off.")
@@ -90,24 +87,20 @@ test "salmon in three waves is offered the most guests that fit, past counts tha
 }
 
 test "a supper that fits for one guest fewer is offered just that" {
-  tab = supper("Macaroni cheese", 49, 5)
+  tab = supper("Macaroni cheese", 49, 5, cabinet_shelves: 10)
   for dish in ["Dinner rolls", "Roast potatoes", "Roast vegetables"] {
     fill(tab, "Add a dish to Mains", dish)
   }
 
   set_waves(tab, 2, 20)
-  tab.click("Add a cabinet")
-  save(tab, [("Shelves", "10")])
-  wait(1s)
-  expect read(tab, ".fix").has("Cater for 48 guests 1 fewer")
+  expect ways_out(tab).has("Cater for 48 guests 1 fewer")
   tab.click("Cater for 48 guests")
   expect finding(tab)[0] == "It all fits" and finding(tab)[1].starts_with("7 trays for 48 guests")
 }
 
 test "a party of over 300 is offered fewer guests, and then has no room to spare" {
   tab = supper("Beef lasagne", 500, 20)
-  wait(1s)
-  expect read(tab, ".fix").has("Cater for 320 guests 180 fewer")
+  expect ways_out(tab).has("Cater for 320 guests 180 fewer")
   tab.click("Cater for 320 guests")
   wait(1s)
   expect finding(tab)[0] == "It all fits" and finding(tab)[1].starts_with("20 trays")
@@ -124,21 +117,13 @@ test "a menu of fixed portions has room for the largest party" {
 }
 
 test "the ways out that spare the client come first" {
-  tab = supper("Beef lasagne", 64, 2)
-  tab.click("Add a cabinet")
-  save(tab, [("Shelves", "6")])
+  tab = supper("Beef lasagne", 64, 2, cabinet_shelves: 6)
   fill(tab, "Crew arrives", "17:00")
-  wait(1s)
-  expect read(tab, ".fix strong, .fix small") == [
-    "Arrive at 4:30 PM",
-    "30 minutes earlier",
-    "Rent 1 × Countertop oven",
-    "$70, with the same menu",
-    "Serve Mains at 7:00 PM",
-    "30 minutes later, as is any course after it",
-    "Serve Mains in 2 waves, 30 minutes apart",
-    "The last is at 7:00 PM",
-    "Cater for 32 guests",
-    "32 fewer",
+  expect ways_out(tab) == [
+    "Arrive at 4:30 PM 30 minutes earlier",
+    "Rent 1 × Countertop oven $70, with the same menu",
+    "Serve Mains at 7:00 PM 30 minutes later, as is any course after it",
+    "Serve Mains in 2 waves, 30 minutes apart The last is at 7:00 PM",
+    "Cater for 32 guests 32 fewer",
   ]
 }
