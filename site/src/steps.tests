@@ -1,5 +1,10 @@
 // Steps and questions that the page tests share.
+import json
 import test_tabs { BrowserTab, css, open_tab, wait }
+import ./rules/event { Event }
+import ./rules/fixtures { confirmed }
+import ./rules/order { Order }
+import ./state/orders { Entry }
 
 // Types into a field and leaves it, as a person would before looking at the result.
 pub fn fill(tab: BrowserTab, label: Str, text: Str) {
@@ -66,6 +71,20 @@ pub fn supper(dish: Str, guests: Int, shelves: Int, cabinet_shelves: Int? = none
 
   tab
 }
+
+pub const stored_order = "orders/stored"
+
+// Puts this text in a browser's storage as a saved order, and opens it.
+pub fn open_stored(saved: Str, browser: Str = "tab") -> BrowserTab {
+  tab = open_tab("/?show=orders", browser: browser)
+  tab.store_file(stored_order, saved.bytes)
+  tab.visit("/?order=stored")
+  tab
+}
+
+pub fn as_saved(take order: Order) -> Text { json.encode(Entry { order, created: Clock.now() }) }
+
+pub fn open_confirmed(take event: Event) -> BrowserTab { open_stored(as_saved(confirmed(event))) }
 
 pub fn set_waves(tab: BrowserTab, waves: Int, gap: Int) {
   fill(tab, "Waves of Mains", "{waves}")

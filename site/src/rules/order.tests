@@ -1,3 +1,4 @@
+import ../state/older_orders
 import ./fixtures { confirmed, dinner, dish, in_waves, oven }
 
 fn confirmed_order() -> Order { confirmed(dinner([dish("Pie", 2)], [oven(2)])) }
@@ -29,8 +30,8 @@ test "a saved order whose timetable overfills the oven isn't read" {
 }
 
 test "a reopened order that was saved before moves were remembered is read as not having moved" {
-  saved = `{"details":{"venue":"Hall"},"event":{"guests":9,"arrival":930},"status":{"reopened":8}}`
-  expect json.decode<Order>(saved).standing(BookLimits([])) == :reopened(8, false)
+  order = json.decode<Order>(older_orders.reopened)
+  expect order.standing(BookLimits([])) == :reopened(8, false)
 }
 
 test "a saved order isn't read if its trays don't suit its waves" {

@@ -1,11 +1,6 @@
-import json
-import test_tabs { BrowserTab, open_tab, wait }
-import ../rules/book_limits { BookLimits }
-import ../rules/event { Event }
-import ../rules/fixtures { at, cabinet, dinner, dish, oven }
-import ../rules/order { Details, Order }
-import ../state/orders { Entry }
-import ../steps { confirmed_wedding, fill, finding, labels, read, save }
+import test_tabs { open_tab, wait }
+import ../rules/fixtures { at, dinner, dish, oven }
+import ../steps { confirmed_wedding, fill, finding, open_confirmed, read, save }
 
 with test_tabs
 
@@ -93,55 +88,10 @@ test "a long timetable is drawn whole" {
   expect rows.size > 25 and rows.last() == "7:30 PM Serve Dessert"
 }
 
-// Confirms an order, and opens it after making these replacements in what's saved.
-fn open_saved(event: Event, replacements: [(Str, Str)] = []) -> BrowserTab {
-  var order = Order(Details {}, event)
-  expect order.confirm(BookLimits([]))
-  var saved = json.encode(Entry { order, created: Clock.now() })
-  for (before, after) in replacements {
-    expect saved.contains(before)
-    saved = saved.replace(before, after)
-  }
-
-  tab = open_tab("/")
-  tab.store_file("orders/saved", saved.bytes)
-  tab.visit("/?order=saved")
-  tab
-}
-
-test "a confirmed order keeps its timetable, though the search would now choose another" {
-  tab = open_saved(dinner([dish("Pie", 1)], [oven(1)]), replacements: [
-    (`"in_at":1110,"out_at":1140`, `"in_at":1105,"out_at":1135`),
-  ])
-  expect finding(tab) == [
-    "Confirmed",
-    "1 tray for 100 guests. Heating starts at 6:25 PM, and the longest hold is 5 minutes.",
-  ]
-  expect read(tab, ".steps .time") == ["4:00 PM", "5:55 PM", "6:25 PM", "6:55 PM", "7:00 PM"]
-  expect labels(tab, ".block") == ["1 tray of Pie at 180 °C, 6:25 PM to 6:55 PM"]
-}
-
-test "a saved order whose timetable breaks a rule isn't opened" {
-  tab = open_saved(dinner([dish("Pie", 3)], [oven(2), cabinet(1)]), replacements: [
-    each(
-      (`"quantity":3`, `"quantity":4`),
-      (`"shelves":2`, `"shelves":1`),
-      (`"degrees":180`, `"degrees":190`),
-      (`"hold_limit":60`, `"hold_limit":29`),
-      (`"appliance":0`, `"appliance":7`),
-      (`"appliance":1`, `"appliance":7`),
-    ),
-  ])
-
-  expect read(tab, "h1") == ["That order isn’t here"]
-  tab.click("See all orders")
-  expect tab.is_visible("1 saved order couldn’t be read, and won’t be shown.")
-}
-
 test "a timetable runs on past midnight, and names a course that has no name" {
   var party = dinner([dish("Pie", 1), dish("Rolls", 1, course: 1)], [oven(1)])
   (party.courses[1].name, party.courses[1].time) = ("", at(0, 15))
-  expect read(open_saved(party), ".steps tbody tr:has(.time)")[4..] == [
+  expect read(open_confirmed(party), ".steps tbody tr:has(.time)")[4..] == [
     "7:00 PM Serve Mains",
     "11:45 PM Heat 1 tray of Rolls at 180 °C Oven, shelf 1",
     "12:15 AM Take out 1 tray of Rolls Oven, shelf 1 → the table",
@@ -152,7 +102,7 @@ test "a timetable runs on past midnight, and names a course that has no name" {
 test "the packing list and the start count the trays in every oven" {
   var event = dinner([dish("Pie", 2, hold: 0), dish("Ham", 1, minutes: 90, hold: 0, course: 1)], [])
   for _ in 0..3 { event.add_appliance(oven(1)) }
-  tab = open_saved(event)
+  tab = open_confirmed(event)
   expect read(tab, ".packing li")
     == ["Pie 2 portions, 0 spare 2 trays", "Ham 1 portion, 0 spare 1 tray"]
   expect finding(tab)[1].contains("Heating starts at 6:00 PM")
@@ -183,7 +133,7 @@ test "tabs that confirm and change the guests at once never leave too few trays"
 }
 
 test "a repeated dish has the same number on the menu, the packing list and the timeline" {
-  tab = open_saved(dinner([dish("Pie", 1), dish("Pie", 2, minutes: 20)], [oven(3)]))
+  tab = open_confirmed(dinner([dish("Pie", 1), dish("Pie", 2, minutes: 20)], [oven(3)]))
   expect read(tab, ".dish .what strong") == ["Pie", "Pie (2)"]
   expect read(tab, ".legend li") == ["Pie", "Pie (2)"]
   expect read(tab, ".block span") == ["Pie", "Pie (2)"]

@@ -2,7 +2,10 @@
 import test_tabs { BrowserTab, open_tab, wait }
 import ../rules/fixtures { at }
 import ../rules/real_orders { wedding_with_hot_box }
-import ../steps { confirmed_wedding, fill, finding, read, save, set_hold_limit, sheet, supper }
+import ../state/older_orders
+import ../steps {
+  confirmed_wedding, fill, finding, open_stored, read, save, set_hold_limit, sheet, supper,
+}
 import ./cook
 
 with test_tabs
@@ -215,26 +218,15 @@ test "a Confirm that crosses with a cut in the book isn't shown as confirmed pas
   expect finding(tab) == lasagne_jam and sheet(tab) == []
 }
 
-// This is as the page saved it before the book's limits counted. Its one tray waits 70 minutes,
-// which is within its own limit of 75, and over the example book's 60.
-const earlier_order = `{"order":{"details":{"title":"Tea","venue":"Hall"},"event":{"guests":20,"arrival":930,"courses":[{"name":"Dessert","time":1170}],"dishes":[{"recipe":{"name":"Sticky toffee pudding","portions_per_tray":24,"coolest":160,"hottest":180,"heating_minutes":25,"hold_limit":75},"course":0,"quantity":100,"unit":"percent"}],"appliances":[{"name":"Oven","kind":{"oven":250},"shelves":4},{"name":"Cabinet","kind":"cabinet","shelves":6}],"allowances":{"setup":30,"changeover":10,"counter":10}},"status":{"confirmed":[{"dish":0,"oven":{"appliance":0,"shelf":0},"degrees":170,"in_at":1075,"out_at":1100,"cabinet":{"appliance":1,"shelf":0}}]}},"created":"2027-01-01T09:00:00Z"}`
-
-fn open_earlier_order() -> BrowserTab {
-  tab = open_tab("/")
-  tab.store_file("orders/earlier", earlier_order.bytes)
-  tab.visit("/?order=earlier")
-  tab
-}
-
 test "an order from an earlier version is reopened while it breaks the book's limit" {
-  tab = open_earlier_order()
+  tab = open_stored(older_orders.pudding)
   expect read(tab, ".reopened") == [notice("60 minutes for Sticky toffee pudding")]
   set_hold_limit(open_tab("/?show=recipes"), "Sticky toffee pudding", 70)
   expect times_out(tab, "Sticky toffee pudding") == [at(18, 20)]
 }
 
 test "the examples that stand in for a damaged book set no limits" {
-  tab = open_earlier_order()
+  tab = open_stored(older_orders.pudding)
   tab.store(each(:unsent, :local), "pantry", "\{")
   tab.reload()
   expect times_out(tab, "Sticky toffee pudding") == [at(18, 20)]

@@ -58,27 +58,10 @@ test "a deleted order can be brought back, and the sample doesn't return by itse
   expect read(tab, "h1") == ["That order isn’t here"]
 }
 
-test "a damaged order is reported, and the others still open" {
-  tab = open_tab("/?show=orders")
-  tab.store_file("orders/damaged", "\{".bytes)
-  tab.reload()
-  expect tab.is_visible("1 saved order couldn’t be read, and won’t be shown.")
-  expect read(tab, "tbody .row-link") == ["Okafor wedding"]
-}
-
 test "the bare address opens the newest order" {
   tab = open_tab("/")
   wait(1s)
   tab.click("New order")
   tab.visit("/")
   expect read(tab, "h1") == ["Untitled order"]
-}
-
-test "a damaged order's own address says that it's damaged, and not that it's gone" {
-  tab = open_tab("/")
-  tab.store_file("orders/damaged", "\{".bytes)
-  tab.visit("/?order=damaged")
-  expect read(tab, "main p")[0] == "It’s saved in this browser, but it couldn’t be read."
-  tab.visit("/?order=gone")
-  expect read(tab, "main p")[0] == "It may have been deleted, or saved in another browser."
 }

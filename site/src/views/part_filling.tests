@@ -1,7 +1,8 @@
 // Part-filling trays, from the tick box to the paper.
 import test_tabs { BrowserTab, css, open_tab, wait }
 import ../rules/fixtures { at }
-import ../steps { confirmed_wedding, fill, finding, read, set_waves, sheet, supper }
+import ../state/older_orders
+import ../steps { confirmed_wedding, fill, finding, open_stored, read, set_waves, sheet, supper }
 
 with test_tabs
 
@@ -61,6 +62,30 @@ test "a tick in one tab reopens the order in another, and both tabs' edits are k
   for each_tab in [tab, other] {
     expect each_tab.is_checked(box) and each_tab.value("Guests") == "99"
   }
+}
+
+test "an earlier order opens unticked, and part-filling it keeps its timetable" {
+  tab = open_stored(older_orders.wedding)
+  expect finding(tab)[0] == "Confirmed" and not tab.is_checked(box)
+  expect read(tab, ".packing li")[2] == "Roast salmon 48 portions, 8 spare 4 trays"
+
+  tab.click(box)
+  expect tab.is_checked(box) and read(tab, ".reopened").size == 1
+  tab.click("Undo change")
+  expect not tab.is_checked(box) and read(tab, ".reopened").size == 1
+  expect finding(tab)[0] == "It all fits"
+
+  tab.click("Redo change")
+  tab.click("Confirm order")
+  expect read(tab, ".steps tbody tr:has(.time)") == older_orders.wedding_timetable
+  tab.reload()
+  expect finding(tab)[0] == "Confirmed" and tab.is_checked(box)
+
+  // The sample has the same name.
+  tab.type("Name", "Lind wedding")
+  tab.click("Orders")
+  tab.click("Copy Lind wedding")
+  expect read(tab, "h1") == ["Copy of Lind wedding"] and tab.is_checked(box)
 }
 
 fn part_fill(tab: BrowserTab) {
@@ -175,13 +200,8 @@ test "in waves, the list says when the short tray goes out" {
   expect packed(tab) == ["Beef lasagne 48 portions, in 3 full trays 3 trays"]
 }
 
-// Roast potatoes for 100 in three waves with fresh trays, as the page saved it before the box.
-const earlier_supper = `{"order":{"details":{"title":"","venue":""},"event":{"guests":100,"arrival":960,"courses":[{"name":"Mains","time":1110,"waves":3,"gap":20}],"dishes":[{"recipe":{"name":"Roast potatoes","portions_per_tray":30,"coolest":210,"hottest":230,"heating_minutes":30,"hold_limit":40},"course":0,"quantity":100,"unit":"percent","has_fresh_trays":true}],"appliances":[{"name":"Oven","kind":{"oven":250},"shelves":4}],"allowances":{"setup":30,"changeover":10,"counter":10}},"status":{"confirmed":[{"dish":0,"oven":{"appliance":0,"shelf":0},"degrees":220,"in_at":1080,"out_at":1110,"feeds":{"first":0,"last":0}},{"dish":0,"oven":{"appliance":0,"shelf":1},"degrees":220,"in_at":1080,"out_at":1110,"feeds":{"first":0,"last":0}},{"dish":0,"oven":{"appliance":0,"shelf":2},"degrees":220,"in_at":1100,"out_at":1130,"feeds":{"first":1,"last":1}},{"dish":0,"oven":{"appliance":0,"shelf":3},"degrees":220,"in_at":1100,"out_at":1130,"feeds":{"first":1,"last":1}},{"dish":0,"oven":{"appliance":0,"shelf":0},"degrees":220,"in_at":1120,"out_at":1150,"feeds":{"first":2,"last":2}},{"dish":0,"oven":{"appliance":0,"shelf":1},"degrees":220,"in_at":1120,"out_at":1150,"feeds":{"first":2,"last":2}}]},"has_moved":false},"created":"2027-03-01T09:00:00.000252Z"}`
-
 test "with fresh trays, each wave's last tray is part-filled, and it all prints and fits a phone" {
-  tab = open_tab("/")
-  tab.store_file("orders/earlier", earlier_supper.bytes)
-  tab.visit("/?order=earlier")
+  tab = open_stored(older_orders.potatoes)
   expect packed(tab) == ["Roast potatoes 100 portions, 80 spare 6 trays"]
   first = sheet(tab)
   part_fill(tab)

@@ -1,12 +1,8 @@
 // What's on the paper. These tests switch Chromium to the page's print styles.
-import json
-import test_tabs { BrowserTab, css, open_tab, role }
-import ../rules/book_limits { BookLimits }
+import test_tabs { BrowserTab, css, role }
 import ../rules/fixtures { cabinet, dinner, dish, oven }
-import ../rules/order { Details, Order }
 import ../rules/real_orders { wedding_with_hot_box }
-import ../state/orders { Entry }
-import ../steps { confirmed_wedding, fill, finding, read, sheet }
+import ../steps { confirmed_wedding, fill, finding, open_confirmed, read, sheet }
 import ./cook
 
 with test_tabs
@@ -53,11 +49,7 @@ test "the form and the controls are left off the paper, even if a phone was show
 test "a timetable of several pages is printed whole" {
   var event = dinner([dish("Blinis", 140, minutes: 1, hold: 240)], [oven(1)])
   for _ in 0..4 { event.add_appliance(cabinet(40)) }
-  var order = Order(Details {}, event)
-  expect order.confirm(BookLimits([]))
-  tab = open_tab("/")
-  tab.store_file("orders/long", json.encode(Entry { order, created: Clock.now() }).bytes)
-  tab.visit("/?order=long")
+  tab = open_confirmed(copy event)
   tab.resize(718, 700)
   tab.set_printing(true)
 

@@ -7,8 +7,7 @@ import ../rules/order { Details, Order }
 import ../rules/real_orders { from_book }
 import ../state/orders { Entry }
 import ../state/samples
-import ../steps { fill, finding, read, save, supper }
-import ./earlier_wedding
+import ../steps { as_saved, fill, finding, open_stored, read, save, stored_order, supper }
 
 with test_tabs
 
@@ -71,16 +70,12 @@ fn open_twins(browser: Str) -> BrowserTab {
     appliances: [hot_box, Appliance { ..hot_box, name: "Hot box 2" }],
   }
 
-  entry = Entry { order: Order(Details {}, event), created: Clock.now() }
-  tab = open_tab("/?show=orders", browser: browser)
-  tab.store_file("orders/twins", json.encode(entry).bytes)
-  tab.visit("/?order=twins")
-  tab
+  open_stored(as_saved(Order(Details {}, event)), browser: browser)
 }
 
 fn saved_text(tab: BrowserTab) -> List<u8> {
   wait(1s)
-  (tab.stored_file("orders/twins") else panic("it's saved")).body
+  (tab.stored_file(stored_order) else panic("it's saved")).body
 }
 
 fn saved_event(tab: BrowserTab) -> Event { json.decode<Entry>(saved_text(tab)).order.event }
@@ -175,22 +170,13 @@ test "whatever another tab does to things that are alike, an entry reaches only 
     }
   }
 
-  tab.store_file("orders/twins", saved_text(other))
+  tab.store_file(stored_order, saved_text(other))
   wait(1s)
   tab.press("enter")
 
   // It's saved if its own thing has kept its place. If that has moved up, it may be dropped.
   (landed, place) = (entry.landed_on(saved_event(tab)), serials.find(mine))
   expect landed == place or (landed is none and place != mine)
-}
-
-test "saving an earlier version's dish or oven unchanged doesn't reopen its order" {
-  tab = open_tab("/")
-  tab.store_file("orders/earlier", earlier_wedding.saved.bytes)
-  tab.visit("/?order=earlier")
-  tab.click(each("Edit Roast salmon", "Edit Wall oven"))
-  tab.click("Save")
-  expect finding(tab)[0] == "Confirmed" and tab.is_disabled("Undo change")
 }
 
 test "an entry in the book or the list doesn't reach something else that has taken its name" {

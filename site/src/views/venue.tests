@@ -1,6 +1,7 @@
 // Another venue has other ovens, so a change of venue reopens the check.
 import test_tabs { BrowserTab, open_tab, wait }
-import ../steps { confirmed_wedding, fill, finding, read, set_hold_limit, sheet }
+import ../state/older_orders
+import ../steps { confirmed_wedding, fill, finding, open_stored, read, set_hold_limit, sheet }
 
 with test_tabs
 
@@ -126,10 +127,7 @@ test "a new order gets no notice, whatever venues it's given" {
 }
 
 test "a copy that was saved before copies were marked gets no notice" {
-  saved = `{"order":{"details":{"title":"Copy of Supper","venue":"Hall"},"event":{"guests":9,"arrival":930},"status":"draft","has_moved":false},"created":"2027-03-01T09:00:00Z"}`
-  tab = open_tab("/")
-  tab.store_file("orders/earlier", saved.bytes)
-  tab.visit("/?order=earlier")
+  tab = open_stored(older_orders.unmarked_copy)
   tab.type("Venue", "The barn")
   expect read(tab, "h1") == ["Copy of Supper"] and read(tab, ".result > .alert") == []
 }
