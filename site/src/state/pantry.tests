@@ -54,6 +54,52 @@ test "two tabs that change different fields of any form keep both changes" {
   expect saved.value(mine.0) == mine.1 and saved.value(theirs.0) == theirs.1
 }
 
+test "an entry in the book or the list doesn't reach something else that has taken its name" {
+  (address, mine, heir, name_field, field) = each(
+    ("/?show=recipes", "Arancini", "Spanakopita", "Dish", "Minutes to heat"),
+    ("/?show=rentals", "Hot box", "Banquet cabinet", "Called", "Shelves"),
+  )
+
+  (tab, other) = (open_tab(address), open_tab(address))
+  tab.click("Edit {mine}")
+  tab.type(field, "7")
+  if each(true, false) {
+    other.click("Delete {mine}")
+  } else {
+    other.click("Edit {mine}")
+    save(other, [(name_field, "Another")])
+  }
+
+  wait(1s)
+  other.click("Edit {heir}")
+  save(other, [(name_field, mine)])
+  wait(1s)
+  before = read(other, "tbody tr")
+  tab.press("enter")
+  wait(1s)
+  expect read(other, "tbody tr") == before
+  expect read(tab, "dialog [role=alert]") == ["There’s already one with that name."]
+}
+
+test "an entry in the book or the list is saved, though another tab has deleted its row" {
+  (address, mine, field) = each(
+    ("/?show=recipes", "Arancini", "Minutes to heat"),
+    ("/?show=rentals", "Hot box", "Shelves"),
+  )
+
+  (tab, other) = (open_tab(address), open_tab(address))
+  tab.click("Edit {mine}")
+  tab.type(field, "7")
+  other.click("Delete {mine}")
+  wait(1s)
+  if each(true, false) { other.click("Undo") }
+  wait(1s)
+  tab.click("Save")
+  wait(1s)
+  other.click("Edit {mine}")
+  expect other.value(field) == "7"
+}
+
 test "undoing a deletion adds one row with a name of its own, and leaves the others alone" {
   (form, deleted) = each((recipe_form, "Spanakopita"), (rental_form, "Hot box"))
   tab = open_tab(form.address)

@@ -1,6 +1,7 @@
-import test_tabs { open_tab, wait }
+// What a confirmed order gives the crew: the lists and the heating timetable.
+import test_tabs { open_tab }
 import ../rules/fixtures { at, dinner, dish, oven }
-import ../steps { confirmed_wedding, fill, finding, open_confirmed, read, save }
+import ../steps { confirmed_wedding, fill, finding, open_confirmed, read }
 
 with test_tabs
 
@@ -38,50 +39,6 @@ test "a small order's timetable is read back in full" {
   expect read(tab, ".renting p") == ["Nothing. The venue’s own kitchen is enough."]
 }
 
-test "one guest fewer reopens the check, until it's confirmed again" {
-  tab = confirmed_wedding()
-  if each(true, false) {
-    fill(tab, "Guests", "119")
-  } else {
-    tab.type("Slide the guest count", "119")
-  }
-
-  expect read(tab, ".reopened")[0].contains("It was confirmed for 120 guests, and is now for 119.")
-  expect finding(tab)[0] == "It all fits" and read(tab, ".steps") == []
-  tab.click("Confirm order")
-  expect finding(tab)[0] == "Confirmed" and read(tab, ".reopened") == []
-}
-
-test "a change to the kitchen reopens the check, but a new name or the same number doesn't" {
-  tab = confirmed_wedding()
-  tab.type("Name", "Okafor–Lind wedding")
-  fill(tab, "Guests", "120")
-  tab.click("Edit Wall oven")
-  tab.click("Save")
-  expect finding(tab)[0] == "Confirmed"
-  tab.click("Edit Wall oven")
-  save(tab, [("Shelves", "1")])
-  expect read(tab, ".reopened")[0].contains("The order has been changed since it was confirmed.")
-  expect finding(tab)[0].starts_with("The jam")
-}
-
-test "a guest count that's still being typed counts before Confirm does" {
-  tab = open_tab("/")
-  fill(tab, "Guests", "50")
-  tab.type("Guests", "60")
-  tab.click("Confirm order")
-  expect finding(tab)[0] == "Confirmed" and finding(tab)[1].contains("for 60 guests")
-}
-
-test "a change in another tab reopens the check in both" {
-  tab = confirmed_wedding()
-  other = open_tab("/")
-  fill(other, "Guests", "200")
-  wait(1s)
-  expect read(tab, ".reopened")[0].contains("is now for 200")
-  expect read(tab, ".steps") == []
-}
-
 test "a long timetable is drawn whole" {
   tab = confirmed_wedding()
   rows = read(tab, ".steps tbody tr")
@@ -106,30 +63,6 @@ test "the packing list and the start count the trays in every oven" {
   expect read(tab, ".packing li")
     == ["Pie 2 portions, 0 spare 2 trays", "Ham 1 portion, 0 spare 1 tray"]
   expect finding(tab)[1].contains("Heating starts at 6:00 PM")
-}
-
-test "tabs that confirm and change the guests at once never leave too few trays" {
-  tab = open_tab("/")
-  fill(tab, "Guests", "50")
-  (other, third) = (open_tab("/"), open_tab("/"))
-  other.type("Guests", "100")
-  if each(true, false) {
-    tab.click("Confirm order")
-    other.press("enter")
-  } else {
-    other.press("enter")
-    tab.click("Confirm order")
-  }
-
-  third.type("Venue", "The barn")
-  wait(1s)
-  for each_tab in [tab, other, third] {
-    expect read(each_tab, "hgroup p")[0].starts_with("The barn")
-    expect finding(each_tab)[1].starts_with("23 trays for 100 guests.")
-    expect finding(each_tab) == finding(tab)
-    expect read(each_tab, ".packing .total")
-      == if finding(tab)[0] == "Confirmed" { ["23 trays"] } else { [] }
-  }
 }
 
 test "a repeated dish has the same number on the menu, the packing list and the timeline" {

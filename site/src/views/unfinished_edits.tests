@@ -178,49 +178,3 @@ test "whatever another tab does to things that are alike, an entry reaches only 
   (landed, place) = (entry.landed_on(saved_event(tab)), serials.find(mine))
   expect landed == place or (landed is none and place != mine)
 }
-
-test "an entry in the book or the list doesn't reach something else that has taken its name" {
-  (address, mine, heir, name_field, field) = each(
-    ("/?show=recipes", "Arancini", "Spanakopita", "Dish", "Minutes to heat"),
-    ("/?show=rentals", "Hot box", "Banquet cabinet", "Called", "Shelves"),
-  )
-
-  (tab, other) = (open_tab(address), open_tab(address))
-  tab.click("Edit {mine}")
-  tab.type(field, "7")
-  if each(true, false) {
-    other.click("Delete {mine}")
-  } else {
-    other.click("Edit {mine}")
-    save(other, [(name_field, "Another")])
-  }
-
-  wait(1s)
-  other.click("Edit {heir}")
-  save(other, [(name_field, mine)])
-  wait(1s)
-  before = read(other, "tbody tr")
-  tab.press("enter")
-  wait(1s)
-  expect read(other, "tbody tr") == before
-  expect read(tab, "dialog [role=alert]") == ["There’s already one with that name."]
-}
-
-test "an entry in the book or the list is saved, though another tab has deleted its row" {
-  (address, mine, field) = each(
-    ("/?show=recipes", "Arancini", "Minutes to heat"),
-    ("/?show=rentals", "Hot box", "Shelves"),
-  )
-
-  (tab, other) = (open_tab(address), open_tab(address))
-  tab.click("Edit {mine}")
-  tab.type(field, "7")
-  other.click("Delete {mine}")
-  wait(1s)
-  if each(true, false) { other.click("Undo") }
-  wait(1s)
-  tab.click("Save")
-  wait(1s)
-  other.click("Edit {mine}")
-  expect other.value(field) == "7"
-}

@@ -1,7 +1,7 @@
-// Another venue has other ovens, so a change of venue reopens the check.
+// Which changes reopen a confirmed order, and what the notice then says, on a copy too.
 import test_tabs { BrowserTab, open_tab, wait }
 import ../state/older_orders
-import ../steps { confirmed_wedding, fill, finding, open_stored, read, set_hold_limit, sheet }
+import ../steps { confirmed_wedding, fill, finding, open_stored, read, save, set_hold_limit, sheet }
 
 with test_tabs
 
@@ -12,6 +12,66 @@ fn expect_reopened(tab: BrowserTab, reason: Str) {
   expect read(tab, ".reopened")
     == ["The kitchen check is open again. {reason} Don’t use the old timetable."]
   expect finding(tab)[0] == "It all fits" and sheet(tab) == []
+}
+
+test "one guest fewer reopens the check, until it's confirmed again" {
+  tab = confirmed_wedding()
+  if each(true, false) {
+    fill(tab, "Guests", "119")
+  } else {
+    tab.type("Slide the guest count", "119")
+  }
+
+  expect read(tab, ".reopened")[0].contains("It was confirmed for 120 guests, and is now for 119.")
+  expect finding(tab)[0] == "It all fits" and read(tab, ".steps") == []
+  tab.click("Confirm order")
+  expect finding(tab)[0] == "Confirmed" and read(tab, ".reopened") == []
+}
+
+test "a change to the kitchen reopens the check, but a new name or the same number doesn't" {
+  tab = confirmed_wedding()
+  tab.type("Name", "Okafor–Lind wedding")
+  fill(tab, "Guests", "120")
+  tab.click("Edit Wall oven")
+  tab.click("Save")
+  expect finding(tab)[0] == "Confirmed"
+  tab.click("Edit Wall oven")
+  save(tab, [("Shelves", "1")])
+  expect read(tab, ".reopened")[0].contains("The order has been changed since it was confirmed.")
+  expect finding(tab)[0].starts_with("The jam")
+}
+
+test "a change in another tab reopens the check in both" {
+  tab = confirmed_wedding()
+  other = open_tab("/")
+  fill(other, "Guests", "200")
+  wait(1s)
+  expect read(tab, ".reopened")[0].contains("is now for 200")
+  expect read(tab, ".steps") == []
+}
+
+test "tabs that confirm and change the guests at once never leave too few trays" {
+  tab = open_tab("/")
+  fill(tab, "Guests", "50")
+  (other, third) = (open_tab("/"), open_tab("/"))
+  other.type("Guests", "100")
+  if each(true, false) {
+    tab.click("Confirm order")
+    other.press("enter")
+  } else {
+    other.press("enter")
+    tab.click("Confirm order")
+  }
+
+  third.type("Venue", "The barn")
+  wait(1s)
+  for each_tab in [tab, other, third] {
+    expect read(each_tab, "hgroup p")[0].starts_with("The barn")
+    expect finding(each_tab)[1].starts_with("23 trays for 100 guests.")
+    expect finding(each_tab) == finding(tab)
+    expect read(each_tab, ".packing .total")
+      == if finding(tab)[0] == "Confirmed" { ["23 trays"] } else { [] }
+  }
 }
 
 test "a new venue reopens the check, and the old one doesn't close it" {

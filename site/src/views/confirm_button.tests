@@ -1,6 +1,6 @@
 // Confirm is often pressed straight from a field, and the one press then ends the entry too.
-import test_tabs { BrowserTab, css, open_blank_tab, wait }
-import ../steps { finding, set_waves, wedding_that_fits }
+import test_tabs { BrowserTab, css, open_blank_tab, open_tab, wait }
+import ../steps { fill, finding, set_waves, wedding_that_fits }
 
 with test_tabs
 
@@ -28,6 +28,14 @@ test "one press of Confirm takes a good number and confirms it" {
   tab.type("Guests", "119")
   tab.click("Confirm order")
   expect finding(tab)[0] == "Confirmed" and finding(tab)[1].contains("for 119 guests")
+}
+
+test "a guest count that's still being typed counts before Confirm does" {
+  tab = open_tab("/")
+  fill(tab, "Guests", "50")
+  tab.type("Guests", "60")
+  tab.click("Confirm order")
+  expect finding(tab)[0] == "Confirmed" and finding(tab)[1].contains("for 60 guests")
 }
 
 test "the press isn't lost when its entry lengthens the notice above the button" {
