@@ -55,7 +55,12 @@ view Page() {
         :rentals => <RentalCatalog/>
       }
     } else if desk.order is some(order) {
-      <Workspace key={desk.id} order={order}/>
+      <Workspace
+        key={desk.id}
+        details={order.details}
+        event={order.event}
+        standing={order.standing}
+      />
     } else if not desk.id.is_empty() {
       <MissingOrder/>
     }

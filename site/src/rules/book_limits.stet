@@ -36,9 +36,7 @@ pub fn BookLimits.limit_for(self, recipe: Recipe) -> HoldMinutes {
   min(recipe.hold_limit, @by_name.get(unicode.name_key(recipe.name)) else recipe.hold_limit)
 }
 
-// The event as the kitchen check takes it. A part-filled tray is heated like any other, so the
-// check and its advice aren't told of them, and don't have to run again when that's all that has
-// changed.
+// The event with each dish at the hold limit that counts.
 pub fn BookLimits.applied_to(self, event: Event) -> Event {
   claim every position, dish in event.dishes {
     result.dishes[position].recipe.hold_limit == @limit_for(dish.recipe)
@@ -48,7 +46,7 @@ pub fn BookLimits.applied_to(self, event: Event) -> Event {
     Dish { ..dish, recipe: Recipe { ..dish.recipe, hold_limit: @limit_for(dish.recipe) } }
   })
 
-  Event { ..event, dishes, has_part_filled_trays: false }
+  Event { ..event, dishes }
 }
 
 // The positions of the dishes that have a tray which is held past the limit that counts.

@@ -1,10 +1,18 @@
 // The kitchen check: the scheduler proposes a timetable, and it counts only if it's sound.
+import ./book_limits { BookLimits }
 import ./event { Event }
 import ./jam { Jam }
 import ./scheduler
 import ./timetable { Tray, is_sound }
 
 pub type Verdict = no_dishes | fits(List<Tray>) | jammed(Jam)
+
+// An order's event as the check and its advice take it, with the hold limits that count and every
+// tray full. A part-filled tray is heated like any other, so ticking that box needs no new check.
+// It's for judging the order, and is never saved or packed from.
+pub fn as_checked(event: Event, book: BookLimits) -> Event {
+  Event { ..book.applied_to(event), has_part_filled_trays: false }
+}
 
 pub fn check(event: Event) -> Verdict {
   claim if result is :fits(trays) { is_sound(event, trays) }

@@ -26,7 +26,8 @@ pub type ClockTime = Int where 0 <= it < minutes_per_day
 pub type Minute = Int where 0 <= it < 2 * minutes_per_day
 
 // Tells a course, a dish or an appliance from the others that its order has had, however alike they
-// are. See `with_ids`.
+// are. An item on the rental list has none, and nor has anything on a new order or an older one.
+// desk.stet gives them out, so everything on the open order has one.
 type Id = Int
 
 // The first wave is at `time`, and each of the rest is `gap` minutes after the one before.
@@ -203,9 +204,8 @@ pub fn Event.earliest_arrival(self) -> ClockTime {
 
 pub fn Event.dish_positions(self) -> List<Size> { positions(@dishes.size) }
 
-// Gives an id to whatever has none, counting from `first`. A new order, or one from an earlier
-// version, has none at all, and every tab agrees on the ids that it gets from 0.
-pub fn Event.with_ids(take self, first: Id = 0) -> Event {
+// Gives an id to whatever has none, counting from `first`.
+pub fn Event.with_ids(take self, first: Id) -> Event {
   for position, edit course in @courses { course.id = course.id else (first + position) }
   for position, edit dish in @dishes { dish.id = dish.id else (first + position) }
   for position, edit appliance in @appliances {

@@ -2,7 +2,7 @@
 import json { Json }
 import time
 import ./book_limits { BookLimits }
-import ./check { check }
+import ./check { as_checked, check }
 import ./event { Event, Guests }
 import ./timetable { Tray, is_sound }
 
@@ -83,7 +83,7 @@ pub fn Order.standing(self, book: BookLimits) -> Standing {
 
 // Returns false, and changes nothing, unless the kitchen check passes.
 pub fn Order.confirm(edit self, book: BookLimits) -> Bool {
-  spec verdict = check(book.applied_to(old @event))
+  spec verdict = check(as_checked(old @event, book))
   claim result == (verdict is :fits(_))
   claim if result { @status is :confirmed(_) } else { identical(self, old self) }
 
@@ -91,7 +91,7 @@ pub fn Order.confirm(edit self, book: BookLimits) -> Bool {
   claim if verdict is :fits(shown) { @standing(book) == :confirmed(shown) }
   claim @event == old @event and @details == old @details
 
-  :fits(trays) = check(book.applied_to(@event)) else return false
+  :fits(trays) = check(as_checked(@event, book)) else return false
   if not is_sound(@event, trays) { panic("the book loosened a limit of the order's") }
   (@status, @has_moved) = (:confirmed(trays), false)
   true

@@ -3,7 +3,7 @@
 // have their own claims.
 import unicode
 import ./book_limits { BookLimits }
-import ./check { check }
+import ./check { as_checked, check }
 import ./event { Dish, Event }
 import ./names { are_alike }
 import ./order { Order }
@@ -147,8 +147,8 @@ pub proof fn part_filling_leaves_no_wave_short(
 
 // The check and all of its advice are worked out from the event that this gives them.
 pub proof fn part_filling_never_changes_the_check(event: Event, book: BookLimits) {
-  spec ticked = book.applied_to(Event { ..event, has_part_filled_trays: true })
-  spec unticked = book.applied_to(Event { ..event, has_part_filled_trays: false })
+  spec ticked = as_checked(Event { ..event, has_part_filled_trays: true }, book)
+  spec unticked = as_checked(Event { ..event, has_part_filled_trays: false }, book)
   claim identical(ticked, unticked) and check(ticked) == check(unticked)
 }
 

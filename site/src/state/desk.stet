@@ -1,14 +1,23 @@
 // The order that's open, which is the one that the address names.
 import router
 import extra/undo
+import ../rules/book_limits { BookLimits }
 import ../rules/event { Event, Guests }
-import ../rules/order { Details, Order }
+import ../rules/order { Details, Order, Standing }
 import ./orders
 import ./pantry
 
+// The views are given this, and never the order as it's saved. Everything in its event has an id.
+pub data OpenOrder { details: Details, event: Event, standing: Standing }
+
 pub live id = router.query("order") else ""
-pub live order: Order? = orders.all.get(@id)?.order
-live current: Event? = @order?.event.with_ids()
+pub live order: OpenOrder? = orders.all.get(@id).map(entry => opened(entry.order, pantry.limits))
+
+// An order may have been saved without ids. Counting from 0 gives it the same ones in every tab.
+fn opened(saved: Order, book: BookLimits) -> OpenOrder {
+  event = (copy saved.event).with_ids(0)
+  OpenOrder { details: saved.details, event, standing: saved.standing(book) }
+}
 
 // Undo goes back through events and not orders, so it can never bring back a confirmation.
 var history = undo.History<Event>.new()
@@ -17,7 +26,8 @@ var history = undo.History<Event>.new()
 // has changed this one.
 var last_saved: (Text, Event)? = none
 
-live has_history = @last_saved is some((saved_id, saved)) and saved_id == @id and @current == saved
+live has_history =
+  @last_saved is some((saved_id, saved)) and saved_id == @id and @order?.event == saved
 
 var is_sliding = false
 
@@ -37,14 +47,14 @@ pub fn describe(make_change: fn(edit Details)) {
 pub fn revise(make_change: fn(edit Event)) {
   claim never uses Order.confirm
 
-  var event = copy (@current else return)
+  var event = copy (@order else return).event
   if not @has_history { @history.clear() }
 
   // What's added gets a random id, since Undo or another tab could take a counter back.
   first_id = Random.below(1 << 50)
   @history.change(edit event, it => {
     make_change(edit it)
-    it = it.with_ids(first: first_id)
+    it = it.with_ids(first_id)
   })
 
   save(event)
@@ -55,7 +65,7 @@ pub fn slide_guests(guests: Guests) {
   claim never uses Order.confirm
 
   if @is_sliding and @has_history {
-    save(Event { ..(@current else return), guests })
+    save(Event { ..(@order else return).event, guests })
   } else {
     revise(it => it.guests = guests)
   }
@@ -68,20 +78,20 @@ pub fn end_slide() { @is_sliding = false }
 pub fn step_back() {
   claim never uses Order.confirm
 
-  var event = copy (@current else return)
+  var event = copy (@order else return).event
   if @has_history and @history.undo(edit event) { save(event) }
 }
 
 pub fn step_forward() {
   claim never uses Order.confirm
 
-  var event = copy (@current else return)
+  var event = copy (@order else return).event
   if @has_history and @history.redo(edit event) { save(event) }
 }
 
-// Every change to the event comes through here. Getting ids isn't one, so it reopens nothing.
+// Every edit of the event comes through here, and one that changes nothing reopens nothing.
 fn save(event: Event) {
-  orders.change(@id, it => if it.event.with_ids() != event { it.revise(copy event) })
+  if @order?.event != event { orders.change(@id, it => it.revise(copy event)) }
   (@last_saved, @is_sliding) = ((@id, event), false)
 }
 

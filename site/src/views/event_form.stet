@@ -1,46 +1,42 @@
 // Who the order is for, how many are coming and when the crew gets there.
-import ../rules/event { Guests, max_guests }
-import ../rules/order { Order }
+import ../rules/event { Event, Guests, max_guests }
+import ../rules/order { Details }
 import ../state/desk
 import ./number_field { NumberField }
 import ./words
 
 const slider_step = 300
 
-pub view EventForm(order: Order) {
+pub view EventForm(details: Details, event: Event) {
   <section class="panel">
     <h2>"The event"</h2>
     <div class="pair">
       <label>
         "Name"
         <input
-          value={order.details.title}
+          value={details.title}
           placeholder="Who is it for?"
           on.input={desk.describe(it => it.title = copy value)}
         />
       </label>
       <label>
         "Venue"
-        <input value={order.details.venue} on.input={desk.describe(it => it.venue = copy value)}/>
+        <input value={details.venue} on.input={desk.describe(it => it.venue = copy value)}/>
       </label>
       <label>
         "Date"
-        <input
-          type="date"
-          value={order.details.date}
-          on.change={desk.describe(it => it.date = value)}
-        />
+        <input type="date" value={details.date} on.change={desk.describe(it => it.date = value)}/>
       </label>
       <label>
         "Crew arrives"
         <input
           type="time"
-          value={words.time_of_day(order.event.arrival)}
+          value={words.time_of_day(event.arrival)}
           on.change={desk.revise(it => it.arrival = words.clock_time(value))}
         />
       </label>
     </div>
-    <GuestCount guests={order.event.guests}/>
+    <GuestCount guests={event.guests}/>
   </section>
 }
 

@@ -2,9 +2,10 @@
 import icons { Icon }
 import locale
 import widgets/tabs
-import ../rules/check { Verdict, check }
+import ../rules/check { Verdict, as_checked, check }
 import ../rules/event { Event }
-import ../rules/order { Order, Standing }
+import ../rules/order { Details, Standing }
+import ../rules/timetable { Tray }
 import ../state/desk
 import ../state/pantry
 import ./confirmation { Confirmation }
@@ -18,22 +19,17 @@ import ./words
 // A narrow screen shows one side at a time.
 type Side = form | result
 
-pub view Workspace(order: Order) {
-  var side: Side = if order.event.dishes.is_empty() { :form } else { :result }
+// The order comes in parts, so that a change to its name doesn't run the check again. The forms and
+// the packing list show `event`, and whatever judges the order goes by `checked`.
+pub view Workspace(details: Details, event: Event, standing: Standing) {
+  var side: Side = if event.dishes.is_empty() { :form } else { :result }
 
-  // These keep a change to the order's name from running the check again.
-  live event = order.event.with_ids()
-  live limited = pantry.limits.applied_to(@event)
-  live standing = order.standing(pantry.limits)
+  live checked = as_checked(event, pantry.limits)
 
   // A confirmed order shows the timetable that was accepted.
-  live verdict: Verdict = if @standing is :confirmed(trays) {
-    :fits(trays)
-  } else {
-    check(@limited)
-  }
+  live verdict: Verdict = if standing is :confirmed(trays) { :fits(trays) } else { check(@checked) }
 
-  <title>"{words.title(order.details)} · Kitchen Check"</title>
+  <title>"{words.title(details)} · Kitchen Check"</title>
   <main id="workspace" class="workspace" class.on-form={@side == :form}>
     <tabs.Tabs
       id="sides"
@@ -50,18 +46,23 @@ pub view Workspace(order: Order) {
         match choice {
           :form => "Order form"
           :result => {
-            "Kitchen check " <Signal verdict={@verdict} is_confirmed={@standing is :confirmed(_)}/>
+            "Kitchen check " <Signal verdict={@verdict} is_confirmed={standing is :confirmed(_)}/>
           }
         }
       }
     </tabs.Tabs>
     <tabs.Panel id="sides" class="both">
       <div class="form screen-only">
-        <EventForm order={order}/>
-        <MenuForm event={@event} blamed={if @verdict is :jammed(jam) { jam.dish } else { none }}/>
-        <KitchenForm event={@event}/>
+        <EventForm details={details} event={event}/>
+        <MenuForm event={event} blamed={if @verdict is :jammed(jam) { jam.dish } else { none }}/>
+        <KitchenForm event={event}/>
       </div>
-      <Findings order={order} event={@limited} standing={@standing} verdict={@verdict}/>
+      <div class="result">
+        <Heading details={details} guests={event.guests}/>
+        <Findings checked={@checked} standing={standing} verdict={@verdict}>
+          view confirmation(trays) { <Confirmation event={event} trays={trays}/> }
+        </Findings>
+      </div>
     </tabs.Panel>
   </main>
 }
@@ -77,25 +78,25 @@ view Signal(verdict: Verdict, is_confirmed: Bool) {
   }
 }
 
-// `event` is the order's as the check takes it, with the hold limits that count.
-view Findings(order: Order, event: Event, standing: Standing, verdict: Verdict) {
-  <div class="result">
-    <header>
-      <hgroup>
-        <h1>{words.title(order.details)}</h1>
-        <p>{subtitle(order)}</p>
-      </hgroup>
-      <UndoButtons/>
-    </header>
-    <Notice event={event} standing={standing}/>
-    <VerdictCard event={event} verdict={verdict} is_confirmed={standing is :confirmed(_)}/>
-    if standing is :confirmed(trays) { <Confirmation event={order.event} trays={trays}/> }
-    match verdict {
-      :no_dishes => {}
-      :fits(trays) => <KitchenView event={event} trays={trays}/>
-      :jammed(jam) => <KitchenView event={event} trays={jam.placed} left_out={jam.left_out}/>
-    }
-  </div>
+view Heading(details: Details, guests: Int) {
+  <header>
+    <hgroup>
+      <h1>{words.title(details)}</h1>
+      <p>{subtitle(details, guests)}</p>
+    </hgroup>
+    <UndoButtons/>
+  </header>
+}
+
+view Findings(checked: Event, standing: Standing, verdict: Verdict, confirmation: view([Tray])) {
+  <Notice event={checked} standing={standing}/>
+  <VerdictCard event={checked} verdict={verdict} is_confirmed={standing is :confirmed(_)}/>
+  if standing is :confirmed(trays) { confirmation(trays) }
+  match verdict {
+    :no_dishes => {}
+    :fits(trays) => <KitchenView event={checked} trays={trays}/>
+    :jammed(jam) => <KitchenView event={checked} trays={jam.placed} left_out={jam.left_out}/>
+  }
 }
 
 view UndoButtons() {
@@ -119,10 +120,10 @@ view UndoButtons() {
   </div>
 }
 
-fn subtitle(order: Order) -> Text {
+fn subtitle(details: Details, guests: Int) -> Text {
   var parts = List<Text>()
-  if not order.details.venue.is_blank() { parts.push(order.details.venue) }
-  if order.details.date is some(day) { parts.push(locale.date(day, :full)) }
-  parts.push(words.guests(order.event.guests))
+  if not details.venue.is_blank() { parts.push(details.venue) }
+  if details.date is some(day) { parts.push(locale.date(day, :full)) }
+  parts.push(words.guests(guests))
   parts.join(" · ")
 }
