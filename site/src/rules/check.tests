@@ -46,7 +46,7 @@ test "a second round is stopped by the cabinets, the clock or the hold limit" {
   expect blame(dinner([dish("Pie", 4)], [oven(2), cabinet(1)])) == ("Pie", :nowhere_warm)
   late = Event { ..dinner([dish("Pie", 4)], [oven(2), cabinet(2)]), arrival: at(17, 31) }
   expect blame(late) == ("Pie", :late_start)
-  expect blame(dinner([dish("Pie", 4, hold: 29)], [oven(2), cabinet(2)])) == ("Pie", :no_shelves)
+  expect blame(dinner([dish("Pie", 4, hold: 29)], [oven(2), cabinet(2)])) == ("Pie", :short_hold)
 }
 
 test "a late snack is heated after midnight" {
@@ -79,7 +79,7 @@ test "a dish that can't wait isn't said to need the cabinet that another course 
   menu = [dish("Pie", 2), dish("Bun", 2), dish("Tart", 5, hold: 0, course: 1)]
   var event = dinner(menu, [oven(2)])
   event.courses[1].time = at(23)
-  expect blame(event) == ("Tart", :no_shelves)
+  expect blame(event) == ("Tart", :short_hold)
 }
 
 test "a four-hour hold limit isn't blamed when the ovens are on for only 45 minutes" {

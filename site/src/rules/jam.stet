@@ -1,6 +1,6 @@
 // Works out which dish is causing a jam, and why, by asking what would happen without it.
 import ./event { Appliance, Event, Lot, Minute }
-import ./scheduler { Attempt, fewest_left_out, fits_easily, shortfall }
+import ./scheduler { Attempt, fits_easily, left_out_after_mending, left_out_before_mending }
 import ./timetable { Tray, is_sound }
 
 // Trying the menu without a dish takes a whole search. This is enough for every dish of 40, and a
@@ -15,7 +15,7 @@ pub type Cause =
   | temperature(List<Size>)  // It's hard to place at its temperature. These dishes can't join it.
   | nowhere_warm             // Earlier rounds would fit the ovens, but not the cabinets.
   | late_start               // There isn't time for all the rounds.
-  | no_shelves               // The ovens are full for as long as it can be held.
+  | short_hold               // The ovens are full for as long as its hold limit lets it wait.
   | few_shelves              // They're full from when they're ready, and starting sooner won't do.
 
 // `lot` is the blamed dish's trays for the wave that's in trouble. `placed` and `left_out` are from
@@ -25,11 +25,11 @@ pub data Jam { dish: Size, lot: Lot, cause: Cause, placed: List<Tray>, left_out:
 pub fn explain(event: Event, closest: Attempt) -> Jam {
   // Cabinets, or time for the rounds, are blamed only when more would help.
   claim if result.cause is :nowhere_warm {
-    fewest_left_out(with_ample_cabinets(event)) < closest.trays_left_out()
+    left_out_after_mending(with_ample_cabinets(event)) < closest.trays_left_out()
   }
 
   claim if result.cause is :late_start {
-    fewest_left_out(with_early_start(event)) < closest.trays_left_out()
+    left_out_after_mending(with_early_start(event)) < closest.trays_left_out()
   }
 
   left_out = closest.left_out.filter(lot => lot.trays > 0)
@@ -108,38 +108,63 @@ pub proof fn an_obstacle_rules_out_every_timetable(event: Event, position: Size,
   }
 }
 
-// Lifts one limit at a time, and blames the one that lets the most trays in. The trials are quick,
-// and can win by luck, so the full search has to agree before it's the cabinets or the start.
+// Why a dish that could be heated by itself has trays left out. It's the limit whose lifting helps
+// most. If none stands out, the ovens are full for all the time that this lot could use them, which
+// begins either at its hold limit or when they're ready.
 fn bottleneck(event: Event, lot: Lot, left_out: Int) -> Cause {
   require lot.dish < event.dishes.size
   spec recipe = event.dishes[lot.dish].recipe
   spec minutes_on = event.wave_time(event.dishes[lot.dish], lot.feeds.last) - event.ovens_ready()
 
   // A hold limit is only blamed if it keeps the dish out of ovens that are already on.
-  claim if result is :no_shelves { recipe.heating_minutes + recipe.hold_limit < minutes_on }
-  claim if result is :nowhere_warm { fewest_left_out(with_ample_cabinets(event)) < left_out }
-  claim if result is :late_start { fewest_left_out(with_early_start(event)) < left_out }
+  claim if result is :short_hold { recipe.heating_minutes + recipe.hold_limit < minutes_on }
 
-  // The first two trials lift nothing, and one of them wins if no one limit is in the way.
-  uses_all_the_time = heating_window(event, lot).0 == event.ovens_ready()
-  involved = contenders(event, lot.dish)
-  as_it_is = shortfall_of(involved, event)
-  (warmer, earlier) = (with_ample_cabinets(event), with_early_start(event))
-  trials: List<(Cause, Int)> = [
-    (if uses_all_the_time { :late_start } else { :no_shelves }, as_it_is),
-    (:few_shelves, as_it_is),
-    (:temperature(rivals(event, lot)), shortfall_of(involved, at_any_temperature(event, lot.dish))),
-    (:nowhere_warm, shortfall_of(involved, warmer)),
-    (:late_start, shortfall_of(involved, earlier)),
-  ]
-
-  for (cause, _) in trials.sorted_by(trial => trial.1) {
-    if cause is :nowhere_warm and fewest_left_out(warmer) >= left_out { continue }
-    if cause is :late_start and fewest_left_out(earlier) >= left_out { continue }
-    return cause
+  blamed = promising_limits(event, lot.dish).first_where(it => it.is_borne_out(event, left_out))
+  match blamed {
+    some(:temperature) => :temperature(rivals(event, lot))
+    some(:cabinets) => :nowhere_warm
+    some(:start) => :late_start
+    none if heating_window(event, lot).0 > event.ovens_ready() => :short_hold
+    none if Limit.start.is_borne_out(event, left_out) => :late_start
+    none => :few_shelves
   }
+}
 
-  panic("too few shelves is never passed over")
+// What can be lifted, to see whether it's in a dish's way. Of two that let in as many trays, the
+// one with the lower `rank` is blamed.
+table Limit   | rank: Int {
+  temperature | 1
+  cabinets    | 2
+  start       | 3
+}
+
+// The limits whose lifting lets in more trays of this dish and its contenders, the best first.
+fn promising_limits(event: Event, dish: Size) -> List<Limit> {
+  involved = contenders(event, dish)
+  as_it_is = left_out_among(involved, event)
+  trials = Limit.all.map(limit => (limit, left_out_among(involved, limit.lifted(event, dish))))
+  trials
+    .filter(((_, left_out)) => left_out < as_it_is)
+    .sorted_by(((limit, left_out)) => (left_out, limit.rank))
+    .map(((limit, _)) => limit)
+}
+
+fn Limit.lifted(self, event: Event, dish: Size) -> Event {
+  match self {
+    :temperature => at_any_temperature(event, dish)
+    :cabinets => with_ample_cabinets(event)
+    :start => with_early_start(event)
+  }
+}
+
+// A limit can look promising by luck, since its trial is quick. So the full search has to agree
+// before the caterer is sent for a cabinet or an earlier start.
+fn Limit.is_borne_out(self, event: Event, left_out: Int) -> Bool {
+  match self {
+    :temperature => true
+    :cabinets => left_out_after_mending(with_ample_cabinets(event)) < left_out
+    :start => left_out_after_mending(with_early_start(event)) < left_out
+  }
 }
 
 // The dishes that want the kitchen in one unbroken stretch with this one. A jam among the others
@@ -164,8 +189,11 @@ fn minutes_between(a: (Minute, Minute), b: (Minute, Minute)) -> Int {
   max(a.0, b.0) - min(a.1, b.1)
 }
 
-fn shortfall_of(positions: [Size], event: Event) -> Int {
-  shortfall(Event { ..event, dishes: positions.map(position => event.dishes[position]) })
+fn left_out_among(positions: [Size], event: Event) -> Int {
+  left_out_before_mending(Event {
+    ..event,
+    dishes: positions.map(position => event.dishes[position]),
+  })
 }
 
 fn at_any_temperature(take event: Event, dish: Size) -> Event {

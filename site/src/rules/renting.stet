@@ -1,6 +1,6 @@
 // Chooses equipment to rent. It favors what's cheap, but doesn't try every combination.
 import ./event { Appliance, Event }
-import ./scheduler { fits_easily, shortfall }
+import ./scheduler { fits_easily, left_out_before_mending }
 
 // Each round adds up to two items, and past a van load it's time to think again.
 const max_rounds = 6
@@ -16,7 +16,7 @@ pub fn with_rented(take event: Event, items: [Appliance]) -> Event {
 pub fn choose(event: Event, catalog: [Appliance]) -> List<Appliance>? {
   offers = singles_and_pairs(catalog)
 
-  var chosen = List<Appliance>(), left_out = shortfall(event)
+  var chosen = List<Appliance>(), left_out = left_out_before_mending(event)
   for _ in 0..max_rounds {
     if left_out == 0 { break }
     (offer, still_left) = try best_offer(with_rented(copy event, chosen), left_out, offers)
@@ -43,7 +43,7 @@ fn singles_and_pairs(catalog: [Appliance]) -> List<List<Appliance>> {
 fn best_offer(event: Event, left_out: Int, offers: [List<Appliance>]) -> (List<Appliance>, Int)? {
   var helpful = List<(List<Appliance>, Int)>()
   for offer in offers {
-    still_left = shortfall(with_rented(copy event, offer))
+    still_left = left_out_before_mending(with_rented(copy event, offer))
     if still_left == 0 { return (offer, 0) }
     if still_left < left_out { helpful.push((offer, still_left)) }
   }

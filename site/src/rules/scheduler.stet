@@ -30,12 +30,15 @@ pub fn search(event: Event) -> Attempt {
 }
 
 // These agree with `search`, but save time by stopping at the first attempt that fits.
-pub fn fewest_left_out(event: Event) -> Int { mend(event, first_to_fit(event)).trays_left_out() }
-pub fn fits(event: Event) -> Bool { fewest_left_out(event) == 0 }
+pub fn left_out_after_mending(event: Event) -> Int {
+  mend(event, first_to_fit(event)).trays_left_out()
+}
 
-// These leave out the mending, for advice that compares many kitchens. What fits easily also fits.
-pub fn shortfall(event: Event) -> Int { first_to_fit(event).trays_left_out() }
-pub fn fits_easily(event: Event) -> Bool { shortfall(event) == 0 }
+pub fn fits(event: Event) -> Bool { left_out_after_mending(event) == 0 }
+
+// These skip the mending, for advice that compares many kitchens. What fits easily also fits.
+pub fn left_out_before_mending(event: Event) -> Int { first_to_fit(event).trays_left_out() }
+pub fn fits_easily(event: Event) -> Bool { left_out_before_mending(event) == 0 }
 
 fn first_to_fit(event: Event) -> Attempt { search_until(event, best => best.trays_left_out() == 0) }
 

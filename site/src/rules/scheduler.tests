@@ -55,8 +55,8 @@ test "whatever is placed keeps the rules, even when some trays are left out" (se
   trays = found.board.trays(event)
 
   expect is_safe(event, trays)
-  expect shortfall(event) == search_until(event, _ => false).trays_left_out()
-  expect found.trays_left_out() <= shortfall(event)
+  expect left_out_before_mending(event) == search_until(event, _ => false).trays_left_out()
+  expect found.trays_left_out() <= left_out_before_mending(event)
   expect fits(event) == (found.trays_left_out() == 0)
   expect trays.size + found.trays_left_out() == event.total_trays()
   expect is_sound(event, trays) == (found.trays_left_out() == 0)

@@ -41,7 +41,7 @@ fn reason(event: Event, jam: Jam) -> Text {
     }
     :nowhere_warm => "Some trays would have to be heated early, and there’s no cabinet shelf left to keep them warm."
     :late_start => "There isn’t time for every round of trays between {ready}, when the ovens are ready, and {served}."
-    :no_shelves => "It can be held for only {words.minutes(recipe.hold_limit)}, and there aren’t enough oven shelves that close to {served}."
+    :short_hold => "It can be held for only {words.minutes(recipe.hold_limit)}, and there aren’t enough oven shelves that close to {served}."
     :few_shelves => "There aren’t enough oven shelves to have every tray hot by {served}."
   }
 }

@@ -116,7 +116,9 @@ test "the cook can follow a timetable that had to be mended" {
   var mended = 0
   for seed in 0..500 {
     event = real_order(seed)
-    if scheduler.shortfall(event) is 1 | 2 and not cooked(event).is_empty() { mended += 1 }
+    if scheduler.left_out_before_mending(event) is 1 | 2 and not cooked(event).is_empty() {
+      mended += 1
+    }
   }
 
   expect mended >= 3
