@@ -267,13 +267,7 @@ pub fn distinctly_named(take appliance: Appliance, others: [Appliance]) -> Appli
 
   claim result == Appliance { ..old appliance, name: result.name }
 
-  stem = copy appliance.name
-  var number = 1
-  while others.any(other => names.are_alike(other.name, appliance.name)) {
-    number += 1
-    appliance.name = "{stem} {number}"
-  }
-
+  appliance.name = names.unused(appliance.name, others.map(other => other.name), :plain)
   appliance
 }
 

@@ -3,15 +3,29 @@ import unicode
 
 pub fn are_alike(a: Str, b: Str) -> Bool { unicode.name_key(a) == unicode.name_key(b) }
 
-// Adds a number to a name that's taken, as in "Rolls (2)".
-pub fn unused(wanted: Str, taken: [Text]) -> Text {
+// Why a form can't take this name, if it can't.
+pub fn problem(name: Str, taken: [Text]) -> Text? {
+  if unicode.trim(name).is_blank() { return "Give it a name." }
+  if taken.any(other => are_alike(other, name)) { return "There’s already one with that name." }
+
+  none
+}
+
+// Dishes and courses are numbered as in "Rolls (2)", and appliances as in "Hot box 2".
+pub type Numbering = in_brackets | plain
+
+// Adds a number to a name that's taken.
+pub fn unused(wanted: Str, taken: [Text], numbering: Numbering) -> Text {
   claim every other in taken { not are_alike(other, result) }
   claim result == wanted or any other in taken { are_alike(other, wanted) }
 
   var name: Text = wanted, number = 1
   while taken.any(other => are_alike(other, name)) {
     number += 1
-    name = "{wanted} ({number})"
+    name = match numbering {
+      :in_brackets => "{wanted} ({number})"
+      :plain => "{wanted} {number}"
+    }
   }
 
   name
@@ -24,7 +38,7 @@ pub fn told_apart(names: [Text]) -> List<Text> {
   }
 
   var distinct = List<Text>()
-  for name in names { distinct.push(unused(name, distinct)) }
+  for name in names { distinct.push(unused(name, distinct, :in_brackets)) }
   distinct
 }
 

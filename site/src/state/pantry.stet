@@ -50,7 +50,10 @@ pub action remove_recipe(recipe: Recipe) {
 
   @store.change(it => it.recipes.retain(other => other.name != recipe.name))
   if await toasts.show_with_button("Deleted “{recipe.name}”.", "Undo") {
-    save_recipe(Recipe { ..recipe, name: names.unused(recipe.name, @recipes.map(it => it.name)) })
+    save_recipe(Recipe {
+      ..recipe,
+      name: names.unused(recipe.name, @recipes.map(it => it.name), :in_brackets),
+    })
   }
 }
 

@@ -2,8 +2,8 @@
 import unicode
 import widgets/dialog
 import ../rules/event { Appliance, Kind, Price, Shelves }
+import ../rules/names
 import ../rules/recipe { Degrees }
-import ./recipe_dialog { name_problem }
 
 // The form starts from `appliance`, and keeps its kind. Two can't share a name, since the
 // timetable has to tell the crew which to use.
@@ -18,7 +18,7 @@ pub view ApplianceDialog(
 
   // A cabinet's form has no `hottest`, and the form for the venue's own equipment has no `rent`.
   fn submit(name: Text, shelves: Shelves, hottest: Degrees?, rent: Price?) {
-    @problem = name_problem(name, taken)
+    @problem = names.problem(name, taken)
     if @problem is not none { return }
 
     kind: Kind = if appliance.is_oven() { :oven(hottest else return) } else { :cabinet }
@@ -45,6 +45,8 @@ pub view ApplianceDialog(
             <small>"Count one for each tray that fits."</small>
           </label>
         </div>
+        // This blank field tells the compiler that a cabinet is meant to be saved with no `hottest`.
+        // An oven's own field, below, takes its place.
         <input type="hidden" name="hottest"/>
         if appliance.kind is :oven(hottest) {
           <div>

@@ -1,7 +1,7 @@
 // The form for a recipe, whether it's in the book or on an order.
 import unicode
 import widgets/dialog
-import ../rules/names { are_alike }
+import ../rules/names
 import ../rules/recipe { Degrees, HeatingMinutes, HoldMinutes, Recipe, TrayPortions }
 
 // `recipe` is none for a new dish, and `taken` has the names that it can't be given.
@@ -18,7 +18,7 @@ pub view RecipeDialog(recipe: Recipe?, note: Str, taken: [Text] = [], on.save: R
     hottest: Degrees,
     hold: HoldMinutes,
   ) {
-    if name_problem(name, taken) is some(message) {
+    if names.problem(name, taken) is some(message) {
       @problem = message
     } else if coolest > hottest {
       @problem = "The coolest setting can’t be above the hottest."
@@ -87,11 +87,4 @@ pub view RecipeDialog(recipe: Recipe?, note: Str, taken: [Text] = [], on.save: R
       </footer>
     </form>
   </dialog.AlertDialog>
-}
-
-pub fn name_problem(name: Str, taken: [Text]) -> Text? {
-  if unicode.trim(name).is_blank() { return "Give it a name." }
-  if taken.any(other => are_alike(other, name)) { return "There’s already one with that name." }
-
-  none
 }
