@@ -29,42 +29,49 @@ pub live rentals = @store.value.rentals.sorted_by(rental => rental.rent else 0)
 // The examples that stand in for a book that can't be read aren't the caterer's limits.
 pub live limits = if @is_unreadable { BookLimits([]) } else { BookLimits(@store.value.recipes) }
 
-// Things are known by name. What's saved replaces the one that was called `former`, if any.
-pub fn save_recipe(recipe: Recipe, former: Str = "") {
-  @store.change(it => {
-    it.recipes.retain(other => other.name != former and other.name != recipe.name)
-    it.recipes.push(recipe)
-  })
+// A recipe or a rental. The pantry knows each only by its name.
+pub trait Item: Owned + Copy + Equal {
+  called(self) -> Text uses nothing
+  list_in(pantry: Pantry) -> List<Self> uses nothing
+  set_list(edit pantry: Pantry, take list: List<Self>) uses nothing
+  named_apart(self, others: [Self]) -> Self uses nothing
 }
 
-pub fn save_rental(rental: Appliance, former: Str = "") {
+pub Recipe is Item {
+  fn called(self) -> Text { @name }
+  fn list_in(pantry: Pantry) -> List<Recipe> { pantry.recipes }
+  fn set_list(edit pantry: Pantry, take list: List<Recipe>) { pantry.recipes = list }
+  fn named_apart(self, others: [Recipe]) -> Recipe {
+    Recipe { ..self, name: names.unused(@name, others.map(it => it.name), :in_brackets) }
+  }
+}
+
+pub Appliance is Item {
+  fn called(self) -> Text { @name }
+  fn list_in(pantry: Pantry) -> List<Appliance> { pantry.rentals }
+  fn set_list(edit pantry: Pantry, take list: List<Appliance>) { pantry.rentals = list }
+  fn named_apart(self, others: [Appliance]) -> Appliance { distinctly_named(self, others) }
+}
+
+// It takes the place of any that has its name, and of the one that `replacing` names.
+pub fn save_item<T: Item>(item: T, replacing: Text? = none) {
   @store.change(it => {
-    it.rentals.retain(other => other.name != former and other.name != rental.name)
-    it.rentals.push(rental)
+    kept = without(without(T.list_in(it), item.called()), replacing)
+    T.set_list(edit it, kept + [item])
   })
 }
 
 // By the time that Undo is pressed, something else may have taken the name.
-pub action remove_recipe(recipe: Recipe) {
+pub action remove_item<T: Item>(item: T) {
   overlap if running
 
-  @store.change(it => it.recipes.retain(other => other.name != recipe.name))
-  if await toasts.show_with_button("Deleted “{recipe.name}”.", "Undo") {
-    save_recipe(Recipe {
-      ..recipe,
-      name: names.unused(recipe.name, @recipes.map(it => it.name), :in_brackets),
-    })
+  @store.change(it => T.set_list(edit it, without(T.list_in(it), item.called())))
+  if await toasts.show_with_button("Deleted “{item.called()}”.", "Undo") {
+    save_item(item.named_apart(T.list_in(@store.value)))
   }
 }
 
-pub action remove_rental(rental: Appliance) {
-  overlap if running
-
-  @store.change(it => it.rentals.retain(other => other.name != rental.name))
-  if await toasts.show_with_button("Deleted “{rental.name}”.", "Undo") {
-    save_rental(distinctly_named(rental, @rentals))
-  }
-}
+fn without<T: Item>(items: [T], name: Text?) -> List<T> { items.filter(it => it.called() != name) }
 
 fn by_name(take list: List<Recipe>) -> List<Recipe> {
   locale.sort_by(edit list, recipe => recipe.name)

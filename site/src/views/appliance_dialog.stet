@@ -45,8 +45,8 @@ pub view ApplianceDialog(
             <small>"Count one for each tray that fits."</small>
           </label>
         </div>
-        // This blank field tells the compiler that a cabinet is meant to be saved with no `hottest`.
-        // An oven's own field, below, takes its place.
+        // This blank field tells the compiler that a cabinet is meant to be saved with no
+        // `hottest`. An oven's own field, below, takes its place.
         <input type="hidden" name="hottest"/>
         if appliance.kind is :oven(hottest) {
           <div>

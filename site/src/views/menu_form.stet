@@ -146,7 +146,7 @@ view DishPicker(course: Size, course_name: Str, on.create) {
 view NewDishDialog(event: Event, course: Course, on.close) {
   // Another tab may have moved the course, so it's looked for as the dish is saved.
   fn add(recipe: Recipe) {
-    pantry.save_recipe(recipe)
+    pantry.save_item(recipe)
     if event.courses.find(course) is some(position) {
       desk.revise(it => it.dishes.push(Dish { recipe, course: position }))
     } else {

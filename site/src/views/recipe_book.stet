@@ -1,8 +1,8 @@
 // The dishes that the business offers.
 import extra/data_table
-import ../rules/recipe { Recipe }
 import ../state/pantry
 import ./icon_buttons { DeleteButton, EditButton }
+import ./item_editor { item_editor }
 import ./recipe_dialog { RecipeDialog }
 import ./words
 
@@ -16,11 +16,8 @@ const columns = [
 ]
 
 pub view RecipeBook() {
-  var is_open = false
-  var chosen: Recipe? = none
+  live editor = item_editor(pantry.recipes)
   live table = data_table.table(pantry.recipes, recipe => recipe.name, columns)
-
-  fn open(take recipe: Recipe?) { (@is_open, @chosen) = (true, recipe) }
 
   <title>"Recipe book · Kitchen Check"</title>
   <main class="flow">
@@ -30,7 +27,7 @@ pub view RecipeBook() {
         <p>"The dishes that it came with are examples. Put in your own times and hold limits."</p>
       </hgroup>
       <div class="search"><data_table.Search table={@table}/></div>
-      <button class="primary" on.click={open(none)}>"New dish"</button>
+      <button class="primary" on.click={@editor.open_new()}>"New dish"</button>
     </header>
     <data_table.Table
       table={@table}
@@ -42,8 +39,8 @@ pub view RecipeBook() {
           "coolest" => "{words.temperatures(recipe)}"
           "actions" => {
             <span class="row-buttons">
-              <EditButton name={recipe.name} on.click={open(recipe)}/>
-              <DeleteButton name={recipe.name} on.click={pantry.remove_recipe(recipe)}/>
+              <EditButton name={recipe.name} on.click={@editor.open(recipe)}/>
+              <DeleteButton name={recipe.name} on.click={pantry.remove_item(recipe)}/>
             </span>
           }
           else => "{@table.cell_text(recipe, field)}"
@@ -51,32 +48,14 @@ pub view RecipeBook() {
       }
     </data_table.Table>
     <data_table.Footer table={@table}/>
-    if @is_open {
-      <BookDialog chosen={@chosen} on.close={@is_open = false}/>
+    if @editor.is_open {
+      <RecipeDialog
+        recipe={@editor.item}
+        note="An order that already has a dish keeps its own copy, but goes by this hold limit if it’s shorter."
+        taken={@editor.taken}
+        on.save={@editor.save(value)}
+        on.close={@editor.close()}
+      />
     }
   </main>
-}
-
-// The form follows the book, so that saving it keeps what another tab has changed. Once `chosen`
-// has left the book, it's saved as a new dish, and not over another that has taken its name.
-view BookDialog(chosen: Recipe?, on.close) {
-  var has_left = false
-  live saved =
-    pantry.recipes.first_where(it => if @has_left { it == chosen } else { it.name == chosen?.name })
-
-  task notice_leaving {
-    run while @saved is none
-
-    @has_left = true
-  }
-
-  former = @saved?.name else ""
-
-  <RecipeDialog
-    recipe={@saved else chosen}
-    note="An order that already has a dish keeps its own copy, but goes by this hold limit if it’s shorter."
-    taken={pantry.recipes.map(recipe => recipe.name).filter(name => name != former)}
-    on.save={pantry.save_recipe(value, former: former)}
-    on.close={on.close()}
-  />
 }

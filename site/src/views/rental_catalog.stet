@@ -5,6 +5,7 @@ import ../rules/event { Appliance, distinctly_named }
 import ../state/pantry
 import ./appliance_dialog { ApplianceDialog }
 import ./icon_buttons { DeleteButton, EditButton }
+import ./item_editor { item_editor }
 import ./words
 
 data RentalRow { name: Text, kind: Text, capacity: Text, rent: Int }
@@ -28,12 +29,11 @@ fn row_for(rental: Appliance) -> RentalRow {
 }
 
 pub view RentalCatalog() {
-  var chosen: Appliance? = none
-  var is_new = false
+  live editor = item_editor(pantry.rentals)
   live table = data_table.table(pantry.rentals.map(row_for), row => row.name, columns)
 
   fn start_adding(usual: Appliance) {
-    (@chosen, @is_new) = (distinctly_named(Appliance { ..usual, rent: 50 }, pantry.rentals), true)
+    @editor.open_new(start: distinctly_named(Appliance { ..usual, rent: 50 }, pantry.rentals))
   }
 
   <title>"Rentals · Kitchen Check"</title>
@@ -53,8 +53,8 @@ pub view RentalCatalog() {
           "actions" => {
             rental = pantry.rentals.first_where(it => it.name == row.name) else return
             <span class="row-buttons">
-              <EditButton name={row.name} on.click={(@chosen, @is_new) = (rental, false)}/>
-              <DeleteButton name={row.name} on.click={pantry.remove_rental(rental)}/>
+              <EditButton name={row.name} on.click={@editor.open(rental)}/>
+              <DeleteButton name={row.name} on.click={pantry.remove_item(rental)}/>
             </span>
           }
           else => "{@table.cell_text(row, field)}"
@@ -62,33 +62,14 @@ pub view RentalCatalog() {
       }
     </data_table.Table>
     <data_table.Footer table={@table}/>
-    if @chosen is some(rental) {
-      <RentalDialog chosen={rental} is_new={@is_new} on.close={@chosen = none}/>
+    if @editor.item is some(rental) {
+      <ApplianceDialog
+        title="{if @editor.is_new { "New" } else { "Edit" }} {words.kind(rental)}"
+        appliance={rental}
+        taken={@editor.taken}
+        on.save={@editor.save(value)}
+        on.close={@editor.close()}
+      />
     }
   </main>
-}
-
-// The form follows the list, so that saving it keeps what another tab has changed. Once `chosen`
-// has left the list, it's saved as a new item, and not over another that has taken its name.
-view RentalDialog(chosen: Appliance, is_new: Bool, on.close) {
-  var has_left = false
-  live saved = pantry.rentals.first_where(it => {
-    not is_new and (if @has_left { it == chosen } else { it.name == chosen.name })
-  })
-
-  task notice_leaving {
-    run while @saved is none
-
-    @has_left = true
-  }
-
-  former = @saved?.name else ""
-
-  <ApplianceDialog
-    title="{if is_new { "New" } else { "Edit" }} {words.kind(chosen)}"
-    appliance={@saved else chosen}
-    taken={pantry.rentals.map(other => other.name).filter(name => name != former)}
-    on.save={pantry.save_rental(value, former: former)}
-    on.close={on.close()}
-  />
 }
