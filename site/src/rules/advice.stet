@@ -1,18 +1,15 @@
-// Ways out of a jam, and how much room there is when there's no jam.
-import ./event { Appliance, ClockTime, Event, Guests, max_guests, minutes_per_day }
-import ./jam { has_obstacle }
+// Ways out of a jam, and what needn't be rented when there's no jam.
+import ./event { Appliance, ClockTime, Event, Guests, minutes_per_day }
+import ./guest_counts { fewer_guests }
+import ./jam { is_clear }
 import ./renting
-import ./scheduler { fits, fits_easily }
+import ./scheduler { fits_easily }
 import ./waves { Gap, WaveCount }
 
 const earlier_steps: List<Int> = [5, 10, 15, 30, 45, 60, 90] + List.filled_by(23, i => (i + 2) * 60)
 const later_steps = [5, 10, 15, 20, 30, 45, 60]
 const offered_waves = [2, 3, 4]
 const offered_gaps = [10, 15, 20, 30]
-
-// Trying every smaller party takes a search for each, which would be a long wait beyond these.
-const max_guests_scanned = 300
-const max_dishes_scanned = 12
 
 pub type Fix =
   | rent(List<Appliance>)
@@ -41,12 +38,7 @@ pub fn Fix.applied_to(self, take event: Event) -> Event {
   }
 }
 
-// An obstacle is a certain jam, so it saves a search.
-fn Fix.clears(self, event: Event) -> Bool {
-  fixed = @applied_to(copy event)
-  not has_obstacle(fixed) and fits(fixed)
-}
-
+fn Fix.clears(self, event: Event) -> Bool { is_clear(@applied_to(copy event)) }
 fn Fix.clears_easily(self, event: Event) -> Bool { fits_easily(@applied_to(copy event)) }
 
 fn delayed(take event: Event, course: Size, minutes: Int) -> Event {
@@ -69,7 +61,7 @@ pub fn fixes(event: Event, blamed: Size, catalog: [Appliance]) -> List<Fix> {
     renting.choose(event, catalog).map(items => Fix.rent(copy items)),
     later_course(event, event.dishes[blamed].course),
     fewest_waves(event, event.dishes[blamed].course),
-    fewer_guests(event),
+    fewer_guests(event).map(guests => Fix.seat(guests)),
     if event.dishes.size > 1 { Fix.drop(blamed) } else { none },
   ]
 
@@ -117,75 +109,6 @@ fn fewest_waves(event: Event, course: Size) -> Fix? {
   }
 
   none
-}
-
-// A jam can come and go as the party shrinks, so each count above the estimate is tried, from the
-// top. One that has the same trays as the count before it jams too.
-fn fewer_guests(event: Event) -> Fix? {
-  estimate = estimated_guests(event)
-  if event.dishes.size <= max_dishes_scanned {
-    var party = copy event, lots = event.lots()
-    for guests in reverse (estimate else 0) + 1..min(event.guests, max_guests_scanned + 1) {
-      party.guests = guests
-      if replace(edit lots, party.lots()) != lots and Fix.seat(guests).clears(event) {
-        return :seat(guests)
-      }
-    }
-  }
-
-  :seat(try estimate)
-}
-
-// A smaller party that fits, found by halving. The counts at which a shared tray jams are passed
-// over, since a larger party may fit again.
-fn estimated_guests(event: Event) -> Guests? {
-  var party = copy event, counts = List<Guests>()
-  for guests in 1..event.guests {
-    party.guests = guests
-    if not party.is_overstretched() { counts.push(guests) }
-  }
-
-  if not Fix.seat(try counts.first()).clears(event) { return none }
-  most_guests_among(event, counts)
-}
-
-// For an event that fits, this is a guest count that also fits, where one more doesn't.
-pub fn most_guests(event: Event) -> Guests {
-  if event.dishes.all(dish => event.courses[dish.course].waves == 1) {
-    counts = List.filled_by(max_guests - event.guests + 1, more => Guests(event.guests + more))
-    return most_guests_among(event, counts)
-  }
-
-  // In waves, a jam can come and go as the party grows, so every count that changes a tray is
-  // tried.
-  var party = copy event, lots = event.lots()
-  for guests in event.guests + 1..=max_guests {
-    party.guests = guests
-    if replace(edit lots, party.lots()) != lots and not Fix.seat(guests).clears(event) {
-      return guests - 1
-    }
-  }
-
-  max_guests
-}
-
-// The first of `counts` fits. Mending is slow, so it's only tried where the easy fits end, and
-// beyond that if it helps there.
-fn most_guests_among(event: Event, counts: [Guests]) -> Guests {
-  easy = bisect(counts, guests => Fix.seat(guests).clears_easily(event))
-  rest = counts[easy + 1..]
-  if rest.is_empty() or not Fix.seat(rest[0]).clears(event) { return counts[easy] }
-  rest[bisect(rest, guests => Fix.seat(guests).clears(event))]
-}
-
-fn bisect(counts: [Guests], is_fitting: fn(Guests) -> Bool) -> Size {
-  var low: Size = 0, high = counts.size
-  while high - low > 1 {
-    middle = (low + high) / 2
-    if is_fitting(counts[middle]) { low = middle } else { high = middle }
-  }
-
-  low
 }
 
 // The dearest rented appliance that the event fits without.

@@ -1,8 +1,9 @@
 import ../state/samples
 import ./check { check }
-import ./event { Course }
+import ./event { max_guests }
 import ./fixtures { at, cabinet, dinner, dish, in_random_waves, in_waves, oven, random_dinner }
-import ./real_orders { from_book, real_order, small_order }
+import ./guest_counts { room_to_spare }
+import ./real_orders { real_order }
 
 const hot_box = Appliance { name: "Hot box", kind: :cabinet, shelves: 2, rent: 30 }
 const small_oven = Appliance { name: "Small oven", kind: :oven(200), shelves: 2, rent: 50 }
@@ -42,8 +43,8 @@ test "the most guests is the last count before another tray" {
   event.dishes[0].unit = :percent
   event.dishes[0].recipe.portions_per_tray = 12
   expect fixes(event, 0, []) == [:seat(36)]
-  expect most_guests(Event { ..event, guests: 5 }) == 36
-  expect most_guests(dinner([dish("Pie", 1)], [oven(1)])) == max_guests
+  expect room_to_spare(Event { ..event, guests: 5 }) == 36
+  expect room_to_spare(dinner([dish("Pie", 1)], [oven(1)])) == max_guests
 }
 
 test "a rental is needless only if the menu fits without it" {
@@ -73,18 +74,11 @@ test "the check agrees with the advice on real orders" {
         expect check(fix.applied_to(copy event)) is :fits(_)
       }
     } else {
-      most = most_guests(event)
+      most = room_to_spare(event)
       expect most >= event.guests and check(Event { ..event, guests: most }) is :fits(_)
       expect check(Event { ..event, guests: most + 1 }) is :jammed(_)
     }
   }
-}
-
-test "the room to spare counts the guests that only a mended timetable has room for" {
-  event = Event { ..real_order(254), guests: 1 }
-  most = most_guests(event)
-  expect most >= real_order(254).guests and not fits_easily(real_order(254))
-  expect check(Event { ..event, guests: most + 1 }) is :jammed(_)
 }
 
 test "a course after midnight is put back with those before it" {
@@ -150,59 +144,4 @@ test "serving a course later moves all its waves" {
   expect fixes(late, 0, []) == [:arrive(at(18)), :delay(0, 5)]
   later = Fix.delay(0, 5).applied_to(late)
   expect later.lots().map(lot => lot.serving_time(later)) == [at(19, 5), at(19, 25)]
-}
-
-test "in waves, the room to spare ends just before the first count that jams" {
-  set_time_limit(120s)
-  var compared = 0
-  for seed in 0..60 {
-    event = in_random_waves(real_order(seed), seed)
-    if not fits(event) { continue }
-    most = most_guests(event)
-    for guests in event.guests..=most + 1 {
-      expect (seed, guests, fits(Event { ..event, guests })) == (seed, guests, guests <= most)
-    }
-
-    compared += 1
-  }
-
-  expect compared >= 15
-}
-
-// Two waves only have trays of their own for 1 guest, 27 or 28, 55 or 56, and so on.
-test "fewer guests are offered at the nearest count whose trays aren't shared" {
-  event = in_waves(dinner([from_book("Roast salmon", 0)], [oven(4)]), 2, 20)
-  for (guests, fewer) in [(26, 1), (29, 28), (54, 28), (57, 56), (2000, 112)] {
-    expect fewer_guests(Event { ..event, guests }) == Fix.seat(fewer)
-  }
-}
-
-// What the caterer would find by typing each smaller count in turn.
-fn most_that_fit_by_hand(event: Event) -> Fix? {
-  for guests in reverse 1..event.guests {
-    if fits(Event { ..event, guests }) { return :seat(guests) }
-  }
-
-  none
-}
-
-test "the offer of fewer guests is the first count that fits on the way down" {
-  set_time_limit(120s)
-  seed = each(0..150)
-  event = each(small_order(seed), in_random_waves(real_order(seed), seed), real_order(seed))
-  if fits(event) { return }
-  expect fewer_guests(event) == most_that_fit_by_hand(event)
-}
-
-// Up to 84 fit, but for 71 to 81. The other dishes are heated hours later.
-test "the offer is exact for 12 dishes and any party, and still fits for 13" {
-  var event = in_waves(dinner([from_book("Roast salmon", 0)], [oven(2)]), 3, 10)
-  for i in 0..12 {
-    event.courses.push(Course { name: "Snack", time: at(21) + 10 * i })
-    event.dishes.push(dish("Bite", 1, minutes: 5, course: 2 + i))
-  }
-
-  event.guests = each(85, 300, 301, 2000)
-  expect fewer_guests((copy event).without_dish(12)) == Fix.seat(84)
-  expect fewer_guests(event) is some(fix) and check(fix.applied_to(event)) is :fits(_)
 }

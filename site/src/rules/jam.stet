@@ -84,10 +84,6 @@ fn obstacle(event: Event, position: Size) -> Cause? {
   none
 }
 
-pub fn has_obstacle(event: Event) -> Bool {
-  event.dish_positions().any(dish => obstacle(event, dish) is not none)
-}
-
 // Those four causes are certain: no timetable exists, however long one were to search.
 pub proof fn an_obstacle_rules_out_every_timetable(event: Event, position: Size, trays: [Tray]) {
   require position < event.dishes.size, obstacle(event, position) is not none
@@ -106,6 +102,11 @@ pub proof fn an_obstacle_rules_out_every_timetable(event: Event, position: Size,
     prove trays.count(tray => tray.dish == position and tray.feeds.first < 1) > 0
     prove any tray in trays { tray.dish == position and tray.feeds.first == 0 }
   }
+}
+
+// Whether the event fits. An obstacle is a certain jam, so looking for one first can save a search.
+pub fn is_clear(event: Event) -> Bool {
+  event.dish_positions().all(dish => obstacle(event, dish) is none) and scheduler.fits(event)
 }
 
 // Why a dish that could be heated by itself has trays left out. It's the limit whose lifting helps

@@ -3,6 +3,7 @@ import icons { Icon }
 import locale
 import ../rules/advice { Fix }
 import ../rules/event { Event, max_guests }
+import ../rules/guest_counts
 import ../rules/renting
 import ../state/desk
 import ../state/pantry
@@ -101,7 +102,7 @@ pub view RoomToSpare(event: Event) {
     restart on event
 
     await sleep(pause)
-    @answer = (event, (advice.most_guests(event), advice.needless_rental(event)))
+    @answer = (event, (guest_counts.room_to_spare(event), advice.needless_rental(event)))
   }
 
   <div class="spare screen-only" aria-busy={@found is none}>
