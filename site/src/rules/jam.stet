@@ -39,7 +39,8 @@ pub fn explain(event: Event, closest: Attempt) -> Jam {
   Jam { dish, lot, cause, placed: closest.board.trays(event), left_out }
 }
 
-pub fn trays_of(lots: [Lot], dish: Size) -> Int {
+// How many of these lots' trays are of this dish.
+pub fn trays_in(lots: [Lot], dish: Size) -> Int {
   lots.sum(lot => if lot.dish == dish { lot.trays } else { 0 })
 }
 
@@ -47,7 +48,7 @@ pub fn trays_of(lots: [Lot], dish: Size) -> Int {
 // is one that the rest of the menu fits without, even if it's others that it has crowded out.
 // Failing that, it's the worst affected.
 fn culprit(event: Event, left_out: [Lot]) -> Size {
-  suspects = event.dish_positions().sorted_by(position => -trays_of(left_out, position))
+  suspects = event.dish_positions().sorted_by(position => -trays_in(left_out, position))
   if suspects.first_where(dish => event.overstretched(dish) is not none) is some(dish) {
     return dish
   }

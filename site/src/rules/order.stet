@@ -69,7 +69,7 @@ pub fn Order.standing(self, book: BookLimits) -> Standing {
   claim (result is :confirmed(_) | :overheld(_)) == (@status is :confirmed(_))
 
   // A move is never hidden.
-  claim (result is :draft(true) | :reopened(_, true)) == @has_moved
+  claim (result is :draft(has_moved: true) | :reopened(_, has_moved: true)) == @has_moved
 
   match @status {
     :draft => :draft(@has_moved)

@@ -31,7 +31,7 @@ test "a saved order whose timetable overfills the oven isn't read" {
 
 test "a reopened order that was saved before moves were remembered is read as not having moved" {
   order = json.decode<Order>(older_orders.reopened)
-  expect order.standing(BookLimits([])) == :reopened(8, false)
+  expect order.standing(BookLimits([])) == :reopened(guests: 8, has_moved: false)
 }
 
 test "a saved order isn't read if its trays don't suit its waves" {

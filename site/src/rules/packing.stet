@@ -46,7 +46,7 @@ pub fn part_filled(sharing: Sharing) -> Packing {
     }
 
     proof a_wave_has_one_short_tray_at_most(sharing, wave)
-    portions = going_out(sharing, wave)
+    portions = portions_going_out(sharing, wave)
     full_trays += portions / sharing.per_tray
     left = portions % sharing.per_tray
     if left > 0 { part_trays.push(PartTray { portions: left, wave }) }
@@ -63,7 +63,7 @@ pub spec fn unfilled_before(trays: [PartTray], per_tray: Int, wave: Int) -> Int 
 proof fn a_wave_has_one_short_tray_at_most(sharing: Sharing, wave: Wave) {
   require wave < sharing.waves
 
-  spec portions = going_out(sharing, wave)
+  spec portions = portions_going_out(sharing, wave)
   claim sharing.trays_at(wave)
     == portions / sharing.per_tray + (if portions % sharing.per_tray > 0 { 1 } else { 0 })
 
@@ -71,7 +71,7 @@ proof fn a_wave_has_one_short_tray_at_most(sharing: Sharing, wave: Wave) {
 }
 
 // The ordered portions in the trays that go out at this wave. Later waves may eat some of them.
-pub fn going_out(sharing: Sharing, wave: Wave) -> Size {
+pub fn portions_going_out(sharing: Sharing, wave: Wave) -> Size {
   gone_out_before(sharing, wave + 1) - gone_out_before(sharing, wave)
 }
 

@@ -3,17 +3,17 @@ import ./fixtures { at, cabinet, dinner, dish, in_random_waves, in_waves, oven, 
 import ./real_orders { real_order }
 import ./timetable { Tray, is_safe, is_sound }
 
-fn trays_of(event: Event) -> List<Tray> { search(event).board.trays(event) }
+fn timetable_for(event: Event) -> List<Tray> { search(event).board.trays(event) }
 
 test "a dish that has the kitchen to itself comes out as it's served" {
-  trays = trays_of(dinner([dish("Pie", 2, coolest: 170, hottest: 200)], [oven(4)]))
+  trays = timetable_for(dinner([dish("Pie", 2, coolest: 170, hottest: 200)], [oven(4)]))
   expect trays.map(tray => (tray.in_at, tray.out_at))
     == [(at(18, 30), at(19)), (at(18, 30), at(19))]
   expect trays.all(tray => tray.degrees == 180 and tray.cabinet is none)
 }
 
 test "an earlier round waits in the cabinet" {
-  trays = trays_of(dinner([dish("Pie", 3)], [oven(2), cabinet(1)]))
+  trays = timetable_for(dinner([dish("Pie", 3)], [oven(2), cabinet(1)]))
   expect trays.map(tray => tray.in_at) == [at(18), at(18, 30), at(18, 30)]
   expect trays.map(tray => tray.cabinet is not none) == [true, false, false]
 }
@@ -21,13 +21,13 @@ test "an earlier round waits in the cabinet" {
 test "dishes share an oven at a setting that suits both" {
   pie = dish("Pie", 1, coolest: 160, hottest: 185)
   bake = dish("Bake", 1, coolest: 185, hottest: 220)
-  expect trays_of(dinner([pie, bake], [oven(2)])).map(tray => tray.degrees) == [185, 185]
+  expect timetable_for(dinner([pie, bake], [oven(2)])).map(tray => tray.degrees) == [185, 185]
 }
 
 test "dishes that can't share go in turn, with time to change the setting" {
   fish = dish("Fish", 1, coolest: 160, hottest: 160, hold: 0)
   roast = dish("Roast", 1, coolest: 220, hottest: 220)
-  trays = trays_of(dinner([roast, fish], [oven(4), cabinet(1)]))
+  trays = timetable_for(dinner([roast, fish], [oven(4), cabinet(1)]))
   expect trays.map(tray => (tray.dish, tray.out_at)) == [(0, at(18, 20)), (1, at(19))]
 }
 
@@ -38,7 +38,7 @@ test "the only hot oven is kept for the dish that needs it" {
 }
 
 test "a shelf is used again for the next wave" {
-  trays = trays_of(in_waves(dinner([dish("Pie", 3, hold: 0)], [oven(1)]), 3, 30))
+  trays = timetable_for(in_waves(dinner([dish("Pie", 3, hold: 0)], [oven(1)]), 3, 30))
   expect trays.map(tray => (tray.feeds.first, tray.out_at))
     == [(0, at(19)), (1, at(19, 30)), (2, at(20))]
 }

@@ -91,7 +91,7 @@ view TrayCount(sharing: Sharing) {
 
 // With fresh trays, each wave has its own tray that's only partly used.
 fn portions_by_tray(sharing: Sharing) -> List<Int> {
-  shares = List.filled_by(sharing.waves, wave => packing.going_out(sharing, wave))
+  shares = List.filled_by(sharing.waves, wave => packing.portions_going_out(sharing, wave))
   per_tray = sharing.per_tray
   shares.flat_map(
     share => List.filled_by(

@@ -1,7 +1,7 @@
 // Explains a jam in a cook's words.
 import locale
 import ../rules/event { Event }
-import ../rules/jam { Jam, trays_of }
+import ../rules/jam { Jam, trays_in }
 import ./words
 
 // The timeline lists them all.
@@ -47,12 +47,12 @@ fn reason(event: Event, jam: Jam) -> Text {
 }
 
 pub fn left_out(event: Event, jam: Jam) -> Text {
-  stuck = event.dish_positions().filter(dish => trays_of(jam.left_out, dish) > 0)
+  stuck = event.dish_positions().filter(dish => trays_in(jam.left_out, dish) > 0)
   what = if stuck.size > max_dishes_named {
     "{words.trays(jam.left_out.sum(lot => lot.trays))}, from {stuck.size} dishes"
   } else {
     locale.list(
-      stuck.map(dish => "{words.trays(trays_of(jam.left_out, dish))} of {event.dish_name(dish)}")
+      stuck.map(dish => "{words.trays(trays_in(jam.left_out, dish))} of {event.dish_name(dish)}")
     )
   }
 

@@ -20,14 +20,15 @@ data OrderRow {
   date: time.Date?,
   guests: Int,
   trays: Int,
-  standing: Standing,
+  badge: Badge,
 }
 
 pub OrderRow is fields.Fields
 
-type Standing = draft | reopened | confirmed
+// The table searches and sorts its Status column by these cases.
+type Badge = draft | reopened | confirmed
 
-fn standing(order: Order, book: BookLimits) -> Standing {
+fn badge_for(order: Order, book: BookLimits) -> Badge {
   match order.standing(book) {
     :draft(_) => :draft
     :reopened(_, _) | :overheld(_) => :reopened
@@ -43,7 +44,7 @@ fn row_for(id: Str, order: Order, book: BookLimits) -> OrderRow {
     date: order.details.date,
     guests: order.event.guests,
     trays: order.event.total_trays(),
-    standing: standing(order, book),
+    badge: badge_for(order, book),
   }
 }
 
@@ -53,7 +54,7 @@ const columns = [
   data_table.column("date", "Date"),
   data_table.column("guests", "Guests"),
   data_table.column("trays", "Trays"),
-  data_table.column("standing", "Status", cell_class: "card-top"),
+  data_table.column("badge", "Status", cell_class: "card-top"),
   data_table.actions_column("Actions", width: 96),
 ]
 
@@ -88,7 +89,7 @@ pub view OrderList() {
       view cell(row, field) {
         match field {
           "title" => <a class="row-link" href="?order={row.id}">{row.title}</a>
-          "standing" => match row.standing {
+          "badge" => match row.badge {
             :draft => <span class="badge">"Not confirmed"</span>
             :reopened => <span class="badge warning">"Reopened"</span>
             :confirmed => <span class="badge success">"Confirmed"</span>

@@ -155,7 +155,7 @@ fn serving_step(event: Event, trays: [Tray], serving: Serving) -> Step {
   part = serving.part else return step
   lines = event.dish_positions()
     .filter(dish => event.dishes[dish].course == part.course)
-    .map(dish => going_out(event, dish, trays.filter(tray => tray.dish == dish), part.wave))
+    .map(dish => serving_line(event, dish, trays.filter(tray => tray.dish == dish), part.wave))
 
   task = "{step.task}, wave {part.wave + 1} of {event.courses[part.course].waves}"
   Step { ..step, task, place: lines.join("\n") }
@@ -163,7 +163,7 @@ fn serving_step(event: Event, trays: [Tray], serving: Serving) -> Step {
 
 // `trays` is all of the dish's. Only one of them is fresh enough to be left for the next wave, and
 // the one that was left for this wave may not last any longer, so the line says which goes when.
-fn going_out(event: Event, dish: Size, trays: [Tray], wave: Wave) -> Text {
+fn serving_line(event: Event, dish: Size, trays: [Tray], wave: Wave) -> Text {
   new = trays.filter(tray => tray.feeds.first == wave)
   var places = sources(event, new.filter(tray => tray.feeds.last == wave))
   for shared in new.filter(tray => tray.feeds.last > wave) {

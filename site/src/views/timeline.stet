@@ -1,6 +1,6 @@
 // The timetable as a chart, with a row for each shelf and a block for each load of trays.
 import ../rules/event { Event, Lot }
-import ../rules/jam { trays_of, whole_window }
+import ../rules/jam { trays_in, whole_window }
 import ../rules/timetable { Tray }
 import ./chart { Block, Flag, Span }
 import ./colors
@@ -15,7 +15,7 @@ pub view Timeline(event: Event, trays: [Tray], left_out: [Lot], minute: Int) {
     <div class="timeline" style.--top-row={@flags.map(flag => flag.row).max() else 0}>
       <Backdrop event={event} span={@span} minute={minute}/>
       <Servings flags={@flags} span={@span}/>
-      for dish in event.dish_positions() if trays_of(left_out, dish) > 0 {
+      for dish in event.dish_positions() if trays_in(left_out, dish) > 0 {
         <LeftOut
           event={event}
           dish={dish}
@@ -123,7 +123,7 @@ view LeftOut(event: Event, dish: Size, lots: [Lot], span: Span) {
     <div class="name"><strong>"No room"</strong></div>
     <div class="shelves" style.--after="{100.0 - span.percent(to)}%">
       <div class="block single" style.min-width="{span.percent(to) - span.percent(min(from, to))}%">
-        <b>"{words.trays(trays_of(lots, dish))} of {name}"</b>
+        <b>"{words.trays(trays_in(lots, dish))} of {name}"</b>
       </div>
     </div>
   </div>

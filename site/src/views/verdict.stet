@@ -59,8 +59,8 @@ pub view VerdictCard(event: Event, verdict: Verdict, is_confirmed: Bool) {
 
 pub view Notice(event: Event, standing: Standing) {
   match standing {
-    :draft(false) | :confirmed(_) => {}
-    :draft(true) => <p class="alert warning moved" role="status">{moved}</p>
+    :confirmed(_) => {}
+    :draft(has_moved) => if has_moved { <p class="alert warning moved" role="status">{moved}</p> }
     :reopened(guests, has_moved) => <Reopened reason={changes(guests, event.guests, has_moved)}/>
     :overheld(dishes) => <Reopened reason={broken_limits(event, dishes)}/>
   }
