@@ -11,7 +11,7 @@ pub type Verdict = no_dishes | fits(List<Tray>) | jammed(Jam)
 // tray full. A part-filled tray is heated like any other, so ticking that box needs no new check.
 // It's for judging the order, and is never saved or packed from.
 pub fn as_checked(event: Event, book: BookLimits) -> Event {
-  Event { ..book.applied_to(event), has_part_filled_trays: false }
+  book.applied_to(Event { ..event, has_part_filled_trays: false })
 }
 
 pub fn check(event: Event) -> Verdict {
