@@ -14,6 +14,37 @@ test "a first visit opens a wedding that's two trays too much for its hall" {
   ]
 }
 
+test "README.md's example goes on from that jam to a printed timetable" {
+  tab = open_tab("/")
+  wait(1s)
+  expect read(tab, ".fix strong") == [
+    "Rent 1 × Hot box",
+    "Serve Mains in 2 waves, 10 minutes apart",
+    "Cater for 105 guests",
+    "Drop Roast potatoes",
+  ]
+
+  tab.click("Rent 1 × Hot box")
+  wait(1s)
+  expect read(tab, ".finding > *, .spare") == [
+    "It all fits",
+    "26 trays for 120 guests. Heating starts at 4:45 PM, and the longest hold is 20 minutes.",
+    "This kitchen would cope with 140 guests, but not 141.",
+  ]
+
+  tab.click("Confirm order")
+  expect tab.is_visible("Print")
+  tab.set_printing(true)
+  expect read(tab, "h2") == ["Confirmed", "To pack", "To rent", "Heating timetable"]
+  expect read(tab, ".total") == ["26 trays", "$35"]
+  expect read(tab, ".steps tbody tr:has(.time)")[..4] == [
+    "3:30 PM Arrive and unload",
+    "4:15 PM Preheat to 200 °C Range oven",
+    "4:15 PM Preheat to 190 °C Wall oven",
+    "4:45 PM Heat 4 trays of Arancini at 190 °C Wall oven, shelves 1–4",
+  ]
+}
+
 // With a tray of each, the salmon and chicken share one oven at 180 °C, and the rest the other.
 test "the verdict follows the guest count" {
   tab = open_tab("/")
